@@ -1,0 +1,17 @@
+# Notes
+
+## Open questions
+- **Does losing couriers pause the whole city?** Here it pauses the neighborhoods whose orders can no longer all be matched, and those that compete with them for couriers. A neighborhood with enough couriers of its own goes on.
+- **Do hours have a time of day?** Here a courier offers so many hours a week, to be split in any way among their neighborhoods. Nothing models the dinner rush, so managers should allow for it in a courier's orders per hour.
+- **What's recycled when an invitation lapses?** Here it's the room, which goes to the next wave. The person who didn't answer leaves the line, and may join again at the back.
+- **Who may refer someone?** Here any member may, as often as they like.
+- **Can a member leave or move?** The spec doesn't say, so nothing removes or moves a member. If members drift away, managers can lower a neighborhood's orders per member.
+
+## Rules that must always hold
+1. Nobody is invited unless the couriers can carry all the orders expected in their neighborhood, without taking a courier from orders that were already expected elsewhere.
+2. No courier is counted on for more hours than they offer, or in a neighborhood that they don't go to.
+3. Nobody who joined my neighborhood's line after me is invited before me, unless they were referred.
+4. Referrals never jump the line more often than their fixed share allows.
+5. Once I'm a member I stay one, however many couriers leave.
+6. My invitation is good until its deadline, and no later. After that its room goes to someone else.
+7. A wave doesn't leave me waiting when there's room for me, unless it has reached its size limit.
