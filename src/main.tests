@@ -1,0 +1,14 @@
+// Tests of the whole server, which find each route by themselves.
+import server/access_test { Customer }
+import server/request_search
+import server/scenarios
+import ./scenes { add_neighborhood, app, manager, with_server }
+
+fn set_up(name: Str) -> Customer {
+  add_neighborhood(name)
+  Customer { people: [manager(), app()] }
+}
+
+test "no sequence of requests breaks a rule" (seed: request_search.Seed) with scenarios {
+  request_search.run(with_server, seed, set_up)
+}

@@ -1,0 +1,28 @@
+// Steps for the tests that run the real server on a simulated network, disk and clock.
+import json
+import server/scenarios { TestClient, as_user }
+import ./main
+
+const manager_token: Str = "the-token-of-a-manager"
+const app_token: Str = "the-token-of-the-app"
+
+pub fn with_server(scene: fn()) {
+  scenarios.run(
+    main.main,
+    settings: ["MANAGER_TOKENS=mia:{manager_token}", "APP_TOKENS=app:{app_token}"],
+    scene,
+  )
+}
+
+pub fn manager() -> TestClient {
+  as_user("mia").with_header("authorization", "Bearer {manager_token}")
+}
+
+pub fn app() -> TestClient {
+  as_user("app").with_header("authorization", "Bearer {app_token}")
+}
+
+pub fn add_neighborhood(id: Str, orders_per_member: Int = 1) {
+  form = json.object().put("orders_per_member", orders_per_member).finish()
+  expect manager().put("/neighborhoods/{id}", form).status() == 200
+}
