@@ -8,11 +8,13 @@ import server/config
 import server/http
 import server/saved_state
 import ./access
+import ./couriers
 import ./neighborhoods
 import ./state { database }
 
 fn add_routes(edit router: http.Router<Text>) {
   neighborhoods.add_routes(edit router)
+  couriers.add_routes(edit router)
   router.health("/healthz", () => true)
 }
 

@@ -2,10 +2,11 @@
 import server/access_test { Customer }
 import server/request_search
 import server/scenarios
-import ./scenes { add_neighborhood, app, manager, with_server }
+import ./scenes { add_courier, add_neighborhood, app, manager, with_server }
 
 fn set_up(name: Str) -> Customer {
   add_neighborhood(name)
+  add_courier(name, 3, [name])
   Customer { people: [manager(), app()] }
 }
 

@@ -26,3 +26,16 @@ pub fn add_neighborhood(id: Str, orders_per_member: Int = 1) {
   form = json.object().put("orders_per_member", orders_per_member).finish()
   expect manager().put("/neighborhoods/{id}", form).status() == 200
 }
+
+// The courier carries one order an hour.
+pub fn courier_form(hours: Int, neighborhoods: List<Text>) -> Text {
+  json.object()
+    .put("hours", hours)
+    .put("orders_per_hour", 1)
+    .put("neighborhoods", neighborhoods)
+    .finish()
+}
+
+pub fn add_courier(id: Str, hours: Int, neighborhoods: List<Text>) {
+  expect manager().put("/couriers/{id}", courier_form(hours, neighborhoods)).status() == 200
+}

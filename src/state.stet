@@ -1,4 +1,5 @@
 // The stored data.
+import error
 import server/saved_state { Tx }
 import server/store
 
@@ -14,19 +15,45 @@ pub type OrdersPerMember = Hundredths where 0.1 <= it <= 50
 
 pub data Neighborhood { orders_per_member: OrdersPerMember }  // in a week
 
-pub const max_neighborhoods = 200
+pub type Hours = Hundredths where 0 <= it <= 168
+pub type OrdersPerHour = Hundredths where 0.1 <= it <= 10
 
-pub type State { pub neighborhoods: store.Table<Text, Neighborhood> = store.Table() }
+pub type Reach = List<Id>
+  where 1 <= it.size <= 25 and it.all(id => it.count(other => other == id) == 1),
+    "must be 1 to 25 different neighborhoods"
+
+// A courier's hours in a week may be split in any way among their neighborhoods.
+pub data Courier { hours: Hours, orders_per_hour: OrdersPerHour, neighborhoods: Reach }
+
+const max_neighborhoods = 200
+const max_couriers = 2_000
+
+pub type State {
+  pub neighborhoods: store.Table<Text, Neighborhood> = store.Table(),
+  pub couriers: store.Table<Text, Courier> = store.Table(),
+}
+
 pub State is store.Tables
 
 pub const database = saved_state.Database<State>.new()
+
+// Refuses a request whose body names a neighborhood that doesn't exist.
+pub fn State.check_neighborhood(self, id: Str) {
+  error.check(@neighborhoods.has(id), "there's no such neighborhood", code: "unknown_neighborhood")
+}
 
 pub State is saved_state.Stored {
   // This runs after every change, whichever route or job made it. If a rule is broken, nothing is
   // saved.
   fn rules(_before: State, after: State, edit tx: Tx) {
     // A new table won't compile until it's listed here.
-    State { neighborhoods } = after
+    State { neighborhoods, couriers } = after
+
+    tx.guard_rule(
+      "the couriers are within their quota",
+      couriers.size() <= max_couriers,
+      message: "There are too many couriers.",
+    )
 
     tx.guard_rule(
       "the neighborhoods are within their quota",
