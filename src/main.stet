@@ -10,11 +10,13 @@ import server/saved_state
 import ./access
 import ./couriers
 import ./neighborhoods
+import ./people
 import ./state { database }
 
 fn add_routes(edit router: http.Router<Text>) {
   neighborhoods.add_routes(edit router)
   couriers.add_routes(edit router)
+  people.add_routes(edit router)
   router.health("/healthz", () => true)
 }
 

@@ -1,6 +1,6 @@
 // Steps for the tests that run the real server on a simulated network, disk and clock.
 import json
-import server/scenarios { TestClient, as_user }
+import server/scenarios { Reply, TestClient, as_user }
 import ./main
 
 const manager_token: Str = "the-token-of-a-manager"
@@ -38,4 +38,12 @@ pub fn courier_form(hours: Int, neighborhoods: List<Text>) -> Text {
 
 pub fn add_courier(id: Str, hours: Int, neighborhoods: List<Text>) {
   expect manager().put("/couriers/{id}", courier_form(hours, neighborhoods)).status() == 200
+}
+
+pub fn join_line(neighborhood: Str, id: Str) -> Reply {
+  app().post("/people", json.object().put("id", id).put("neighborhood", neighborhood).finish())
+}
+
+pub fn line_up(neighborhood: Str, ids: [Str]) {
+  for id in ids { expect join_line(neighborhood, id).status() == 201 }
 }

@@ -25,12 +25,40 @@ pub type Reach = List<Id>
 // A courier's hours in a week may be split in any way among their neighborhoods.
 pub data Courier { hours: Hours, orders_per_hour: OrdersPerHour, neighborhoods: Reach }
 
+pub type Status = waiting | withdrawn
+
+pub fn Status.word(self) -> Text {
+  match self {
+    :waiting => "waiting"
+    :withdrawn => "withdrawn"
+  }
+}
+
+// Someone who has left may join again, at the back of a line.
+pub fn Status.has_left(self) -> Bool { self is :withdrawn }
+
+// Tickets are handed out in the order that people join, so they are the waiting order.
+pub data Person { neighborhood: Text, ticket: Int, status: Status = :waiting }
+
+pub data PersonIndexes {
+  line: store.Index<(Text, Int)>,  // those who are waiting, by neighborhood and ticket
+}
+
+pub PersonIndexes is store.Indexes<Text, Person> {
+  fn add_keys(edit self, _id: Text, person: Person) {
+    if person.status is :waiting { @line.add((person.neighborhood, person.ticket)) }
+  }
+}
+
 const max_neighborhoods = 200
 const max_couriers = 2_000
+const max_people = 1_000_000
 
 pub type State {
   pub neighborhoods: store.Table<Text, Neighborhood> = store.Table(),
   pub couriers: store.Table<Text, Courier> = store.Table(),
+  pub people: store.Table<Text, Person, store.InMemory, PersonIndexes> = store.Table(),
+  pub last_ticket: Int = 0,
 }
 
 pub State is store.Tables
@@ -42,12 +70,27 @@ pub fn State.check_neighborhood(self, id: Str) {
   error.check(@neighborhoods.has(id), "there's no such neighborhood", code: "unknown_neighborhood")
 }
 
+// Counts those who joined this person's line before them, and are still waiting.
+pub fn State.count_ahead_of(self, person: Person) -> Int {
+  @people
+    .all_by(it => it.line)
+    .under(person.neighborhood)
+    .before((person.neighborhood, person.ticket))
+    .count()
+}
+
 pub State is saved_state.Stored {
   // This runs after every change, whichever route or job made it. If a rule is broken, nothing is
   // saved.
   fn rules(_before: State, after: State, edit tx: Tx) {
     // A new table won't compile until it's listed here.
-    State { neighborhoods, couriers } = after
+    State { neighborhoods, couriers, people, last_ticket: _ } = after
+
+    tx.guard_rule(
+      "the people are within their quota",
+      people.size() <= max_people,
+      message: "There are too many people.",
+    )
 
     tx.guard_rule(
       "the couriers are within their quota",

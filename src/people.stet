@@ -1,0 +1,83 @@
+// The routes by which the company's app acts for its customers.
+import error
+import json { Json }
+import server/http { Created, Reply, Request, Response, SignedIn, Staff }
+import server/verbs { Verbs }
+import ./state { database, Id, Person, State }
+
+pub fn add_routes(edit router: http.Router<Text>) {
+  router.write("POST /people", join)
+  router.read("GET /people/:id", show)
+  router.write("POST /people/:id/withdraw", withdraw)
+  router.with(
+    http.Options { max_body: 1 << 20 },
+    group => group.write("POST /imports", import_people),
+  )
+}
+
+data PersonView is Json {
+  id: Text,
+  neighborhood: Text,
+  status: Text,
+  position: Int?,  // in their neighborhood's line, from 1
+}
+
+fn view(state: State, id: Str) -> PersonView {
+  person = error.found(state.people.get(id))
+  PersonView {
+    id,
+    neighborhood: person.neighborhood,
+    status: person.status.word(),
+    position: if person.status is :waiting { state.count_ahead_of(person) + 1 } else { none },
+  }
+}
+
+fn show(_: SignedIn<Text>, request: Request, id: Id) -> PersonView {
+  database.read(request, state => view(state, id))
+}
+
+data Newcomer is Json { id: Id, neighborhood: Id }
+
+fn add_to_line(edit state: State, newcomer: Newcomer) {
+  state.check_neighborhood(newcomer.neighborhood)
+  if state.people.get(newcomer.id) is some(known) and not known.status.has_left() {
+    fail error.conflict("this person has already joined", code: "already_joined")
+  }
+
+  state.last_ticket += 1
+  state.people.put(newcomer.id, Person {
+    neighborhood: newcomer.neighborhood,
+    ticket: state.last_ticket,
+  })
+}
+
+fn join(caller: SignedIn<Text>, request: Request, newcomer: Newcomer) -> Response {
+  database.write(request, caller, (state, _) => {
+    add_to_line(edit state, newcomer)
+    Created(view(state, newcomer.id)).respond()
+  })
+}
+
+type Newcomers = List<Newcomer> where it.size <= 2_000
+data Import is Json { people: Newcomers }
+data Imported is Json { joined: Int }
+
+// Adds part of an existing waiting list, in its order. If one person is refused, nobody is added.
+fn import_people(manager: Staff<Text>, request: Request, batch: Import) -> Response {
+  database.write(request, manager, (state, _) => {
+    for at, newcomer in batch.people {
+      add_to_line(edit state, newcomer) catch e { fail error.with_field(e, "people[{at}]") }
+    }
+
+    Created(Imported { joined: batch.people.size }).respond()
+  })
+}
+
+fn withdraw(caller: SignedIn<Text>, request: Request, id: Id) -> Response {
+  database.write(request, caller, (state, _) => {
+    var person = error.found(state.people.get(id))
+    person.status = :withdrawn
+    state.people.put(id, person)
+    http.json_of(200, view(state, id))
+  })
+}

@@ -1,0 +1,57 @@
+import tasks
+import server/scenarios { kill, start }
+import ./scenes { add_neighborhood, app, join_line, line_up, manager, with_server }
+
+fn position(id: Str) -> Int { app().get("/people/{id}").int_at("position") }
+
+test "each neighborhood has its own line, which survives a crash" with scenarios {
+  with_server(() => {
+    for id in ["docks", "hill"] { add_neighborhood(id) }
+    line_up("docks", ["zed", "ann"])
+    line_up("hill", ["bo"])
+    kill()
+    start([])
+    line_up("docks", ["cy"])
+    expect ["zed", "ann", "cy", "bo"].map(id => position(id)) == [1, 2, 3, 1]
+  })
+}
+
+test "nobody holds two places, and someone who comes back goes to the back" with scenarios {
+  with_server(() => {
+    for id in ["docks", "hill"] { add_neighborhood(id) }
+    line_up("docks", ["ann", "bo"])
+    expect join_line("hill", "ann").status() == 409
+    expect join_line("atlantis", "cy").status() == 400
+    expect app().post("/people/ann/withdraw", "").text_at("status") == "withdrawn"
+    expect position("bo") == 1
+    expect join_line("docks", "ann").int_at("position") == 2
+  })
+}
+
+test "people who join at the same time get different places" with scenarios {
+  with_server(() => {
+    add_neighborhood("docks")
+    places = simulate(
+      only: [],
+      () => tasks.map_index(3, i => join_line("docks", "p{i}").int_at("position")),
+    )
+    expect places.sorted() == [1, 2, 3]
+  })
+}
+
+fn import_to_docks(ids: [Id]) -> scenarios.Reply {
+  people = ids.map(id => Newcomer { id, neighborhood: "docks" })
+  manager().post("/imports", json.encode(Import { people }))
+}
+
+test "an import keeps its order, and adds everyone or nobody" with scenarios {
+  with_server(() => {
+    add_neighborhood("docks")
+    expect import_to_docks(["zed", "ann"]).int_at("joined") == 2
+    expect position("zed") == 1 and position("ann") == 2
+
+    refused = import_to_docks(["bo", "ann"])
+    expect refused.status() == 409 and refused.text_at("field") == "people[1]"
+    expect app().get("/people/bo").status() == 404
+  })
+}
