@@ -1,0 +1,82 @@
+fn matching_of(neighborhood_count: Size, couriers: [Supply]) -> Matching {
+  var matching = Matching(neighborhood_count)
+  for supply in couriers { matching.add_courier(supply) }
+  matching
+}
+
+test "couriers relieve one another along a chain" {
+  var matching = matching_of(3, [
+    Supply { orders: 5, neighborhoods: [0, 1] },
+    Supply { orders: 5, neighborhoods: [1, 2] },
+    Supply { orders: 3, neighborhoods: [2] },
+  ])
+
+  expect matching.carry_up_to(1, 5) == 5
+  expect matching.carry_up_to(2, 5) == 5
+  expect matching.rivals(0).is_empty()
+  expect matching.carry_up_to(0, 9) == 3
+  expect matching.rivals(0) == [0, 1, 2]
+}
+
+test "orders that don't all fit leave their room to others" {
+  var matching = matching_of(2, [Supply { orders: 5, neighborhoods: [0, 1] }])
+  expect not matching.carry_all(0, 6)
+  expect matching.carry_all(1, 5)
+}
+
+test "a neighborhood that nobody goes to has no room" {
+  var matching = matching_of(2, [Supply { orders: 5, neighborhoods: [1] }])
+  expect matching.carry_up_to(0, 1) == 0
+  expect matching.rivals(0) == [0]
+}
+
+const places = 5
+type Place = Int where 0 <= it < places
+type Few = Int where 0 <= it <= 12
+
+// The most orders that can be carried, by trying every cut of the network.
+fn smallest_cut(couriers: [Supply], demand: [Int]) -> Int {
+  var smallest = demand.sum()
+  for group in 0..(1 << places) {
+    var cut = 0
+    for place, orders in demand {
+      if ((group >> place) & 1) == 0 { cut += orders }
+    }
+
+    for supply in couriers {
+      if supply.neighborhoods.any(place => ((group >> place) & 1) == 1) { cut += supply.orders }
+    }
+
+    smallest = min(smallest, cut)
+  }
+
+  smallest
+}
+
+type Step = hire(Few, Place, Place) | ask(Place, Few) | insist(Place, Few)
+
+test "the flow is always as large as the smallest cut" (steps: List<Step>) {
+  var matching = Matching(places), couriers = List<Supply>(), demand = List.filled(places, 0)
+  for step in steps {
+    before = demand.sum()
+    match step {
+      :hire(orders, first, second) => {
+        supply = Supply { orders, neighborhoods: [first, second] }
+        couriers.push(supply)
+        matching.add_courier(supply)
+      }
+      :ask(place, orders) => {
+        demand[place] += orders
+        fitting = smallest_cut(couriers, demand) - before
+        expect matching.carry_up_to(place, orders) == fitting
+        demand[place] -= orders - fitting
+      }
+      :insist(place, orders) => {
+        demand[place] += orders
+        fits = smallest_cut(couriers, demand) == demand.sum()
+        expect matching.carry_all(place, orders) == fits
+        if not fits { demand[place] -= orders }
+      }
+    }
+  }
+}
