@@ -1,0 +1,80 @@
+// Decides how many people each neighborhood has room to invite.
+import ./matching { carried, Matching, Supply }
+
+// What a plan needs to know of one neighborhood.
+pub data Demand {
+  expected: Size,        // orders from its members and its unanswered invitations
+  per_invitation: Size,  // orders that one more invitation would add
+  waiting: Size,         // people
+}
+
+// Each list has an item for each neighborhood.
+pub type Plan {
+  pub readonly demands: List<Demand>,
+  pub readonly invited: List<Size>,
+  pub readonly unmatched: List<Size>,  // expected orders that have no courier
+  pub readonly matching: Matching,
+}
+  claim @invited.size == @demands.size and @unmatched.size == @demands.size
+
+  // All orders have a courier, those of the new invitations too, apart from the unmatched ones.
+  claim every at, demand in @demands {
+    carried(@matching.links, at) + @unmatched[at]
+      == demand.expected + @invited[at] * demand.per_invitation
+  }
+
+  // Nobody is invited to a neighborhood that has an order without a courier.
+  claim every at, count in @invited { count == 0 or @unmatched[at] == 0 }
+  claim every at, count in @invited { count <= @demands[at].waiting }
+
+// A plan that invites nobody yet, and matches as many of the expected orders as it can.
+pub fn Plan.new(demands: [Demand], couriers: [Supply]) -> Plan {
+  claim result.demands == demands and result.matching.couriers == couriers
+  claim every count in result.invited { count == 0 }
+
+  var empty = Matching(demands.size)
+  for supply in couriers { empty.add_courier(supply) }
+
+  var plan = Plan {
+    demands,
+    invited: List.filled(demands.size, 0),
+    unmatched: demands.map(demand => demand.expected),
+    matching: empty,
+  }
+
+  plan.match_expected()
+  plan
+}
+
+fn Plan.match_expected(edit self) {
+  claim @matching.couriers == old @matching.couriers
+
+  for at in 0..@demands.size { @unmatched[at] -= @matching.carry_up_to(at, @unmatched[at]) }
+}
+
+// Adds up to `limit` invitations. The neighborhoods take turns, one invitation at a time and in
+// their order in the list, until each has run out of room or of people.
+pub fn Plan.invite(edit self, limit: Size) {
+  // No order loses its courier to a new invitation.
+  claim @unmatched == old @unmatched
+  claim @demands == old @demands and @matching.couriers == old @matching.couriers
+  claim @invited.sum() <= (old @invited).sum() + limit
+
+  var turns = Deque<Size>(), left: Size = limit
+  for at in 0..@demands.size { turns.push_back(at) }
+
+  while left > 0 and turns.pop_front() is some(at) {
+    if @invite_one(at) {
+      left -= 1
+      turns.push_back(at)
+    }
+  }
+}
+
+fn Plan.invite_one(edit self, at: Size) -> Bool {
+  demand = @demands[at]
+  if @unmatched[at] > 0 or @invited[at] == demand.waiting { return false }
+  if not @matching.carry_all(at, demand.per_invitation) { return false }
+  @invited[at] += 1
+  true
+}

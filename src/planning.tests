@@ -1,0 +1,81 @@
+fn crowd(expected: Size = 0, per_invitation: Size = 1, waiting: Size = 100) -> Demand {
+  Demand { expected, per_invitation, waiting }
+}
+
+fn courier(orders: Size, take neighborhoods: List<Size>) -> Supply {
+  Supply { orders, neighborhoods }
+}
+
+fn wave(demands: [Demand], couriers: [Supply], limit: Size = 1000) -> List<Size> {
+  var plan = Plan(demands, couriers)
+  plan.invite(limit)
+  plan.invited
+}
+
+test "neighborhoods that share a courier take turns" {
+  expect wave([crowd(), crowd()], [courier(7, [0, 1])]) == [4, 3]
+  expect wave([crowd(waiting: 1), crowd()], [courier(7, [0, 1])]) == [1, 6]
+  expect wave([crowd(), crowd()], [courier(7, [0, 1])], limit: 3) == [2, 1]
+}
+
+test "room that's too small for one neighborhood goes to another" {
+  expect wave([crowd(per_invitation: 5), crowd()], [courier(4, [0, 1])]) == [0, 4]
+}
+
+test "a shortfall stops those who'd need the same couriers, and nobody else" {
+  couriers = [courier(5, [0, 1]), courier(2, [2])]
+  expect wave([crowd(), crowd(expected: 6), crowd()], couriers) == [0, 0, 2]
+}
+
+test "an empty city invites nobody" {
+  expect wave([], []) == []
+  expect wave([crowd()], []) == [0]
+}
+
+type Place = Int where 0 <= it < 4
+type Few = Int where 0 <= it <= 12
+type Cost = Int where 1 <= it <= 4
+data SmallCity { demands: [(Few, Cost, Few); 4], couriers: List<(Few, Place, Place)> }
+
+fn SmallCity.plan(self) -> Plan {
+  Plan(
+    @demands.map(((expected, cost, waiting)) => crowd(expected, cost, waiting)),
+    @couriers.map(((orders, first, second)) => courier(orders, [first, second])),
+  )
+}
+
+// By Hall's theorem, the orders that can't be matched are the most by which any group of
+// neighborhoods exceeds the couriers who go there. This tries every group.
+fn SmallCity.shortfall(self, invited: [Size]) -> Int {
+  var worst = 0
+  for group in 0..16 {
+    var excess = 0
+    for place, (expected, cost, _) in @demands {
+      if is_in(group, place) { excess += expected + cost * invited[place] }
+    }
+
+    for (orders, first, second) in @couriers {
+      if is_in(group, first) or is_in(group, second) { excess -= orders }
+    }
+
+    worst = max(worst, excess)
+  }
+
+  worst
+}
+
+fn is_in(group: Int, place: Int) -> Bool { ((group >> place) & 1) == 1 }
+
+test "a wave adds nothing to the shortfall, and one more invitation would" (city: SmallCity) {
+  var plan = city.plan()
+  before = city.shortfall([0, 0, 0, 0])
+  expect plan.unmatched.sum() == before
+
+  plan.invite(1000)
+  expect city.shortfall(plan.invited) == before
+  for place, (_, _, waiting) in city.demands {
+    var more = copy plan.invited
+    more[place] += 1
+    expect more[place] > waiting or city.shortfall(more) > before
+  }
+}
