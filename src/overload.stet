@@ -1,0 +1,57 @@
+// The harm that a wave must never do, stated without any matching: to leave a group of
+// neighborhoods expecting more orders than all the couriers who go to any of them can carry.
+import ./matching { carried, Link, Matching, Supply }
+import ./planning { Plan }
+
+// The group may be any neighborhoods that were sent invitations, with any others that were coping.
+pub proof fn no_group_is_overloaded(plan: Plan, group: [Size]) {
+  require every at in group {
+    at < plan.demands.size and (plan.invited[at] > 0 or plan.unmatched[at] == 0)
+  }
+
+  claim expected_in(plan, group, plan.demands.size) <= offered_to(plan.matching.couriers, group)
+
+  expected_orders_are_carried(plan, group, plan.demands.size)
+  carried_orders_were_offered(plan.matching, group, plan.matching.couriers.size)
+}
+
+// The orders that the group expects after the wave, in its neighborhoods numbered below `count`.
+spec fn expected_in(plan: Plan, group: [Size], count: Int) -> Int {
+  if not (0 < count <= plan.demands.size) { return 0 }
+  at = count - 1
+  orders = plan.demands[at].expected + plan.invited[at] * plan.demands[at].per_invitation
+  expected_in(plan, group, at) + if group.has(at) { orders } else { 0 }
+}
+
+spec fn offered_to(couriers: [Supply], group: [Size]) -> Int {
+  couriers.sum(supply => if supply.neighborhoods.any(at => group.has(at)) {
+    supply.orders
+  } else {
+    0
+  })
+}
+
+spec fn orders_in(link: Link, group: [Size]) -> Int {
+  if group.has(link.neighborhood) { link.orders } else { 0 }
+}
+
+proof fn expected_orders_are_carried(plan: Plan, group: [Size], count: Int) {
+  require 0 <= count <= plan.demands.size
+  require every at in group { at < plan.demands.size and plan.unmatched[at] == 0 }
+  claim expected_in(plan, group, count)
+    == plan.matching.links.sum(link => if link.neighborhood < count {
+      orders_in(link, group)
+    } else {
+      0
+    })
+
+  if count > 0 { expected_orders_are_carried(plan, group, count - 1) }
+}
+
+proof fn carried_orders_were_offered(flow: Matching, group: [Size], count: Int) {
+  require 0 <= count <= flow.couriers.size
+  claim flow.links.sum(link => if link.courier < count { orders_in(link, group) } else { 0 })
+    <= offered_to(flow.couriers[..count], group)
+
+  if count > 0 { carried_orders_were_offered(flow, group, count - 1) }
+}
