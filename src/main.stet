@@ -11,12 +11,16 @@ import ./access
 import ./couriers
 import ./neighborhoods
 import ./people
+import ./policy
 import ./state { database }
+import ./waves
 
 fn add_routes(edit router: http.Router<Text>) {
   neighborhoods.add_routes(edit router)
   couriers.add_routes(edit router)
   people.add_routes(edit router)
+  policy.add_routes(edit router)
+  waves.add_routes(edit router)
   router.health("/healthz", () => true)
 }
 

@@ -20,6 +20,7 @@ data PersonView is Json {
   neighborhood: Text,
   status: Text,
   position: Int?,  // in their neighborhood's line, from 1
+  expires_at: Moment?,
 }
 
 fn view(state: State, id: Str) -> PersonView {
@@ -29,6 +30,7 @@ fn view(state: State, id: Str) -> PersonView {
     neighborhood: person.neighborhood,
     status: person.status.word(),
     position: if person.status is :waiting { state.count_ahead_of(person) + 1 } else { none },
+    expires_at: if person.status is :invited(deadline) { deadline } else { none },
   }
 }
 

@@ -47,3 +47,14 @@ pub fn join_line(neighborhood: Str, id: Str) -> Reply {
 pub fn line_up(neighborhood: Str, ids: [Str]) {
   for id in ids { expect join_line(neighborhood, id).status() == 201 }
 }
+
+pub fn set_policy(patch: Str) { expect manager().patch("/policy", patch).status() == 200 }
+
+// Returns how many people were invited.
+pub fn release_wave() -> Int { manager().post("/waves", "").int_at("invited") }
+
+// Returns who got each invitation, oldest first.
+pub fn invited_so_far() -> List<Text> {
+  feed = app().get("/invitations?limit=1000")
+  List.filled_by(feed.int_at("invitations.size"), at => feed.text_at("invitations.{at}.person"))
+}

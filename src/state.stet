@@ -1,5 +1,6 @@
 // The stored data.
 import error
+import json { Json }
 import server/saved_state { Tx }
 import server/store
 
@@ -25,11 +26,12 @@ pub type Reach = List<Id>
 // A courier's hours in a week may be split in any way among their neighborhoods.
 pub data Courier { hours: Hours, orders_per_hour: OrdersPerHour, neighborhoods: Reach }
 
-pub type Status = waiting | withdrawn
+pub type Status = waiting | invited(expires_at: Moment) | withdrawn
 
 pub fn Status.word(self) -> Text {
   match self {
     :waiting => "waiting"
+    :invited(_) => "invited"
     :withdrawn => "withdrawn"
   }
 }
@@ -42,13 +44,33 @@ pub data Person { neighborhood: Text, ticket: Int, status: Status = :waiting }
 
 pub data PersonIndexes {
   line: store.Index<(Text, Int)>,  // those who are waiting, by neighborhood and ticket
+  invited: store.Index<Text>,      // by neighborhood
 }
 
 pub PersonIndexes is store.Indexes<Text, Person> {
   fn add_keys(edit self, _id: Text, person: Person) {
-    if person.status is :waiting { @line.add((person.neighborhood, person.ticket)) }
+    match person.status {
+      :waiting => @line.add((person.neighborhood, person.ticket))
+      :invited(_) => @invited.add(person.neighborhood)
+      :withdrawn => {}
+    }
   }
 }
+
+// A record that an invitation was sent. What became of it is in the person's status.
+pub data Invitation { person: Text, neighborhood: Text, sent_at: Moment, expires_at: Moment }
+
+pub type AcceptancePercent = Int where 1 <= it <= 100
+pub type InvitationHours = Int where 1 <= it <= 8_760
+pub type WaveSize = Int where 1 <= it <= 5_000  // Other writers wait while a wave is saved.
+
+pub data Policy {
+  acceptance_percent: AcceptancePercent = 100,  // how much of a member an invitation counts for
+  invitation_hours: InvitationHours = 72,
+  max_wave_size: WaveSize = 5_000,
+}
+
+pub Policy is Json
 
 const max_neighborhoods = 200
 const max_couriers = 2_000
@@ -58,6 +80,8 @@ pub type State {
   pub neighborhoods: store.Table<Text, Neighborhood> = store.Table(),
   pub couriers: store.Table<Text, Courier> = store.Table(),
   pub people: store.Table<Text, Person, store.InMemory, PersonIndexes> = store.Table(),
+  pub invitations: store.Table<Text, Invitation> = store.Table(),
+  pub policy: Policy = Policy {},
   pub last_ticket: Int = 0,
 }
 
@@ -79,12 +103,25 @@ pub fn State.count_ahead_of(self, person: Person) -> Int {
     .count()
 }
 
+pub fn State.first_in_line(self, neighborhood: Str) -> (Text, Person)? {
+  @people.all_by(it => it.line).under(neighborhood).limit(1).to_list().first()
+}
+
+pub data Headcount { waiting: Size, invited: Size, members: Size = 0 }
+
+pub fn State.headcount(self, neighborhood: Str) -> Headcount {
+  Headcount {
+    waiting: @people.all_by(it => it.line).under(neighborhood).count(),
+    invited: @people.count_by(it => it.invited, neighborhood),
+  }
+}
+
 pub State is saved_state.Stored {
   // This runs after every change, whichever route or job made it. If a rule is broken, nothing is
   // saved.
   fn rules(_before: State, after: State, edit tx: Tx) {
     // A new table won't compile until it's listed here.
-    State { neighborhoods, couriers, people, last_ticket: _ } = after
+    State { neighborhoods, couriers, people, invitations: _, policy: _, last_ticket: _ } = after
 
     tx.guard_rule(
       "the people are within their quota",

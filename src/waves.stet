@@ -1,0 +1,69 @@
+// Releases waves of invitations, and lists them for the app to pass on.
+import json { Json }
+import server/http { Request, Response, SignedIn, Staff }
+import server/saved_state { Tx }
+import server/verbs { Verbs }
+import ./forecast { Forecast }
+import ./state { database, Invitation, State }
+
+pub fn add_routes(edit router: http.Router<Text>) {
+  router.write("POST /waves", release_now)
+  router.read("GET /invitations", list_invitations)
+}
+
+data Wave is Json { invited: Int, neighborhoods: Map<Text, Int> }
+
+fn release_now(manager: Staff<Text>, request: Request) -> Response {
+  database.write(request, manager, (state, tx) => http.json_of(200, release(edit state, edit tx)))
+}
+
+// A wave is planned and saved in one change, so that no courier can leave in between.
+fn release(edit state: State, edit tx: Tx) -> Wave {
+  var city = Forecast.of(state), neighborhoods = Map<Text, Int>()
+  city.plan.invite(state.policy.max_wave_size)
+  for at, id in city.neighborhoods {
+    count = city.plan.invited[at]
+    if count > 0 { neighborhoods[id] = count }
+    for _ in 0..count { invite_next(edit state, edit tx, id) }
+  }
+
+  Wave { invited: city.plan.invited.sum(), neighborhoods }
+}
+
+fn invite_next(edit state: State, edit tx: Tx, neighborhood: Str) {
+  (id, _) = state.first_in_line(neighborhood) else panic("a plan only invites those who wait")
+  expires_at = tx.now + 1h * state.policy.invitation_hours
+  _ = state.people.update(id, person => { person.status = :invited(expires_at) })
+  state.invitations.insert(tx.new_id(), Invitation {
+    person: id,
+    neighborhood,
+    sent_at: tx.now,
+    expires_at,
+  })
+}
+
+type PageSize = Int where 1 <= it <= 1_000
+data Wanted is http.Query { after: Text = "", limit: PageSize = 100 }
+
+data InvitationView is Json {
+  id: Text,
+  person: Text,
+  neighborhood: Text,
+  sent_at: Moment,
+  expires_at: Moment,
+}
+
+data Invitations is Json { invitations: List<InvitationView> }
+
+// Ids sort by age, so the app gets each invitation once if it passes the last id that it has seen.
+fn list_invitations(_: SignedIn<Text>, request: Request, wanted: Wanted) -> Invitations {
+  database.read(request, state => {
+    rows = state.invitations.all().after(wanted.after).limit(wanted.limit)
+    Invitations { invitations: rows.map(row => view(row.key(), row.value())) }
+  })
+}
+
+fn view(id: Str, take invitation: Invitation) -> InvitationView {
+  Invitation { person, neighborhood, sent_at, expires_at } = take invitation
+  InvitationView { id, person, neighborhood, sent_at, expires_at }
+}

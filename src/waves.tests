@@ -1,0 +1,84 @@
+import tasks
+import server/scenarios
+import ./scenes {
+  add_courier, add_neighborhood, app, invited_so_far, line_up, manager, release_wave, set_policy,
+  with_server,
+}
+
+test "a wave invites in waiting order, and unanswered invitations keep their room" with scenarios {
+  with_server(() => {
+    add_neighborhood("docks", 2)
+    line_up("docks", ["zed", "ann", "bo"])
+    expect release_wave() == 0
+    add_courier("cy", 5, ["docks"])
+    expect release_wave() == 2
+    expect release_wave() == 0
+    expect invited_so_far() == ["zed", "ann"]
+  })
+}
+
+test "an invitation counts for its chance of being accepted, with no rounding" with scenarios {
+  with_server(() => {
+    set_policy(`{"acceptance_percent":30}`)
+    _ = manager().put("/neighborhoods/docks", `{"orders_per_member":0.37}`)
+    line_up("docks", ["a", "b", "c", "d"])
+
+    // Each invitation adds 0.111 orders.
+    _ = manager()
+      .put("/couriers/cy", `{"hours":3.32,"orders_per_hour":0.1,"neighborhoods":["docks"]}`)
+    expect release_wave() == 2
+    _ = manager()
+      .put("/couriers/cy", `{"hours":3.33,"orders_per_hour":0.1,"neighborhoods":["docks"]}`)
+    expect release_wave() == 1
+  })
+}
+
+test "small waves go to whichever neighborhood has waited longest" with scenarios {
+  with_server(() => {
+    for id in ["docks", "hill"] { add_neighborhood(id) }
+    add_courier("cy", 9, ["docks", "hill"])
+    line_up("hill", ["a"])
+    line_up("docks", ["b"])
+    line_up("hill", ["c"])
+    line_up("docks", ["d"])
+    set_policy(`{"max_wave_size":1}`)
+    for _ in 0..3 { expect release_wave() == 1 }
+    expect invited_so_far() == ["a", "b", "c"]
+  })
+}
+
+fn make_room_for_two() {
+  add_neighborhood("docks")
+  add_courier("cy", 2, ["docks"])
+  line_up("docks", ["a", "b", "c", "d"])
+}
+
+test "the app can read the invitations a page at a time" with scenarios {
+  with_server(() => {
+    make_room_for_two()
+    _ = release_wave()
+    first = app().get("/invitations?limit=1")
+    expect first.int_at("invitations.size") == 1
+    rest = app().get("/invitations?after={first.text_at("invitations.0.id")}")
+    expect rest.int_at("invitations.size") == 1 and rest.text_at("invitations.0.person") == "b"
+  })
+}
+
+test "waves at the same time don't use the same room twice" with scenarios {
+  with_server(() => {
+    make_room_for_two()
+    expect simulate(only: [], () => tasks.map_index(3, _ => release_wave())).sum() == 2
+    expect invited_so_far() == ["a", "b"]
+  })
+}
+
+test "whatever fails, a wave is saved whole or not at all" with scenarios {
+  with_server(() => {
+    make_room_for_two()
+    reply = simulate(() => manager().post("/waves", ""))
+    saved = invited_so_far()
+    expect saved == ["a", "b"] or (saved.is_empty() and reply.end is not :status(200))
+    _ = release_wave()
+    expect invited_so_far() == ["a", "b"]
+  })
+}
