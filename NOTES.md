@@ -15,3 +15,8 @@
 5. Once I'm a member I stay one, however many couriers leave.
 6. My invitation is good until its deadline, and no later. After that its room goes to someone else.
 7. A wave doesn't leave me waiting when there's room for me, unless it has reached its size limit.
+
+## Other rules
+- Neighborhoods that share couriers take turns, one invitation each. The first turn of a wave goes to the one whose first person has waited longest.
+- An invitation that was sent stays good when couriers leave, and keeps its deadline when the policy changes.
+- Accepting or withdrawing a second time changes nothing, and isn't an error.

@@ -2,13 +2,16 @@
 import server/access_test { Customer }
 import server/request_search
 import server/scenarios
-import ./scenes { add_courier, add_neighborhood, app, line_up, manager, release_wave, with_server }
+import ./scenes {
+  accept_for, add_courier, add_neighborhood, app, line_up, manager, release_wave, with_server,
+}
 
 fn set_up(name: Str) -> Customer {
   add_neighborhood(name)
   add_courier(name, 3, [name])
   for number in 0..6 { line_up(name, ["{name}-{number}"]) }
   _ = release_wave()
+  _ = accept_for("{name}-0")
   Customer { people: [manager(), app()] }
 }
 

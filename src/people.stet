@@ -2,13 +2,20 @@
 import error
 import json { Json }
 import server/http { Created, Reply, Request, Response, SignedIn, Staff }
+import server/jobs
+import server/saved_state { Tx }
 import server/verbs { Verbs }
 import ./state { database, Id, Person, State }
+import ./status { Refusal }
 
 pub fn add_routes(edit router: http.Router<Text>) {
   router.write("POST /people", join)
   router.read("GET /people/:id", show)
+  router.write("POST /people/:id/accept", accept)
   router.write("POST /people/:id/withdraw", withdraw)
+  router.background(
+    () => jobs.when_due(database, state => state.people.times(it => it.lapses), lapse)
+  )
   router.with(
     http.Options { max_body: 1 << 20 },
     group => group.write("POST /imports", import_people),
@@ -75,11 +82,35 @@ fn import_people(manager: Staff<Text>, request: Request, batch: Import) -> Respo
   })
 }
 
+fn accept(caller: SignedIn<Text>, request: Request, id: Id) -> Response {
+  database.write(request, caller, (state, tx) => {
+    var person = error.found(state.people.get(id))
+    person.status = person.status.after_accepting(tx.now) catch refusal { fail conflict(refusal) }
+    state.people.put(id, person)
+    http.json_of(200, view(state, id))
+  })
+}
+
 fn withdraw(caller: SignedIn<Text>, request: Request, id: Id) -> Response {
   database.write(request, caller, (state, _) => {
     var person = error.found(state.people.get(id))
-    person.status = :withdrawn
+    person.status = person.status.after_withdrawing() catch refusal { fail conflict(refusal) }
     state.people.put(id, person)
     http.json_of(200, view(state, id))
+  })
+}
+
+fn conflict(refusal: Refusal) -> error.Error {
+  match refusal {
+    :not_invited => error.conflict("this person has no invitation", code: "not_invited")
+    :lapsed => error.conflict("the invitation has lapsed", code: "lapsed")
+    :is_member => error.conflict("this person is already a member", code: "is_member")
+  }
+}
+
+// A lapsed invitation no longer counts in the forecast, which frees its room for the next wave.
+fn lapse(edit state: State, edit _tx: Tx, id: Str) {
+  _ = state.people.update(id, person => {
+    if person.status is :invited(_) { person.status = :lapsed }
   })
 }

@@ -58,3 +58,7 @@ pub fn invited_so_far() -> List<Text> {
   feed = app().get("/invitations?limit=1000")
   List.filled_by(feed.int_at("invitations.size"), at => feed.text_at("invitations.{at}.person"))
 }
+
+pub fn accept_for(id: Str) -> Reply { app().post("/people/{id}/accept", "") }
+
+pub fn status_of(id: Str) -> Text { app().get("/people/{id}").text_at("status") }

@@ -3,6 +3,7 @@ import error
 import json { Json }
 import server/saved_state { Tx }
 import server/store
+import ./status { Status }
 
 const id_bytes = ascii_set_where(c => c is 'a'..='z' | 'A'..='Z' | '0'..='9' | '-' | '_')
 
@@ -26,33 +27,26 @@ pub type Reach = List<Id>
 // A courier's hours in a week may be split in any way among their neighborhoods.
 pub data Courier { hours: Hours, orders_per_hour: OrdersPerHour, neighborhoods: Reach }
 
-pub type Status = waiting | invited(expires_at: Moment) | withdrawn
-
-pub fn Status.word(self) -> Text {
-  match self {
-    :waiting => "waiting"
-    :invited(_) => "invited"
-    :withdrawn => "withdrawn"
-  }
-}
-
-// Someone who has left may join again, at the back of a line.
-pub fn Status.has_left(self) -> Bool { self is :withdrawn }
-
 // Tickets are handed out in the order that people join, so they are the waiting order.
 pub data Person { neighborhood: Text, ticket: Int, status: Status = :waiting }
 
 pub data PersonIndexes {
   line: store.Index<(Text, Int)>,  // those who are waiting, by neighborhood and ticket
   invited: store.Index<Text>,      // by neighborhood
+  members: store.Index<Text>,      // by neighborhood
+  lapses: store.Due,
 }
 
 pub PersonIndexes is store.Indexes<Text, Person> {
   fn add_keys(edit self, _id: Text, person: Person) {
     match person.status {
       :waiting => @line.add((person.neighborhood, person.ticket))
-      :invited(_) => @invited.add(person.neighborhood)
-      :withdrawn => {}
+      :invited(expires_at) => {
+        @invited.add(person.neighborhood)
+        @lapses.add(expires_at)
+      }
+      :member => @members.add(person.neighborhood)
+      :lapsed | :withdrawn => {}
     }
   }
 }
@@ -107,12 +101,13 @@ pub fn State.first_in_line(self, neighborhood: Str) -> (Text, Person)? {
   @people.all_by(it => it.line).under(neighborhood).limit(1).to_list().first()
 }
 
-pub data Headcount { waiting: Size, invited: Size, members: Size = 0 }
+pub data Headcount { waiting: Size, invited: Size, members: Size }
 
 pub fn State.headcount(self, neighborhood: Str) -> Headcount {
   Headcount {
     waiting: @people.all_by(it => it.line).under(neighborhood).count(),
     invited: @people.count_by(it => it.invited, neighborhood),
+    members: @people.count_by(it => it.members, neighborhood),
   }
 }
 

@@ -1,8 +1,8 @@
 import tasks
-import server/scenarios
+import server/scenarios { kill, start, wait }
 import ./scenes {
-  add_courier, add_neighborhood, app, invited_so_far, line_up, manager, release_wave, set_policy,
-  with_server,
+  accept_for, add_courier, add_neighborhood, app, invited_so_far, line_up, manager, release_wave,
+  set_policy, status_of, with_server,
 }
 
 test "a wave invites in waiting order, and unanswered invitations keep their room" with scenarios {
@@ -80,5 +80,55 @@ test "whatever fails, a wave is saved whole or not at all" with scenarios {
     expect saved == ["a", "b"] or (saved.is_empty() and reply.end is not :status(200))
     _ = release_wave()
     expect invited_so_far() == ["a", "b"]
+  })
+}
+
+test "a lapsed invitation's room goes to the next in line, and a member's doesn't" with scenarios {
+  with_server(() => {
+    make_room_for_two()
+    _ = release_wave()
+    wait(71h)
+    expect accept_for("c").text_at("error") == "not_invited"
+    expect accept_for("a").text_at("status") == "member"
+    expect release_wave() == 0
+
+    kill()
+    wait(2h)
+    start([])
+    expect accept_for("b").text_at("error") == "lapsed"
+    wait(1m)
+    expect status_of("a") == "member" and status_of("b") == "lapsed"
+    line_up("docks", ["b"])
+    expect release_wave() == 1
+    expect invited_so_far() == ["a", "b", "c"]
+    expect app().get("/people/b").int_at("position") == 2
+  })
+}
+
+test "a declined invitation frees its room at once" with scenarios {
+  with_server(() => {
+    make_room_for_two()
+    _ = release_wave()
+    expect app().post("/people/a/withdraw", "").status() == 200
+    expect release_wave() == 1
+    expect accept_for("a").text_at("error") == "not_invited"
+  })
+}
+
+test "losing a courier pauses invitations until the members are covered again" with scenarios {
+  with_server(() => {
+    make_room_for_two()
+    _ = release_wave()
+    _ = accept_for("a")
+    expect manager().delete("/couriers/cy").status() == 204
+    expect accept_for("b").status() == 200  // An invitation that was sent is still good.
+    expect app().post("/people/a/withdraw", "").text_at("error") == "is_member"
+    expect release_wave() == 0
+    expect status_of("a") == "member" and status_of("b") == "member"
+
+    add_courier("di", 2, ["docks"])
+    expect release_wave() == 0
+    add_courier("ed", 1, ["docks"])
+    expect release_wave() == 1
   })
 }

@@ -1,0 +1,47 @@
+// Where a person stands, and how that changes when they answer an invitation or leave.
+
+pub type Status = waiting | invited(expires_at: Moment) | member | lapsed | withdrawn
+
+pub fn Status.word(self) -> Text {
+  match self {
+    :waiting => "waiting"
+    :invited(_) => "invited"
+    :member => "member"
+    :lapsed => "lapsed"
+    :withdrawn => "withdrawn"
+  }
+}
+
+// Someone who has left may join again, at the back of a line.
+pub fn Status.has_left(self) -> Bool { self is :lapsed | :withdrawn }
+
+pub type Refusal = not_invited | lapsed | is_member
+
+// Accepting twice does no harm.
+pub fn Status.after_accepting(self, now: Moment) -> Status {
+  claim succeeds == (self is :member or (self is :invited(deadline) and now < deadline))
+  claim if succeeds { result is :member }
+
+  match self {
+    :invited(expires_at) if now < expires_at => :member
+    :member => :member
+    // The job that marks an invitation as lapsed may run late.
+    :invited(_) | :lapsed => fail Refusal.lapsed
+    :waiting | :withdrawn => fail Refusal.not_invited
+  }
+}
+
+// Gives up a place in line, or declines an invitation.
+pub fn Status.after_withdrawing(self) -> Status {
+  match self {
+    :waiting | :invited(_) => :withdrawn
+    :lapsed | :withdrawn => self
+    :member => fail Refusal.is_member
+  }
+}
+
+test "an invitation can be accepted until just before its deadline" {
+  deadline = Moment.epoch() + 72h
+  expect Status.invited(deadline).after_accepting(deadline - 1ms) == :member
+  expect Status.invited(deadline).after_accepting(deadline) fails :lapsed
+}
