@@ -20,3 +20,5 @@
 - Neighborhoods that share couriers take turns, one invitation each. The first turn of a wave goes to the one whose first person has waited longest.
 - An invitation that was sent stays good when couriers leave, and keeps its deadline when the policy changes.
 - Accepting or withdrawing a second time changes nothing, and isn't an error.
+- A referred person keeps their ordinary place too, and is invited by whichever comes first. A referral's turn that nobody can use goes to the front of the line, and isn't saved up.
+- The first member to refer someone is the one on record. A referral is lost when its person leaves the line and joins again.

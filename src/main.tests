@@ -3,7 +3,8 @@ import server/access_test { Customer }
 import server/request_search
 import server/scenarios
 import ./scenes {
-  accept_for, add_courier, add_neighborhood, app, line_up, manager, release_wave, with_server,
+  accept_for, add_courier, add_neighborhood, app, line_up, manager, refer, release_wave,
+  with_server,
 }
 
 fn set_up(name: Str) -> Customer {
@@ -12,6 +13,7 @@ fn set_up(name: Str) -> Customer {
   for number in 0..6 { line_up(name, ["{name}-{number}"]) }
   _ = release_wave()
   _ = accept_for("{name}-0")
+  _ = refer("{name}-5", by: "{name}-0")
   Customer { people: [manager(), app()] }
 }
 

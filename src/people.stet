@@ -11,6 +11,7 @@ import ./status { Refusal }
 pub fn add_routes(edit router: http.Router<Text>) {
   router.write("POST /people", join)
   router.read("GET /people/:id", show)
+  router.write("POST /people/:id/referral", refer)
   router.write("POST /people/:id/accept", accept)
   router.write("POST /people/:id/withdraw", withdraw)
   router.background(
@@ -28,6 +29,7 @@ data PersonView is Json {
   status: Text,
   position: Int?,  // in their neighborhood's line, from 1
   expires_at: Moment?,
+  referred_by: Text?,
 }
 
 fn view(state: State, id: Str) -> PersonView {
@@ -38,6 +40,7 @@ fn view(state: State, id: Str) -> PersonView {
     status: person.status.word(),
     position: if person.status is :waiting { state.count_ahead_of(person) + 1 } else { none },
     expires_at: if person.status is :invited(deadline) { deadline } else { none },
+    referred_by: person.referred_by,
   }
 }
 
@@ -79,6 +82,25 @@ fn import_people(manager: Staff<Text>, request: Request, batch: Import) -> Respo
     }
 
     Created(Imported { joined: batch.people.size }).respond()
+  })
+}
+
+data Referral is Json { by: Id }
+
+fn refer(caller: SignedIn<Text>, request: Request, id: Id, referral: Referral) -> Response {
+  database.write(request, caller, (state, _) => {
+    var person = error.found(state.people.get(id))
+    if state.people.get(referral.by)?.status is not some(:member) {
+      fail error.conflict("only a member can refer someone", code: "not_a_member")
+    }
+
+    if person.status is not :waiting {
+      fail error.conflict("this person isn't waiting", code: "not_waiting")
+    }
+
+    if person.referred_by is none { person.referred_by = referral.by }
+    state.people.put(id, person)
+    http.json_of(200, view(state, id))
   })
 }
 

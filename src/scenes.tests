@@ -62,3 +62,7 @@ pub fn invited_so_far() -> List<Text> {
 pub fn accept_for(id: Str) -> Reply { app().post("/people/{id}/accept", "") }
 
 pub fn status_of(id: Str) -> Text { app().get("/people/{id}").text_at("status") }
+
+pub fn refer(id: Str, by: Str) -> Reply {
+  app().post("/people/{id}/referral", json.object().put("by", by).finish())
+}

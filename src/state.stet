@@ -28,19 +28,29 @@ pub type Reach = List<Id>
 pub data Courier { hours: Hours, orders_per_hour: OrdersPerHour, neighborhoods: Reach }
 
 // Tickets are handed out in the order that people join, so they are the waiting order.
-pub data Person { neighborhood: Text, ticket: Int, status: Status = :waiting }
+pub data Person {
+  neighborhood: Text,
+  ticket: Int,
+  status: Status = :waiting,
+  referred_by: Text? = none,
+}
 
 pub data PersonIndexes {
-  line: store.Index<(Text, Int)>,  // those who are waiting, by neighborhood and ticket
-  invited: store.Index<Text>,      // by neighborhood
-  members: store.Index<Text>,      // by neighborhood
+  line: store.Index<(Text, Int)>,      // those who are waiting, by neighborhood and ticket
+  referred: store.Index<(Text, Int)>,  // those of them who were referred
+  invited: store.Index<Text>,          // by neighborhood
+  members: store.Index<Text>,          // by neighborhood
   lapses: store.Due,
 }
 
 pub PersonIndexes is store.Indexes<Text, Person> {
   fn add_keys(edit self, _id: Text, person: Person) {
     match person.status {
-      :waiting => @line.add((person.neighborhood, person.ticket))
+      :waiting => {
+        place = (person.neighborhood, person.ticket)
+        @line.add(place)
+        if person.referred_by is not none { @referred.add(place) }
+      }
       :invited(expires_at) => {
         @invited.add(person.neighborhood)
         @lapses.add(expires_at)
@@ -54,12 +64,22 @@ pub PersonIndexes is store.Indexes<Text, Person> {
 // A record that an invitation was sent. What became of it is in the person's status.
 pub data Invitation { person: Text, neighborhood: Text, sent_at: Moment, expires_at: Moment }
 
+pub data InvitationIndexes { neighborhood: store.Index<Text> }
+
+pub InvitationIndexes is store.Indexes<Text, Invitation> {
+  fn add_keys(edit self, _id: Text, invitation: Invitation) {
+    @neighborhood.add(invitation.neighborhood)
+  }
+}
+
+pub type ReferralPercent = Int where 0 <= it <= 100
 pub type AcceptancePercent = Int where 1 <= it <= 100
 pub type InvitationHours = Int where 1 <= it <= 8_760
 pub type WaveSize = Int where 1 <= it <= 5_000  // Other writers wait while a wave is saved.
 
 pub data Policy {
   acceptance_percent: AcceptancePercent = 100,  // how much of a member an invitation counts for
+  referral_percent: ReferralPercent = 20,
   invitation_hours: InvitationHours = 72,
   max_wave_size: WaveSize = 5_000,
 }
@@ -74,7 +94,7 @@ pub type State {
   pub neighborhoods: store.Table<Text, Neighborhood> = store.Table(),
   pub couriers: store.Table<Text, Courier> = store.Table(),
   pub people: store.Table<Text, Person, store.InMemory, PersonIndexes> = store.Table(),
-  pub invitations: store.Table<Text, Invitation> = store.Table(),
+  pub invitations: store.Table<Text, Invitation, store.InMemory, InvitationIndexes> = store.Table(),
   pub policy: Policy = Policy {},
   pub last_ticket: Int = 0,
 }
@@ -99,6 +119,14 @@ pub fn State.count_ahead_of(self, person: Person) -> Int {
 
 pub fn State.first_in_line(self, neighborhood: Str) -> (Text, Person)? {
   @people.all_by(it => it.line).under(neighborhood).limit(1).to_list().first()
+}
+
+pub fn State.first_referred(self, neighborhood: Str) -> (Text, Person)? {
+  @people.all_by(it => it.referred).under(neighborhood).limit(1).to_list().first()
+}
+
+pub fn State.invitations_sent(self, neighborhood: Str) -> Size {
+  @invitations.count_by(it => it.neighborhood, neighborhood)
 }
 
 pub data Headcount { waiting: Size, invited: Size, members: Size }

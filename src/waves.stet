@@ -4,6 +4,7 @@ import server/http { Request, Response, SignedIn, Staff }
 import server/saved_state { Tx }
 import server/verbs { Verbs }
 import ./forecast { Forecast }
+import ./line
 import ./state { database, Invitation, State }
 
 pub fn add_routes(edit router: http.Router<Text>) {
@@ -31,7 +32,10 @@ fn release(edit state: State, edit tx: Tx) -> Wave {
 }
 
 fn invite_next(edit state: State, edit tx: Tx, neighborhood: Str) {
-  (id, _) = state.first_in_line(neighborhood) else panic("a plan only invites those who wait")
+  for_referral =
+    line.is_referral_turn(state.invitations_sent(neighborhood), state.policy.referral_percent)
+  (id, _) = line.next_to_invite(state, neighborhood, for_referral)
+    else panic("a plan only invites those who wait")
   expires_at = tx.now + 1h * state.policy.invitation_hours
   _ = state.people.update(id, person => { person.status = :invited(expires_at) })
   state.invitations.insert(tx.new_id(), Invitation {

@@ -1,0 +1,56 @@
+import json
+import server/scenarios
+import ./scenes {
+  accept_for, add_courier, add_neighborhood, app, invited_so_far, line_up, refer, release_wave,
+  set_policy, with_server,
+}
+
+test "referrals' turns are spread evenly" {
+  expect List.filled_by(10, sent => sent).filter(sent => is_referral_turn(sent, 30)) == [3, 6, 9]
+}
+
+// Mo gets the neighborhood's first invitation.
+fn admit_mo() {
+  add_neighborhood("docks")
+  add_courier("cy", 20, ["docks"])
+  line_up("docks", ["mo"])
+  _ = release_wave()
+  _ = accept_for("mo")
+}
+
+test "referrals get their share and no more, whatever the size of the waves" with scenarios {
+  size = each(1, 3, 8)
+  with_server(() => {
+    admit_mo()
+    set_policy(json.object().put("referral_percent", 25).put("max_wave_size", size).finish())
+    line_up("docks", ["a", "b", "c", "d", "e", "f", "g", "h", "i"])
+    for id in ["i", "h", "g", "b"] { expect refer(id, by: "mo").text_at("referred_by") == "mo" }
+    while release_wave() > 0 {}
+
+    // Every fourth invitation is a referral's. B's own turn comes sooner than that.
+    expect invited_so_far() == ["mo", "a", "b", "g", "c", "d", "e", "h", "f", "i"]
+  })
+}
+
+test "referrals' unused turns go to the line, and aren't saved up" with scenarios {
+  with_server(() => {
+    admit_mo()
+    set_policy(`{"referral_percent":50}`)
+    line_up("docks", ["a", "b", "c"])
+    expect release_wave() == 3
+    line_up("docks", ["d", "e", "f", "g"])
+    for id in ["f", "g"] { _ = refer(id, by: "mo") }
+    _ = release_wave()
+    expect invited_so_far() == ["mo", "a", "b", "c", "d", "f", "e", "g"]
+  })
+}
+
+test "only a member refers, and only someone who is waiting" with scenarios {
+  with_server(() => {
+    admit_mo()
+    line_up("docks", ["a", "b"])
+    for by in ["a", "b", "nobody"] { expect refer("a", by).text_at("error") == "not_a_member" }
+    expect refer("mo", by: "mo").text_at("error") == "not_waiting"
+    expect refer("nobody", by: "mo").status() == 404
+  })
+}
