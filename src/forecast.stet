@@ -27,6 +27,11 @@ pub fn Forecast.of(state: State) -> Forecast {
   Forecast { neighborhoods, couriers: state.couriers.all().keys(), plan }
 }
 
+// The ids of the neighborhoods that are short of couriers.
+pub fn Forecast.paused(self) -> Set<Text> {
+  Set.of(@plan.paused().map(at => copy @neighborhoods[at]))
+}
+
 // If nobody is waiting, this is the ticket that the next person to join would get.
 fn first_ticket(state: State, neighborhood: Str) -> Int {
   (_, person) = state.first_in_line(neighborhood) else return state.last_ticket + 1

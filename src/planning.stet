@@ -78,3 +78,14 @@ fn Plan.invite_one(edit self, at: Size) -> Bool {
   @invited[at] += 1
   true
 }
+
+// The neighborhoods that are short of couriers. Where several compete for the same ones, it's an
+// accident of the matching whose orders were left over, so this has them all.
+pub fn Plan.paused(self) -> Set<Size> {
+  var paused = Set<Size>()
+  for at, orders in @unmatched {
+    if orders > 0 and not paused.has(at) { paused.extend(@matching.rivals(at)) }
+  }
+
+  paused
+}

@@ -79,3 +79,14 @@ test "a wave adds nothing to the shortfall, and one more invitation would" (city
     expect more[place] > waiting or city.shortfall(more) > before
   }
 }
+
+test "a neighborhood is paused if one order fewer there would lessen the shortfall" (
+  city: SmallCity,
+) {
+  paused = city.plan().paused()
+  for place, (expected, _, _) in city.demands {
+    var relieved = copy city
+    relieved.demands[place].0 = max(expected - 1, 0)
+    expect paused.has(place) == (relieved.shortfall([0, 0, 0, 0]) < city.shortfall([0, 0, 0, 0]))
+  }
+}

@@ -1,8 +1,9 @@
-// The stored data.
+// The stored data, and the rules that every change to it has to pass.
 import error
 import json { Json }
 import server/saved_state { Tx }
 import server/store
+import ./promises
 import ./status { Status }
 
 const id_bytes = ascii_set_where(c => c is 'a'..='z' | 'A'..='Z' | '0'..='9' | '-' | '_')
@@ -142,9 +143,28 @@ pub fn State.headcount(self, neighborhood: Str) -> Headcount {
 pub State is saved_state.Stored {
   // This runs after every change, whichever route or job made it. If a rule is broken, nothing is
   // saved.
-  fn rules(_before: State, after: State, edit tx: Tx) {
+  fn rules(before: State, after: State, edit tx: Tx) {
     // A new table won't compile until it's listed here.
     State { neighborhoods, couriers, people, invitations: _, policy: _, last_ticket: _ } = after
+
+    members_stay = tx.keeps_rule("a member stays a member", promises.members_stay(before, after))
+    proved require members_stay
+
+    accepted_in_time = tx.keeps_rule(
+      "a new member had an invitation that was in time",
+      promises.new_members_accepted_in_time(before, after, tx.now),
+    )
+    proved require accepted_in_time
+
+    tx.guard_rule(
+      "an unanswered invitation lasts until its deadline",
+      promises.invitations_last(before, after, tx.now),
+    )
+    tx.guard_rule(
+      "only referrals jump the line",
+      promises.only_referrals_jump_the_line(before, after),
+    )
+    tx.guard_rule("the couriers can cope with a wave", promises.couriers_can_cope(before, after))
 
     tx.guard_rule(
       "the people are within their quota",
