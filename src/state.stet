@@ -83,6 +83,7 @@ pub data Policy {
   referral_percent: ReferralPercent = 20,
   invitation_hours: InvitationHours = 72,
   max_wave_size: WaveSize = 5_000,
+  automatic_waves: Bool = false,  // off until managers have set the city up
 }
 
 pub Policy is Json
@@ -141,6 +142,8 @@ pub fn State.headcount(self, neighborhood: Str) -> Headcount {
 }
 
 pub State is saved_state.Stored {
+  keeps_jobs = true
+
   // This runs after every change, whichever route or job made it. If a rule is broken, nothing is
   // saved.
   fn rules(before: State, after: State, edit tx: Tx) {

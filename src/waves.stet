@@ -1,6 +1,7 @@
 // Releases waves of invitations, and lists them for the app to pass on.
 import json { Json }
 import server/http { Request, Response, SignedIn, Staff }
+import server/jobs
 import server/saved_state { Tx }
 import server/verbs { Verbs }
 import ./forecast { Forecast }
@@ -10,12 +11,21 @@ import ./state { database, Invitation, State }
 pub fn add_routes(edit router: http.Router<Text>) {
   router.write("POST /waves", release_now)
   router.read("GET /invitations", list_invitations)
+  router.background(() => jobs.every(database, "automatic wave", 10m, release_if_automatic))
 }
 
 data Wave is Json { invited: Int, neighborhoods: Map<Text, Int> }
 
 fn release_now(manager: Staff<Text>, request: Request) -> Response {
   database.write(request, manager, (state, tx) => http.json_of(200, release(edit state, edit tx)))
+}
+
+fn release_if_automatic(edit state: State, edit tx: Tx) {
+  if not state.policy.automatic_waves { return }
+  wave = release(edit state, edit tx)
+  if wave.invited > 0 {
+    tx.log_after_commit("an automatic wave invited {wave.invited}")
+  }
 }
 
 // A wave is planned and saved in one change, so that no courier can leave in between.

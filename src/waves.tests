@@ -132,3 +132,22 @@ test "losing a courier pauses invitations until the members are covered again" w
     expect release_wave() == 1
   })
 }
+
+test "while waves are automatic, room is used and recycled without a manager" with scenarios {
+  with_server(() => {
+    make_room_for_two()
+    wait(30m)
+    expect invited_so_far().is_empty()
+
+    set_policy(`{"automatic_waves":true,"invitation_hours":1}`)
+    wait(11m)
+    expect invited_so_far() == ["a", "b"]
+    _ = accept_for("a")
+    wait(75m)
+    expect invited_so_far() == ["a", "b", "c"]
+
+    set_policy(`{"automatic_waves":false}`)
+    wait(2h)
+    expect status_of("c") == "lapsed" and status_of("d") == "waiting"
+  })
+}
