@@ -12,6 +12,7 @@ import ./couriers
 import ./neighborhoods
 import ./people
 import ./policy
+import ./reports
 import ./state { database }
 import ./waves
 
@@ -21,6 +22,7 @@ fn add_routes(edit router: http.Router<Text>) {
   people.add_routes(edit router)
   policy.add_routes(edit router)
   waves.add_routes(edit router)
+  reports.add_routes(edit router)
   router.health("/healthz", () => true)
 }
 
