@@ -9,6 +9,7 @@ import server/http
 import server/saved_state
 import ./access
 import ./couriers
+import ./hiring
 import ./neighborhoods
 import ./people
 import ./policy
@@ -23,6 +24,7 @@ fn add_routes(edit router: http.Router<Text>) {
   policy.add_routes(edit router)
   waves.add_routes(edit router)
   reports.add_routes(edit router)
+  hiring.add_routes(edit router)
   router.health("/healthz", () => true)
 }
 

@@ -46,6 +46,12 @@ pub fn Plan.new(demands: [Demand], couriers: [Supply]) -> Plan {
   plan
 }
 
+// The new courier's time goes to any unmatched orders first.
+pub fn Plan.add_courier(edit self, take supply: Supply) {
+  @matching.add_courier(supply)
+  @match_expected()
+}
+
 fn Plan.match_expected(edit self) {
   claim @matching.couriers == old @matching.couriers
 

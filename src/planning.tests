@@ -90,3 +90,17 @@ test "a neighborhood is paused if one order fewer there would lessen the shortfa
     expect paused.has(place) == (relieved.shortfall([0, 0, 0, 0]) < city.shortfall([0, 0, 0, 0]))
   }
 }
+
+test "a courier who's added later does as much as one who was there" (
+  city: SmallCity,
+  orders: Few,
+  place: Place,
+) {
+  var staffed = copy city
+  staffed.couriers.push((orders, place, place))
+  var early = staffed.plan(), late = city.plan()
+  late.add_courier(courier(orders, [place]))
+  early.invite(1000)
+  late.invite(1000)
+  expect late.invited == early.invited and late.unmatched.sum() == early.unmatched.sum()
+}

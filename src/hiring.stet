@@ -1,0 +1,48 @@
+// Tells managers where another courier would admit the most people.
+import json { Json }
+import server/http { Request, Staff }
+import server/verbs { Verbs }
+import ./forecast { Forecast, Orders }
+import ./matching { Supply }
+import ./state { database, Hours, OrdersPerHour, State }
+
+pub fn add_routes(edit router: http.Router<Text>) { router.read("GET /hiring", advise) }
+
+data Recruit is http.Query { hours: Hours = 20, orders_per_hour: OrdersPerHour = 2 }
+
+// What a recruit who worked in just this neighborhood would do for the whole city.
+data Placement {
+  neighborhood: Text,
+  admits: Int,  // people, beyond those that today's couriers have room for
+  covers_unmatched_orders: Orders,
+  waiting: Int,  // people in this neighborhood
+}
+
+data Advice is Json { placements: List<Placement> }
+
+fn advise(_: Staff<Text>, request: Request, recruit: Recruit) -> Advice {
+  database.read(request, state => Advice { placements: rank_placements(state, recruit) })
+}
+
+fn rank_placements(state: State, recruit: Recruit) -> List<Placement> {
+  everyone = state.people.size()
+  orders = forecast.capacity(recruit.hours, recruit.orders_per_hour)
+  var city = Forecast.of(state), placements = List<Placement>()
+  city.plan.invite(everyone)
+
+  for at, neighborhood in city.neighborhoods {
+    var trial = copy city.plan
+    trial.add_courier(Supply { orders, neighborhoods: [at] })
+    trial.invite(everyone)
+    placements.push(Placement {
+      neighborhood,
+      admits: trial.invited.sum() - city.plan.invited.sum(),
+      covers_unmatched_orders: Orders.units(city.plan.unmatched.sum() - trial.unmatched.sum()),
+      waiting: city.plan.demands[at].waiting,
+    })
+  }
+
+  placements.sorted_by(
+    it => (-it.admits, -it.covers_unmatched_orders, -it.waiting, it.neighborhood[..])
+  )
+}
