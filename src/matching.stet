@@ -2,6 +2,7 @@
 // A wave asks for room one invitation at a time, so the flow is extended, and never solved afresh.
 //
 // Neighborhoods and couriers are numbered from 0, and orders may be in any unit.
+import ./paths { AugmentingPath, Handover, PathFinder }
 
 // How many orders one courier can carry in all, and where.
 pub data Supply { orders: Size, neighborhoods: List<Size> }
@@ -12,9 +13,12 @@ pub data Link { courier: Size, neighborhood: Size, orders: Size = 0 }
 pub type Matching {
   pub readonly couriers: List<Supply> = [],
   pub readonly links: List<Link> = [],
-  spare: List<Size> = [],                // by courier
-  courier_links: List<List<Size>> = [],  // positions in `links`
-  neighborhood_links: List<List<Size>>,
+  spare: List<Size> = [],  // by courier
+  finder: PathFinder,
+
+  // By neighborhood, the most room that it can still have. Room only shrinks until a courier is
+  // added, so one search that fails saves all of that neighborhood's rivals from making another.
+  most_room: List<Size>,
 }
   // A courier only carries orders where they offered to go.
   claim every link in @links {
@@ -44,7 +48,7 @@ pub spec fn gained(before: [Link], after: [Link], neighborhood: Int, orders: Int
 }
 
 pub fn Matching.new(neighborhood_count: Size) -> Matching {
-  Matching { neighborhood_links: List.filled(neighborhood_count, List<Size>()) }
+  Matching { finder: PathFinder(neighborhood_count), most_room: List.filled(neighborhood_count, 0) }
 }
 
 pub fn Matching.add_courier(edit self, take supply: Supply) {
@@ -52,16 +56,11 @@ pub fn Matching.add_courier(edit self, take supply: Supply) {
   claim every other: Int { carried(@links, other) == carried(old @links, other) }
 
   courier = @couriers.size
-  var own_links = List<Size>()
-  for neighborhood in supply.neighborhoods {
-    own_links.push(@links.size)
-    @neighborhood_links[neighborhood].push(@links.size)
-    @links.push(Link { courier, neighborhood })
-  }
-
-  @courier_links.push(own_links)
+  @finder.add_courier(@links.size, supply.neighborhoods)
+  for neighborhood in supply.neighborhoods { @links.push(Link { courier, neighborhood }) }
   @spare.push(supply.orders)
   @couriers.push(supply)
+  for edit room in @most_room { room = Size.largest() }
 }
 
 // Finds couriers for as many as possible of `wanted` more orders, and returns how many that is.
@@ -70,13 +69,10 @@ pub fn Matching.carry_up_to(edit self, neighborhood: Size, wanted: Size) -> Size
   claim result <= wanted and gained(old @links, @links, neighborhood, result)
   claim @couriers == old @couriers
 
-  var left: Size = wanted
-  while left > 0 {
-    :found(path) = @search(neighborhood) else break
-    left -= @augment(neighborhood, path, min(left, @room_along(path)))
-  }
-
-  wanted - left
+  if @most_room[neighborhood] == 0 { return 0 }
+  found = @fill(neighborhood, wanted)
+  if found < wanted { @limit_rivals(neighborhood, 0) }
+  found
 }
 
 // Finds couriers for all of these further orders, or else for none of them.
@@ -84,18 +80,35 @@ pub fn Matching.carry_all(edit self, neighborhood: Size, orders: Size) -> Bool {
   claim gained(old @links, @links, neighborhood, if result { orders } else { 0 })
   claim @couriers == old @couriers
 
-  found = @carry_up_to(neighborhood, orders)
-  if found < orders { @release(neighborhood, found) }
-  found == orders
+  if @most_room[neighborhood] < orders { return false }
+  found = @fill(neighborhood, orders)
+  if found == orders { return true }
+
+  // They have no room now, so they'll only have what's released.
+  @limit_rivals(neighborhood, found)
+  @release(neighborhood, found)
+  false
 }
 
-// If a neighborhood has no room left, returns all those that use up the couriers who could help
-// it, directly or by relieving one another. That includes itself. Otherwise the list is empty.
+// The neighborhoods that compete with this one for couriers, including itself.
 pub fn Matching.rivals(self, neighborhood: Size) -> List<Size> {
-  match @search(neighborhood) {
-    :found(_) => []
-    :blocked(reached) => reached
+  @finder.rivals(@links, neighborhood)
+}
+
+fn Matching.limit_rivals(edit self, neighborhood: Size, room: Size) {
+  for rival in @rivals(neighborhood) { @most_room[rival] = min(@most_room[rival], room) }
+}
+
+fn Matching.fill(edit self, neighborhood: Size, wanted: Size) -> Size {
+  claim result <= wanted and gained(old @links, @links, neighborhood, result)
+  claim @couriers == old @couriers
+
+  var left: Size = wanted
+  while left > 0 and @finder.find(@links, @spare, neighborhood) is some(path) {
+    left -= @augment(neighborhood, path, min(left, @room_along(path)))
   }
+
+  wanted - left
 }
 
 fn Matching.release(edit self, neighborhood: Size, orders: Size) {
@@ -114,57 +127,6 @@ fn Matching.release(edit self, neighborhood: Size, orders: Size) {
     @adjust(at, -freed)
     left -= freed
   }
-}
-
-// One courier passes some of a neighborhood's orders to another. Both fields are links.
-data Handover { giver: Size, taker: Size }
-
-// The first handover's taker has time to spare. Each handover frees the next one's taker, and the
-// last frees the courier of the link `target`, who carries the new orders.
-data AugmentingPath { handovers: List<Handover>, target: Size }
-
-type Search = found(AugmentingPath) | blocked(List<Size>)
-
-// A breadth-first search for a courier with time to spare.
-fn Matching.search(self, start: Size) -> Search {
-  var reached: List<Size> = [start], next = 0
-  var arrivals: List<Arrival?> = List.filled(@neighborhood_links.size, none)
-  var is_tried = List.filled(@couriers.size, false)
-  while next < reached.size {
-    candidates = @neighborhood_links[reached[next]]
-    next += 1
-    if candidates.first_where(link => @spare_of(link) > 0) is some(free) {
-      return :found(@trace_back(free, arrivals))
-    }
-
-    for wanted in candidates {
-      courier = @links[wanted].courier
-      if replace(edit is_tried[courier], true) { continue }
-      for busy in @courier_links[courier] {
-        Link { neighborhood, orders, .. } = @links[busy]
-        if orders > 0 and neighborhood != start and arrivals[neighborhood] is none {
-          arrivals[neighborhood] = Arrival { busy, wanted }
-          reached.push(neighborhood)
-        }
-      }
-    }
-  }
-
-  :blocked(reached)
-}
-
-// How a search came to a neighborhood: a courier who is `busy` there is `wanted` in an earlier one.
-// Both fields are that courier's links.
-data Arrival { busy: Size, wanted: Size }
-
-fn Matching.trace_back(self, free: Size, arrivals: [Arrival?]) -> AugmentingPath {
-  var handovers = List<Handover>(), taker: Size = free
-  while arrivals[@links[taker].neighborhood] is some(arrival) {
-    handovers.push(Handover { giver: arrival.busy, taker })
-    taker = arrival.wanted
-  }
-
-  AugmentingPath { handovers, target: taker }
 }
 
 fn Matching.room_along(self, path: AugmentingPath) -> Size {

@@ -1,3 +1,6 @@
+import graph
+import random
+
 fn matching_of(neighborhood_count: Size, couriers: [Supply]) -> Matching {
   var matching = Matching(neighborhood_count)
   for supply in couriers { matching.add_courier(supply) }
@@ -11,9 +14,9 @@ test "couriers relieve one another along a chain" {
     Supply { orders: 3, neighborhoods: [2] },
   ])
 
+  expect matching.rivals(0) == [0]
   expect matching.carry_up_to(1, 5) == 5
   expect matching.carry_up_to(2, 5) == 5
-  expect matching.rivals(0).is_empty()
   expect matching.carry_up_to(0, 9) == 3
   expect matching.rivals(0) == [0, 1, 2]
 }
@@ -79,4 +82,30 @@ test "the flow is always as large as the smallest cut" (steps: List<Step>) {
       }
     }
   }
+}
+
+test "along a long road, the flow is as large as the library's" (seed: u8) {
+  (stops, courier_count) = (30, 60)
+  (source, sink) = (stops + courier_count, stops + courier_count + 1)
+  var rng = random.new(seed), matching = Matching(stops)
+  var edges = List<(Int, Int)>(), capacities = List<u32>()
+  for node in stops..source {
+    first = rng.below(stops - 2)
+    supply = Supply { orders: rng.below(50), neighborhoods: [first, first + 1, first + 2] }
+    matching.add_courier(supply)
+    edges.push((node, sink))
+    for stop in supply.neighborhoods { edges.push((stop, node)) }
+    capacities.grow_to(edges.size, u32(supply.orders))
+  }
+
+  var total = 0
+  for _ in 0..150 {
+    (stop, orders) = (rng.below(stops), rng.below(20))
+    total += matching.carry_up_to(stop, orders)
+    edges.push((source, stop))
+    capacities.push(u32(orders))
+  }
+
+  network = graph.Network.from_edges(sink + 1, edges) else panic("every edge joins two nodes")
+  expect total == network.max_flow(source, sink, capacities).total
 }

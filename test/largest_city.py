@@ -1,0 +1,115 @@
+#!/usr/bin/env python3
+"""Runs the built server on the largest city that its quotas allow, and kills it once."""
+import json
+import os
+import random
+import subprocess
+import time
+import urllib.error
+import urllib.request
+
+TOKEN = "the-token-of-a-manager"
+NEIGHBORHOODS = [f"n{number}" for number in range(200)]
+COURIERS = 2_000
+PEOPLE = 1_000_000
+BATCH = 2_000
+
+
+def start():
+    tokens = {"MANAGER_TOKENS": f"mia:{TOKEN}", "APP_TOKENS": "app:the-token-of-the-app"}
+    server = subprocess.Popen(
+        [os.environ["PROGRAM"]], env=os.environ | tokens, stdout=subprocess.PIPE
+    )
+    assert server.stdout.readline(), "the server didn't start"
+    return server
+
+
+def call(method, path, body=None):
+    request = urllib.request.Request(
+        os.environ["URL"] + path,
+        method=method,
+        data=None if body is None else json.dumps(body).encode(),
+        headers={"authorization": f"Bearer {TOKEN}", "content-type": "application/json"},
+    )
+    with urllib.request.urlopen(request, timeout=60) as reply:
+        return json.loads(reply.read() or "null")
+
+
+def timed(method, path):
+    began = time.monotonic()
+    reply = call(method, path)
+    print(f"{time.monotonic() - began:6.2f} s  {method} {path}", flush=True)
+    return reply
+
+
+def is_over_quota(method, path, body):
+    try:
+        call(method, path, body)
+    except urllib.error.HTTPError as refusal:
+        return refusal.code == 409
+    return False
+
+
+def fill_city():
+    rng = random.Random(1)
+    for name in NEIGHBORHOODS:
+        call("PUT", f"/neighborhoods/{name}", {"orders_per_member": rng.randint(50, 300) / 100})
+
+    # Each courier covers a stretch of one long road, so relief has to pass along long chains.
+    for number in range(COURIERS):
+        first = rng.randint(0, len(NEIGHBORHOODS) - 25)
+        reach = NEIGHBORHOODS[first : first + 25]
+        offer = {"hours": rng.randint(5, 40), "orders_per_hour": 2.25, "neighborhoods": reach}
+        call("PUT", f"/couriers/c{number}", offer)
+    assert is_over_quota("PUT", "/couriers/one-more", offer)
+
+    for first in range(0, PEOPLE, BATCH):
+        people = [
+            {"id": f"{number:064}", "neighborhood": rng.choice(NEIGHBORHOODS)}
+            for number in range(first, first + BATCH)
+        ]
+        call("POST", "/imports", {"people": people})
+    assert is_over_quota("POST", "/people", {"id": "one-more", "neighborhood": "n0"})
+
+
+def launch():
+    assert len(timed("GET", "/couriers")["couriers"]) == COURIERS
+
+    # The less that an invitation counts for, the more of them the advice has to try.
+    for percent in [1, 6, 100]:
+        call("PATCH", "/policy", {"acceptance_percent": percent})
+        advice = timed("GET", "/hiring?hours=168&orders_per_hour=10")
+        assert len(advice["placements"]) == len(NEIGHBORHOODS)
+
+    while timed("POST", "/waves")["invited"] > 0:
+        pass
+    report = timed("GET", "/capacity")
+    assert report["unmatched_orders"] == 0
+    assert 0 <= report["offered_orders"] - report["expected_orders"] < 3
+
+
+def lose_couriers():
+    for number in range(0, COURIERS, 20):
+        call("DELETE", f"/couriers/c{number}")
+    assert timed("POST", "/waves")["invited"] == 0
+    assert timed("GET", "/hiring")["placements"][0]["covers_unmatched_orders"] == 40
+
+
+server = start()
+try:
+    fill_city()
+    launch()
+    member = timed("GET", "/invitations?limit=1000")["invitations"][0]["person"]
+    call("POST", f"/people/{member}/accept")
+    lose_couriers()
+
+    saved = timed("GET", "/capacity")
+    server.kill()
+    server.wait()
+    server = start()
+    assert call("GET", "/capacity") == saved
+    assert call("GET", f"/people/{member}")["status"] == "member"
+    server.terminate()
+    assert server.wait(60) == 0
+finally:
+    server.kill()
