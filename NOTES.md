@@ -22,3 +22,4 @@
 - Accepting or withdrawing a second time changes nothing, and isn't an error.
 - A referred person keeps their ordinary place too, and is invited by whichever comes first. A referral's turn that nobody can use goes to the front of the line, and isn't saved up.
 - The first member to refer someone is the one on record. A referral is lost when its person leaves the line and joins again.
+- The list of invitations has each wave's together, one neighborhood after another.
