@@ -23,3 +23,5 @@
 - A referred person keeps their ordinary place too, and is invited by whichever comes first. A referral's turn that nobody can use goes to the front of the line, and isn't saved up.
 - The first member to refer someone is the one on record. A referral is lost when its person leaves the line and joins again.
 - The list of invitations has each wave's together, one neighborhood after another.
+- Where two places for a new courier would admit as many people, the advice prefers the one that covers more unmatched orders, and then the one with the longer line.
+- A neighborhood can't be removed. People who lapsed or withdrew stay on record, and count toward the city's million.
