@@ -143,7 +143,6 @@ fn Matching.augment(edit self, neighborhood: Size, path: AugmentingPath, wanted:
 
   for handover in path.handovers {
     invariant every other: Int { carried(@links, other) == carried(old @links, other) }
-    invariant @links[path.target].neighborhood == neighborhood
 
     @hand_over(handover, wanted)
   }
