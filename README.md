@@ -62,6 +62,8 @@ An id is 1 to 64 letters, digits, hyphens or underscores, and hours and orders a
 - The person picked for a turn has waited longest in their neighborhood. The exception is a referral's turn, when it may be the referred person who has waited longest. In any run of turns under one policy, the referrals' are less than one away from their share (src/line.stet).
 - No route or job removes or changes a member, or makes someone a member without an invitation that's still in time (src/state.stet).
 
+The search for room isn't proved. That each of its steps keeps orders in their own neighborhood is checked on every call, and the first of those proofs relies on that check.
+
 **Checked on every change,** before it's saved (src/promises.stet): a fresh matching of the stored data finds no shortfall where someone was just invited, only referred people jump the line, and no invitation lapses early.
 
 **Only tested,** against a plain model, brute force, simulated crashes and the largest city:
