@@ -77,12 +77,28 @@ data Imported is Json { joined: Int }
 // Adds part of an existing waiting list, in its order. If one person is refused, nobody is added.
 fn import_people(manager: Staff<Text>, request: Request, batch: Import) -> Response {
   database.write(request, manager, (state, _) => {
-    for at, newcomer in batch.people {
-      add_to_line(edit state, newcomer) catch e { fail error.with_field(e, "people[{at}]") }
-    }
-
+    add_all_to_line(edit state, batch.people)
     Created(Imported { joined: batch.people.size }).respond()
   })
+}
+
+fn add_all_to_line(edit state: State, newcomers: [Newcomer]) {
+  for at, newcomer in newcomers {
+    invariant state.last_ticket >= (old state).last_ticket
+    invariant every id: Text {
+      state.people.row(id) == (old state).people.row(id) or has_just_joined(old state, state, id)
+    }
+
+    add_to_line(edit state, newcomer) catch e { fail error.with_field(e, "people[{at}]") }
+  }
+}
+
+spec fn has_just_joined(before: State, after: State, id: Text) -> Bool {
+  before.people.row(id)?.status is none | some(:lapsed | :withdrawn)
+    and after.people.row(id) is some(person)
+    and person.status is :waiting
+    and person.referred_by is none
+    and before.last_ticket < person.ticket <= after.last_ticket
 }
 
 data Referral is Json { by: Id }

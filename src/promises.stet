@@ -20,6 +20,62 @@ pub fn invitations_last(before: State, after: State, now: Moment) -> Bool {
   })
 }
 
+// Someone who waits leaves the line only by being invited or by withdrawing. Their neighborhood and
+// ticket stay as they are until they've lapsed or withdrawn.
+pub fn places_are_kept(before: State, after: State) -> Bool {
+  after.people.all_changes(before.people, (_, was, changed) => {
+    earlier = was else return true
+    if earlier.status is :lapsed | :withdrawn { return true }
+    person = changed else return false
+    person.neighborhood == earlier.neighborhood
+      and person.ticket == earlier.ticket
+      and not (earlier.status is :waiting and person.status is :lapsed)
+  })
+}
+
+// This covers someone who comes back too, who mustn't bring their old ticket or referral.
+pub fn newcomers_go_to_the_back(before: State, after: State) -> Bool {
+  before.last_ticket <= after.last_ticket
+    and after.people.all_changes(before.people, (_, was, changed) => {
+      person = changed else return true
+      person.status is not :waiting
+        or was?.status is some(:waiting)
+        or (before.last_ticket < person.ticket <= after.last_ticket and person.referred_by is none)
+    })
+}
+
+// A later ticket then puts a newcomer behind everyone, and two who join in one change don't tie.
+pub spec fn tickets_give_an_order(state: State) -> Bool {
+  every id: Text {
+    if state.people.row(id) is some(person) and person.status is :waiting {
+      person.ticket <= state.last_ticket and holds_ticket_alone(state, id, person.ticket)
+    }
+  }
+}
+
+spec fn holds_ticket_alone(state: State, holder: Text, ticket: Int) -> Bool {
+  every id: Text {
+    if state.people.row(id) is some(other) and other.status is :waiting and other.ticket == ticket {
+      id == holder
+    }
+  }
+}
+
+pub proof fn a_new_city_is_in_order() { claim tickets_give_an_order(State {}) }
+
+pub fn referrals_come_from_members(before: State, after: State) -> Bool {
+  after.people.all_changes(before.people, (_, was, changed) => {
+    person = changed else return true
+    if person.status is :waiting and was?.status is not some(:waiting) { return true }
+    earlier = was else return person.referred_by is none
+    person.referred_by == earlier.referred_by
+      or (earlier.referred_by is none
+        and person.status is :waiting
+        and person.referred_by is some(referrer)
+        and before.people.get(referrer)?.status is some(:member))
+  })
+}
+
 pub fn only_referrals_jump_the_line(before: State, after: State) -> Bool {
   all_newly_invited(
     before,

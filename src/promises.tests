@@ -6,19 +6,28 @@ import ./status { Status }
 
 const deadline = Moment.epoch() + 72h
 
-// Mo is a member and Ivy is invited, which leaves room for one more. Ann, Bo and Ray are waiting.
+// Mo is a member and Ivy is invited, which leaves room for one more. Wes has withdrawn, and Ann, Bo
+// and Ray are waiting.
 fn docks() -> State {
   var city = State {}
   city.neighborhoods.put("docks", Neighborhood { orders_per_member: 1 })
   city.couriers.put("cy", Courier { hours: 3, orders_per_hour: 1, neighborhoods: ["docks"] })
-  for ticket, id in ["mo", "ivy", "ann", "bo", "ray"] {
-    city.people.put(id, Person { neighborhood: "docks", ticket })
-  }
+  for id in ["mo", "ivy", "wes", "ann", "bo", "ray"] { join(edit city, id) }
 
   set_status(edit city, "mo", :member)
+  set_status(edit city, "wes", :withdrawn)
   invite(edit city, ["ivy"])
-  _ = city.people.update("ray", person => { person.referred_by = "mo" })
+  set_referrer(edit city, "ray", "mo")
   city
+}
+
+fn join(edit city: State, id: Str) {
+  city.last_ticket += 1
+  city.people.put(id, Person { neighborhood: "docks", ticket: city.last_ticket })
+}
+
+fn set_referrer(edit city: State, id: Str, referrer: Text?) {
+  _ = city.people.update(id, person => { person.referred_by = referrer })
 }
 
 fn set_status(edit city: State, id: Str, new_status: Status) {
@@ -52,6 +61,40 @@ test "membership takes an invitation that's in time" {
 test "an invitation doesn't lapse early" {
   expect is_allowed(city => set_status(edit city, "ivy", :lapsed), now: deadline)
   expect not is_allowed(city => set_status(edit city, "ivy", :lapsed), now: deadline - 1ms)
+}
+
+test "nobody is moved, renumbered or dropped from the line" {
+  expect is_allowed(city => set_status(edit city, "ann", :withdrawn))
+  expect not is_allowed(city => set_status(edit city, "ann", :lapsed))
+  expect not is_allowed(city => city.people.remove("ann"))
+  id = each("ann", "ivy")
+  expect not is_allowed(city => _ = city.people.update(id, it => { it.neighborhood = "hill" }))
+  expect not is_allowed(city => _ = city.people.update(id, it => { it.ticket = 0 }))
+  expect not is_allowed(city => join(edit city, id))
+}
+
+test "a newcomer goes to the back, and so does someone who returns" {
+  id = each("zed", "wes")
+  expect is_allowed(city => join(edit city, id))
+  for step in [-1, 0, 1] {
+    expect not is_allowed(city => {
+      city.people.put(id, Person { neighborhood: "docks", ticket: city.last_ticket + step })
+    })
+  }
+
+  expect not is_allowed(city => set_status(edit city, "wes", :waiting))
+  expect not is_allowed(city => { city.last_ticket -= 1 })
+}
+
+test "only a member's referral is recorded, and it isn't replaced" {
+  expect is_allowed(city => set_referrer(edit city, "bo", "mo"))
+  expect not is_allowed(city => set_referrer(edit city, "bo", each("ivy", "bo", "nobody")))
+  expect not is_allowed(city => set_referrer(edit city, "ivy", "mo"))
+  expect not is_allowed(city => set_referrer(edit city, "ray", none))
+  expect not is_allowed(city => {
+    join(edit city, "zed")
+    set_referrer(edit city, "zed", "mo")
+  })
 }
 
 test "only a referral jumps the line" {

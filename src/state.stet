@@ -159,6 +159,22 @@ pub State is saved_state.Stored {
     )
     proved require accepted_in_time
 
+    places_are_kept =
+      tx.keeps_rule("nobody's place in line changes", promises.places_are_kept(before, after))
+    proved require places_are_kept
+
+    newcomers_are_last = tx.keeps_rule(
+      "a newcomer goes to the back of the line",
+      promises.newcomers_go_to_the_back(before, after),
+    )
+    proved require newcomers_are_last
+
+    referred_by_members = tx.keeps_rule(
+      "a referral comes from a member, and stays on record",
+      promises.referrals_come_from_members(before, after),
+    )
+    proved require referred_by_members
+
     tx.guard_rule(
       "an unanswered invitation lasts until its deadline",
       promises.invitations_last(before, after, tx.now),
@@ -186,5 +202,12 @@ pub State is saved_state.Stored {
       neighborhoods.size() <= max_neighborhoods,
       message: "There are too many neighborhoods.",
     )
+
+    // These are only proved, since they're about rows that a change doesn't read.
+    if not tx.skips_proof {
+      proved require if promises.tickets_give_an_order(before) {
+        promises.tickets_give_an_order(after)
+      }
+    }
   }
 }

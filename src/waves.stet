@@ -6,7 +6,7 @@ import server/saved_state { Tx }
 import server/verbs { Verbs }
 import ./forecast { Forecast }
 import ./line
-import ./state { database, Invitation, State }
+import ./state { database, Invitation, Person, State }
 
 pub fn add_routes(edit router: http.Router<Text>) {
   router.write("POST /waves", release_now)
@@ -33,12 +33,30 @@ fn release(edit state: State, edit tx: Tx) -> Wave {
   var city = Forecast.of(state), neighborhoods = Map<Text, Int>()
   city.plan.invite(state.policy.max_wave_size)
   for at, id in city.neighborhoods {
+    invariant only_invites(old state, state)
+
     count = city.plan.invited[at]
     if count > 0 { neighborhoods[id] = count }
-    for _ in 0..count { invite_next(edit state, edit tx, id) }
+    for _ in 0..count {
+      invariant only_invites(old state, state)
+
+      invite_next(edit state, edit tx, id)
+    }
   }
 
   Wave { invited: city.plan.invited.sum(), neighborhoods }
+}
+
+// All that has happened to anyone is that they were waiting, and are now invited.
+spec fn only_invites(before: State, after: State) -> Bool {
+  every id: Text {
+    after.people.row(id) == before.people.row(id)
+      or (before.people.row(id) is some(was)
+        and after.people.row(id) is some(person)
+        and was.status is :waiting
+        and person.status is :invited(_)
+        and person == Person { ..was, status: person.status })
+  }
 }
 
 fn invite_next(edit state: State, edit tx: Tx, neighborhood: Str) {
