@@ -147,8 +147,9 @@ fn conflict(refusal: Refusal) -> error.Error {
 }
 
 // A lapsed invitation no longer counts in the forecast, which frees its room for the next wave.
-fn lapse(edit state: State, edit _tx: Tx, id: Str) {
+// If the clock has gone back since the job fell due, this changes nothing and is run again later.
+fn lapse(edit state: State, edit tx: Tx, id: Str) {
   _ = state.people.update(id, person => {
-    if person.status is :invited(_) { person.status = :lapsed }
+    if person.status is :invited(deadline) and tx.now >= deadline { person.status = :lapsed }
   })
 }

@@ -16,7 +16,12 @@ pub fn new_members_accepted_in_time(before: State, after: State, now: Moment) ->
 pub fn invitations_last(before: State, after: State, now: Moment) -> Bool {
   after.people.all_changes(before.people, (_, was, person) => {
     some(:invited(deadline)) = was?.status else return true
-    now >= deadline or person?.status is some(:member | :withdrawn)
+    match person?.status {
+      some(:invited(kept)) => kept == deadline
+      some(:member | :withdrawn) => true
+      some(:lapsed) => now >= deadline
+      some(:waiting) | none => false
+    }
   })
 }
 

@@ -63,6 +63,12 @@ test "an invitation doesn't lapse early" {
   expect not is_allowed(city => set_status(edit city, "ivy", :lapsed), now: deadline - 1ms)
 }
 
+test "a deadline isn't moved, even once it has passed" {
+  now = each(Moment.epoch(), deadline)
+  moved = each(deadline - 1h, deadline + 1h)
+  expect not is_allowed(city => set_status(edit city, "ivy", :invited(moved)), now)
+}
+
 test "nobody is moved, renumbered or dropped from the line" {
   expect is_allowed(city => set_status(edit city, "ann", :withdrawn))
   expect not is_allowed(city => set_status(edit city, "ann", :lapsed))

@@ -175,10 +175,12 @@ pub State is saved_state.Stored {
     )
     proved require referred_by_members
 
-    tx.guard_rule(
+    invitations_last = tx.keeps_rule(
       "an unanswered invitation lasts until its deadline",
       promises.invitations_last(before, after, tx.now),
     )
+    proved require invitations_last
+
     tx.guard_rule(
       "only referrals jump the line",
       promises.only_referrals_jump_the_line(before, after),

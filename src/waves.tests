@@ -105,6 +105,21 @@ test "a lapsed invitation's room goes to the next in line, and a member's doesn'
   })
 }
 
+test "an invitation keeps its deadline when the policy changes" with scenarios {
+  with_server(() => {
+    make_room_for_two()
+    set_policy(`{"invitation_hours":2}`)
+    _ = release_wave()
+    set_policy(each(`{"invitation_hours":1}`, `{"invitation_hours":3}`))
+    wait(119m)
+    expect release_wave() == 0 and accept_for("a").status() == 200
+    wait(1m)
+    expect accept_for("b").text_at("error") == "lapsed"
+    wait(1s)
+    expect release_wave() == 1
+  })
+}
+
 test "a declined invitation frees its room at once" with scenarios {
   with_server(() => {
     make_room_for_two()
