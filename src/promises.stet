@@ -1,6 +1,6 @@
 // The promises that `State.rules` holds every change to, whichever route or job made it.
 import ./forecast { Forecast }
-import ./state { Person, State }
+import ./state { Invitation, Person, State }
 
 pub fn members_stay(before: State, after: State) -> Bool {
   after.people.all_old_rows(before.people, person => person.status is not :member)
@@ -81,6 +81,56 @@ pub fn referrals_come_from_members(before: State, after: State) -> Bool {
   })
 }
 
+pub fn invitations_stay_listed(before: State, after: State) -> Bool {
+  after.invitations.all_old_rows(before.invitations, _ => false)
+}
+
+pub fn listed_invitations_are_real(before: State, after: State, now: Moment) -> Bool {
+  after.invitations.all_changes(before.invitations, (_, _, added) => {
+    entry = added else return true
+    is_real(before, after, entry, now)
+  })
+}
+
+// Whether the entry is about someone who was waiting, and has just been invited as it says.
+pub fn is_real(before: State, after: State, entry: Invitation, now: Moment) -> Bool {
+  person = after.people.get(entry.person) else return false
+  before.people.get(entry.person)?.status is some(:waiting)
+    and person.status == :invited(entry.expires_at)
+    and person.neighborhood == entry.neighborhood
+    and entry.sent_at == now
+    and entry.expires_at == now + 1h * before.policy.invitation_hours
+}
+
+// The app reads on from the last id that it has seen, so it would miss an entry with a lower one.
+pub fn invitations_are_listed_in_order(before: State, after: State) -> Bool {
+  after.invitations.all_changes(before.invitations, (id, _, _) => {
+    before.invitations.all().after(id).count() == 0
+  })
+}
+
+pub fn each_invitation_is_listed_once(before: State, after: State) -> Bool {
+  var listed = List<Text>()
+  _ = after.invitations.all_changes(before.invitations, (_, _, added) => {
+    if added is some(entry) { listed.push(entry.person) }
+    true
+  })
+
+  listed.sorted() == newly_invited(before, after).keys().sorted()
+}
+
+// The same, in the form that's proved.
+pub spec fn lists_everyone_once(before: State, after: State) -> Bool {
+  every id: Text {
+    after.invitations.sum_change(before.invitations, entry => Int(entry.person == id))
+      == Int(is_invited(after, id) and not is_invited(before, id))
+  }
+}
+
+spec fn is_invited(state: State, id: Text) -> Bool {
+  state.people.row(id)?.status is some(:invited(_))
+}
+
 pub fn only_referrals_jump_the_line(before: State, after: State) -> Bool {
   all_newly_invited(
     before,
@@ -104,4 +154,18 @@ fn all_newly_invited(before: State, after: State, rule: fn(Person) -> Bool) -> B
     person = changed else return true
     person.status is not :invited(_) or was?.status is some(:invited(_)) or rule(person)
   })
+}
+
+fn newly_invited(before: State, after: State) -> Map<Text, Person> {
+  var invited = Map<Text, Person>()
+  _ = after.people.all_changes(before.people, (id, was, changed) => {
+    person = changed else return true
+    if person.status is :invited(_) and was?.status is not some(:invited(_)) {
+      invited[id] = person
+    }
+
+    true
+  })
+
+  invited
 }

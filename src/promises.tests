@@ -35,7 +35,18 @@ fn set_status(edit city: State, id: Str, new_status: Status) {
 }
 
 fn invite(edit city: State, ids: [Str]) {
-  for id in ids { set_status(edit city, id, :invited(deadline)) }
+  for id in ids {
+    set_status(edit city, id, :invited(deadline))
+    list(edit city, entry_for(id))
+  }
+}
+
+fn entry_for(person: Str) -> Invitation {
+  Invitation { person, neighborhood: "docks", sent_at: Moment.epoch(), expires_at: deadline }
+}
+
+fn list(edit city: State, take entry: Invitation) {
+  city.invitations.insert((city.invitations.size() + 1).zero_pad(3), entry)
 }
 
 fn is_allowed(make_edit: fn(edit State), now: Moment = Moment.epoch()) -> Bool {
@@ -100,6 +111,43 @@ test "only a member's referral is recorded, and it isn't replaced" {
   expect not is_allowed(city => {
     join(edit city, "zed")
     set_referrer(edit city, "zed", "mo")
+  })
+}
+
+test "whoever is invited is listed once, and nobody else is" {
+  expect not is_allowed(city => set_status(edit city, "ann", :invited(deadline)))
+  expect not is_allowed(city => list(edit city, entry_for(each("ann", "ivy", "nobody"))))
+  expect not is_allowed(city => invite(edit city, ["ann", "ann"]))
+}
+
+test "the list tells the truth about an invitation" {
+  right = entry_for("ann")
+  entry = each(
+    right,
+    Invitation { ..right, person: "bo" },
+    Invitation { ..right, neighborhood: "hill" },
+    Invitation { ..right, sent_at: deadline },
+    Invitation { ..right, expires_at: deadline + 1h },
+  )
+  expect (entry == right) == is_allowed(city => {
+    set_status(edit city, "ann", :invited(deadline))
+    list(edit city, entry)
+  })
+}
+
+test "the list only grows, and only at its end" {
+  expect not is_allowed(city => city.invitations.remove("001"))
+  expect not is_allowed(city => {
+    set_status(edit city, "ann", :invited(deadline))
+    city.invitations.put(each("000", "001"), entry_for("ann"))
+  })
+}
+
+test "an invitation goes to someone who waits, for as long as the policy says" {
+  expect not is_allowed(city => invite(edit city, [each("wes", "nobody")]))
+  expect not is_allowed(city => {
+    set_status(edit city, "ann", :invited(deadline - 1h))
+    list(edit city, Invitation { ..entry_for("ann"), expires_at: deadline - 1h })
   })
 }
 

@@ -181,6 +181,26 @@ pub State is saved_state.Stored {
     )
     proved require invitations_last
 
+    stay_listed = tx.keeps_rule(
+      "the list of invitations is only added to",
+      promises.invitations_stay_listed(before, after),
+    )
+    proved require stay_listed
+
+    listed_are_real = tx.keeps_rule(
+      "a listed invitation was really sent",
+      promises.listed_invitations_are_real(before, after, tx.now),
+    )
+    proved require listed_are_real
+
+    tx.guard_rule(
+      "invitations are listed in order",
+      promises.invitations_are_listed_in_order(before, after),
+    )
+    tx.guard_rule(
+      "each invitation is listed once",
+      promises.each_invitation_is_listed_once(before, after),
+    )
     tx.guard_rule(
       "only referrals jump the line",
       promises.only_referrals_jump_the_line(before, after),
@@ -205,11 +225,13 @@ pub State is saved_state.Stored {
       message: "There are too many neighborhoods.",
     )
 
-    // These are only proved, since they're about rows that a change doesn't read.
+    // These never run, so they can be about every row, and not just those that changed.
     if not tx.skips_proof {
       proved require if promises.tickets_give_an_order(before) {
         promises.tickets_give_an_order(after)
       }
+
+      proved require promises.lists_everyone_once(before, after)
     }
   }
 }

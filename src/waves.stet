@@ -6,6 +6,7 @@ import server/saved_state { Tx }
 import server/verbs { Verbs }
 import ./forecast { Forecast }
 import ./line
+import ./promises
 import ./state { database, Invitation, Person, State }
 
 pub fn add_routes(edit router: http.Router<Text>) {
@@ -33,18 +34,34 @@ fn release(edit state: State, edit tx: Tx) -> Wave {
   var city = Forecast.of(state), neighborhoods = Map<Text, Int>()
   city.plan.invite(state.policy.max_wave_size)
   for at, id in city.neighborhoods {
-    invariant only_invites(old state, state)
+    invariant is_part_of_a_wave(old state, state, tx.now) and tx.now == (old tx).now
 
     count = city.plan.invited[at]
     if count > 0 { neighborhoods[id] = count }
     for _ in 0..count {
-      invariant only_invites(old state, state)
+      invariant is_part_of_a_wave(old state, state, tx.now) and tx.now == (old tx).now
 
       invite_next(edit state, edit tx, id)
     }
   }
 
   Wave { invited: city.plan.invited.sum(), neighborhoods }
+}
+
+// What `State.rules` needs to know of a wave's invitations so far.
+spec fn is_part_of_a_wave(before: State, after: State, now: Moment) -> Bool {
+  only_invites(before, after)
+    and lists_only_these(before, after, now)
+    and promises.lists_everyone_once(before, after)
+}
+
+spec fn lists_only_these(before: State, after: State, now: Moment) -> Bool {
+  every id: Text {
+    after.invitations.row(id) == before.invitations.row(id)
+      or (before.invitations.row(id) is none
+        and after.invitations.row(id) is some(entry)
+        and promises.is_real(before, after, entry, now))
+  }
 }
 
 // All that has happened to anyone is that they were waiting, and are now invited.
