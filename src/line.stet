@@ -36,6 +36,18 @@ pub fn next_to_invite(state: State, neighborhood: Str, for_referral: Bool) -> (T
     }
   }
 
+  // On a referral's turn, it goes to the referred person who has waited longest.
+  claim every id: Text {
+    if for_referral
+        and state.people.row(id) is some(other)
+        and waits_in(other, neighborhood)
+        and other.referred_by is not none {
+      result is some((_, chosen))
+        and chosen.referred_by is not none
+        and chosen.ticket <= other.ticket
+    }
+  }
+
   referred = if for_referral { state.first_referred(neighborhood) } else { none }
   referred else state.first_in_line(neighborhood)
 }

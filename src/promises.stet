@@ -139,6 +139,19 @@ pub fn only_referrals_jump_the_line(before: State, after: State) -> Bool {
   )
 }
 
+// Each wave's share is exact, so under one policy the shares add up over any run of waves.
+pub fn referrals_keep_to_their_share(before: State, after: State) -> Bool {
+  percent = before.policy.referral_percent
+  by_neighborhood = newly_invited(before, after).values().group_by(person => person.neighborhood)
+  by_neighborhood.all((neighborhood, invited) => {
+    sent = before.invitations_sent(neighborhood)
+    share = (sent + invited.size) * percent / 100 - sent * percent / 100
+    jumped = invited.count(person => after.count_ahead_of(person) > 0)
+    referred = invited.count(person => person.referred_by is not none)
+    jumped <= share and (referred >= share or after.first_referred(neighborhood) is none)
+  })
+}
+
 // This matches the orders afresh from the rows as they'd be saved, and doesn't trust the wave's
 // plan.
 pub fn couriers_can_cope(before: State, after: State) -> Bool {

@@ -1,7 +1,7 @@
 // These break each rule on purpose. The routes never do, so nothing else would notice if a rule
 // were weakened or removed.
 import server/saved_state
-import ./state { Courier, Neighborhood }
+import ./state { Courier, Neighborhood, ReferralPercent }
 import ./status { Status }
 
 const deadline = Moment.epoch() + 72h
@@ -49,8 +49,13 @@ fn list(edit city: State, take entry: Invitation) {
   city.invitations.insert((city.invitations.size() + 1).zero_pad(3), entry)
 }
 
-fn is_allowed(make_edit: fn(edit State), now: Moment = Moment.epoch()) -> Bool {
-  before = docks()
+fn is_allowed(
+  make_edit: fn(edit State),
+  now: Moment = Moment.epoch(),
+  referral_percent: ReferralPercent = 20,
+) -> Bool {
+  var before = docks()
+  before.policy.referral_percent = referral_percent
   var after = copy before, tx = saved_state.fake_tx("mia", now)
   make_edit(edit after)
   saved_state.run_rules(before, after, edit tx)
@@ -153,8 +158,26 @@ test "an invitation goes to someone who waits, for as long as the policy says" {
 
 test "only a referral jumps the line" {
   expect is_allowed(city => invite(edit city, ["ann"]))
-  expect is_allowed(city => invite(edit city, ["ray"]))
   expect not is_allowed(city => invite(edit city, ["bo"]))
+  expect is_allowed(city => invite(edit city, ["ray"]), referral_percent: 50)
+  expect not is_allowed(city => invite(edit city, ["bo"]), referral_percent: 50)
+}
+
+// Ivy had the first invitation, so the next is a referral's if their share is half or more.
+test "a referral's turn goes to a referral, and no other turn does" {
+  referral_percent = each(0, 49, 50, 100)
+  is_their_turn = referral_percent >= 50
+  expect is_allowed(city => invite(edit city, ["ray"]), referral_percent: referral_percent)
+    == is_their_turn
+  expect is_allowed(city => invite(edit city, ["ann"]), referral_percent: referral_percent)
+    != is_their_turn
+}
+
+test "a wave can't raise the referrals' share for itself" {
+  expect not is_allowed(city => {
+    city.policy.referral_percent = 100
+    invite(edit city, ["ray"])
+  })
 }
 
 test "a wave that overloads the couriers isn't saved" {

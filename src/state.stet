@@ -205,6 +205,10 @@ pub State is saved_state.Stored {
       "only referrals jump the line",
       promises.only_referrals_jump_the_line(before, after),
     )
+    tx.guard_rule(
+      "referrals get their share and no more",
+      promises.referrals_keep_to_their_share(before, after),
+    )
     tx.guard_rule("the couriers can cope with a wave", promises.couriers_can_cope(before, after))
 
     tx.guard_rule(
