@@ -3,6 +3,7 @@ import error
 import json { Json }
 import server/saved_state { Tx }
 import server/store
+import ./fairness
 import ./promises
 import ./status { Status }
 
@@ -236,6 +237,7 @@ pub State is saved_state.Stored {
       }
 
       proved require promises.lists_everyone_once(before, after)
+      proved require fairness.only_referrals_jump(before, after)
     }
   }
 }

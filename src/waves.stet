@@ -4,10 +4,11 @@ import server/http { Request, Response, SignedIn, Staff }
 import server/jobs
 import server/saved_state { Tx }
 import server/verbs { Verbs }
+import ./fairness { is_fair_wave }
 import ./forecast { Forecast }
 import ./line
 import ./promises
-import ./state { database, Invitation, Person, State }
+import ./state { database, Invitation, State }
 
 pub fn add_routes(edit router: http.Router<Text>) {
   router.write("POST /waves", release_now)
@@ -31,54 +32,33 @@ fn release_if_automatic(edit state: State, edit tx: Tx) {
 
 // A wave is planned and saved in one change, so that no courier can leave in between.
 fn release(edit state: State, edit tx: Tx) -> Wave {
+  claim is_fair_wave(old state, state, tx.now) and tx.now == (old tx).now
+
   var city = Forecast.of(state), neighborhoods = Map<Text, Int>()
   city.plan.invite(state.policy.max_wave_size)
+  proof fairness.an_empty_wave_is_fair(state, tx.now)
   for at, id in city.neighborhoods {
-    invariant is_part_of_a_wave(old state, state, tx.now) and tx.now == (old tx).now
+    invariant is_fair_wave(old state, state, tx.now) and tx.now == (old tx).now
 
     count = city.plan.invited[at]
     if count > 0 { neighborhoods[id] = count }
     for _ in 0..count {
-      invariant is_part_of_a_wave(old state, state, tx.now) and tx.now == (old tx).now
+      invariant is_fair_wave(old state, state, tx.now) and tx.now == (old tx).now
 
+      spec so_far = state
       invite_next(edit state, edit tx, id)
+      proof fairness.fair_waves_add_up(old state, so_far, state, tx.now)
     }
   }
 
   Wave { invited: city.plan.invited.sum(), neighborhoods }
 }
 
-// What `State.rules` needs to know of a wave's invitations so far.
-spec fn is_part_of_a_wave(before: State, after: State, now: Moment) -> Bool {
-  only_invites(before, after)
-    and lists_only_these(before, after, now)
-    and promises.lists_everyone_once(before, after)
-}
-
-spec fn lists_only_these(before: State, after: State, now: Moment) -> Bool {
-  every id: Text {
-    after.invitations.row(id) == before.invitations.row(id)
-      or (before.invitations.row(id) is none
-        and after.invitations.row(id) is some(entry)
-        and promises.is_real(before, after, entry, now))
-  }
-}
-
-// All that has happened to anyone is that they were waiting, and are now invited.
-spec fn only_invites(before: State, after: State) -> Bool {
-  every id: Text {
-    after.people.row(id) == before.people.row(id)
-      or (before.people.row(id) is some(was)
-        and after.people.row(id) is some(person)
-        and was.status is :waiting
-        and person.status is :invited(_)
-        and person == Person { ..was, status: person.status })
-  }
-}
-
 fn invite_next(edit state: State, edit tx: Tx, neighborhood: Str) {
-  for_referral =
-    line.is_referral_turn(state.invitations_sent(neighborhood), state.policy.referral_percent)
+  claim is_fair_wave(old state, state, tx.now) and tx.now == (old tx).now
+
+  sent = state.invitations_sent(neighborhood)
+  for_referral = line.is_referral_turn(sent, state.policy.referral_percent)
   (id, _) = line.next_to_invite(state, neighborhood, for_referral)
     else panic("a plan only invites those who wait")
   expires_at = tx.now + 1h * state.policy.invitation_hours
@@ -89,6 +69,37 @@ fn invite_next(edit state: State, edit tx: Tx, neighborhood: Str) {
     sent_at: tx.now,
     expires_at,
   })
+
+  // The proof of the referrals' share relies on this.
+  if state.invitations_sent(neighborhood) != sent + 1 { panic("an invitation takes one turn") }
+
+  prove fairness.only_invites(old state, state)
+  prove fairness.lists_only_these(old state, state, tx.now)
+  prove promises.lists_everyone_once(old state, state)
+  prove fairness.only_referrals_jump(old state, state)
+  prove fairness.sent_to(old state, neighborhood) == sent
+  prove fairness.sent_to(state, neighborhood) == sent + 1
+  prove every other: Text {
+    other == neighborhood or fairness.sent_to(state, other) == fairness.sent_to(old state, other)
+  }
+
+  prove every other: Text {
+    if state.people.row(other) is some(waiter)
+        and waiter.status is :waiting
+        and waiter.neighborhood != neighborhood {
+      fairness.is_fair_to(waiter, old state, state)
+    }
+  }
+
+  prove every other: Text {
+    if state.people.row(other) is some(waiter)
+        and waiter.status is :waiting
+        and waiter.neighborhood == neighborhood {
+      fairness.is_fair_to(waiter, old state, state)
+    }
+  }
+
+  prove fairness.referrals_have_their_share(old state, state)
 }
 
 type PageSize = Int where 1 <= it <= 1_000
