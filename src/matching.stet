@@ -3,6 +3,7 @@
 //
 // Neighborhoods and couriers are numbered from 0, and orders may be in any unit.
 import ./paths { AugmentingPath, Handover, PathFinder }
+import ./room { has_link, is_bottleneck, is_in }
 
 // How many orders one courier can carry in all, and where.
 pub data Supply { orders: Size, neighborhoods: List<Size> }
@@ -31,7 +32,26 @@ pub type Matching {
     load(@links, courier) + @spare[courier] == supply.orders
   }
 
-spec fn load(links: [Link], courier: Int) -> Int {
+  // The search can reach every courier, wherever they offered to go.
+  claim @finder.knows(@links, @couriers.size)
+  claim every courier, supply in @couriers {
+    every place in supply.neighborhoods { has_link(@links, courier, place) }
+  }
+
+pub spec fn Matching.lacks_room(self, neighborhood: Int, orders: Int) -> Bool {
+  room.lacks_room(@couriers, @links, neighborhood, orders)
+}
+
+// Whether `most_room` is right. This isn't a claim on the type, since `release` alone can break it.
+pub spec fn Matching.knows_its_limits(self) -> Bool {
+  every at, limit in @most_room { limit == Size.largest() or @lacks_room(at, limit + 1) }
+}
+
+spec fn Matching.is_stuck_at(self, neighborhood: Size) -> Bool {
+  is_in(@finder.cut_off(), neighborhood) and is_bottleneck(@finder.cut_off(), @links, @spare)
+}
+
+pub spec fn load(links: [Link], courier: Int) -> Int {
   links.sum(link => if link.courier == courier { link.orders } else { 0 })
 }
 
@@ -48,19 +68,31 @@ pub spec fn gained(before: [Link], after: [Link], neighborhood: Int, orders: Int
 }
 
 pub fn Matching.new(neighborhood_count: Size) -> Matching {
-  Matching { finder: PathFinder(neighborhood_count), most_room: List.filled(neighborhood_count, 0) }
+  claim result.couriers.is_empty() and result.links.is_empty()
+  claim result.knows_its_limits()
+
+  Matching {
+    finder: PathFinder(neighborhood_count),
+    most_room: List.filled(neighborhood_count, Size.largest()),
+  }
 }
 
 pub fn Matching.add_courier(edit self, take supply: Supply) {
-  claim @couriers == old @couriers + [old supply]
+  claim @couriers == old @couriers + [old supply] and @knows_its_limits()
   claim every other: Int { carried(@links, other) == carried(old @links, other) }
 
   courier = @couriers.size
   @finder.add_courier(@links.size, supply.neighborhoods)
-  for neighborhood in supply.neighborhoods { @links.push(Link { courier, neighborhood }) }
+  for at, neighborhood in supply.neighborhoods {
+    invariant paths.has_added(old @links, @links, courier, supply.neighborhoods[..at])
+
+    @links.push(Link { courier, neighborhood })
+  }
+
+  prove paths.has_added(old @links, @links, courier, supply.neighborhoods)
   @spare.push(supply.orders)
   @couriers.push(supply)
-  for edit room in @most_room { room = Size.largest() }
+  for edit limit in @most_room { limit = Size.largest() }
 }
 
 // Finds couriers for as many as possible of `wanted` more orders, and returns how many that is.
@@ -68,10 +100,26 @@ pub fn Matching.add_courier(edit self, take supply: Supply) {
 pub fn Matching.carry_up_to(edit self, neighborhood: Size, wanted: Size) -> Size {
   claim result <= wanted and gained(old @links, @links, neighborhood, result)
   claim @couriers == old @couriers
+  claim if (old self).knows_its_limits() {
+    @knows_its_limits() and (result == wanted or @lacks_room(neighborhood, 1))
+  }
 
   if @most_room[neighborhood] == 0 { return 0 }
   found = @fill(neighborhood, wanted)
-  if found < wanted { @limit_rivals(neighborhood, 0) }
+  proof room.room_only_shrinks(@couriers, old @links, @links)
+  if found < wanted {
+    proof room.a_bottleneck_limits_room(
+      @couriers,
+      @links,
+      @links,
+      @spare,
+      @finder.cut_off(),
+      neighborhood,
+      0,
+    )
+    @limit_rivals(neighborhood, 0)
+  }
+
   found
 }
 
@@ -79,14 +127,29 @@ pub fn Matching.carry_up_to(edit self, neighborhood: Size, wanted: Size) -> Size
 pub fn Matching.carry_all(edit self, neighborhood: Size, orders: Size) -> Bool {
   claim gained(old @links, @links, neighborhood, if result { orders } else { 0 })
   claim @couriers == old @couriers
+  claim if (old self).knows_its_limits() {
+    @knows_its_limits() and (result or @lacks_room(neighborhood, orders))
+  }
 
+  proof room.room_only_shrinks(@couriers, @links, @links)
   if @most_room[neighborhood] < orders { return false }
   found = @fill(neighborhood, orders)
+  proof room.room_only_shrinks(@couriers, old @links, @links)
   if found == orders { return true }
 
   // They have no room now, so they'll only have what's released.
+  proof room.a_bottleneck_limits_room(
+    @couriers,
+    old @links,
+    @links,
+    @spare,
+    @finder.cut_off(),
+    neighborhood,
+    found,
+  )
   @limit_rivals(neighborhood, found)
   @release(neighborhood, found)
+  proof room.room_only_shrinks(@couriers, old @links, @links)
   false
 }
 
@@ -95,13 +158,20 @@ pub fn Matching.rivals(self, neighborhood: Size) -> List<Size> {
   @finder.rivals(@links, neighborhood)
 }
 
-fn Matching.limit_rivals(edit self, neighborhood: Size, room: Size) {
-  for rival in @rivals(neighborhood) { @most_room[rival] = min(@most_room[rival], room) }
+fn Matching.limit_rivals(edit self, neighborhood: Size, most: Size) {
+  proved require @is_stuck_at(neighborhood)
+  claim @most_room.size == (old @most_room).size
+  claim every at, limit in @most_room {
+    limit == (old @most_room)[at] or (limit == most and is_in(@finder.cut_off(), at))
+  }
+
+  for rival in @rivals(neighborhood) { @most_room[rival] = min(@most_room[rival], most) }
 }
 
 fn Matching.fill(edit self, neighborhood: Size, wanted: Size) -> Size {
   claim result <= wanted and gained(old @links, @links, neighborhood, result)
   claim @couriers == old @couriers
+  claim result == wanted or @is_stuck_at(neighborhood)
 
   var left: Size = wanted
   while left > 0 and @finder.find(@links, @spare, neighborhood) is some(path) {
@@ -130,9 +200,9 @@ fn Matching.release(edit self, neighborhood: Size, orders: Size) {
 }
 
 fn Matching.room_along(self, path: AugmentingPath) -> Size {
-  var room: Size = @spare_of(path.handovers.first()?.taker else path.target)
-  for handover in path.handovers { room = min(room, @links[handover.giver].orders) }
-  room
+  var most: Size = @spare_of(path.handovers.first()?.taker else path.target)
+  for handover in path.handovers { most = min(most, @links[handover.giver].orders) }
+  most
 }
 
 // Each step moves only what fits, so the claims don't depend on the search being right.

@@ -1,8 +1,10 @@
 // Finds the augmenting paths of a matching, as Dinic's algorithm does: one survey lists every step
 // that leads toward spare time by a shortest way, and then serves for many paths.
 //
-// This only proposes paths. A mistake here could leave room unused, but can't overload a courier.
+// This only proposes paths, so a mistake here can't overload a courier. What's proved here is that
+// it leaves no room unused: it only gives up on a neighborhood that's in a bottleneck.
 import ./matching { Link }
+import ./room { is_bottleneck, is_closed, is_in }
 
 // One courier passes some of a neighborhood's orders to another. Both fields are links.
 pub data Handover { giver: Size, taker: Size }
@@ -22,17 +24,95 @@ pub type PathFinder {
   takers: List<Links>,       // by neighborhood: who might carry more of its orders
   givers: List<Links> = [],  // by courier: which orders they might be relieved of
 }
+  claim @takers.size == @neighborhood_links.size and @givers.size == @courier_links.size
+
+// Whether it has each of these links under its courier and its neighborhood, and no others.
+pub spec fn PathFinder.knows(self, links: [Link], courier_count: Int) -> Bool {
+  @courier_links.size == courier_count
+    and sorts(@courier_links, links, link => link.courier)
+    and sorts(@neighborhood_links, links, link => link.neighborhood)
+}
+
+spec fn sorts(lists: [Links], links: [Link], end: fn(Link) -> Int) -> Bool {
+  (every at, link in links { 0 <= end(link) < lists.size and lists[end(link)].has(at) })
+    and every owner, list in lists {
+      every at in list { at < links.size and end(links[at]) == owner }
+    }
+}
+
+pub spec fn PathFinder.courier_count(self) -> Int { @courier_links.size }
+
+// The neighborhoods from which the last survey's steps lead nowhere.
+pub spec fn PathFinder.cut_off(self) -> [Bool] { @takers.map(steps => steps.is_empty()) }
 
 pub fn PathFinder.new(neighborhood_count: Size) -> PathFinder {
+  claim result.knows([], 0)
+
   no_links = List.filled(neighborhood_count, List<Size>())
   PathFinder { neighborhood_links: no_links, takers: no_links }
 }
 
 // The courier has a link for each of these neighborhoods, from `first_link` on.
 pub fn PathFinder.add_courier(edit self, first_link: Size, neighborhoods: [Size]) {
-  for at, neighborhood in neighborhoods { @neighborhood_links[neighborhood].push(first_link + at) }
+  spec courier = (old @courier_links).size
+  claim every before: List<Link> {
+    every after: List<Link> {
+      if (old self).knows(before, courier)
+          and before.size == first_link
+          and has_added(before, after, courier, neighborhoods) {
+        @knows(after, courier + 1)
+      }
+    }
+  }
+
+  for at, neighborhood in neighborhoods {
+    invariant @neighborhood_links.size == (old @neighborhood_links).size
+    invariant every i in 0..at { neighborhoods[i] < @neighborhood_links.size }
+    invariant every i in 0..at { @neighborhood_links[neighborhoods[i]].has(first_link + i) }
+    invariant every place, list in old @neighborhood_links {
+      every link in list { @neighborhood_links[place].has(link) }
+    }
+
+    invariant every place, list in @neighborhood_links {
+      every link in list {
+        (old @neighborhood_links)[place].has(link)
+          or (first_link <= link < first_link + at and neighborhoods[link - first_link] == place)
+      }
+    }
+
+    @neighborhood_links[neighborhood].push(first_link + at)
+  }
+
   @courier_links.push(List.filled_by(neighborhoods.size, at => first_link + at))
   @givers.push([])
+
+  prove every link in first_link..first_link + neighborhoods.size {
+    @courier_links[courier][link - first_link] == link and @courier_links[courier].has(link)
+  }
+
+  prove every link in first_link..first_link + neighborhoods.size {
+    @neighborhood_links[neighborhoods[link - first_link]].has(link)
+  }
+
+  prove every before: List<Link> {
+    every after: List<Link> {
+      if (old self).knows(before, courier)
+          and before.size == first_link
+          and has_added(before, after, courier, neighborhoods) {
+        sorts(@courier_links, after, link => link.courier)
+      }
+    }
+  }
+}
+
+pub spec fn has_added(before: [Link], after: [Link], courier: Int, neighborhoods: [Size]) -> Bool {
+  after.size == before.size + neighborhoods.size and every at, link in after {
+    if at < before.size {
+      link == before[at]
+    } else {
+      link.courier == courier and link.neighborhood == neighborhoods[at - before.size]
+    }
+  }
 }
 
 // Returns none only if the neighborhood has no room left. `spare` is by courier.
@@ -42,9 +122,38 @@ pub fn PathFinder.find(
   spare: [Size],
   neighborhood: Size,
 ) -> AugmentingPath? {
+  proved require @knows(links, spare.size)
+  claim if result is none {
+    is_in(@cut_off(), neighborhood) and is_bottleneck(@cut_off(), links, spare)
+  }
+
   if @follow(links, spare, neighborhood) is some(path) { return path }
   @survey(links, spare)
   @follow(links, spare, neighborhood)
+}
+
+// Whether each step leads to spare time or to another step, as it does just after a survey.
+spec fn PathFinder.has_no_dead_ends(self, links: [Link], spare: [Size]) -> Bool {
+  (every steps in @takers {
+    every taker in steps {
+      taker < links.size and @can_help(spare, links[taker].courier)
+    }
+  })
+    and every steps in @givers {
+      every giver in steps {
+        giver < links.size and links[giver].orders > 0 and @has_help(links[giver].neighborhood)
+      }
+    }
+}
+
+spec fn PathFinder.can_help(self, spare: [Size], courier: Size) -> Bool {
+  courier < spare.size
+    and courier < @givers.size
+    and (spare[courier] > 0 or not @givers[courier].is_empty())
+}
+
+spec fn PathFinder.has_help(self, neighborhood: Size) -> Bool {
+  neighborhood < @takers.size and not @takers[neighborhood].is_empty()
 }
 
 fn PathFinder.follow(
@@ -53,11 +162,26 @@ fn PathFinder.follow(
   spare: [Size],
   neighborhood: Size,
 ) -> AugmentingPath? {
+  claim @takers.size == (old @takers).size and neighborhood < @takers.size
+  claim if (old self).has_no_dead_ends(links, spare) {
+    @takers == old @takers
+      and @givers == old @givers
+      and (result is none) == @takers[neighborhood].is_empty()
+  }
+
   while @takers[neighborhood].last() is some(taker) {
+    invariant if (old self).has_no_dead_ends(links, spare) {
+      @takers == old @takers and @givers == old @givers
+    }
+
     courier = links[taker].courier
     if spare[courier] > 0 { return AugmentingPath { target: taker } }
 
     while @givers[courier].last() is some(giver) {
+      invariant if (old self).has_no_dead_ends(links, spare) {
+        @takers == old @takers and @givers == old @givers
+      }
+
       // allow(may-not-terminate): each call is a step nearer to where the survey began.
       if links[giver].orders > 0
           and @follow(links, spare, links[giver].neighborhood) is some(relief) {
@@ -81,15 +205,34 @@ fn AugmentingPath.extended(take self, giver: Size, target: Size) -> AugmentingPa
 
 // A breadth-first search, outward from the couriers who have time to spare.
 fn PathFinder.survey(edit self, links: [Link], spare: [Size]) {
+  proved require @knows(links, spare.size)
+  claim @has_no_dead_ends(links, spare) and is_bottleneck(@cut_off(), links, spare)
+
   for edit steps in @takers { steps.clear() }
   for edit steps in @givers { steps.clear() }
 
   var couriers = List<Size>()
   for courier, orders in spare {
+    invariant every other in couriers { other < spare.size and spare[other] > 0 }
+    invariant every other in 0..courier { spare[other] == 0 or couriers.has(other) }
+
     if orders > 0 { couriers.push(courier) }
   }
 
   while not couriers.is_empty() {
+    invariant @takers.size == @neighborhood_links.size and @givers.size == @courier_links.size
+    invariant @has_no_dead_ends(links, spare)
+    invariant every courier in couriers { @can_help(spare, courier) }
+    invariant every link in links {
+      if @can_help(spare, link.courier) {
+        @has_help(link.neighborhood) or couriers.has(link.courier)
+      }
+    }
+
+    invariant every link in links {
+      if @has_help(link.neighborhood) and link.orders > 0 { @can_help(spare, link.courier) }
+    }
+
     neighborhoods = spread(couriers, @courier_links, edit @takers, link => links[link].neighborhood)
     couriers = spread(neighborhoods, @neighborhood_links, edit @givers, link => {
       Link { courier, orders, .. } = links[link]
@@ -106,6 +249,27 @@ fn spread(
   edit steps: [Links],
   far_end: fn(Size) -> Size?,
 ) -> List<Size> {
+  claim every far in result { far < steps.size and not steps[far].is_empty() }
+  claim every far, found in steps {
+    found.is_empty() == ((old steps)[far].is_empty() and not result.has(far))
+  }
+
+  claim every near in frontier {
+    every link in links_from[near] {
+      if far_end(link) returns end {
+        if end is some(far) { far < steps.size and not steps[far].is_empty() }
+      }
+    }
+  }
+
+  claim every far, found in steps {
+    every link in found {
+      (old steps)[far].has(link)
+        or ((if far_end(link) returns end { end == far })
+          and frontier.any(near => links_from[near].has(link)))
+    }
+  }
+
   is_new = steps.map(found => found.is_empty())
   var reached = List<Size>()
   for near in frontier {
@@ -123,13 +287,35 @@ fn spread(
 // Returns this neighborhood, and all those whose orders take up a courier who could help it,
 // directly or by relieving another.
 pub fn PathFinder.rivals(self, links: [Link], neighborhood: Size) -> List<Size> {
+  proved require @knows(links, @courier_count())
+  spec group = @cut_off()
+  spec starts_inside = is_in(group, neighborhood) and is_closed(group, links)
+  claim if starts_inside {
+    every rival in result { is_in(group, rival) }
+  }
+
   var rivals = Set.of([neighborhood]), pending: List<Size> = [neighborhood]
   var is_tried = List.filled(@courier_links.size, false)
   while pending.pop() is some(here) {
+    invariant if starts_inside {
+      (every rival in rivals { is_in(group, rival) })
+        and every rival in pending { is_in(group, rival) }
+    }
+
     for wanted in @neighborhood_links[here] {
+      invariant if starts_inside {
+        (every rival in rivals { is_in(group, rival) })
+          and every rival in pending { is_in(group, rival) }
+      }
+
       courier = links[wanted].courier
       if replace(edit is_tried[courier], true) { continue }
       for busy in @courier_links[courier] {
+        invariant if starts_inside {
+          (every rival in rivals { is_in(group, rival) })
+            and every rival in pending { is_in(group, rival) }
+        }
+
         there = links[busy].neighborhood
         if links[busy].orders > 0 and not rivals.has(there) {
           rivals.add(there)

@@ -1,0 +1,211 @@
+// What it means for a neighborhood to have no room, and why a bottleneck shows that it has none.
+// This is all for proofs.
+import ./matching { carried, Link, load, Supply }
+
+// A way to use the couriers that keeps each of them within their hours and their neighborhoods.
+pub spec fn is_schedule(couriers: [Supply], links: [Link]) -> Bool {
+  (every link in links {
+    link.courier < couriers.size and couriers[link.courier].neighborhoods.has(link.neighborhood)
+  }) and every courier, supply in couriers { load(links, courier) <= supply.orders }
+}
+
+// Whether `other` carries at least as many orders as `links` does, in every neighborhood.
+pub spec fn drops_no_orders(links: [Link], other: [Link]) -> Bool {
+  every neighborhood: Int { carried(other, neighborhood) >= carried(links, neighborhood) }
+}
+
+// However the couriers are rearranged, they can't carry that many more orders in this neighborhood
+// unless they carry fewer in another.
+pub spec fn lacks_room(couriers: [Supply], links: [Link], neighborhood: Int, orders: Int) -> Bool {
+  every other: List<Link> {
+    if is_schedule(couriers, other) and drops_no_orders(links, other) {
+      carried(other, neighborhood) < carried(links, neighborhood) + orders
+    }
+  }
+}
+
+pub proof fn room_only_shrinks(couriers: [Supply], before: [Link], after: [Link]) {
+  require drops_no_orders(before, after)
+  claim every neighborhood: Int {
+    every orders: Int {
+      every more: Int {
+        if lacks_room(couriers, before, neighborhood, orders) and orders <= more {
+          lacks_room(couriers, after, neighborhood, more)
+        }
+      }
+    }
+  }
+}
+
+// A group of neighborhoods has a Bool for each of the city's.
+pub spec fn is_in(group: [Bool], neighborhood: Int) -> Bool {
+  0 <= neighborhood < group.size and group[neighborhood]
+}
+
+// The couriers who could work in the group carry no orders outside it.
+pub spec fn is_closed(group: [Bool], links: [Link]) -> Bool {
+  every wanted in links {
+    every busy in links {
+      if is_in(group, wanted.neighborhood) and busy.courier == wanted.courier and busy.orders > 0 {
+        is_in(group, busy.neighborhood)
+      }
+    }
+  }
+}
+
+// Nor have they any time to spare.
+pub spec fn is_bottleneck(group: [Bool], links: [Link], spare: [Size]) -> Bool {
+  is_closed(group, links) and every link in links {
+    if is_in(group, link.neighborhood) { spare.get(link.courier) == 0 }
+  }
+}
+
+pub spec fn has_link(links: [Link], courier: Int, neighborhood: Int) -> Bool {
+  any link in links {
+    link.courier == courier and link.neighborhood == neighborhood
+  }
+}
+
+// If `orders` more in one neighborhood would make a bottleneck, then none of the neighborhoods in
+// it has room for more than that.
+pub proof fn a_bottleneck_limits_room(
+  couriers: [Supply],
+  links: [Link],
+  filled: [Link],
+  spare: [Size],
+  group: [Bool],
+  neighborhood: Int,
+  orders: Int,
+) {
+  require is_schedule(couriers, filled) and is_bottleneck(group, filled, spare)
+  require spare.size == couriers.size
+  require every courier, supply in couriers {
+    load(filled, courier) + spare[courier] == supply.orders
+      and every place in supply.neighborhoods { has_link(filled, courier, place) }
+  }
+
+  require is_in(group, neighborhood) and matching.gained(links, filled, neighborhood, orders)
+  claim every rival: Int {
+    if is_in(group, rival) { lacks_room(couriers, links, rival, orders + 1) }
+  }
+
+  all_offers_are_used(couriers, filled, spare, group, couriers.size)
+  sum_by_neighborhood(filled, group, group.size)
+  one_gains(links, filled, group, neighborhood, orders, group.size)
+  prove carried_in(links, group, group.size) + orders == offered_to(couriers, group)
+  prove every other: List<Link> {
+    if is_schedule(couriers, other) and drops_no_orders(links, other) {
+      every rival: Int {
+        if is_in(group, rival) { carried(other, rival) <= carried(links, rival) + orders }
+      }
+    }
+  } by {
+    offers_limit_orders(couriers, other, group, couriers.size)
+    sum_by_neighborhood(other, group, group.size)
+    none_loses(links, other, group, group.size)
+    prove carried_in(other, group, group.size) <= offered_to(couriers, group)
+  }
+}
+
+spec fn serves(supply: Supply, group: [Bool]) -> Bool {
+  supply.neighborhoods.any(place => is_in(group, place))
+}
+
+spec fn offered_to(couriers: [Supply], group: [Bool]) -> Int {
+  couriers.sum(supply => if serves(supply, group) { supply.orders } else { 0 })
+}
+
+spec fn orders_in(link: Link, group: [Bool]) -> Int {
+  if is_in(group, link.neighborhood) { link.orders } else { 0 }
+}
+
+// The orders that are carried in the group's neighborhoods that are numbered below `count`.
+spec fn carried_in(links: [Link], group: [Bool], count: Int) -> Int {
+  if count <= 0 { return 0 }
+  at = count - 1
+  carried_in(links, group, at) + if is_in(group, at) { carried(links, at) } else { 0 }
+}
+
+// The orders that are carried in the group by the couriers who are numbered below `count`.
+spec fn carried_by(links: [Link], group: [Bool], count: Int) -> Int {
+  links.sum(link => if link.courier < count { orders_in(link, group) } else { 0 })
+}
+
+proof fn sum_by_neighborhood(links: [Link], group: [Bool], count: Int) {
+  require 0 <= count <= group.size
+  claim carried_in(links, group, count)
+    == links.sum(link => if link.neighborhood < count { orders_in(link, group) } else { 0 })
+
+  if count > 0 { sum_by_neighborhood(links, group, count - 1) }
+}
+
+proof fn offers_limit_orders(couriers: [Supply], links: [Link], group: [Bool], count: Int) {
+  require 0 <= count <= couriers.size and is_schedule(couriers, links)
+  claim carried_by(links, group, count) <= offered_to(couriers[..count], group)
+
+  if count > 0 { offers_limit_orders(couriers, links, group, count - 1) }
+}
+
+proof fn all_offers_are_used(
+  couriers: [Supply],
+  links: [Link],
+  spare: [Size],
+  group: [Bool],
+  count: Int,
+) {
+  require 0 <= count <= couriers.size and spare.size == couriers.size
+  require is_schedule(couriers, links) and is_bottleneck(group, links, spare)
+  require every courier, supply in couriers {
+    load(links, courier) + spare[courier] == supply.orders
+      and every place in supply.neighborhoods { has_link(links, courier, place) }
+  }
+
+  claim carried_by(links, group, count) == offered_to(couriers[..count], group)
+
+  if count > 0 {
+    last = count - 1
+    all_offers_are_used(couriers, links, spare, group, last)
+    if serves(couriers[last], group) {
+      prove any link in links { link.courier == last and is_in(group, link.neighborhood) }
+      prove spare[last] == 0
+      prove every link in links {
+        link.courier != last or orders_in(link, group) == link.orders
+      }
+
+      prove carried_by(links, group, count) == carried_by(links, group, last) + load(links, last)
+    } else {
+      prove every link in links { link.courier != last or orders_in(link, group) == 0 }
+      prove carried_by(links, group, count) == carried_by(links, group, last)
+    }
+  }
+}
+
+proof fn one_gains(
+  links: [Link],
+  other: [Link],
+  group: [Bool],
+  neighborhood: Int,
+  orders: Int,
+  count: Int,
+) {
+  require 0 <= count <= group.size
+  require is_in(group, neighborhood) and matching.gained(links, other, neighborhood, orders)
+  claim carried_in(other, group, count)
+    == carried_in(links, group, count) + if neighborhood < count { orders } else { 0 }
+
+  if count > 0 {
+    one_gains(links, other, group, neighborhood, orders, count - 1)
+  }
+}
+
+proof fn none_loses(links: [Link], other: [Link], group: [Bool], count: Int) {
+  require 0 <= count <= group.size and drops_no_orders(links, other)
+
+  spec gain = carried_in(other, group, count) - carried_in(links, group, count)
+  claim gain >= 0
+  claim every rival in 0..count {
+    if is_in(group, rival) { carried(other, rival) - carried(links, rival) <= gain }
+  }
+
+  if count > 0 { none_loses(links, other, group, count - 1) }
+}
