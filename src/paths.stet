@@ -288,6 +288,7 @@ fn spread(
 // directly or by relieving another.
 pub fn PathFinder.rivals(self, links: [Link], neighborhood: Size) -> List<Size> {
   proved require @knows(links, @courier_count())
+  claim result.has(neighborhood)
   spec group = @cut_off()
   spec starts_inside = is_in(group, neighborhood) and is_closed(group, links)
   claim if starts_inside {
@@ -297,24 +298,15 @@ pub fn PathFinder.rivals(self, links: [Link], neighborhood: Size) -> List<Size> 
   var rivals = Set.of([neighborhood]), pending: List<Size> = [neighborhood]
   var is_tried = List.filled(@courier_links.size, false)
   while pending.pop() is some(here) {
-    invariant if starts_inside {
-      (every rival in rivals { is_in(group, rival) })
-        and every rival in pending { is_in(group, rival) }
-    }
+    invariant rivals.has(neighborhood) and if starts_inside { are_in(group, rivals, pending) }
 
     for wanted in @neighborhood_links[here] {
-      invariant if starts_inside {
-        (every rival in rivals { is_in(group, rival) })
-          and every rival in pending { is_in(group, rival) }
-      }
+      invariant rivals.has(neighborhood) and if starts_inside { are_in(group, rivals, pending) }
 
       courier = links[wanted].courier
       if replace(edit is_tried[courier], true) { continue }
       for busy in @courier_links[courier] {
-        invariant if starts_inside {
-          (every rival in rivals { is_in(group, rival) })
-            and every rival in pending { is_in(group, rival) }
-        }
+        invariant rivals.has(neighborhood) and if starts_inside { are_in(group, rivals, pending) }
 
         there = links[busy].neighborhood
         if links[busy].orders > 0 and not rivals.has(there) {
@@ -326,4 +318,8 @@ pub fn PathFinder.rivals(self, links: [Link], neighborhood: Size) -> List<Size> 
   }
 
   rivals.keys()
+}
+
+spec fn are_in(group: [Bool], rivals: Set<Size>, pending: [Size]) -> Bool {
+  (every rival in rivals { is_in(group, rival) }) and every rival in pending { is_in(group, rival) }
 }

@@ -1,5 +1,6 @@
 // Decides how many people each neighborhood has room to invite.
 import ./matching { carried, Matching, Supply }
+import ./room
 
 // What a plan needs to know of one neighborhood.
 pub data Demand {
@@ -27,35 +28,51 @@ pub type Plan {
   claim every at, count in @invited { count == 0 or @unmatched[at] == 0 }
   claim every at, count in @invited { count <= @demands[at].waiting }
 
+  // An order is only left unmatched if no way of using the couriers has room for it too.
+  claim every at, orders in @unmatched { orders == 0 or @matching.lacks_room(at, 1) }
+  claim @matching.knows_its_limits()
+
+// Whether nobody is left waiting here, or no way of using the couriers has room for one more.
+pub spec fn Plan.is_full(self, at: Int) -> Bool {
+  0 <= at < @demands.size
+    and (@invited[at] == @demands[at].waiting
+      or @matching.lacks_room(at, @unmatched[at] + @demands[at].per_invitation))
+}
+
 // A plan that invites nobody yet, and matches as many of the expected orders as it can.
 pub fn Plan.new(demands: [Demand], couriers: [Supply]) -> Plan {
   claim result.demands == demands and result.matching.couriers == couriers
   claim every count in result.invited { count == 0 }
 
-  var empty = Matching(demands.size)
-  for supply in couriers { empty.add_courier(supply) }
-
-  var plan = Plan {
-    demands,
-    invited: List.filled(demands.size, 0),
-    unmatched: demands.map(demand => demand.expected),
-    matching: empty,
-  }
-
-  plan.match_expected()
-  plan
+  var flow = Matching(demands.size), unmatched = demands.map(demand => demand.expected)
+  for supply in couriers { flow.add_courier(supply) }
+  match_orders(edit flow, edit unmatched)
+  Plan { demands, invited: List.filled(demands.size, 0), unmatched, matching: flow }
 }
 
 // The new courier's time goes to any unmatched orders first.
 pub fn Plan.add_courier(edit self, take supply: Supply) {
   @matching.add_courier(supply)
-  @match_expected()
+  match_orders(edit @matching, edit @unmatched)
 }
 
-fn Plan.match_expected(edit self) {
-  claim @matching.couriers == old @matching.couriers
+fn match_orders(edit flow: Matching, edit unmatched: [Size]) {
+  proved require flow.knows_its_limits()
+  claim flow.knows_its_limits() and flow.couriers == (old flow).couriers
+  claim every at, orders in unmatched {
+    orders <= (old unmatched)[at]
+      and carried(flow.links, at) + orders == carried((old flow).links, at) + (old unmatched)[at]
+      and (orders == 0 or flow.lacks_room(at, 1))
+  }
 
-  for at in 0..@demands.size { @unmatched[at] -= @matching.carry_up_to(at, @unmatched[at]) }
+  for at in 0..unmatched.size {
+    invariant flow.knows_its_limits() and flow.couriers == (old flow).couriers
+    invariant every done in 0..at { unmatched[done] == 0 or flow.lacks_room(done, 1) }
+
+    spec before = flow.links
+    unmatched[at] -= flow.carry_up_to(at, unmatched[at])
+    proof room.room_only_shrinks(flow.couriers, before, flow.links)
+  }
 }
 
 // Adds up to `limit` invitations. The neighborhoods take turns, one invitation at a time and in
@@ -66,10 +83,17 @@ pub fn Plan.invite(edit self, limit: Size) {
   claim @demands == old @demands and @matching.couriers == old @matching.couriers
   claim @invited.sum() <= (old @invited).sum() + limit
 
+  // Nobody is left waiting where there's room, unless the limit was reached.
+  claim @invited.sum() == (old @invited).sum() + limit
+    or every at in 0..@demands.size { @is_full(at) }
+
   var turns = Deque<Size>(), left: Size = limit
   for at in 0..@demands.size { turns.push_back(at) }
 
   while left > 0 and turns.pop_front() is some(at) {
+    invariant @invited.sum() + left == (old @invited).sum() + limit
+    invariant every other in 0..@demands.size { turns.items().has(other) or @is_full(other) }
+
     if @invite_one(at) {
       left -= 1
       turns.push_back(at)
@@ -78,16 +102,26 @@ pub fn Plan.invite(edit self, limit: Size) {
 }
 
 fn Plan.invite_one(edit self, at: Size) -> Bool {
+  claim @invited
+    == if result { (old @invited).with_item_at(at, (old @invited)[at] + 1) } else { old @invited }
+  claim result or @is_full(at)
+  claim every other in 0..@demands.size {
+    other == at or @is_full(other) or not (old self).is_full(other)
+  }
+
   demand = @demands[at]
   if @unmatched[at] > 0 or @invited[at] == demand.waiting { return false }
-  if not @matching.carry_all(at, demand.per_invitation) { return false }
-  @invited[at] += 1
-  true
+  has_room = @matching.carry_all(at, demand.per_invitation)
+  proof room.room_only_shrinks(@matching.couriers, (old @matching).links, @matching.links)
+  if has_room { @invited[at] += 1 }
+  has_room
 }
 
 // The neighborhoods that are short of couriers. Where several compete for the same ones, it's an
 // accident of the matching whose orders were left over, so this has them all.
 pub fn Plan.paused(self) -> Set<Size> {
+  claim every at, orders in @unmatched { orders == 0 or result.has(at) }
+
   var paused = Set<Size>()
   for at, orders in @unmatched {
     if orders > 0 and not paused.has(at) { paused.extend(@matching.rivals(at)) }
