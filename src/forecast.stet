@@ -1,4 +1,5 @@
 // Estimates the city's weekly orders from the stored data, and matches them to its couriers.
+import ./estimates
 import ./matching { Supply }
 import ./planning { Demand, Plan }
 import ./state { Hours, OrdersPerHour, State }
@@ -11,10 +12,17 @@ pub type Orders = Decimal(4)
 pub data Forecast { neighborhoods: List<Text>, couriers: List<Text>, plan: Plan }
 
 pub fn Forecast.of(state: State) -> Forecast {
+  claim estimates.describes(result, state)
+  claim every count in result.plan.invited { count == 0 }
+
   // The first turn goes to the longest wait, or one neighborhood would get all of each small wave.
   neighborhoods = state.neighborhoods.all().keys().sorted_by(id => first_ticket(state, id))
   var numbers = Map<Text, Size>()
-  for number, id in neighborhoods { numbers[id] = number }
+  for number, id in neighborhoods {
+    invariant every known, at in numbers { at < neighborhoods.size and neighborhoods[at] == known }
+
+    numbers[id] = number
+  }
 
   supplies = state.couriers.all().values().map(courier => Supply {
     orders: capacity(courier.hours, courier.orders_per_hour),
@@ -23,7 +31,11 @@ pub fn Forecast.of(state: State) -> Forecast {
     ),
   })
 
-  plan = Plan(neighborhoods.map(id => demand_in(state, id)), supplies)
+  demands = neighborhoods.map(id => demand_in(state, id))
+  prove estimates.has_the_neighborhoods(neighborhoods, state)
+  prove estimates.has_the_couriers(supplies, neighborhoods, state)
+  prove estimates.has_the_demands(demands, neighborhoods, state)
+  plan = Plan(demands, supplies)
   Forecast { neighborhoods, couriers: state.couriers.all().keys(), plan }
 }
 
@@ -43,6 +55,8 @@ pub fn capacity(hours: Hours, orders_per_hour: OrdersPerHour) -> Size {
 }
 
 fn demand_in(state: State, id: Str) -> Demand {
+  claim estimates.is_demand_in(result, id, state)
+
   neighborhood = state.neighborhoods.get(id) else panic("the id came from this table")
   per_member = neighborhood.orders_per_member.units * 100
   per_invitation = neighborhood.orders_per_member.units * state.policy.acceptance_percent

@@ -47,6 +47,14 @@ pub data PersonIndexes {
 
 pub PersonIndexes is store.Indexes<Text, Person> {
   fn add_keys(edit self, _id: Text, person: Person) {
+    // A forecast counts people by these two.
+    claim every place: Text {
+      is_here = place == person.neighborhood
+      @members.has(place) == ((old @members).has(place) or (is_here and person.status is :member))
+        and @invited.has(place)
+          == ((old @invited).has(place) or (is_here and person.status is :invited(_)))
+    }
+
     match person.status {
       :waiting => {
         place = (person.neighborhood, person.ticket)
@@ -135,6 +143,10 @@ pub fn State.invitations_sent(self, neighborhood: Str) -> Size {
 pub data Headcount { waiting: Size, invited: Size, members: Size }
 
 pub fn State.headcount(self, neighborhood: Str) -> Headcount {
+  // The store counts no further than 1 << 50.
+  claim result.members == min(@people.rows_with(it => it.members, neighborhood).size(), 1 << 50)
+  claim result.invited == min(@people.rows_with(it => it.invited, neighborhood).size(), 1 << 50)
+
   Headcount {
     waiting: @people.all_by(it => it.line).under(neighborhood).count(),
     invited: @people.count_by(it => it.invited, neighborhood),
