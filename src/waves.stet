@@ -4,6 +4,7 @@ import server/http { Request, Response, SignedIn, Staff }
 import server/jobs
 import server/saved_state { Tx }
 import server/verbs { Verbs }
+import ./estimates { invited_in }
 import ./fairness { is_fair_wave }
 import ./forecast { Forecast }
 import ./line
@@ -34,28 +35,71 @@ fn release_if_automatic(edit state: State, edit tx: Tx) {
 fn release(edit state: State, edit tx: Tx) -> Wave {
   claim is_fair_wave(old state, state, tx.now) and tx.now == (old tx).now
 
-  var city = Forecast.of(state), neighborhoods = Map<Text, Int>()
-  city.plan.invite(state.policy.max_wave_size)
-  proof fairness.an_empty_wave_is_fair(state, tx.now)
-  for at, id in city.neighborhoods {
-    invariant is_fair_wave(old state, state, tx.now) and tx.now == (old tx).now
+  // The plan is a way for the couriers to carry what the saved rows expect.
+  spec planned = plan_wave(old state)
+  claim estimates.describes(planned, old state)
+  claim estimates.carries_the_wave(planned, Forecast.of(old state), old state, state)
+  claim result.invited == planned.plan.invited.sum()
+    and result.invited <= state.policy.max_wave_size
+  claim result.invited == state.policy.max_wave_size
+    or estimates.leaves_no_room(planned, old state, state)
 
-    count = city.plan.invited[at]
-    if count > 0 { neighborhoods[id] = count }
-    for _ in 0..count {
+  city = plan_wave(state)
+  send_invitations(edit state, edit tx, city.neighborhoods, city.plan.invited)
+  proof estimates.a_followed_plan_holds(city, Forecast.of(old state), old state, state)
+
+  var neighborhoods = Map<Text, Int>()
+  for at, count in city.plan.invited {
+    if count > 0 { neighborhoods[city.neighborhoods[at]] = count }
+  }
+
+  Wave { invited: city.plan.invited.sum(), neighborhoods }
+}
+
+fn plan_wave(state: State) -> Forecast {
+  spec plan = result.plan
+  claim estimates.describes(result, state)
+  claim result.neighborhoods == Forecast.of(state).neighborhoods
+  claim plan.unmatched == Forecast.of(state).plan.unmatched
+  claim plan.invited.sum() <= state.policy.max_wave_size
+  claim plan.invited.sum() == state.policy.max_wave_size
+    or every at in 0..plan.demands.size { plan.is_full(at) }
+
+  var city = Forecast.of(state)
+  city.plan.invite(state.policy.max_wave_size)
+  city
+}
+
+fn send_invitations(edit state: State, edit tx: Tx, neighborhoods: [Text], counts: [Size]) {
+  proved require estimates.are_distinct(neighborhoods) and counts.size == neighborhoods.size
+  claim is_fair_wave(old state, state, tx.now) and tx.now == (old tx).now
+  claim estimates.invites_just(neighborhoods, counts, old state, state)
+
+  proof fairness.an_empty_wave_is_fair(state, tx.now)
+  for at, id in neighborhoods {
+    invariant is_fair_wave(old state, state, tx.now) and tx.now == (old tx).now
+    invariant estimates.invites_just(neighborhoods[..at], counts[..at], old state, state)
+
+    spec earlier = state
+    for sent in 0..counts[at] {
       invariant is_fair_wave(old state, state, tx.now) and tx.now == (old tx).now
+      invariant every place: Text {
+        invited_in(old state, state, place)
+          == invited_in(old state, earlier, place) + if place == id { sent } else { 0 }
+      }
 
       spec so_far = state
       invite_next(edit state, edit tx, id)
       proof fairness.fair_waves_add_up(old state, so_far, state, tx.now)
     }
   }
-
-  Wave { invited: city.plan.invited.sum(), neighborhoods }
 }
 
 fn invite_next(edit state: State, edit tx: Tx, neighborhood: Str) {
   claim is_fair_wave(old state, state, tx.now) and tx.now == (old tx).now
+  claim every place: Text {
+    invited_in(old state, state, place) == Int(place == neighborhood)
+  }
 
   sent = state.invitations_sent(neighborhood)
   for_referral = line.is_referral_turn(sent, state.policy.referral_percent)
