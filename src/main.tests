@@ -1,9 +1,10 @@
 // Tests of the whole server.
 import json
+import random
 import server/access_test { Customer }
 import server/request_search
 import server/scenarios { anonymous, power_loss, start, wait }
-import ./model { Launch, Place, Rider }
+import ./model { Launch, Place, Rate, Rider, Terms, Time }
 import ./scenes {
   accept_for, add_courier, add_neighborhood, app, invited_so_far, join_line, line_up, manager,
   refer, release_wave, set_policy, status_of, with_server,
@@ -61,19 +62,21 @@ test "strangers are refused everywhere, and the app on the managers' routes" wit
 const population = 15
 type Who = Int where 0 <= it < population
 type RiderName = cy | di | ed
-type FewHours = Int where 0 <= it <= 12
 
 type Action =
   | join(Who, Place)
   | refer(Who, by: Who)
   | accept(Who)
   | withdraw(Who)
-  | hire(RiderName, FewHours, Place, Place)
+  | hire(RiderName, Time, Rate, Place, Place)
   | lose(RiderName)
+  | set_rate(Place, Rate)
+  | set_terms(Terms)
   | wave
   | wait
   | lose_power
 
+type Hundredths = Decimal(2)
 type Actions = List<Action> where it.size <= 30
 
 // Takes an action on both the server and the model.
@@ -86,14 +89,27 @@ fn act(edit launch: Launch, action: Action) {
     :accept(who) => expect (accept_for("p{who}").status() == 200) == launch.accept("p{who}")
     :withdraw(who) => expect (app().post("/people/p{who}/withdraw", "").status() == 200)
       == launch.withdraw("p{who}")
-    :hire(rider, orders, first, second) => {
+    :hire(rider, time, rate, first, second) => {
       places = Place.all.filter(place => place == first or place == second)
-      add_courier(rider.name, orders, places.map(place => copy place.name))
-      launch.riders[rider.name] = Rider { orders, places }
+      form = json.object()
+        .put("hours", Hundredths.units(time))
+        .put("orders_per_hour", Hundredths.units(rate))
+        .put("neighborhoods", places.map(place => copy place.name))
+      expect manager().put("/couriers/{rider.name}", form.finish()).status() == 200
+      launch.riders[rider.name] = Rider { orders: time * rate, places }
     }
     :lose(rider) => {
       was_removed = manager().delete("/couriers/{rider.name}").status() == 204
       expect was_removed == (launch.riders.swap_remove(rider.name) is not none)
+    }
+    :set_rate(place, rate) => {
+      form = json.object().put("orders_per_member", Hundredths.units(rate))
+      expect manager().put("/neighborhoods/{place.name}", form.finish()).status() == 200
+      launch.orders_per_member[Int(place)] = rate
+    }
+    :set_terms(terms) => {
+      set_policy(json.encode(terms))
+      launch.terms = terms
     }
     :wave => {
       _ = release_wave()
@@ -113,27 +129,74 @@ fn act(edit launch: Launch, action: Action) {
 
 // Starts with lines, a member and some referrals, so that a few actions can reach every rule.
 fn begin_launch() -> Launch {
-  set_policy(
-    json.object()
-      .put("acceptance_percent", model.acceptance_percent)
-      .put("referral_percent", model.referral_percent)
-      .put("invitation_hours", model.invitation_minutes / 60)
-      .put("max_wave_size", model.max_wave_size)
-      .finish()
-  )
-  for place in Place.all { add_neighborhood(place.name, place.orders_per_member) }
+  terms = Terms {
+    acceptance_percent: 60,
+    referral_percent: 40,
+    invitation_hours: 1,
+    max_wave_size: 4,
+  }
 
-  var launch = Launch {}
+  var launch = Launch { terms }
+  act(edit launch, :set_terms(terms))
+  for at, place in Place.all { act(edit launch, :set_rate(place, 100 * (at + 1))) }
   for who in 0..population { act(edit launch, :join(who, Place.all[who % 3])) }
-  for action in [Action.hire(:cy, 5, :docks, :hill), :wave, :accept(0)] { act(edit launch, action) }
+  for action in [Action.hire(:cy, 500, 100, :docks, :hill), :wave, :accept(0)] {
+    act(edit launch, action)
+  }
+
   for who in 11..population { act(edit launch, :refer(who, by: 0)) }
   launch
 }
 
-test "the server invites the same people as a plain model" (actions: Actions) with scenarios {
+fn compare_people(launch: Launch) {
+  for resident in launch.residents {
+    shown = app().get("/people/{resident.id}")
+    expect shown.text_at("status") == resident.standing.name
+    if launch.everyone(resident.place, :waiting).find(resident) is some(ahead) {
+      expect shown.int_at("position") == ahead + 1
+    }
+  }
+}
+
+fn compare(actions: [Action]) {
   with_server(() => {
     var launch = begin_launch()
     for action in actions + [Action.wave] { act(edit launch, action) }
-    for resident in launch.residents { expect status_of(resident.id) == resident.standing.name }
+    compare_people(launch)
   })
+}
+
+test "the server invites the same people as a plain model" (actions: Actions) with scenarios {
+  compare(actions)
+}
+
+// Generated numbers seldom fill a courier's hours exactly, or favor a long and busy launch.
+test "it does so through a long launch whose rates and policy keep changing" (seed: u16)
+    with scenarios {
+  var rng = random.new(seed)
+  compare(List.filled_by(60, _ => busy_action(edit rng)))
+}
+
+fn busy_action(edit rng: random.Rng) -> Action {
+  (who, other) = (rng.below(population), rng.below(population))
+  (place, second) = (Place.all[rng.below(3)], Place.all[rng.below(3)])
+  rider = RiderName.all[rng.below(3)]
+  rate = 25 * (1 + rng.below(8))
+  match rng.below(16) {
+    0..=2 => :join(who, place)
+    3 | 4 => :refer(who, by: if other < 10 { 0 } else { other })
+    5 | 6 => :accept(who)
+    7 => :withdraw(who)
+    8 | 9 => :hire(rider, 50 * rng.below(11), rate, place, second)
+    10 => :lose(rider)
+    11 => :set_rate(place, rate)
+    12 => :set_terms(Terms {
+      acceptance_percent: 25 * (1 + rng.below(4)),
+      referral_percent: 10 * rng.below(11),
+      invitation_hours: 1 + rng.below(2),
+      max_wave_size: 1 + rng.below(4),
+    })
+    13 => :wait
+    else => :wave
+  }
 }

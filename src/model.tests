@@ -1,15 +1,26 @@
 // A slow, plain launch, written from the spec and NOTES.md. It calls none of the server's code.
 
-pub table Place | orders_per_member: Int {
-  docks         | 1
-  hill          | 2
-  park          | 3
+import json { Json }
+
+pub type Place = docks | hill | park
+
+// Rates and hours are in hundredths here, and so orders are in ten-thousandths.
+pub type Rate = Int where 10 <= it <= 300
+pub type Time = Int where 0 <= it <= 1_200
+
+pub type Acceptance = Int where 1 <= it <= 100
+pub type Share = Int where 0 <= it <= 100
+pub type Lifetime = Int where 1 <= it <= 3
+pub type WaveLimit = Int where 1 <= it <= 8
+
+pub data Terms {
+  acceptance_percent: Acceptance,
+  referral_percent: Share,
+  invitation_hours: Lifetime,
+  max_wave_size: WaveLimit,
 }
 
-pub const acceptance_percent = 60
-pub const referral_percent = 40
-pub const invitation_minutes = 60
-pub const max_wave_size = 4
+pub Terms is Json
 
 pub type Standing = waiting | invited | member | lapsed | withdrawn
 
@@ -18,16 +29,18 @@ pub data Resident {
   place: Place,
   standing: Standing = :waiting,
   is_referred: Bool = false,
-  minutes_left: Int = invitation_minutes,
+  minutes_left: Int = 0,
 }
 
 pub data Rider { orders: Int, places: List<Place> }
 
 pub data Launch {
-  residents: List<Resident> = [],  // in the order that they joined
+  terms: Terms,
+  orders_per_member: [Int; 3] = [0; 3],  // by place
+  residents: List<Resident> = [],        // in the order that they joined
   riders: Map<Text, Rider> = Map(),
   invited: List<Text> = [],
-  referral_credit: [Int; 3] = [0; 3],  // by place, in hundredths of an invitation
+  sent: [Int; 3] = [0; 3],  // by place
 }
 
 pub fn Launch.stands(self, id: Str, standings: [Standing]) -> Bool {
@@ -70,16 +83,22 @@ pub fn Launch.wait(edit self, minutes: Int) {
   }
 }
 
-pub fn Launch.wave(edit self) {
+pub fn Launch.wave(edit self) { @invite(@turns(), @terms.max_wave_size) }
+
+fn Launch.turns(self) -> List<Place> {
   var turns = List<Place>()
   for resident in @residents {
     if resident.standing is :waiting { turns.push_unique(resident.place) }
   }
 
+  turns
+}
+
+fn Launch.invite(edit self, turns: [Place], limit: Int) {
   var chosen = List.filled(turns.size, List<Text>())
-  for _ in 0..max_wave_size {
+  for _ in 0..limit {
     for turn, place in turns {
-      if chosen.sum(ids => ids.size) == max_wave_size { break }
+      if chosen.sum(ids => ids.size) == limit { break }
       if @invite_if_room(place) is some(id) { chosen[turn].push(id) }
     }
   }
@@ -88,39 +107,62 @@ pub fn Launch.wave(edit self) {
 }
 
 fn Launch.invite_if_room(edit self, place: Place) -> Text? {
-  queue = @residents.filter(it => it.place == place and it.standing is :waiting)
-  var trial = copy self, chosen = try queue.first()
-  trial.referral_credit[Int(place)] += referral_percent
-  if trial.referral_credit[Int(place)] >= 100 {
-    trial.referral_credit[Int(place)] -= 100
-    if queue.first_where(it => it.is_referred) is some(referred) { chosen = referred }
+  queue = @everyone(place, :waiting)
+  var chosen = try queue.first()
+
+  // Each invitation earns the referrals their percentage of a turn.
+  credit = @sent[Int(place)] * @terms.referral_percent % 100 + @terms.referral_percent
+  if credit >= 100 and queue.first_where(it => it.is_referred) is some(referred) {
+    chosen = referred
   }
 
-  trial.resident(chosen.id).standing = :invited
-  if trial.shortfall() > @shortfall() { return none }
-  self = trial
+  var demand = @demand()
+  demand[Int(place)] += @orders_per_member[Int(place)] * @terms.acceptance_percent
+  if @shortfall_of(demand) > @shortfall() { return none }
+
+  @sent[Int(place)] += 1
+  @resident(chosen.id).standing = :invited
+  @resident(chosen.id).minutes_left = 60 * @terms.invitation_hours
   chosen.id
 }
 
-// The most by which any group of places exceeds the riders who go there, in hundredths of an order.
-fn Launch.shortfall(self) -> Int {
+pub fn Launch.everyone(self, place: Place, standing: Standing) -> List<Resident> {
+  @residents.filter(it => it.place == place and it.standing == standing)
+}
+
+// The orders that each place expects.
+pub fn Launch.demand(self) -> List<Int> {
+  var demand = List.filled(Place.all.size, 0)
+  for resident in @residents {
+    percent = match resident.standing {
+      :member => 100
+      :invited => @terms.acceptance_percent
+      :waiting | :lapsed | :withdrawn => 0
+    }
+
+    demand[Int(resident.place)] += @orders_per_member[Int(resident.place)] * percent
+  }
+
+  demand
+}
+
+pub fn Launch.shortfall(self) -> Int { @shortfall_of(@demand()) }
+
+// The most by which any group of places exceeds the riders who go there.
+fn Launch.shortfall_of(self, demand: [Int]) -> Int {
   var worst = 0
   for bits in 0..8 {
-    group = Place.all.filter(place => ((bits >> Int(place)) & 1) == 1)
-    expected = @residents
-      .filter(it => group.has(it.place))
-      .sum(it => it.place.orders_per_member * weight(it.standing))
-    offered = @riders.values()
-      .filter(it => it.places.any(place => group.has(place)))
-      .sum(it => it.orders * 100)
-    worst = max(worst, expected - offered)
+    var excess = 0
+    for place, orders in demand {
+      if ((bits >> place) & 1) == 1 { excess += orders }
+    }
+
+    for _, rider in @riders {
+      if rider.places.any(place => ((bits >> Int(place)) & 1) == 1) { excess -= rider.orders }
+    }
+
+    worst = max(worst, excess)
   }
 
   worst
-}
-
-table weight(standing: Standing) -> Int {
-  :member  => 100
-  :invited => acceptance_percent
-  else     => 0
 }
