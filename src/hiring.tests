@@ -35,6 +35,17 @@ test "a recruit gets no credit for people that there's already room for" with sc
   })
 }
 
+test "unless it's told otherwise, the advice is for 20 hours at 2 orders each" with scenarios {
+  with_server(() => {
+    add_neighborhood("docks", 10)
+    line_up("docks", ["a", "b", "c", "d", "e", "f"])
+    expect manager().get("/hiring").int_at("placements.0.admits") == 4
+    expect manager().get("/hiring?hours=19.99").int_at("placements.0.admits") == 3
+    expect manager().get("/hiring?hours=168.01").status() == 400
+    expect manager().get("/hiring?orders_per_hour=0").status() == 400
+  })
+}
+
 test "a recruit covers a shortfall before admitting anyone" with scenarios {
   with_server(() => {
     for id in ["docks", "hill"] { add_neighborhood(id) }

@@ -1,10 +1,10 @@
 // Tests of the whole server.
-import json
+import json { Json }
 import random
 import server/access_test { Customer }
 import server/request_search
 import server/scenarios { anonymous, power_loss, start, wait }
-import ./model { Launch, Place, Rate, Rider, Terms, Time }
+import ./model { Advice, Launch, Place, Rate, Rider, Terms, Time }
 import ./scenes {
   accept_for, add_courier, add_neighborhood, app, invited_so_far, join_line, line_up, manager,
   refer, release_wave, set_policy, status_of, with_server,
@@ -72,6 +72,7 @@ type Action =
   | lose(RiderName)
   | set_rate(Place, Rate)
   | set_terms(Terms)
+  | ask_advice(Time, Rate)
   | wave
   | wait
   | lose_power
@@ -111,9 +112,12 @@ fn act(edit launch: Launch, action: Action) {
       set_policy(json.encode(terms))
       launch.terms = terms
     }
+    :ask_advice(time, rate) => compare_advice(launch, time, rate)
     :wave => {
-      _ = release_wave()
+      compare_capacity(launch)
+      listed = launch.invited.size
       launch.wave()
+      expect release_wave() == launch.invited.size - listed
       expect invited_so_far() == launch.invited
     }
     :wait => {
@@ -158,15 +162,92 @@ fn compare_people(launch: Launch) {
   }
 }
 
+// The replies are declared again here, so that a change to their names or units is noticed.
+type Orders = Decimal(4)
+
+data Capacity is Json {
+  expected_orders: Orders,
+  offered_orders: Orders,
+  unmatched_orders: Orders,
+  neighborhoods: List<PlaceCapacity>,
+}
+
+data PlaceCapacity {
+  id: Place,
+  is_paused: Bool,
+  members: Int,
+  invited: Int,
+  waiting: Int,
+  next_wave: Int,
+  expected_orders: Orders,
+  couriers: Map<Text, Orders>,
+}
+
+fn compare_capacity(launch: Launch) {
+  report = json.decode<Capacity>(manager().get("/capacity").body)
+  expect report.expected_orders.units == launch.demand().sum()
+  expect report.offered_orders.units == launch.riders.values().sum(rider => rider.orders)
+  expect report.unmatched_orders.units == launch.shortfall()
+  expect report.neighborhoods.map(it => it.id) == Place.all
+
+  var next = copy launch
+  next.wave()
+  for shown in report.neighborhoods {
+    place = shown.id
+    expect shown.is_paused == launch.is_paused(place)
+    expect shown.members == launch.everyone(place, :member).size
+    expect shown.invited == launch.everyone(place, :invited).size
+    expect shown.waiting == launch.everyone(place, :waiting).size
+    expect shown.next_wave == shown.waiting - next.everyone(place, :waiting).size
+    expect shown.expected_orders.units == launch.demand()[Int(place)]
+  }
+
+  check_couriers(report, launch)
+}
+
+// There are many ways to carry the orders, so this checks that the report's is one of them.
+fn check_couriers(report: Capacity, launch: Launch) {
+  var loads = Map<Text, Int>()
+  for shown in report.neighborhoods {
+    for name, orders in shown.couriers {
+      expect orders > 0 and launch.riders[name].places.has(shown.id)
+      loads.get_or_insert(name, 0) += orders.units
+    }
+
+    left = shown.expected_orders.units - shown.couriers.values().sum(orders => orders.units)
+    expect left == 0 or (left > 0 and shown.is_paused)
+  }
+
+  expect loads.all((name, orders) => orders <= launch.riders[name].orders)
+  expect loads.values().sum() == launch.demand().sum() - launch.shortfall()
+}
+
+data Placements is Json { placements: List<Placement> }
+data Placement { neighborhood: Place, admits: Int, covers_unmatched_orders: Orders, waiting: Int }
+
+fn compare_advice(launch: Launch, time: Time, rate: Rate) {
+  query = "hours={Hundredths.units(time)}&orders_per_hour={Hundredths.units(rate)}"
+  shown = json.decode<Placements>(manager().get("/hiring?{query}").body).placements
+    .map(it => Advice {
+      place: it.neighborhood,
+      admits: it.admits,
+      covers: it.covers_unmatched_orders.units,
+      waiting: it.waiting,
+    })
+
+  expect shown == launch.advise(time * rate)
+}
+
 fn compare(actions: [Action]) {
   with_server(() => {
     var launch = begin_launch()
-    for action in actions + [Action.wave] { act(edit launch, action) }
+    for action in actions + [Action.ask_advice(250, 150), :wave] { act(edit launch, action) }
     compare_people(launch)
   })
 }
 
-test "the server invites the same people as a plain model" (actions: Actions) with scenarios {
+test "the server invites, reports and advises as a plain model does" (actions: Actions)
+    with scenarios {
   compare(actions)
 }
 
@@ -182,7 +263,7 @@ fn busy_action(edit rng: random.Rng) -> Action {
   (place, second) = (Place.all[rng.below(3)], Place.all[rng.below(3)])
   rider = RiderName.all[rng.below(3)]
   rate = 25 * (1 + rng.below(8))
-  match rng.below(16) {
+  match rng.below(18) {
     0..=2 => :join(who, place)
     3 | 4 => :refer(who, by: if other < 10 { 0 } else { other })
     5 | 6 => :accept(who)
@@ -197,6 +278,7 @@ fn busy_action(edit rng: random.Rng) -> Action {
       max_wave_size: 1 + rng.below(4),
     })
     13 => :wait
+    14 | 15 => :ask_advice(50 * rng.below(11), rate)
     else => :wave
   }
 }

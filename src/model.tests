@@ -148,6 +148,34 @@ pub fn Launch.demand(self) -> List<Int> {
 
 pub fn Launch.shortfall(self) -> Int { @shortfall_of(@demand()) }
 
+// A place is paused if the least drop in its orders would lessen the shortfall.
+pub fn Launch.is_paused(self, place: Place) -> Bool {
+  var demand = @demand()
+  demand[Int(place)] -= 1
+  @shortfall_of(demand) < @shortfall()
+}
+
+pub data Advice { place: Place, admits: Int, covers: Int, waiting: Int }
+
+// Uses up today's room, and then tries a recruit in each place, whose first turn is as it is today.
+pub fn Launch.advise(self, orders: Int) -> List<Advice> {
+  var full = copy self
+  full.invite(@turns(), @residents.size)
+  advice = Place.all.map(place => {
+    var trial = copy full
+    trial.riders["recruit"] = Rider { orders, places: [place] }
+    trial.invite(@turns(), @residents.size)
+    Advice {
+      place,
+      admits: trial.invited.size - full.invited.size,
+      covers: @shortfall() - trial.shortfall(),
+      waiting: @everyone(place, :waiting).size,
+    }
+  })
+
+  advice.sorted_by(it => (-it.admits, -it.covers, -it.waiting))
+}
+
 // The most by which any group of places exceeds the riders who go there.
 fn Launch.shortfall_of(self, demand: [Int]) -> Int {
   var worst = 0
