@@ -117,14 +117,4 @@ pub proof fn a_followed_plan_holds(wave: Forecast, start: Forecast, before: Stat
   claim if every at in 0..plan.demands.size { plan.is_full(at) } {
     leaves_no_room(wave, before, after)
   }
-
-  prove every at, id in wave.neighborhoods {
-    expected_with(before, id, plan.invited[at])
-      == plan.demands[at].expected + plan.invited[at] * plan.demands[at].per_invitation
-  }
-
-  prove every at, id in wave.neighborhoods {
-    expected_with(before, id, plan.invited[at] + 1)
-      == expected_with(before, id, plan.invited[at]) + plan.demands[at].per_invitation
-  }
 }

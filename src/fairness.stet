@@ -93,18 +93,8 @@ spec fn is_invited_by_referral(person: Person, neighborhood: Text) -> Bool {
     and person.referred_by is not none
 }
 
-pub proof fn an_empty_wave_is_fair(state: State, now: Moment) {
-  claim is_fair_wave(state, state, now)
-}
-
-// So what's true of each invitation is true of a whole wave.
+// What's true of each invitation is true of a whole wave.
 pub proof fn fair_waves_add_up(first: State, middle: State, last: State, now: Moment) {
   require is_fair_wave(first, middle, now), is_fair_wave(middle, last, now)
   claim is_fair_wave(first, last, now)
-
-  prove only_invites(first, last)
-  prove lists_only_these(first, last, now)
-  prove promises.lists_everyone_once(first, last)
-  prove only_referrals_jump(first, last)
-  prove referrals_have_their_share(first, last)
 }

@@ -31,11 +31,7 @@ pub fn Forecast.of(state: State) -> Forecast {
     ),
   })
 
-  demands = neighborhoods.map(id => demand_in(state, id))
-  prove estimates.has_the_neighborhoods(neighborhoods, state)
-  prove estimates.has_the_couriers(supplies, neighborhoods, state)
-  prove estimates.has_the_demands(demands, neighborhoods, state)
-  plan = Plan(demands, supplies)
+  plan = Plan(neighborhoods.map(id => demand_in(state, id)), supplies)
   Forecast { neighborhoods, couriers: state.couriers.all().keys(), plan }
 }
 

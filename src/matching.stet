@@ -83,13 +83,7 @@ pub fn Matching.add_courier(edit self, take supply: Supply) {
 
   courier = @couriers.size
   @finder.add_courier(@links.size, supply.neighborhoods)
-  for at, neighborhood in supply.neighborhoods {
-    invariant paths.has_added(old @links, @links, courier, supply.neighborhoods[..at])
-
-    @links.push(Link { courier, neighborhood })
-  }
-
-  prove paths.has_added(old @links, @links, courier, supply.neighborhoods)
+  for neighborhood in supply.neighborhoods { @links.push(Link { courier, neighborhood }) }
   @spare.push(supply.orders)
   @couriers.push(supply)
   for edit limit in @most_room { limit = Size.largest() }
@@ -106,7 +100,6 @@ pub fn Matching.carry_up_to(edit self, neighborhood: Size, wanted: Size) -> Size
 
   if @most_room[neighborhood] == 0 { return 0 }
   found = @fill(neighborhood, wanted)
-  proof room.room_only_shrinks(@couriers, old @links, @links)
   if found < wanted {
     proof room.a_bottleneck_limits_room(
       @couriers,
@@ -131,10 +124,8 @@ pub fn Matching.carry_all(edit self, neighborhood: Size, orders: Size) -> Bool {
     @knows_its_limits() and (result or @lacks_room(neighborhood, orders))
   }
 
-  proof room.room_only_shrinks(@couriers, @links, @links)
   if @most_room[neighborhood] < orders { return false }
   found = @fill(neighborhood, orders)
-  proof room.room_only_shrinks(@couriers, old @links, @links)
   if found == orders { return true }
 
   // They have no room now, so they'll only have what's released.
@@ -149,7 +140,6 @@ pub fn Matching.carry_all(edit self, neighborhood: Size, orders: Size) -> Bool {
   )
   @limit_rivals(neighborhood, found)
   @release(neighborhood, found)
-  proof room.room_only_shrinks(@couriers, old @links, @links)
   false
 }
 

@@ -54,6 +54,7 @@ pub fn PathFinder.new(neighborhood_count: Size) -> PathFinder {
 
 // The courier has a link for each of these neighborhoods, from `first_link` on.
 pub fn PathFinder.add_courier(edit self, first_link: Size, neighborhoods: [Size]) {
+  // If it knew the matching's links before, it knows them with the new ones.
   spec courier = (old @courier_links).size
   claim every before: List<Link> {
     every after: List<Link> {
@@ -66,13 +67,6 @@ pub fn PathFinder.add_courier(edit self, first_link: Size, neighborhoods: [Size]
   }
 
   for at, neighborhood in neighborhoods {
-    invariant @neighborhood_links.size == (old @neighborhood_links).size
-    invariant every i in 0..at { neighborhoods[i] < @neighborhood_links.size }
-    invariant every i in 0..at { @neighborhood_links[neighborhoods[i]].has(first_link + i) }
-    invariant every place, list in old @neighborhood_links {
-      every link in list { @neighborhood_links[place].has(link) }
-    }
-
     invariant every place, list in @neighborhood_links {
       every link in list {
         (old @neighborhood_links)[place].has(link)
@@ -93,18 +87,9 @@ pub fn PathFinder.add_courier(edit self, first_link: Size, neighborhoods: [Size]
   prove every link in first_link..first_link + neighborhoods.size {
     @neighborhood_links[neighborhoods[link - first_link]].has(link)
   }
-
-  prove every before: List<Link> {
-    every after: List<Link> {
-      if (old self).knows(before, courier)
-          and before.size == first_link
-          and has_added(before, after, courier, neighborhoods) {
-        sorts(@courier_links, after, link => link.courier)
-      }
-    }
-  }
 }
 
+// Whether `after` is `before` and then a link from this courier to each of these neighborhoods.
 pub spec fn has_added(before: [Link], after: [Link], courier: Int, neighborhoods: [Size]) -> Bool {
   after.size == before.size + neighborhoods.size and every at, link in after {
     if at < before.size {
@@ -170,18 +155,10 @@ fn PathFinder.follow(
   }
 
   while @takers[neighborhood].last() is some(taker) {
-    invariant if (old self).has_no_dead_ends(links, spare) {
-      @takers == old @takers and @givers == old @givers
-    }
-
     courier = links[taker].courier
     if spare[courier] > 0 { return AugmentingPath { target: taker } }
 
     while @givers[courier].last() is some(giver) {
-      invariant if (old self).has_no_dead_ends(links, spare) {
-        @takers == old @takers and @givers == old @givers
-      }
-
       // allow(may-not-terminate): each call is a step nearer to where the survey began.
       if links[giver].orders > 0
           and @follow(links, spare, links[giver].neighborhood) is some(relief) {
@@ -214,13 +191,13 @@ fn PathFinder.survey(edit self, links: [Link], spare: [Size]) {
   var couriers = List<Size>()
   for courier, orders in spare {
     invariant every other in couriers { other < spare.size and spare[other] > 0 }
-    invariant every other in 0..courier { spare[other] == 0 or couriers.has(other) }
 
     if orders > 0 { couriers.push(courier) }
   }
 
   while not couriers.is_empty() {
-    invariant @takers.size == @neighborhood_links.size and @givers.size == @courier_links.size
+    // Help has spread along every link that it can, apart from those of `couriers`. So when they
+    // run out, the neighborhoods that have no help are a bottleneck.
     invariant @has_no_dead_ends(links, spare)
     invariant every courier in couriers { @can_help(spare, courier) }
     invariant every link in links {

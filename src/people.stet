@@ -84,7 +84,6 @@ fn import_people(manager: Staff<Text>, request: Request, batch: Import) -> Respo
 
 fn add_all_to_line(edit state: State, newcomers: [Newcomer]) {
   for at, newcomer in newcomers {
-    invariant state.last_ticket >= (old state).last_ticket
     invariant every id: Text {
       state.people.row(id) == (old state).people.row(id) or has_just_joined(old state, state, id)
     }

@@ -1,6 +1,5 @@
 // Decides how many people each neighborhood has room to invite.
 import ./matching { carried, Matching, Supply }
-import ./room
 
 // What a plan needs to know of one neighborhood.
 pub data Demand {
@@ -65,14 +64,7 @@ fn match_orders(edit flow: Matching, edit unmatched: [Size]) {
       and (orders == 0 or flow.lacks_room(at, 1))
   }
 
-  for at in 0..unmatched.size {
-    invariant flow.knows_its_limits() and flow.couriers == (old flow).couriers
-    invariant every done in 0..at { unmatched[done] == 0 or flow.lacks_room(done, 1) }
-
-    spec before = flow.links
-    unmatched[at] -= flow.carry_up_to(at, unmatched[at])
-    proof room.room_only_shrinks(flow.couriers, before, flow.links)
-  }
+  for at in 0..unmatched.size { unmatched[at] -= flow.carry_up_to(at, unmatched[at]) }
 }
 
 // Adds up to `limit` invitations. The neighborhoods take turns, one invitation at a time and in
@@ -111,10 +103,9 @@ fn Plan.invite_one(edit self, at: Size) -> Bool {
 
   demand = @demands[at]
   if @unmatched[at] > 0 or @invited[at] == demand.waiting { return false }
-  has_room = @matching.carry_all(at, demand.per_invitation)
-  proof room.room_only_shrinks(@matching.couriers, (old @matching).links, @matching.links)
-  if has_room { @invited[at] += 1 }
-  has_room
+  if not @matching.carry_all(at, demand.per_invitation) { return false }
+  @invited[at] += 1
+  true
 }
 
 // The neighborhoods that are short of couriers. Where several compete for the same ones, it's an

@@ -24,19 +24,6 @@ pub spec fn lacks_room(couriers: [Supply], links: [Link], neighborhood: Int, ord
   }
 }
 
-pub proof fn room_only_shrinks(couriers: [Supply], before: [Link], after: [Link]) {
-  require drops_no_orders(before, after)
-  claim every neighborhood: Int {
-    every orders: Int {
-      every more: Int {
-        if lacks_room(couriers, before, neighborhood, orders) and orders <= more {
-          lacks_room(couriers, after, neighborhood, more)
-        }
-      }
-    }
-  }
-}
-
 // A group of neighborhoods has a Bool for each of the city's.
 pub spec fn is_in(group: [Bool], neighborhood: Int) -> Bool {
   0 <= neighborhood < group.size and group[neighborhood]
@@ -92,6 +79,9 @@ pub proof fn a_bottleneck_limits_room(
   all_offers_are_used(couriers, filled, spare, group, couriers.size)
   sum_by_neighborhood(filled, group, group.size)
   one_gains(links, filled, group, neighborhood, orders, group.size)
+
+  // The group's couriers are used up, and no other schedule gets more from them. So what one of its
+  // neighborhoods gains beyond `orders`, another loses.
   prove carried_in(links, group, group.size) + orders == offered_to(couriers, group)
   prove every other: List<Link> {
     if is_schedule(couriers, other) and drops_no_orders(links, other) {
@@ -163,20 +153,7 @@ proof fn all_offers_are_used(
   claim carried_by(links, group, count) == offered_to(couriers[..count], group)
 
   if count > 0 {
-    last = count - 1
-    all_offers_are_used(couriers, links, spare, group, last)
-    if serves(couriers[last], group) {
-      prove any link in links { link.courier == last and is_in(group, link.neighborhood) }
-      prove spare[last] == 0
-      prove every link in links {
-        link.courier != last or orders_in(link, group) == link.orders
-      }
-
-      prove carried_by(links, group, count) == carried_by(links, group, last) + load(links, last)
-    } else {
-      prove every link in links { link.courier != last or orders_in(link, group) == 0 }
-      prove carried_by(links, group, count) == carried_by(links, group, last)
-    }
+    all_offers_are_used(couriers, links, spare, group, count - 1)
   }
 }
 

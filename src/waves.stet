@@ -75,14 +75,11 @@ fn send_invitations(edit state: State, edit tx: Tx, neighborhoods: [Text], count
   claim is_fair_wave(old state, state, tx.now) and tx.now == (old tx).now
   claim estimates.invites_just(neighborhoods, counts, old state, state)
 
-  proof fairness.an_empty_wave_is_fair(state, tx.now)
   for at, id in neighborhoods {
     invariant is_fair_wave(old state, state, tx.now) and tx.now == (old tx).now
-    invariant estimates.invites_just(neighborhoods[..at], counts[..at], old state, state)
 
     spec earlier = state
     for sent in 0..counts[at] {
-      invariant is_fair_wave(old state, state, tx.now) and tx.now == (old tx).now
       invariant every place: Text {
         invited_in(old state, state, place)
           == invited_in(old state, earlier, place) + if place == id { sent } else { 0 }
@@ -117,6 +114,7 @@ fn invite_next(edit state: State, edit tx: Tx, neighborhood: Str) {
   // The proof of the referrals' share relies on this.
   if state.invitations_sent(neighborhood) != sent + 1 { panic("an invitation takes one turn") }
 
+  // The parts of a fair wave are proved one at a time, which keeps each search short.
   prove fairness.only_invites(old state, state)
   prove fairness.lists_only_these(old state, state, tx.now)
   prove promises.lists_everyone_once(old state, state)
