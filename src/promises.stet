@@ -104,9 +104,8 @@ pub fn is_real(before: State, after: State, entry: Invitation, now: Moment) -> B
 
 // The app reads on from the last id that it has seen, so it would miss an entry with a lower one.
 pub fn invitations_are_listed_in_order(before: State, after: State) -> Bool {
-  after.invitations.all_changes(before.invitations, (id, _, _) => {
-    before.invitations.all().after(id).count() == 0
-  })
+  [latest] = before.invitations.all().reversed().limit(1).keys() else return true
+  after.invitations.all_changes(before.invitations, (id, _, _) => id > latest)
 }
 
 pub fn each_invitation_is_listed_once(before: State, after: State) -> Bool {
@@ -116,7 +115,7 @@ pub fn each_invitation_is_listed_once(before: State, after: State) -> Bool {
     true
   })
 
-  listed.sorted() == newly_invited(before, after).keys().sorted()
+  listed.sorted() == newly_invited(before, after).map(((id, _)) => copy id).sorted()
 }
 
 // The same, in the form that's proved.
@@ -132,21 +131,20 @@ spec fn is_invited(state: State, id: Text) -> Bool {
 }
 
 pub fn only_referrals_jump_the_line(before: State, after: State) -> Bool {
-  all_newly_invited(
-    before,
-    after,
-    person => person.referred_by is not none or after.count_ahead_of(person) == 0,
-  )
+  invited_by_neighborhood(before, after).all((neighborhood, invited) => {
+    (_, front) = after.first_in_line(neighborhood) else return true
+    invited.all(person => person.referred_by is not none or person.ticket <= front.ticket)
+  })
 }
 
 // Each wave's share is exact, so under one policy the shares add up over any run of waves.
 pub fn referrals_keep_to_their_share(before: State, after: State) -> Bool {
   percent = before.policy.referral_percent
-  by_neighborhood = newly_invited(before, after).values().group_by(person => person.neighborhood)
-  by_neighborhood.all((neighborhood, invited) => {
+  invited_by_neighborhood(before, after).all((neighborhood, invited) => {
+    (_, front) = after.first_in_line(neighborhood) else return true
     sent = before.invitations_sent(neighborhood)
     share = (sent + invited.size) * percent / 100 - sent * percent / 100
-    jumped = invited.count(person => after.count_ahead_of(person) > 0)
+    jumped = invited.count(person => person.ticket > front.ticket)
     referred = invited.count(person => person.referred_by is not none)
     jumped <= share and (referred >= share or after.first_referred(neighborhood) is none)
   })
@@ -155,26 +153,28 @@ pub fn referrals_keep_to_their_share(before: State, after: State) -> Bool {
 // This matches the orders afresh from the rows as they'd be saved, and doesn't trust the wave's
 // plan.
 pub fn couriers_can_cope(before: State, after: State) -> Bool {
-  invites_nobody = all_newly_invited(before, after, _ => false)
-  if invites_nobody { return true }
+  invited = newly_invited(before, after)
+  if invited.is_empty() { return true }
 
   paused = Forecast.of(after).paused()
-  all_newly_invited(before, after, person => not paused.has(person.neighborhood))
+  invited.all(((_, person)) => not paused.has(person.neighborhood))
 }
 
-fn all_newly_invited(before: State, after: State, rule: fn(Person) -> Bool) -> Bool {
-  after.people.all_changes(before.people, (_, was, changed) => {
-    person = changed else return true
-    person.status is not :invited(_) or was?.status is some(:invited(_)) or rule(person)
-  })
+fn invited_by_neighborhood(before: State, after: State) -> Map<Text, List<Person>> {
+  var groups = Map<Text, List<Person>>()
+  for (_, person) in newly_invited(before, after) {
+    groups.get_or_insert(person.neighborhood, []).push(person)
+  }
+
+  groups
 }
 
-fn newly_invited(before: State, after: State) -> Map<Text, Person> {
-  var invited = Map<Text, Person>()
+fn newly_invited(before: State, after: State) -> List<(Text, Person)> {
+  var invited = List<(Text, Person)>()
   _ = after.people.all_changes(before.people, (id, was, changed) => {
     person = changed else return true
     if person.status is :invited(_) and was?.status is not some(:invited(_)) {
-      invited[id] = person
+      invited.push((id, person))
     }
 
     true
