@@ -15,12 +15,17 @@
 5. Once I'm a member I stay one, however many couriers leave.
 6. My invitation is good until its deadline, and no later. After that its room goes to someone else.
 7. A wave doesn't leave me waiting when there's room for me, unless it has reached its size limit.
+8. Referrals get their share: if I'm referred and left waiting, my neighborhood's referral turns went to other referred people.
+9. While I wait, my place in line is mine. Whoever joins after me, or comes back, goes behind me.
+10. If I'm invited, I'm on the list of invitations exactly once, and the list has nobody who wasn't.
 
 ## Other rules
 - Neighborhoods that share couriers take turns, one invitation each. The first turn of a wave goes to the one whose first person has waited longest.
 - An invitation that was sent stays good when couriers leave, and keeps its deadline when the policy changes.
+- An invitation can't be accepted from its deadline on, but its room is only free once a job has marked it as lapsed. A wave that comes first, as one may just after a restart, leaves that room to the next.
 - Accepting or withdrawing a second time changes nothing, and isn't an error.
 - A referred person keeps their ordinary place too, and is invited by whichever comes first. A referral's turn that nobody can use goes to the front of the line, and isn't saved up.
+- When the referrals' share is changed, the new one applies from each neighborhood's next invitation, and doesn't make up for earlier ones.
 - The first member to refer someone is the one on record. A referral is lost when its person leaves the line and joins again.
 - The list of invitations has each wave's together, one neighborhood after another.
 - Where two places for a new courier would admit as many people, the advice prefers the one that covers more unmatched orders, and then the one with the longer line.

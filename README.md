@@ -52,22 +52,36 @@ Both settings are lists of `name:token`, with commas between. Managers may use e
 | `acceptance_percent` | 100 | How much of a member an unanswered invitation counts for. A lower one fills the city sooner, but if more than that accept, the couriers can be overloaded. |
 | `max_wave_size` | 5,000 | The most invitations in one wave. It can only be lowered. |
 
-An id is 1 to 64 letters, digits, hyphens or underscores, and hours and orders are given to at most two decimal places. A city may have 200 neighborhoods, 2,000 couriers and a million people. At that size a wave took about 0.2 s, the hiring advice up to 6 s, and the server under 200 MB. A refusal has an `error` code and a `message`. A write that's repeated with the same `Idempotency-Key` header is done once.
+An id is 1 to 64 letters, digits, hyphens or underscores, and hours and orders are given to at most two decimal places. A city may have 200 neighborhoods, 2,000 couriers and a million people. At that size a wave took 0.2 to 0.3 s, the hiring advice up to 9 s, and the server under 200 MB. A refusal has an `error` code and a `message`. A write that's repeated with the same `Idempotency-Key` header is done once.
 
 ## How we know that it works
 
-**Proved,** taking the store library on trust:
-- In a wave's plan, every neighborhood that gets invitations has a courier for all of its expected orders, including the new ones, and no other neighborhood has fewer orders covered than before (src/planning.stet).
-- A plan never counts on a courier for more than they offer, or where they don't go (src/matching.stet). So no group of invited neighborhoods expects more orders than the couriers who go there can carry (src/overload.stet).
-- The person picked for a turn has waited longest in their neighborhood. The exception is a referral's turn, when it may be the referred person who has waited longest. In any run of turns under one policy, the referrals' are less than one away from their share (src/line.stet).
-- No route or job removes or changes a member, or makes someone a member without an invitation that's still in time (src/state.stet).
+The proofs take the store library on trust. They don't cover a request that panics, which saves nothing.
 
-The search for room isn't proved. That each of its steps keeps orders in their own neighborhood is checked on every call, and the first of those proofs relies on that check.
+**Proved of every route and job,** including any that's added later, and also checked before each change is saved (src/promises.stet):
+- A member is never removed or changed, and nobody becomes one without an invitation that's still in time.
+- An invitation's deadline never moves, and it doesn't lapse before then.
+- Someone who waits keeps their neighborhood and their ticket, and only leaves the line by being invited or withdrawing. A newcomer, or someone who comes back, gets a later ticket than any before.
+- Nobody is invited ahead of someone who joined their line earlier, unless they were referred. A referral names a member.
+- The list of invitations is only added to. Each new invitation is on it exactly once, with the right person, neighborhood and deadline, and nothing else is added.
 
-**Checked on every change,** before it's saved (src/promises.stet): a fresh matching of the stored data finds no shortfall where someone was just invited, only referred people jump the line, and no invitation lapses early.
+That no two waiting people share a ticket is proved too, starting from an empty store, but isn't checked as the server runs.
 
-**Only tested,** against a plain model, brute force, simulated crashes and the largest city:
-- Turning the stored people and hours into a plan's numbers, and a plan into invitations. That includes numbering people as they join, and counting a neighborhood's turns.
-- That a wave leaves no usable room, and which neighborhoods are paused.
-- Lapsing and recycling, automatic waves, the capacity report and the hiring advice.
+**Proved of the wave that's saved,** whether it's manual or automatic (`release` in src/waves.stet):
+- The couriers can carry all the orders expected in each neighborhood that gets invitations, and no other neighborhood has fewer orders covered than before. No courier is counted on for more than they offer, or where they don't go. Those orders and offers are proved to follow from the headcounts and the stored rates, hours and policy (src/estimates.stet).
+- Unless the wave reaches its size limit, which it never exceeds, each neighborhood either has its whole line invited or has no room. That means that no rearrangement of the couriers could carry its orders with one more invitation, without dropping some elsewhere (src/room.stet).
+- Nobody who's left waiting was passed by more people than the referrals' share of their neighborhood's invitations. A referred person is only left waiting if all of that share went to other referred people (src/fairness.stet). Under one policy, the share of any run of invitations is less than one away from its exact percentage (src/line.stet).
+
+**Proved of every plan,** which the reports use too: an order is only unmatched if there's no room for it, and its neighborhood is then paused (src/planning.stet). No group of invited neighborhoods expects more orders than the couriers who go there can carry (src/overload.stet).
+
+**Checked at run time:**
+- The proofs rely on two checks that are made on every call: that each step of the search for room keeps orders in their own neighborhood, and that each invitation adds one to its neighborhood's count of turns.
+- Before any change is saved, even one that doesn't go through `release`: a fresh matching finds no shortfall where someone was just invited, referrals had their share and no more, new invitations are listed after the old ones, and the quotas hold.
+
+**Only tested,** against a plain model under changing policies and rates, brute force, simulated crashes and the largest city:
+- The headcounts. The store counts people by its indexes. It's proved that members and invited people are filed under the right ones, but not that the count of those waiting is right.
+- That the search for room comes to an end, and that valid requests are accepted and get the right replies.
+- How neighborhoods take turns, and which others a shortfall pauses.
+- That a due invitation does lapse and free its room, and that automatic waves go out.
+- The capacity report and the hiring advice.
 - Who may call each route, and that saved data survives a crash.
