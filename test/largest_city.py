@@ -1,45 +1,14 @@
 #!/usr/bin/env python3
 """Runs the built server on the largest city that its quotas allow, and kills it once."""
-import json
-import os
 import random
-import subprocess
-import time
 import urllib.error
-import urllib.request
 
-TOKEN = "the-token-of-a-manager"
+from service import call, start, timed
+
 NEIGHBORHOODS = [f"n{number}" for number in range(200)]
 COURIERS = 2_000
 PEOPLE = 1_000_000
 BATCH = 2_000
-
-
-def start():
-    tokens = {"MANAGER_TOKENS": f"mia:{TOKEN}", "APP_TOKENS": "app:the-token-of-the-app"}
-    server = subprocess.Popen(
-        [os.environ["PROGRAM"]], env=os.environ | tokens, stdout=subprocess.PIPE
-    )
-    assert server.stdout.readline(), "the server didn't start"
-    return server
-
-
-def call(method, path, body=None):
-    request = urllib.request.Request(
-        os.environ["URL"] + path,
-        method=method,
-        data=None if body is None else json.dumps(body).encode(),
-        headers={"authorization": f"Bearer {TOKEN}", "content-type": "application/json"},
-    )
-    with urllib.request.urlopen(request, timeout=60) as reply:
-        return json.loads(reply.read() or "null")
-
-
-def timed(method, path):
-    began = time.monotonic()
-    reply = call(method, path)
-    print(f"{time.monotonic() - began:6.2f} s  {method} {path}", flush=True)
-    return reply
 
 
 def is_over_quota(method, path, body):
