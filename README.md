@@ -52,7 +52,7 @@ Both settings are lists of `name:token`, with commas between. Managers may use e
 | `acceptance_percent` | 100 | How much of a member an unanswered invitation counts for. A lower one fills the city sooner, but if more than that accept, the couriers can be overloaded. |
 | `max_wave_size` | 5,000 | The most invitations in one wave. It can only be lowered. |
 
-An id is 1 to 64 letters, digits, hyphens or underscores, and hours and orders are given to at most two decimal places. A city may have 200 neighborhoods, 2,000 couriers and a million people. At that size a wave took 0.2 to 0.3 s, the hiring advice up to 9 s, and the server under 200 MB. A refusal has an `error` code and a `message`. A write that's repeated with the same `Idempotency-Key` header is done once.
+An id is 1 to 64 letters, digits, hyphens or underscores, and hours and orders are given to at most two decimal places. A city may have 200 neighborhoods, 2,000 couriers and a million people. At that size a wave took 0.2 to 0.3 s, the hiring advice up to 9 s, and the server under 200 MB. A refusal has an `error` code and a `message`. A write that's repeated within a day with the same `Idempotency-Key` header is done once. Keys are limited only by memory, and a million of them take about 300 MB.
 
 ## How we know that it works
 

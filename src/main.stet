@@ -35,9 +35,12 @@ pub fn main() {
   callers = access.Callers.from_settings()
   http_config = http.Config { max_body: 65_536, staff_role: access.manager_role }
 
+  // The app acts for the whole city, so a quota on one caller would turn customers away.
+  store_options = saved_state.Options { max_idempotency_keys_per_caller: system.no_limit }
+
   // Check the settings first, since opening the data may upgrade it, and that can't be undone.
   http_config.validate(host)
-  with saved_state.Store = database.open() {
+  with saved_state.Store = database.open(store_options) {
     cores.each(config.core_count(port), _ => {
       http.serve(
         host,
