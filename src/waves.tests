@@ -1,5 +1,5 @@
 import tasks
-import server/scenarios { kill, start, wait }
+import server/scenarios { kill, move_clock, start, wait }
 import ./scenes {
   accept_for, add_courier, add_neighborhood, app, invited_so_far, line_up, manager, release_wave,
   set_policy, status_of, with_server,
@@ -164,5 +164,40 @@ test "while waves are automatic, room is used and recycled without a manager" wi
     set_policy(`{"automatic_waves":false}`)
     wait(2h)
     expect status_of("c") == "lapsed" and status_of("d") == "waiting"
+  })
+}
+
+test "a manager's wave gets the room of invitations that aren't yet marked as lapsed"
+    with scenarios {
+  with_server(() => {
+    make_room_for_two()
+    _ = release_wave()
+    move_clock(73h)  // The job takes a moment to notice.
+    expect release_wave() == 2
+  })
+}
+
+test "an automatic wave gets the room of invitations that expired during an outage" with scenarios {
+  with_server(() => {
+    make_room_for_two()
+    _ = release_wave()
+    set_policy(`{"automatic_waves":true}`)
+    kill()
+    wait(73h)
+    start([])
+    wait(1m)
+    expect invited_so_far() == ["a", "b", "c", "d"]
+  })
+}
+
+// Invitations last whole hours, so those of an automatic wave expire just as another is due.
+test "an automatic wave gets the room of invitations that have only just expired" with scenarios {
+  with_server(() => {
+    make_room_for_two()
+    set_policy(`{"automatic_waves":true,"invitation_hours":1}`)
+    wait(11m)
+    expect invited_so_far() == ["a", "b"]
+    wait(1h)
+    expect invited_so_far() == ["a", "b", "c", "d"]
   })
 }
