@@ -55,6 +55,13 @@ pub spec fn is_offer(supply: Supply, courier: Courier, ids: [Text]) -> Bool {
     }
 }
 
+// A forecast counts everyone who's marked as invited, so it's only right while this holds.
+pub spec fn invitations_are_in_time(state: State, now: Moment) -> Bool {
+  every id: Text {
+    if state.people.row(id)?.status is some(:invited(deadline)) { now < deadline }
+  }
+}
+
 // ## A wave, from the rows before and after it
 
 // How many more people have an invitation in this neighborhood.

@@ -33,6 +33,7 @@ fn release_if_automatic(edit state: State, edit tx: Tx) {
 
 // A wave is planned and saved in one change, so that no courier can leave in between.
 fn release(edit state: State, edit tx: Tx) -> Wave {
+  proved require estimates.invitations_are_in_time(state, tx.now)
   claim is_fair_wave(old state, state, tx.now) and tx.now == (old tx).now
 
   // The plan is a way for the couriers to carry what the saved rows expect.
