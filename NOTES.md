@@ -22,7 +22,8 @@
 ## Other rules
 - Neighborhoods that share couriers take turns, one invitation each. The first turn of a wave goes to the one whose first person has waited longest.
 - An invitation that was sent stays good when couriers leave, and keeps its deadline when the policy changes.
-- An invitation can't be accepted from its deadline on, but its room is only free once a job has marked it as lapsed. A wave that comes first, as one may just after a restart, leaves that room to the next.
+- An invitation can't be accepted from its deadline on, and any wave from then on gets its room. If more than 5,000 have expired and aren't yet marked as lapsed, as after an outage, a manager's wave gets 503 `recycling` for the few seconds that marking them takes, and an automatic wave is tried again.
+- Until it's marked, an expired invitation still shows as `invited`, counts in the reports, and stops its person from joining again.
 - Accepting or withdrawing a second time changes nothing, and isn't an error.
 - A referred person keeps their ordinary place too, and is invited by whichever comes first. A referral's turn that nobody can use goes to the front of the line, and isn't saved up.
 - When the referrals' share is changed, the new one applies from each neighborhood's next invitation, and doesn't make up for earlier ones.

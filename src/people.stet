@@ -147,7 +147,7 @@ fn conflict(refusal: Refusal) -> error.Error {
 
 // A lapsed invitation no longer counts in the forecast, which frees its room for the next wave.
 // If the clock has gone back since the job fell due, this changes nothing and is run again later.
-fn lapse(edit state: State, edit tx: Tx, id: Str) {
+pub fn lapse(edit state: State, edit tx: Tx, id: Str) {
   _ = state.people.update(id, person => {
     if person.status is :invited(deadline) and tx.now >= deadline { person.status = :lapsed }
   })

@@ -3,6 +3,7 @@ import error
 import json { Json }
 import server/saved_state { Tx }
 import server/store
+import ./estimates
 import ./fairness
 import ./promises
 import ./status { Status }
@@ -138,6 +139,13 @@ pub fn State.first_referred(self, neighborhood: Str) -> (Text, Person)? {
 
 pub fn State.invitations_sent(self, neighborhood: Str) -> Size {
   @invitations.count_by(it => it.neighborhood, neighborhood)
+}
+
+// Those whose invitation has reached its deadline, and isn't yet marked as lapsed.
+pub fn State.due_to_lapse(self, now: Moment, limit: Size) -> List<Text> {
+  claim if limit > 0 and result.is_empty() { estimates.invitations_are_in_time(self, now) }
+
+  @people.all_by(it => it.lapses.index).through(now).limit(limit).keys()
 }
 
 pub data Headcount { waiting: Size, invited: Size, members: Size }

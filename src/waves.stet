@@ -1,4 +1,5 @@
 // Releases waves of invitations, and lists them for the app to pass on.
+import error
 import json { Json }
 import server/http { Request, Response, SignedIn, Staff }
 import server/jobs
@@ -8,8 +9,9 @@ import ./estimates { invited_in }
 import ./fairness { is_fair_wave }
 import ./forecast { Forecast }
 import ./line
+import ./people
 import ./promises
-import ./state { database, Invitation, State }
+import ./state { database, Invitation, Person, State }
 
 pub fn add_routes(edit router: http.Router<Text>) {
   router.write("POST /waves", release_now)
@@ -20,14 +22,48 @@ pub fn add_routes(edit router: http.Router<Text>) {
 data Wave is Json { invited: Int, neighborhoods: Map<Text, Int> }
 
 fn release_now(manager: Staff<Text>, request: Request) -> Response {
-  database.write(request, manager, (state, tx) => http.json_of(200, release(edit state, edit tx)))
+  database.write(request, manager, (state, tx) => {
+    recycle(edit state, edit tx)
+    http.json_of(200, release(edit state, edit tx))
+  })
 }
 
 fn release_if_automatic(edit state: State, edit tx: Tx) {
   if not state.policy.automatic_waves { return }
+  recycle(edit state, edit tx)
   wave = release(edit state, edit tx)
   if wave.invited > 0 {
     tx.log_after_commit("an automatic wave invited {wave.invited}")
+  }
+}
+
+const most_recycled = 5_000  // which is a whole wave's, and as many as a change has time for
+
+// Frees the room of expired invitations that the lapse job hasn't reached yet. If there are too
+// many, as after an outage, the wave is refused until the job has caught up.
+fn recycle(edit state: State, edit tx: Tx) {
+  claim only_lapses(old state, state, tx.now)
+  claim if succeeds { estimates.invitations_are_in_time(state, tx.now) }
+
+  for id in state.due_to_lapse(tx.now, most_recycled) {
+    invariant only_lapses(old state, state, tx.now)
+
+    people.lapse(edit state, edit tx, id)
+  }
+
+  if not state.due_to_lapse(tx.now, 1).is_empty() {
+    refusal = error.unavailable("too many invitations have expired at once", code: "recycling")
+    fail error.with_client_message(refusal, "expired invitations are being recycled, so try again")
+  }
+}
+
+spec fn only_lapses(before: State, after: State, now: Moment) -> Bool {
+  every id: Text {
+    after.people.row(id) == before.people.row(id)
+      or (before.people.row(id) is some(was)
+        and was.status is :invited(deadline)
+        and deadline <= now
+        and after.people.row(id) == Person { ..was, status: :lapsed })
   }
 }
 

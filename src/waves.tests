@@ -201,3 +201,23 @@ test "an automatic wave gets the room of invitations that have only just expired
     expect invited_so_far() == ["a", "b", "c", "d"]
   })
 }
+
+test "a wave is refused, and not cut short, while it has too many invitations to recycle"
+    with scenarios {
+  with_server(() => {
+    _ = manager().put("/neighborhoods/docks", `{"orders_per_member":0.1}`)
+    for id in ["a", "b", "c", "d"] { add_courier(id, 168, ["docks"]) }
+    for batch in 0..3 {
+      people = List.filled_by(1_667, at => "\{\"id\":\"p{batch}-{at}\",\"neighborhood\":\"docks\"}")
+      expect manager().post("/imports", "\{\"people\":[{people.join(",")}]}").status() == 201
+    }
+
+    expect release_wave() == 5_000 and release_wave() == 1
+    line_up("docks", ["zed"])
+    move_clock(73h)
+    refused = manager().post("/waves", "")
+    expect refused.status() == 503 and refused.text_at("error") == "recycling"
+    wait(1m)
+    expect release_wave() == 1
+  })
+}
