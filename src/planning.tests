@@ -37,25 +37,26 @@ type Few = Int where 0 <= it <= 12
 type Cost = Int where 1 <= it <= 4
 data SmallCity { demands: [(Few, Cost, Few); 4], couriers: List<(Few, Place, Place)> }
 
-fn SmallCity.plan(self) -> Plan {
+// `scale` multiplies the orders and the lines, but not what one invitation adds.
+fn SmallCity.plan(self, scale: Size = 1) -> Plan {
   Plan(
-    @demands.map(((expected, cost, waiting)) => crowd(expected, cost, waiting)),
-    @couriers.map(((orders, first, second)) => courier(orders, [first, second])),
+    @demands.map(((expected, cost, waiting)) => crowd(expected * scale, cost, waiting * scale)),
+    @couriers.map(((orders, first, second)) => courier(orders * scale, [first, second])),
   )
 }
 
 // By Hall's theorem, the orders that can't be matched are the most by which any group of
 // neighborhoods exceeds the couriers who go there. This tries every group.
-fn SmallCity.shortfall(self, invited: [Size]) -> Int {
+fn SmallCity.shortfall(self, invited: [Size], scale: Size = 1) -> Int {
   var worst = 0
   for group in 0..16 {
     var excess = 0
     for place, (expected, cost, _) in @demands {
-      if is_in(group, place) { excess += expected + cost * invited[place] }
+      if is_in(group, place) { excess += expected * scale + cost * invited[place] }
     }
 
     for (orders, first, second) in @couriers {
-      if is_in(group, first) or is_in(group, second) { excess -= orders }
+      if is_in(group, first) or is_in(group, second) { excess -= orders * scale }
     }
 
     worst = max(worst, excess)
@@ -66,18 +67,50 @@ fn SmallCity.shortfall(self, invited: [Size]) -> Int {
 
 fn is_in(group: Int, place: Int) -> Bool { ((group >> place) & 1) == 1 }
 
-test "a wave adds nothing to the shortfall, and one more invitation would" (city: SmallCity) {
-  var plan = city.plan()
-  before = city.shortfall([0, 0, 0, 0])
+fn check_room_is_used(city: SmallCity, scale: Size) {
+  var plan = city.plan(scale)
+  before = city.shortfall([0, 0, 0, 0], scale)
   expect plan.unmatched.sum() == before
 
-  plan.invite(1000)
-  expect city.shortfall(plan.invited) == before
+  plan.invite(1000 * scale)
+  expect city.shortfall(plan.invited, scale) == before
   for place, (_, _, waiting) in city.demands {
     var more = copy plan.invited
     more[place] += 1
-    expect more[place] > waiting or city.shortfall(more) > before
+    expect more[place] > waiting * scale or city.shortfall(more, scale) > before
   }
+}
+
+test "a wave adds nothing to the shortfall, and one more invitation would" (city: SmallCity) {
+  check_room_is_used(city, 1)
+}
+
+// The hiring advice plans for the whole waiting list, once for each neighborhood. This runs out of
+// time if a plan's work grows with the number of people that it invites.
+test "a plan for billions of people is as right, and is still quick" (city: SmallCity) {
+  check_room_is_used(city, 1_000_000_007)
+}
+
+test "however many are invited, it's as if the turns were taken one at a time" (
+  city: SmallCity,
+  limit: u8,
+) {
+  scale = 13
+  before = city.shortfall([0, 0, 0, 0], scale)
+  var invited: List<Size> = [0, 0, 0, 0], turns: List<Size> = [0, 1, 2, 3]
+  while invited.sum() < limit and not turns.is_empty() {
+    place = turns.remove(0)
+    var more = copy invited
+    more[place] += 1
+    if more[place] <= city.demands[place].2 * scale and city.shortfall(more, scale) == before {
+      invited = more
+      turns.push(place)
+    }
+  }
+
+  var plan = city.plan(scale)
+  plan.invite(limit)
+  expect plan.invited == invited
 }
 
 test "a neighborhood is paused if one order fewer there would lessen the shortfall" (
