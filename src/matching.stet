@@ -1,5 +1,5 @@
 // Matches neighborhoods' orders to couriers, as a flow that grows along shortest augmenting paths.
-// A wave asks for room one invitation at a time, so the flow is extended, and never solved afresh.
+// A wave asks for room a little at a time, so the flow is extended, and never solved afresh.
 //
 // Neighborhoods and couriers are numbered from 0, and orders may be in any unit.
 import ./paths { AugmentingPath, Handover, PathFinder }
@@ -141,6 +141,16 @@ pub fn Matching.carry_all(edit self, neighborhood: Size, orders: Size) -> Bool {
   @limit_rivals(neighborhood, found)
   @release(neighborhood, found)
   false
+}
+
+// How many more orders one path could bring to this neighborhood. Other paths may have more room.
+pub fn Matching.room_on_one_path(edit self, neighborhood: Size) -> Size {
+  claim @links == old @links and @couriers == old @couriers
+  claim if (old self).knows_its_limits() { @knows_its_limits() }
+
+  if @most_room[neighborhood] == 0 { return 0 }
+  path = @finder.find(@links, @spare, neighborhood) else return 0
+  @room_along(path)
 }
 
 // The neighborhoods that compete with this one for couriers, including itself.

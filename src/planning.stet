@@ -79,32 +79,69 @@ pub fn Plan.invite(edit self, limit: Size) {
   claim @invited.sum() == (old @invited).sum() + limit
     or every at in 0..@demands.size { @is_full(at) }
 
-  var turns = Deque<Size>(), left: Size = limit
-  for at in 0..@demands.size { turns.push_back(at) }
+  var turns = List<Size>(), left: Size = limit
+  for at in 0..@demands.size { turns.push(at) }
 
-  while left > 0 and turns.pop_front() is some(at) {
+  while left > 0 and not turns.is_empty() {
     invariant @invited.sum() + left == (old @invited).sum() + limit
-    invariant every other in 0..@demands.size { turns.items().has(other) or @is_full(other) }
+    invariant every other in 0..@demands.size { turns.has(other) or @is_full(other) }
 
-    if @invite_one(at) {
-      left -= 1
-      turns.push_back(at)
+    // The hiring advice plans far too many invitations to find room for each one by itself.
+    rounds = max(1, @rounds_that_fit(turns, left))
+    var next_turns = List<Size>()
+    for done, at in turns {
+      invariant @invited.sum() + left == (old @invited).sum() + limit
+      invariant every other in 0..@demands.size {
+        turns[done..].has(other) or next_turns.has(other) or @is_full(other)
+      }
+
+      if left == 0 { return }
+      if @invite_all(at, rounds) {
+        left -= rounds
+        next_turns.push(at)
+      } else if rounds > 1 {
+        panic("these rounds were sure to fit")
+      }
     }
+
+    turns = next_turns
   }
 }
 
-fn Plan.invite_one(edit self, at: Size) -> Bool {
+// How many rounds of turns are sure to go by before anyone runs out of room or of people. Each
+// neighborhood's path has room for all of their orders, so it doesn't matter if the paths overlap.
+fn Plan.rounds_that_fit(edit self, turns: [Size], limit: Size) -> Int {
+  claim @matching.links == old @matching.links and @matching.couriers == old @matching.couriers
+
+  orders_per_round = turns.sum(at => @demands[at].per_invitation)
+  var rounds = limit / turns.size
+  for at in turns {
+    if rounds <= 1 { break }
+    rounds = min(rounds, @demands[at].waiting - @invited[at])
+    rounds = min(rounds, @matching.room_on_one_path(at) / orders_per_round)
+  }
+
+  rounds
+}
+
+// Invites this many more people to the neighborhood, or else nobody.
+fn Plan.invite_all(edit self, at: Size, count: Size) -> Bool {
   claim @invited
-    == if result { (old @invited).with_item_at(at, (old @invited)[at] + 1) } else { old @invited }
-  claim result or @is_full(at)
+    == if result {
+      (old @invited).with_item_at(at, (old @invited)[at] + count)
+    } else {
+      old @invited
+    }
+
+  claim result or count != 1 or @is_full(at)
   claim every other in 0..@demands.size {
     other == at or @is_full(other) or not (old self).is_full(other)
   }
 
   demand = @demands[at]
-  if @unmatched[at] > 0 or @invited[at] == demand.waiting { return false }
-  if not @matching.carry_all(at, demand.per_invitation) { return false }
-  @invited[at] += 1
+  if @unmatched[at] > 0 or @invited[at] + count > demand.waiting { return false }
+  if not @matching.carry_all(at, count * demand.per_invitation) { return false }
+  @invited[at] += count
   true
 }
 
