@@ -45,11 +45,7 @@ fn recycle(edit state: State, edit tx: Tx) {
   claim only_lapses(old state, state, tx.now)
   claim if succeeds { estimates.invitations_are_in_time(state, tx.now) }
 
-  for id in state.due_to_lapse(tx.now, most_recycled) {
-    invariant only_lapses(old state, state, tx.now)
-
-    people.lapse(edit state, edit tx, id)
-  }
+  for id in state.due_to_lapse(tx.now, most_recycled) { people.lapse(edit state, edit tx, id) }
 
   if not state.due_to_lapse(tx.now, 1).is_empty() {
     refusal = error.unavailable("too many invitations have expired at once", code: "recycling")
