@@ -6,6 +6,9 @@
 - **What's recycled when an invitation lapses?** Here it's the room, which goes to the next wave. The person who didn't answer leaves the line, and may join again at the back.
 - **Who may refer someone?** Here any member may, as often as they like.
 - **Can a member leave or move?** The spec doesn't say, so nothing removes or moves a member. If members drift away, managers can lower a neighborhood's orders per member.
+- **Should room be saved up for a neighborhood whose members order more?** Here it isn't, so room that comes a little at a time all goes to those that order less. When a shared courier's offer grew by 2 orders between waves, a neighborhood at 1 order a member got 40 invitations, and one at 3 got none, though its people had waited longer. Saving room would be fairer, but would leave couriers idle, against rule 7.
+- **May an unanswered invitation count for less than a member?** Here managers may choose that, though it's off by default. At 50%, a wave invites 20 people for 10 orders' worth of couriers, and all 20 may accept. The alternatives are to drop the setting, or to refuse an acceptance when there's no room.
+- **Should people who have left be forgotten?** Here nobody is ever erased, and those who lapsed or withdrew count toward the city's million. So a million sign-ups, even false ones, close the list for good, and it's up to the app to keep those out.
 
 ## Rules that must always hold
 1. Nobody is invited unless the couriers can carry all the orders expected in their neighborhood, without taking a courier from orders that were already expected elsewhere.
@@ -30,4 +33,5 @@
 - The first member to refer someone is the one on record. A referral is lost when its person leaves the line and joins again.
 - The list of invitations has each wave's together, one neighborhood after another.
 - Where two places for a new courier would admit as many people, the advice prefers the one that covers more unmatched orders, and then the one with the longer line.
-- A neighborhood can't be removed. People who lapsed or withdrew stay on record, and count toward the city's million.
+- The list of invitations doesn't check that `after` is one of its ids. Other text is compared with them as it is, and may give an empty list.
+- A neighborhood can't be removed.

@@ -40,7 +40,7 @@ Both settings are lists of `name:token`, with commas between. Managers may use e
 | `GET /couriers`, `DELETE /couriers/:id` | Lists the couriers, or removes one. |
 | `POST /imports` | Adds `{people: [{id, neighborhood}, …]}` in order, up to 2,000 at a time, all or none. |
 | `GET /policy`, `PATCH /policy` | Shows or changes the settings below. |
-| `POST /waves` | Releases a wave now. |
+| `POST /waves` | Releases a wave now. Just after an outage it may get 503 `recycling`, so try again in a few seconds. |
 | `GET /capacity` | Shows each neighborhood's people, expected orders and couriers, whether it's paused, and its part of the next wave. |
 | `GET /hiring?hours=20&orders_per_hour=2` | Ranks the neighborhoods by how many more people such a courier there would admit across the city, once today's room is used. |
 
@@ -50,9 +50,9 @@ Both settings are lists of `name:token`, with commas between. Managers may use e
 | `referral_percent` | 20 | The share of each neighborhood's invitations that's kept for referrals. |
 | `invitation_hours` | 72 | How long an invitation lasts, up to a year. |
 | `acceptance_percent` | 100 | How much of a member an unanswered invitation counts for. A lower one fills the city sooner, but if more than that accept, the couriers can be overloaded. |
-| `max_wave_size` | 5,000 | The most invitations in one wave. It can only be lowered. |
+| `max_wave_size` | 5,000 | The most invitations in one wave, up to 5,000. |
 
-An id is 1 to 64 letters, digits, hyphens or underscores, and hours and orders are given to at most two decimal places. A city may have 200 neighborhoods, 2,000 couriers and a million people. At that size a wave took 0.2 to 0.3 s, the hiring advice up to 9 s, and the server under 200 MB. A refusal has an `error` code and a `message`. A write that's repeated within a day with the same `Idempotency-Key` header is done once. Keys are limited only by memory, and a million of them take about 300 MB.
+An id is 1 to 64 letters, digits, hyphens or underscores, and hours and orders are given to at most two decimal places. A city may have 200 neighborhoods, 2,000 couriers and a million people. At that size a wave took 0.2 to 0.3 s, the hiring advice up to 9 s, and the server up to 260 MB. A refusal has an `error` code and a `message`. A write that's repeated within a day with the same `Idempotency-Key` header is done once. Keys are limited only by memory, and a million of them take about 300 MB.
 
 ## How we know that it works
 
@@ -61,7 +61,7 @@ The proofs take the store library on trust. They don't cover a request that pani
 **Proved of every route and job,** including any that's added later, and also checked before each change is saved (src/promises.stet):
 - A member is never removed or changed, and nobody becomes one without an invitation that's still in time.
 - An invitation's deadline never moves, and it doesn't lapse before then.
-- Someone who waits keeps their neighborhood and their ticket, and only leaves the line by being invited or withdrawing. A newcomer, or someone who comes back, gets a later ticket than any before.
+- Someone who waits keeps their neighborhood and their ticket, and only leaves the line as invited or as withdrawn. A newcomer, or someone who comes back, gets a later ticket than any before.
 - Nobody is invited ahead of someone who joined their line earlier, unless they were referred. A referral names a member.
 - The list of invitations is only added to. Each new invitation is on it exactly once, with the right person, neighborhood and deadline, and nothing else is added.
 
@@ -69,19 +69,21 @@ That no two waiting people share a ticket is proved too, starting from an empty 
 
 **Proved of the wave that's saved,** whether it's manual or automatic (`release` in src/waves.stet):
 - The couriers can carry all the orders expected in each neighborhood that gets invitations, and no other neighborhood has fewer orders covered than before. No courier is counted on for more than they offer, or where they don't go. Those orders and offers are proved to follow from the headcounts and the stored rates, hours and policy (src/estimates.stet).
-- Unless the wave reaches its size limit, which it never exceeds, each neighborhood either has its whole line invited or has no room. That means that no rearrangement of the couriers could carry its orders with one more invitation, without dropping some elsewhere (src/room.stet).
+- No invitation that has reached its deadline is still holding room, and none lapses early to make room.
+- Unless the wave reaches its size limit, which it never exceeds, each neighborhood either has as many invited as were counted in its line, or has no room. That means that no rearrangement of the couriers could carry its orders with one more invitation, without dropping some elsewhere (src/room.stet).
 - Nobody who's left waiting was passed by more people than the referrals' share of their neighborhood's invitations. A referred person is only left waiting if all of that share went to other referred people (src/fairness.stet). Under one policy, the share of any run of invitations is less than one away from its exact percentage (src/line.stet).
 
 **Proved of every plan,** which the reports use too: an order is only unmatched if there's no room for it, and its neighborhood is then paused (src/planning.stet). No group of invited neighborhoods expects more orders than the couriers who go there can carry (src/overload.stet).
 
 **Checked at run time:**
-- The proofs rely on two checks that are made on every call: that each step of the search for room keeps orders in their own neighborhood, and that each invitation adds one to its neighborhood's count of turns.
+- The proofs rely on three checks that are made on every call: that each step of the search for room keeps orders in their own neighborhood, that rounds of turns which are taken together do fit, and that each invitation adds one to its neighborhood's count of turns.
 - Before any change is saved, even one that doesn't go through `release`: a fresh matching finds no shortfall where someone was just invited, referrals had their share and no more, new invitations are listed after the old ones, and the quotas hold.
 
 **Only tested,** against a plain model under changing policies and rates, brute force, simulated crashes and the largest city:
 - The headcounts. The store counts people by its indexes. It's proved that members and invited people are filed under the right ones, but not that the count of those waiting is right.
 - That the search for room comes to an end, and that valid requests are accepted and get the right replies.
 - How neighborhoods take turns, and which others a shortfall pauses.
-- That a due invitation does lapse and free its room, and that automatic waves go out.
+- That people are only withdrawn, or made members, by a request about them. The proofs would allow any route or job to withdraw someone, and so to cancel their invitation or their place.
+- That a due invitation lapses between waves too, and that automatic waves go out.
 - The capacity report and the hiring advice.
 - Who may call each route, and that saved data survives a crash.
