@@ -1,14 +1,7 @@
 # Notes
 
 ## Open questions
-- **Does losing couriers pause the whole city?** Here it pauses the neighborhoods whose orders can no longer all be matched, and those that compete with them for couriers. A neighborhood with enough couriers of its own goes on.
-- **Do hours have a time of day?** Here a courier offers so many hours a week, to be split in any way among their neighborhoods. Nothing models the dinner rush, so managers should allow for it in a courier's orders per hour.
-- **What's recycled when an invitation lapses?** Here it's the room, which goes to the next wave. The person who didn't answer leaves the line, and may join again at the back.
-- **Who may refer someone?** Here any member may, as often as they like.
-- **Can a member leave or move?** The spec doesn't say, so nothing removes or moves a member. If members drift away, managers can lower a neighborhood's orders per member.
-- **Should room be saved up for a neighborhood whose members order more?** Here it isn't, so room that comes a little at a time all goes to those that order less. When a shared courier's offer grew by 2 orders between waves, a neighborhood at 1 order a member got 40 invitations, and one at 3 got none, though its people had waited longer. Saving room would be fairer, but would leave couriers idle, against rule 7.
-- **May an unanswered invitation count for less than a member?** Here managers may choose that, though it's off by default. At 50%, a wave invites 20 people for 10 orders' worth of couriers, and all 20 may accept. The alternatives are to drop the setting, or to refuse an acceptance when there's no room.
-- **Should people who have left be forgotten?** Here nobody is ever erased, and those who lapsed or withdrew count toward the city's million. So a million sign-ups, even false ones, close the list for good, and it's up to the app to keep those out.
+None.
 
 ## Rules that must always hold
 1. Nobody is invited unless the couriers can carry all the orders expected in their neighborhood, without taking a courier from orders that were already expected elsewhere.
@@ -23,6 +16,13 @@
 10. If I'm invited, I'm on the list of invitations exactly once, and the list has nobody who wasn't.
 
 ## Other rules
+- Losing couriers pauses only the neighborhoods whose orders can no longer all be matched, and those that compete with them for couriers.
+- A courier's hours are a weekly total, for now, to be split in any way among their neighborhoods. They have no time of day.
+- A lapse recycles the room. The person who didn't answer leaves the line, and may join again at the back.
+- Any member may refer people, as often as they like.
+- Members don't leave or move.
+- Room isn't saved up for a neighborhood whose members order more, since couriers shouldn't stand idle while someone who fits is waiting. So room that comes a little at a time may all go to those that order less.
+- People who have lapsed or withdrawn stay on record, and count toward the city's million. Keeping out false sign-ups is the app's job.
 - Neighborhoods that share couriers take turns, one invitation each. The first turn of a wave goes to the one whose first person has waited longest.
 - An invitation that was sent stays good when couriers leave, and keeps its deadline when the policy changes.
 - An invitation can't be accepted from its deadline on, and any wave from then on gets its room. If more than 5,000 have expired and aren't yet marked as lapsed, as after an outage, a manager's wave gets 503 `recycling` for the few seconds that marking them takes, and an automatic wave is tried again.

@@ -1,6 +1,6 @@
 # Invitations for a Launch
 
-An HTTP service that releases a new city's delivery invitations, neighborhood by neighborhood, only as fast as the couriers can cope. It estimates each neighborhood's weekly orders from its members and unanswered invitations, matches them to couriers' hours as a flow, and invites more people where there's room. NOTES.md has its rules, and the questions that the spec leaves open.
+An HTTP service that releases a new city's delivery invitations, neighborhood by neighborhood, only as fast as the couriers can cope. It estimates each neighborhood's weekly orders from its members and unanswered invitations, matches them to couriers' hours as a flow, and invites more people where there's room. NOTES.md has its rules.
 
 ## Running it
 
