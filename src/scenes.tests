@@ -54,8 +54,12 @@ pub fn set_policy(patch: Str) { expect manager().patch("/policy", patch).status(
 pub fn release_wave() -> Int { manager().post("/waves", "").int_at("invited") }
 
 // Returns who got each invitation, oldest first.
-pub fn invited_so_far() -> List<Text> {
-  feed = app().get("/invitations?limit=1000")
+pub fn invited_so_far() -> List<Text> { listed("limit=1000") }
+
+// The same, for one page of the list.
+pub fn listed(query: Str) -> List<Text> {
+  feed = app().get("/invitations?{query}")
+  expect feed.status() == 200
   List.filled_by(feed.int_at("invitations.size"), at => feed.text_at("invitations.{at}.person"))
 }
 

@@ -1,8 +1,8 @@
 import tasks
-import server/scenarios { kill, move_clock, start, wait }
+import server/scenarios { anonymous, kill, move_clock, start, wait }
 import ./scenes {
-  accept_for, add_courier, add_neighborhood, app, invited_so_far, line_up, manager, release_wave,
-  set_policy, status_of, with_server,
+  accept_for, add_courier, add_neighborhood, app, invited_so_far, line_up, listed, manager,
+  release_wave, set_policy, status_of, with_server,
 }
 
 test "a wave invites in waiting order, and unanswered invitations keep their room" with scenarios {
@@ -219,5 +219,54 @@ test "a wave is refused, and not cut short, while it has too many invitations to
     expect refused.status() == 503 and refused.text_at("error") == "recycling"
     wait(1m)
     expect release_wave() == 1
+  })
+}
+
+// Invites Ann, Bo and Cat, and returns the ids of their invitations. Dev is left waiting.
+fn invite_three() -> List<Text> {
+  add_neighborhood("docks")
+  add_courier("cy", 3, ["docks"])
+  line_up("docks", ["ann", "bo", "cat", "dev"])
+  expect release_wave() == 3
+  feed = app().get("/invitations")
+  List.filled_by(3, at => feed.text_at("invitations.{at}.id"))
+}
+
+test "a place that isn't on the list of invitations is refused" with scenarios {
+  with_server(() => {
+    ids = invite_three()
+    cut_short = ids[0].first_bytes(ids[0].size - 1)
+    for place in ["undefined", "null", "1", "ann", "{cut_short}", "0", "{ids[2]}x"] {
+      reply = app().get("/invitations?after={place}")
+      expect reply.status() == 400 and reply.text_at("error") == "unknown_invitation"
+    }
+  })
+}
+
+test "the list is read from its start or from any of its ids, and only with a token"
+    with scenarios {
+  with_server(() => {
+    ids = invite_three()
+    expect listed("") == ["ann", "bo", "cat"] and listed("after=") == ["ann", "bo", "cat"]
+    expect listed("after={ids[0]}&limit=1") == ["bo"]
+    expect listed("after={ids[2]}").is_empty()
+    expect anonymous().get("/invitations?after=undefined").status() == 401
+  })
+}
+
+test "an invitation's id stays good, whatever became of its person" with scenarios {
+  with_server(() => {
+    ids = invite_three()
+    expect app().post("/people/bo/withdraw", "").status() == 200
+    line_up("docks", ["bo"])
+    expect accept_for("cat").status() == 200
+    kill()
+    start([])
+    expect release_wave() == 1
+    expect listed("after={ids[1]}") == ["cat", "dev"]
+
+    wait(400 * 24h)
+    expect status_of("ann") == "lapsed"
+    expect listed("after={ids[0]}") == ["bo", "cat", "dev"] and listed("after={ids[2]}") == ["dev"]
   })
 }
