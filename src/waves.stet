@@ -190,12 +190,37 @@ data InvitationView is Json {
 
 data Invitations is Json { invitations: List<InvitationView> }
 
-// Ids sort by age, so the app gets each invitation once if it passes the last id that it has seen.
 fn list_invitations(_: SignedIn<Text>, request: Request, wanted: Wanted) -> Invitations {
   database.read(request, state => {
-    rows = state.invitations.all().after(wanted.after).limit(wanted.limit)
-    Invitations { invitations: rows.map(row => view(row.key(), row.value())) }
+    page = read_on(state, wanted.after, wanted.limit)
+    Invitations { invitations: page.map(((id, invitation)) => view(id, invitation)) }
   })
+}
+
+// Ids sort by age, so the app gets each invitation once if it passes the last id that it has seen.
+fn read_on(state: State, place: Text, limit: PageSize) -> List<(Text, Invitation)> {
+  claim succeeds == (place == "" or state.invitations.row(place) is not none)
+
+  // The page has only later invitations, in order, and none of them twice.
+  claim if succeeds {
+    result.size <= limit
+      and every (id, entry) in result { id > place and state.invitations.row(id) == entry }
+  }
+
+  claim if succeeds {
+    every at in 1..result.size { result[at - 1].0 < result[at].0 }
+  }
+
+  // A later one is only left out if the page is full, and then it comes after the page's last.
+  claim if succeeds {
+    every id: Text {
+      if id > place and state.invitations.row(id) is some(entry) {
+        result.has((id, entry)) or (result.size == limit and id > result[limit - 1].0)
+      }
+    }
+  }
+
+  state.invitations.all().after(place).limit(limit).to_list()
 }
 
 fn view(id: Str, take invitation: Invitation) -> InvitationView {

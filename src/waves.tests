@@ -270,3 +270,77 @@ test "an invitation's id stays good, whatever became of its person" with scenari
     expect listed("after={ids[0]}") == ["bo", "cat", "dev"] and listed("after={ids[2]}") == ["dev"]
   })
 }
+
+// What an app may do to an id before it sends it back.
+type Slip = keep | replace(Text) | cut(u8) | prepend(Text) | append(Text) | alter(u8) | shout
+
+fn Slip.applied_to(self, id: Text) -> Text {
+  match self {
+    :keep => id
+    :replace(text) => text
+    :cut(size) => id.first_bytes(Int(size) % id.size)
+    :prepend(text) => text + id
+    :append(text) => id + text
+    :alter(digit) => "{id.first_bytes(id.size - 1)}{Int(digit % 16).hex(1)}"
+    :shout => id.upper_ascii()
+  }
+}
+
+type Seen = Int where 0 <= it < 3
+type ShortPage = Int where 1 <= it <= 4
+
+fn check_reading(seen: Seen, slip: Slip, limit: ShortPage) {
+  with_server(() => {
+    ids = invite_three()
+    place = slip.applied_to(ids[seen])
+    query = "after={place.percent_encode()}&limit={limit}"
+    everyone: List<Text> = ["ann", "bo", "cat"]
+    if place.is_empty() {
+      expect listed(query) == everyone.first_items(limit)
+    } else if ids.find(place) is some(at) {
+      expect listed(query) == everyone[at + 1..].first_items(limit)
+    } else {
+      reply = app().get("/invitations?{query}")
+      expect reply.status() == 400 and reply.text_at("error") == "unknown_invitation"
+    }
+  })
+}
+
+test "the app gets what comes next, or is told that its place isn't on the list" (
+  seen: Seen,
+  slip: Slip,
+  limit: ShortPage,
+) with scenarios {
+  check_reading(seen, slip, limit)
+}
+
+test "a place is refused if it's padded, or too long to be a table's key" with scenarios {
+  check_reading(0, each(Slip.append(" "), Slip.replace(" "), Slip.replace("a".repeat(9_000))), 1)
+}
+
+test "an app that reads on while waves go out gets each invitation once" with scenarios {
+  with_server(() => {
+    make_room_for_two()
+    set_policy(`{"max_wave_size":1}`)
+    add_courier("di", 2, ["docks"])
+    told = simulate(only: [], () => tasks.map_index(3, at => {
+      if at == 0 { return read_one_by_one(4) }
+      expect release_wave() + release_wave() == 2
+      List<Text>()
+    }))
+
+    expect told[0] == ["a", "b", "c", "d"]
+  })
+}
+
+fn read_one_by_one(count: Int) -> List<Text> {
+  var told = List<Text>(), place = ""
+  while told.size < count {
+    page = app().get("/invitations?after={place}&limit=1")
+    if page.int_at("invitations.size") == 0 { continue }
+    told.push(page.text_at("invitations.0.person"))
+    place = page.text_at("invitations.0.id")
+  }
+
+  told
+}
