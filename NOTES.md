@@ -14,6 +14,7 @@ None.
 8. Referrals get their share: if I'm referred and left waiting, my neighborhood's referral turns went to other referred people.
 9. While I wait, my place in line is mine. Whoever joins after me, or comes back, goes behind me.
 10. If I'm invited, I'm on the list of invitations exactly once, and the list has nobody who wasn't.
+11. If the app reads on from the last invitation that it saw, it gets every later one exactly once. If it asks from a place that isn't on the list, it's told so.
 
 ## Other rules
 - Losing couriers pauses only the neighborhoods whose orders can no longer all be matched, and those that compete with them for couriers.
@@ -33,5 +34,5 @@ None.
 - The first member to refer someone is the one on record. A referral is lost when its person leaves the line and joins again.
 - The list of invitations has each wave's together, one neighborhood after another.
 - Where two places for a new courier would admit as many people, the advice prefers the one that covers more unmatched orders, and then the one with the longer line.
-- The list of invitations doesn't check that `after` is one of its ids. Other text is compared with them as it is, and may give an empty list.
+- A query that can't be read, as when `after` is sent twice or isn't UTF-8, gets 400 `bad_request` and not `unknown_invitation`.
 - A neighborhood can't be removed.

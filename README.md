@@ -31,7 +31,7 @@ Both settings are lists of `name:token`, with commas between. Managers may use e
 | `POST /people/:id/referral` | Records that the member `{by}` refers this waiting person. |
 | `POST /people/:id/accept` | Accepts an invitation, which makes them a member. |
 | `POST /people/:id/withdraw` | Leaves the line, or declines an invitation. |
-| `GET /invitations?after=ID&limit=100` | Lists the invitations sent since that one, oldest first, up to 1,000. |
+| `GET /invitations?after=ID&limit=100` | Lists the invitations sent since that one, oldest first, up to 1,000. With no `after`, or an empty one, it starts at the beginning. An invitation's id stays good for ever, and anything else gets 400 `unknown_invitation`. |
 
 | For managers | |
 |-|-|
@@ -74,6 +74,8 @@ That no two waiting people share a ticket is proved too, starting from an empty 
 - Nobody who's left waiting was passed by more people than the referrals' share of their neighborhood's invitations. A referred person is only left waiting if all of that share went to other referred people (src/fairness.stet). Under one policy, the share of any run of invitations is less than one away from its exact percentage (src/line.stet).
 
 **Proved of every plan,** which the reports use too: an order is only unmatched if there's no room for it, and its neighborhood is then paused (src/planning.stet). No group of invited neighborhoods expects more orders than the couriers who go there can carry (src/overload.stet).
+
+**Proved of each page of invitations** (`read_on` in src/waves.stet): it's refused just when `after` is neither empty nor an id on the list. Otherwise it has the next invitations in the order of their ids, with none twice and none skipped. That new invitations get later ids is checked at run time, and turning the page or the refusal into a reply is only tested.
 
 **Checked at run time:**
 - The proofs rely on three checks that are made on every call: that each step of the search for room keeps orders in their own neighborhood, that rounds of turns which are taken together do fit, and that each invitation adds one to its neighborhood's count of turns.

@@ -220,6 +220,11 @@ fn read_on(state: State, place: Text, limit: PageSize) -> List<(Text, Invitation
     }
   }
 
+  error.check(
+    place.is_empty() or state.invitations.has(place),
+    "`after` isn't the id of an invitation",
+    code: "unknown_invitation",
+  )
   state.invitations.all().after(place).limit(limit).to_list()
 }
 
