@@ -1,8 +1,6 @@
 import tasks
 import server/scenarios { kill, start }
-import ./scenes { add_neighborhood, app, join_line, line_up, manager, with_server }
-
-fn position(id: Str) -> Int { app().get("/people/{id}").int_at("position") }
+import ./scenes { add_neighborhood, app, join_line, line_up, manager, position, with_server }
 
 test "each neighborhood has its own line, which survives a crash" with scenarios {
   with_server(() => {

@@ -67,6 +67,8 @@ pub fn accept_for(id: Str) -> Reply { app().post("/people/{id}/accept", "") }
 
 pub fn status_of(id: Str) -> Text { app().get("/people/{id}").text_at("status") }
 
+pub fn position(id: Str) -> Int { app().get("/people/{id}").int_at("position") }
+
 pub fn refer(id: Str, by: Str) -> Reply {
   app().post("/people/{id}/referral", json.object().put("by", by).finish())
 }

@@ -2,7 +2,7 @@ import tasks
 import server/scenarios { anonymous, kill, move_clock, start, wait }
 import ./scenes {
   accept_for, add_courier, add_neighborhood, app, invited_so_far, line_up, listed, manager,
-  release_wave, set_policy, status_of, with_server,
+  position, release_wave, set_policy, status_of, with_server,
 }
 
 test "a wave invites in waiting order, and unanswered invitations keep their room" with scenarios {
@@ -343,4 +343,31 @@ fn read_one_by_one(count: Int) -> List<Text> {
   }
 
   told
+}
+
+test "nobody loses their place or their invitation while automatic waves are paused"
+    with scenarios {
+  with_server(() => {
+    add_neighborhood("docks")
+    add_courier("cy", 2, ["docks"])
+    line_up("docks", ["ann", "bo", "cat", "dev"])
+    set_policy(`{"automatic_waves":true}`)
+    expect release_wave() == 2 and invited_so_far() == ["ann", "bo"]
+    deadline = app().get("/people/bo").text_at("expires_at")
+    expect accept_for("ann").status() == 200
+    expect manager().delete("/couriers/cy").status() == 204
+
+    wait(2h)
+    expect status_of("ann") == "member" and status_of("bo") == "invited"
+    expect app().get("/people/bo").text_at("expires_at") == deadline
+    expect position("cat") == 1 and position("dev") == 2
+
+    wait(4 * 24h)
+    expect status_of("bo") == "lapsed" and invited_so_far() == ["ann", "bo"]
+    expect position("cat") == 1 and position("dev") == 2
+
+    add_courier("cy", 2, ["docks"])
+    wait(10m)
+    expect invited_so_far() == ["ann", "bo", "cat"] and position("dev") == 1
+  })
 }
