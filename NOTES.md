@@ -15,6 +15,7 @@ None.
 9. While I wait, my place in line is mine. Whoever joins after me, or comes back, goes behind me.
 10. If I'm invited, I'm on the list of invitations exactly once, and the list has nobody who wasn't.
 11. If the app reads on from the last invitation that it saw, it gets every later one exactly once. If it asks from a place that isn't on the list, it's told so.
+12. I'm only withdrawn when a request to withdraw me is made.
 
 ## Other rules
 - Losing couriers pauses only the neighborhoods whose orders can no longer all be matched, and those that compete with them for couriers.

@@ -62,6 +62,7 @@ The proofs take the store library on trust. They don't cover a request that pani
 - A member is never removed or changed, and nobody becomes one without an invitation that's still in time.
 - An invitation's deadline never moves, and it doesn't lapse before then.
 - Someone who waits keeps their neighborhood and their ticket, and only leaves the line as invited or as withdrawn. A newcomer, or someone who comes back, gets a later ticket than any before.
+- Nobody is withdrawn, from the line or from an invitation, except by `POST /people/:id/withdraw` with their own id (src/withdrawals.stet).
 - Nobody is invited ahead of someone who joined their line earlier, unless they were referred. A referral names a member.
 - The list of invitations is only added to. Each new invitation is on it exactly once, with the right person, neighborhood and deadline, and nothing else is added.
 
@@ -85,7 +86,7 @@ That no two waiting people share a ticket is proved too, starting from an empty 
 - The headcounts. The store counts people by its indexes. It's proved that members and invited people are filed under the right ones, but not that the count of those waiting is right.
 - That the search for room comes to an end, and that valid requests are accepted and get the right replies.
 - How neighborhoods take turns, and which others a shortfall pauses.
-- That people are only withdrawn, or made members, by a request about them. The proofs would allow any route or job to withdraw someone, and so to cancel their invitation or their place.
+- That people are only made members by a request about them. The proofs would allow any route or job to accept an invitation that's in time.
 - That a due invitation lapses between waves too, and that automatic waves go out.
 - The capacity report and the hiring advice.
 - Who may call each route, and that saved data survives a crash.

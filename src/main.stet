@@ -16,11 +16,16 @@ import ./policy
 import ./reports
 import ./state { database }
 import ./waves
+import ./withdrawals
+
+// No job, and no other route, can say that someone asked to withdraw.
+claim never uses withdrawals.Requests.note except [withdrawals.withdraw]
 
 fn add_routes(edit router: http.Router<Text>) {
   neighborhoods.add_routes(edit router)
   couriers.add_routes(edit router)
   people.add_routes(edit router)
+  withdrawals.add_routes(edit router)
   policy.add_routes(edit router)
   waves.add_routes(edit router)
   reports.add_routes(edit router)

@@ -13,7 +13,6 @@ pub fn add_routes(edit router: http.Router<Text>) {
   router.read("GET /people/:id", show)
   router.write("POST /people/:id/referral", refer)
   router.write("POST /people/:id/accept", accept)
-  router.write("POST /people/:id/withdraw", withdraw)
   router.background(
     () => jobs.when_due(database, state => state.people.times(it => it.lapses), lapse)
   )
@@ -23,7 +22,7 @@ pub fn add_routes(edit router: http.Router<Text>) {
   )
 }
 
-data PersonView is Json {
+pub data PersonView {
   id: Text,
   neighborhood: Text,
   status: Text,
@@ -32,7 +31,9 @@ data PersonView is Json {
   referred_by: Text?,
 }
 
-fn view(state: State, id: Str) -> PersonView {
+pub PersonView is Json
+
+pub fn view(state: State, id: Str) -> PersonView {
   person = error.found(state.people.get(id))
   PersonView {
     id,
@@ -128,16 +129,7 @@ fn accept(caller: SignedIn<Text>, request: Request, id: Id) -> Response {
   })
 }
 
-fn withdraw(caller: SignedIn<Text>, request: Request, id: Id) -> Response {
-  database.write(request, caller, (state, _) => {
-    var person = error.found(state.people.get(id))
-    person.status = person.status.after_withdrawing() catch refusal { fail conflict(refusal) }
-    state.people.put(id, person)
-    http.json_of(200, view(state, id))
-  })
-}
-
-fn conflict(refusal: Refusal) -> error.Error {
+pub fn conflict(refusal: Refusal) -> error.Error {
   match refusal {
     :not_invited => error.conflict("this person has no invitation", code: "not_invited")
     :lapsed => error.conflict("the invitation has lapsed", code: "lapsed")

@@ -53,3 +53,18 @@ test "an import keeps its order, and adds everyone or nobody" with scenarios {
     expect app().get("/people/bo").status() == 404
   })
 }
+
+test "people can withdraw at the same time, and again after coming back" with scenarios {
+  with_server(() => {
+    add_neighborhood("docks")
+    line_up("docks", ["p0", "p1", "p2"])
+    for _ in 0..2 {
+      replies = simulate(
+        only: [],
+        () => tasks.map_index(3, i => app().post("/people/p{i % 2}/withdraw", "")),
+      )
+      expect replies.all(reply => reply.text_at("status") == "withdrawn") and position("p2") == 1
+      line_up("docks", ["p0", "p1"])
+    }
+  })
+}

@@ -38,6 +38,14 @@ pub fn places_are_kept(before: State, after: State) -> Bool {
   })
 }
 
+pub fn withdrawals_were_requested(before: State, after: State) -> Bool {
+  after.people.all_changes(before.people, (id, was, person) => {
+    person?.status is not some(:withdrawn)
+      or was?.status is some(:withdrawn)
+      or after.withdrawals.has_new(before.withdrawals, id)
+  })
+}
+
 // This covers someone who comes back too, who mustn't bring their old ticket or referral.
 pub fn newcomers_go_to_the_back(before: State, after: State) -> Bool {
   before.last_ticket <= after.last_ticket

@@ -86,7 +86,7 @@ test "a deadline isn't moved, even once it has passed" {
 }
 
 test "nobody is moved, renumbered or dropped from the line" {
-  expect is_allowed(city => set_status(edit city, "ann", :withdrawn))
+  expect not is_allowed(city => set_status(edit city, "ann", :withdrawn))
   expect not is_allowed(city => set_status(edit city, "ann", :lapsed))
   expect not is_allowed(city => city.people.remove("ann"))
   id = each("ann", "ivy")

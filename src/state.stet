@@ -7,6 +7,7 @@ import ./estimates
 import ./fairness
 import ./promises
 import ./status { Status }
+import ./withdrawals
 
 const id_bytes = ascii_set_where(c => c is 'a'..='z' | 'A'..='Z' | '0'..='9' | '-' | '_')
 
@@ -109,6 +110,7 @@ pub type State {
   pub invitations: store.Table<Text, Invitation, store.InMemory, InvitationIndexes> = store.Table(),
   pub policy: Policy = Policy {},
   pub last_ticket: Int = 0,
+  pub withdrawals: withdrawals.Requests = withdrawals.Requests(),
 }
 
 pub State is store.Tables
@@ -169,7 +171,15 @@ pub State is saved_state.Stored {
   // saved.
   fn rules(before: State, after: State, edit tx: Tx) {
     // A new table won't compile until it's listed here.
-    State { neighborhoods, couriers, people, invitations: _, policy: _, last_ticket: _ } = after
+    State {
+      neighborhoods,
+      couriers,
+      people,
+      invitations: _,
+      policy: _,
+      last_ticket: _,
+      withdrawals: _,
+    } = after
 
     members_stay = tx.keeps_rule("a member stays a member", promises.members_stay(before, after))
     proved require members_stay
@@ -183,6 +193,12 @@ pub State is saved_state.Stored {
     places_are_kept =
       tx.keeps_rule("nobody's place in line changes", promises.places_are_kept(before, after))
     proved require places_are_kept
+
+    withdrawn_on_request = tx.keeps_rule(
+      "nobody is withdrawn without a request to withdraw them",
+      promises.withdrawals_were_requested(before, after),
+    )
+    proved require withdrawn_on_request
 
     newcomers_are_last = tx.keeps_rule(
       "a newcomer goes to the back of the line",
