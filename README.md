@@ -61,7 +61,7 @@ The proofs take the store library on trust. They don't cover a request that pani
 **Proved of every route and job,** including any that's added later, and also checked before each change is saved (src/promises.stet):
 - A member is never removed or changed, and nobody becomes one without an invitation that's still in time.
 - An invitation's deadline never moves, and it doesn't lapse before then.
-- Someone who waits keeps their neighborhood and their ticket, and only leaves the line as invited or as withdrawn. A newcomer, or someone who comes back, gets a later ticket than any before.
+- Someone who waits keeps their neighborhood and their ticket, and only leaves the line as invited or as withdrawn. A newcomer, or someone who comes back, gets a later ticket than any before. A neighborhood is never removed.
 - Nobody is withdrawn, from the line or from an invitation, except by `POST /people/:id/withdraw` with their own id (src/withdrawals.stet).
 - Nobody is invited ahead of someone who joined their line earlier, unless they were referred. A referral names a member.
 - The list of invitations is only added to. Each new invitation is on it exactly once, with the right person, neighborhood and deadline, and nothing else is added.

@@ -38,6 +38,11 @@ pub fn places_are_kept(before: State, after: State) -> Bool {
   })
 }
 
+// Waves only go to the neighborhoods on record, so removing one would take its whole line's places.
+pub fn neighborhoods_stay(before: State, after: State) -> Bool {
+  after.neighborhoods.all_changes(before.neighborhoods, (_, _, changed) => changed is not none)
+}
+
 pub fn withdrawals_were_requested(before: State, after: State) -> Bool {
   after.people.all_changes(before.people, (id, was, person) => {
     person?.status is not some(:withdrawn)

@@ -95,6 +95,11 @@ test "nobody is moved, renumbered or dropped from the line" {
   expect not is_allowed(city => join(edit city, id))
 }
 
+test "a neighborhood may change, but isn't removed from under its line" {
+  expect is_allowed(city => city.neighborhoods.put("docks", Neighborhood { orders_per_member: 2 }))
+  expect not is_allowed(city => city.neighborhoods.remove("docks"))
+}
+
 test "a newcomer goes to the back, and so does someone who returns" {
   id = each("zed", "wes")
   expect is_allowed(city => join(edit city, id))

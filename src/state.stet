@@ -194,6 +194,10 @@ pub State is saved_state.Stored {
       tx.keeps_rule("nobody's place in line changes", promises.places_are_kept(before, after))
     proved require places_are_kept
 
+    neighborhoods_stay =
+      tx.keeps_rule("a neighborhood is never removed", promises.neighborhoods_stay(before, after))
+    proved require neighborhoods_stay
+
     withdrawn_on_request = tx.keeps_rule(
       "nobody is withdrawn without a request to withdraw them",
       promises.withdrawals_were_requested(before, after),
