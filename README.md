@@ -87,6 +87,7 @@ That no two waiting people share a ticket is proved too, starting from an empty 
 - That the search for room comes to an end, and that valid requests are accepted and get the right replies.
 - How neighborhoods take turns, and which others a shortfall pauses.
 - That people are only made members by a request about them. The proofs would allow any route or job to accept an invitation that's in time.
+- That the `position` which someone is shown never gets worse, through days of automatic waves while couriers come and go (src/places.tests).
 - That a due invitation lapses between waves too, and that automatic waves go out.
 - The capacity report and the hiring advice.
 - Who may call each route, and that saved data survives a crash.

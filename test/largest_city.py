@@ -57,6 +57,16 @@ def launch():
     assert 0 <= report["offered_orders"] - report["expected_orders"] < 3
 
 
+def read_every_invitation():
+    people, place = [], ""
+    while page := call("GET", f"/invitations?after={place}&limit=1000")["invitations"]:
+        people += [invitation["person"] for invitation in page]
+        place = page[-1]["id"]
+    invited = sum(shown["invited"] for shown in call("GET", "/capacity")["neighborhoods"])
+    assert len(people) == len(set(people)) == invited
+    assert timed("GET", f"/invitations?after={place}")["invitations"] == []
+
+
 def lose_couriers():
     for number in range(0, COURIERS, 20):
         call("DELETE", f"/couriers/c{number}")
@@ -68,8 +78,10 @@ server = start()
 try:
     fill_city()
     launch()
+    read_every_invitation()
     member = timed("GET", "/invitations?limit=1000")["invitations"][0]["person"]
     call("POST", f"/people/{member}/accept")
+    assert timed("POST", f"/people/{PEOPLE - 1:064}/withdraw")["status"] == "withdrawn"
     lose_couriers()
 
     saved = timed("GET", "/capacity")
