@@ -4,22 +4,27 @@
 None.
 
 ## Rules that must always hold
-1. Nobody is invited unless the couriers can carry all the orders expected in their neighborhood, without taking a courier from orders that were already expected elsewhere.
+1. Nobody is invited unless the couriers can carry all the orders expected in their neighborhood, in every period, without taking a courier from orders that were already expected elsewhere.
 2. No courier is counted on for more hours than they offer, or in a neighborhood that they don't go to.
 3. Nobody who joined my neighborhood's line after me is invited before me, unless they were referred.
 4. Referrals never jump the line more often than their fixed share allows.
-5. Once I'm a member I stay one, however many couriers leave.
+5. Once I'm a member I stay one, however many couriers leave, and however shares and shifts change.
 6. My invitation is good until its deadline, and no later. After that its room goes to someone else.
-7. A wave doesn't leave me waiting when there's room for me, unless it has reached its size limit.
+7. A wave doesn't leave me waiting when there's room for me, unless it has reached its size limit. There's room if my orders in every period can be carried at once, and an invitation that doesn't fit holds no hours.
 8. Referrals get their share: if I'm referred and left waiting, my neighborhood's referral turns went to other referred people.
 9. While I wait, my place in line is mine. Whoever joins after me, or comes back, goes behind me.
 10. If I'm invited, I'm on the list of invitations exactly once, and the list has nobody who wasn't.
 11. If the app reads on from the last invitation that it saw, it gets every later one exactly once. If it asks from a place that isn't on the list, it's told so.
 12. I'm only withdrawn when a request to withdraw me is made.
+13. Hours that I offer for one period are never counted toward another, and my free hours are never counted twice.
+14. Shares and shifts only name periods that the city has.
 
 ## Other rules
-- Losing couriers pauses only the neighborhoods whose orders can no longer all be matched, and those that compete with them for couriers.
-- A courier's hours are a weekly total, for now, to be split in any way among their neighborhoods. They have no time of day.
+- A neighborhood is short in a period when its orders then can't all be matched, or compete for hours with orders that can't. It's paused just when it's short in some period. Where it expects no orders, it's never short.
+- A city with no periods is planned as if the whole week were one, and its reports list none.
+- A neighborhood's `shares` can't be empty, since they have to add up to 100. A courier's `shifts` can. Either may be null, which is the same as leaving it out.
+- Shares or shifts that name an unknown period get `unknown_period` even if they don't add up. A value that's out of range gets `bad_request` first.
+- In `GET /hiring`, an empty `period` is the same as none.
 - A lapse recycles the room. The person who didn't answer leaves the line, and may join again at the back.
 - Any member may refer people, as often as they like.
 - Members don't leave or move.
