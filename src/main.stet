@@ -12,6 +12,7 @@ import ./couriers
 import ./hiring
 import ./neighborhoods
 import ./people
+import ./periods
 import ./policy
 import ./reports
 import ./state { database }
@@ -22,6 +23,7 @@ import ./withdrawals
 claim never uses withdrawals.Requests.note except [withdrawals.withdraw]
 
 fn add_routes(edit router: http.Router<Text>) {
+  periods.add_routes(edit router)
   neighborhoods.add_routes(edit router)
   couriers.add_routes(edit router)
   people.add_routes(edit router)

@@ -35,6 +35,8 @@ const app_routes: List<Str> = [
 ]
 
 const manager_routes: List<Str> = [
+  "GET /periods",
+  "PUT /periods",
   "PUT /neighborhoods/docks",
   "GET /couriers",
   "PUT /couriers/cy",

@@ -22,6 +22,10 @@ pub fn app() -> TestClient {
   as_user("app").with_header("authorization", "Bearer {app_token}")
 }
 
+pub fn put_periods(shares: Str) -> Reply { manager().put("/periods", "\{\"shares\":{shares}}") }
+
+pub fn set_periods(shares: Str) { expect put_periods(shares).status() == 200 }
+
 pub fn add_neighborhood(id: Str, orders_per_member: Int = 1) {
   form = json.object().put("orders_per_member", orders_per_member).finish()
   expect manager().put("/neighborhoods/{id}", form).status() == 200

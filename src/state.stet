@@ -11,10 +11,17 @@ import ./withdrawals
 
 const id_bytes = ascii_set_where(c => c is 'a'..='z' | 'A'..='Z' | '0'..='9' | '-' | '_')
 
-// The company's own id for a neighborhood, a courier or a customer.
+// The company's own id for a neighborhood, a period, a courier or a customer.
 pub type Id = Text
   where 1 <= it.size <= 64 and it.bytes.all(byte => id_bytes.has(byte)),
     "must be 1 to 64 letters, digits, hyphens or underscores"
+
+// The percentage of orders that come in one period.
+pub type Share = Int where 0 <= it <= 100
+
+pub type CityShares = Map<Id, Share>
+  where it.size <= 6 and (it.is_empty() or it.values().sum() == 100),
+    "must be up to 6 shares that add up to 100, or none"
 
 pub type Hundredths = Decimal(2)
 pub type OrdersPerMember = Hundredths where 0.1 <= it <= 50
@@ -108,6 +115,7 @@ pub type State {
   pub couriers: store.Table<Text, Courier> = store.Table(),
   pub people: store.Table<Text, Person, store.InMemory, PersonIndexes> = store.Table(),
   pub invitations: store.Table<Text, Invitation, store.InMemory, InvitationIndexes> = store.Table(),
+  pub periods: CityShares = Map(),
   pub policy: Policy = Policy {},
   pub last_ticket: Int = 0,
   pub withdrawals: withdrawals.Requests = withdrawals.Requests(),
@@ -176,6 +184,7 @@ pub State is saved_state.Stored {
       couriers,
       people,
       invitations: _,
+      periods: _,
       policy: _,
       last_ticket: _,
       withdrawals: _,
