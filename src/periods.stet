@@ -1,4 +1,5 @@
 // The routes by which managers name the city's times of day, and say when its orders come.
+import error
 import json { Json }
 import server/http { Request, Response, Staff }
 import server/verbs { Verbs }
@@ -18,6 +19,10 @@ fn show(_: Staff<Text>, request: Request) -> Periods {
 fn save(manager: Staff<Text>, request: Request, form: Periods) -> Response {
   database.write(request, manager, (state, _) => {
     state.periods = form.shares
+    if not state.has_every_named_period() {
+      fail error.conflict("a neighborhood or a courier still names a period", code: "period_in_use")
+    }
+
     http.json_of(200, form)
   })
 }

@@ -1,5 +1,9 @@
+import tasks
 import server/scenarios { kill, start }
-import ./scenes { manager, put_periods, set_periods, with_server }
+import ./scenes {
+  add_courier, add_neighborhood, manager, put_periods, put_shares, put_shifts, set_periods,
+  with_server,
+}
 
 test "a city starts with no periods, and each set of them replaces the last" with scenarios {
   with_server(() => {
@@ -36,5 +40,40 @@ test "there are up to six periods, named like ids, whose whole shares add up to 
 
     expect manager().put("/periods", "\{}").status() == 400
     expect manager().get("/periods").json_at("shares") == `{"lunch":100}`
+  })
+}
+
+test "a period isn't dropped while it's named, even with a zero" with scenarios {
+  with_server(() => {
+    set_periods(`{"lunch":25,"dinner":75}`)
+    add_neighborhood("docks")
+    naming = if each(true, false) {
+      put_shares("docks", 1, `{"lunch":100,"dinner":0}`)
+    } else {
+      put_shifts("cy", 5, ["docks"], `{"dinner":0}`)
+    }
+
+    expect naming.status() == 200
+    refused = put_periods(each(`{"lunch":100}`, `{"lunch":25,"supper":75}`, `{}`))
+    expect refused.status() == 409 and refused.text_at("error") == "period_in_use"
+    expect manager().get("/periods").json_at("shares") == `{"lunch":25,"dinner":75}`
+
+    set_periods(`{"lunch":50,"dinner":0,"late":50}`)
+    add_neighborhood("docks")
+    add_courier("cy", 5, ["docks"])
+    set_periods(`{}`)
+  })
+}
+
+test "if a period is dropped just as it's named, only one of the two is done" with scenarios {
+  with_server(() => {
+    set_periods(`{"lunch":25,"dinner":75}`)
+    add_neighborhood("docks")
+    statuses = simulate(only: [], () => tasks.map_index(2, at => {
+      if at == 0 { return put_periods(`{"lunch":100}`).status() }
+      put_shifts("cy", 5, ["docks"], `{"dinner":5}`).status()
+    }))
+
+    expect statuses == [200, 400] or statuses == [409, 200]
   })
 }

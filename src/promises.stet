@@ -163,6 +163,21 @@ pub fn referrals_keep_to_their_share(before: State, after: State) -> Bool {
   })
 }
 
+// Orders in a period that the city doesn't have, or in none, would be left out of every forecast.
+pub fn shares_and_shifts_fit(before: State, after: State) -> Bool {
+  shares_fit = after.neighborhoods.all_changes(before.neighborhoods, (_, _, changed) => {
+    neighborhood = changed else return true
+    after.has_periods(neighborhood.named_periods()) and neighborhood.shares_add_up()
+  })
+
+  shifts_fit = after.couriers.all_changes(before.couriers, (_, _, changed) => {
+    courier = changed else return true
+    after.has_periods(courier.named_periods()) and courier.free_hours() >= 0
+  })
+
+  shares_fit and shifts_fit and (after.periods == before.periods or after.has_every_named_period())
+}
+
 // This matches the orders afresh from the rows as they'd be saved, and doesn't trust the wave's
 // plan.
 pub fn couriers_can_cope(before: State, after: State) -> Bool {

@@ -1,7 +1,7 @@
 // These break each rule on purpose. The routes never do, so nothing else would notice if a rule
 // were weakened or removed.
 import server/saved_state
-import ./state { Courier, Neighborhood, ReferralPercent }
+import ./state { Courier, Hours, Neighborhood, ReferralPercent, Share }
 import ./status { Status }
 
 const deadline = Moment.epoch() + 72h
@@ -10,6 +10,7 @@ const deadline = Moment.epoch() + 72h
 // and Ray are waiting.
 fn docks() -> State {
   var city = State {}
+  city.periods = Map.of_pairs([("lunch", 25), ("dinner", 75)])
   city.neighborhoods.put("docks", Neighborhood { orders_per_member: 1 })
   city.couriers.put("cy", Courier { hours: 3, orders_per_hour: 1, neighborhoods: ["docks"] })
   for id in ["mo", "ivy", "wes", "ann", "bo", "ray"] { join(edit city, id) }
@@ -187,4 +188,27 @@ test "a wave can't raise the referrals' share for itself" {
 
 test "a wave that overloads the couriers isn't saved" {
   expect not is_allowed(city => invite(edit city, ["ann", "bo"]))
+}
+
+fn set_share(edit city: State, period: Text, share: Share) {
+  _ = city.neighborhoods.update("docks", it => { it.shares = Map.of_pairs([(period, share)]) })
+}
+
+fn set_shift(edit city: State, period: Text, hours: Hours) {
+  _ = city.couriers.update("cy", it => { it.shifts = Map.of_pairs([(period, hours)]) })
+}
+
+test "shares and shifts have to add up, in periods that the city has" {
+  expect is_allowed(city => set_share(edit city, "lunch", 100))
+  expect not is_allowed(city => set_share(edit city, "lunch", 99))
+  expect not is_allowed(city => set_share(edit city, "brunch", 100))
+  expect is_allowed(city => set_shift(edit city, "lunch", 3))
+  expect not is_allowed(city => set_shift(edit city, "lunch", 3.01))
+  expect not is_allowed(city => set_shift(edit city, "brunch", 3))
+
+  var before = docks()
+  set_shift(edit before, "lunch", 0)
+  var dropped = copy before
+  dropped.periods = Map()
+  expect not shares_and_shifts_fit(before, dropped)
 }

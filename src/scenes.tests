@@ -31,6 +31,11 @@ pub fn add_neighborhood(id: Str, orders_per_member: Int = 1) {
   expect manager().put("/neighborhoods/{id}", form).status() == 200
 }
 
+pub fn put_shares(id: Str, orders_per_member: Int, shares: Str) -> Reply {
+  form = "\{\"orders_per_member\":{orders_per_member},\"shares\":{shares}}"
+  manager().put("/neighborhoods/{id}", form)
+}
+
 // The courier carries one order an hour.
 pub fn courier_form(hours: Int, neighborhoods: List<Text>) -> Text {
   json.object()
@@ -42,6 +47,11 @@ pub fn courier_form(hours: Int, neighborhoods: List<Text>) -> Text {
 
 pub fn add_courier(id: Str, hours: Int, neighborhoods: List<Text>) {
   expect manager().put("/couriers/{id}", courier_form(hours, neighborhoods)).status() == 200
+}
+
+pub fn put_shifts(id: Str, hours: Int, neighborhoods: List<Text>, shifts: Str) -> Reply {
+  form = courier_form(hours, neighborhoods)
+  manager().put("/couriers/{id}", "{form.trim_suffix("}")},\"shifts\":{shifts}}")
 }
 
 pub fn join_line(neighborhood: Str, id: Str) -> Reply {

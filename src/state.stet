@@ -26,7 +26,17 @@ pub type CityShares = Map<Id, Share>
 pub type Hundredths = Decimal(2)
 pub type OrdersPerMember = Hundredths where 0.1 <= it <= 50
 
-pub data Neighborhood { orders_per_member: OrdersPerMember }  // in a week
+pub data Neighborhood {
+  orders_per_member: OrdersPerMember,  // in a week
+  shares: Map<Text, Share>? = none,    // by period, unless it follows the city's
+}
+
+pub fn Neighborhood.named_periods(self) -> List<Text> { @shares?.keys() else [] }
+
+pub fn Neighborhood.shares_add_up(self) -> Bool {
+  shares = @shares else return true
+  shares.values().sum() == 100
+}
 
 pub type Hours = Hundredths where 0 <= it <= 168
 pub type OrdersPerHour = Hundredths where 0.1 <= it <= 10
@@ -36,7 +46,20 @@ pub type Reach = List<Id>
     "must be 1 to 25 different neighborhoods"
 
 // A courier's hours in a week may be split in any way among their neighborhoods.
-pub data Courier { hours: Hours, orders_per_hour: OrdersPerHour, neighborhoods: Reach }
+pub data Courier {
+  hours: Hours,
+  orders_per_hour: OrdersPerHour,
+  neighborhoods: Reach,
+  shifts: Map<Text, Hours>? = none,  // those of the hours that are for just one period
+}
+
+pub fn Courier.named_periods(self) -> List<Text> { @shifts?.keys() else [] }
+
+// The hours that may be used in any period.
+pub fn Courier.free_hours(self) -> Hundredths {
+  shifts = @shifts else return @hours
+  Hundredths.units(@hours.units - shifts.values().sum(hours => hours.units))
+}
 
 // Tickets are handed out in the order that people join, so they are the waiting order.
 pub data Person {
@@ -128,6 +151,18 @@ pub const database = saved_state.Database<State>.new()
 // Refuses a request whose body names a neighborhood that doesn't exist.
 pub fn State.check_neighborhood(self, id: Str) {
   error.check(@neighborhoods.has(id), "there's no such neighborhood", code: "unknown_neighborhood")
+}
+
+pub fn State.has_periods(self, ids: [Text]) -> Bool { ids.all(id => @periods.has(id)) }
+
+// Refuses a request that names a period that doesn't exist.
+pub fn State.check_periods(self, ids: [Text]) {
+  error.check(@has_periods(ids), "there's no such period", code: "unknown_period")
+}
+
+pub fn State.has_every_named_period(self) -> Bool {
+  @neighborhoods.all().values().all(it => @has_periods(it.named_periods()))
+    and @couriers.all().values().all(it => @has_periods(it.named_periods()))
 }
 
 // Counts those who joined this person's line before them, and are still waiting.
@@ -258,6 +293,10 @@ pub State is saved_state.Stored {
     tx.guard_rule(
       "referrals get their share and no more",
       promises.referrals_keep_to_their_share(before, after),
+    )
+    tx.guard_rule(
+      "shares and shifts fit the city's periods",
+      promises.shares_and_shifts_fit(before, after),
     )
     tx.guard_rule("the couriers can cope with a wave", promises.couriers_can_cope(before, after))
 
