@@ -49,8 +49,8 @@ pub spec fn has_the_couriers(supplies: [Supply], ids: [Text], state: State) -> B
 
 pub spec fn is_offer(supply: Supply, courier: Courier, ids: [Text]) -> Bool {
   supply.orders == courier.hours.units * courier.orders_per_hour.units
-    and supply.neighborhoods.size == courier.neighborhoods.size
-    and every at, number in supply.neighborhoods {
+    and supply.slots.size == courier.neighborhoods.size
+    and every at, number in supply.slots {
       number < ids.size and ids[number] == courier.neighborhoods[at]
     }
 }

@@ -26,7 +26,7 @@ pub fn Forecast.of(state: State) -> Forecast {
 
   supplies = state.couriers.all().values().map(courier => Supply {
     orders: capacity(courier.hours, courier.orders_per_hour),
-    neighborhoods: courier.neighborhoods.map(
+    slots: courier.neighborhoods.map(
       id => numbers.get(id) else panic("a courier's neighborhoods exist")
     ),
   })

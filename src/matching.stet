@@ -1,15 +1,16 @@
-// Matches neighborhoods' orders to couriers, as a flow that grows along shortest augmenting paths.
+// Matches orders to couriers, as a flow that grows along shortest augmenting paths.
 // A wave asks for room a little at a time, so the flow is extended, and never solved afresh.
 //
-// Neighborhoods and couriers are numbered from 0, and orders may be in any unit.
+// Orders come in slots, each of which is a place and a time that a courier may offer to serve.
+// Slots and couriers are numbered from 0, and orders may be in any unit.
 import ./paths { AugmentingPath, Handover, PathFinder }
 import ./room { has_link, is_bottleneck, is_in }
 
 // How many orders one courier can carry in all, and where.
-pub data Supply { orders: Size, neighborhoods: List<Size> }
+pub data Supply { orders: Size, slots: List<Size> }
 
-// The orders that one courier carries in one neighborhood.
-pub data Link { courier: Size, neighborhood: Size, orders: Size = 0 }
+// The orders that one courier carries in one slot.
+pub data Link { courier: Size, slot: Size, orders: Size = 0 }
 
 pub type Matching {
   pub readonly couriers: List<Supply> = [],
@@ -17,13 +18,13 @@ pub type Matching {
   spare: List<Size> = [],  // by courier
   finder: PathFinder,
 
-  // By neighborhood, the most room that it can still have. Room only shrinks until a courier is
-  // added, so one search that fails saves all of that neighborhood's rivals from making another.
+  // By slot, the most room that it can still have. Room only shrinks until a courier is
+  // added, so one search that fails saves all of that slot's rivals from making another.
   most_room: List<Size>,
 }
   // A courier only carries orders where they offered to go.
   claim every link in @links {
-    link.courier < @couriers.size and @couriers[link.courier].neighborhoods.has(link.neighborhood)
+    link.courier < @couriers.size and @couriers[link.courier].slots.has(link.slot)
   }
 
   // A courier never carries more than they offered, since what's spare can't be negative.
@@ -35,11 +36,11 @@ pub type Matching {
   // The search can reach every courier, wherever they offered to go.
   claim @finder.knows(@links, @couriers.size)
   claim every courier, supply in @couriers {
-    every place in supply.neighborhoods { has_link(@links, courier, place) }
+    every place in supply.slots { has_link(@links, courier, place) }
   }
 
-pub spec fn Matching.lacks_room(self, neighborhood: Int, orders: Int) -> Bool {
-  room.lacks_room(@couriers, @links, neighborhood, orders)
+pub spec fn Matching.lacks_room(self, slot: Int, orders: Int) -> Bool {
+  room.lacks_room(@couriers, @links, slot, orders)
 }
 
 // Whether `most_room` is right. This isn't a claim on the type, since `release` alone can break it.
@@ -47,34 +48,31 @@ pub spec fn Matching.knows_its_limits(self) -> Bool {
   every at, limit in @most_room { limit == Size.largest() or @lacks_room(at, limit + 1) }
 }
 
-spec fn Matching.is_stuck_at(self, neighborhood: Size) -> Bool {
-  is_in(@finder.cut_off(), neighborhood) and is_bottleneck(@finder.cut_off(), @links, @spare)
+spec fn Matching.is_stuck_at(self, slot: Size) -> Bool {
+  is_in(@finder.cut_off(), slot) and is_bottleneck(@finder.cut_off(), @links, @spare)
 }
 
 pub spec fn load(links: [Link], courier: Int) -> Int {
   links.sum(link => if link.courier == courier { link.orders } else { 0 })
 }
 
-// How many of a neighborhood's orders have a courier.
-pub spec fn carried(links: [Link], neighborhood: Int) -> Int {
-  links.sum(link => if link.neighborhood == neighborhood { link.orders } else { 0 })
+// How many of a slot's orders have a courier.
+pub spec fn carried(links: [Link], slot: Int) -> Int {
+  links.sum(link => if link.slot == slot { link.orders } else { 0 })
 }
 
-// Whether one neighborhood has `orders` more carried than before, and all others have as many.
-pub spec fn gained(before: [Link], after: [Link], neighborhood: Int, orders: Int) -> Bool {
+// Whether one slot has `orders` more carried than before, and all others have as many.
+pub spec fn gained(before: [Link], after: [Link], slot: Int, orders: Int) -> Bool {
   every other: Int {
-    carried(after, other) == carried(before, other) + if other == neighborhood { orders } else { 0 }
+    carried(after, other) == carried(before, other) + if other == slot { orders } else { 0 }
   }
 }
 
-pub fn Matching.new(neighborhood_count: Size) -> Matching {
+pub fn Matching.new(slot_count: Size) -> Matching {
   claim result.couriers.is_empty() and result.links.is_empty()
   claim result.knows_its_limits()
 
-  Matching {
-    finder: PathFinder(neighborhood_count),
-    most_room: List.filled(neighborhood_count, Size.largest()),
-  }
+  Matching { finder: PathFinder(slot_count), most_room: List.filled(slot_count, Size.largest()) }
 }
 
 pub fn Matching.add_courier(edit self, take supply: Supply) {
@@ -82,8 +80,8 @@ pub fn Matching.add_courier(edit self, take supply: Supply) {
   claim every other: Int { carried(@links, other) == carried(old @links, other) }
 
   courier = @couriers.size
-  @finder.add_courier(@links.size, supply.neighborhoods)
-  for neighborhood in supply.neighborhoods { @links.push(Link { courier, neighborhood }) }
+  @finder.add_courier(@links.size, supply.slots)
+  for slot in supply.slots { @links.push(Link { courier, slot }) }
   @spare.push(supply.orders)
   @couriers.push(supply)
   for edit limit in @most_room { limit = Size.largest() }
@@ -91,15 +89,15 @@ pub fn Matching.add_courier(edit self, take supply: Supply) {
 
 // Finds couriers for as many as possible of `wanted` more orders, and returns how many that is.
 // Orders that already have a courier may get a different one, but are never dropped.
-pub fn Matching.carry_up_to(edit self, neighborhood: Size, wanted: Size) -> Size {
-  claim result <= wanted and gained(old @links, @links, neighborhood, result)
+pub fn Matching.carry_up_to(edit self, slot: Size, wanted: Size) -> Size {
+  claim result <= wanted and gained(old @links, @links, slot, result)
   claim @couriers == old @couriers
   claim if (old self).knows_its_limits() {
-    @knows_its_limits() and (result == wanted or @lacks_room(neighborhood, 1))
+    @knows_its_limits() and (result == wanted or @lacks_room(slot, 1))
   }
 
-  if @most_room[neighborhood] == 0 { return 0 }
-  found = @fill(neighborhood, wanted)
+  if @most_room[slot] == 0 { return 0 }
+  found = @fill(slot, wanted)
   if found < wanted {
     proof room.a_bottleneck_limits_room(
       @couriers,
@@ -107,25 +105,25 @@ pub fn Matching.carry_up_to(edit self, neighborhood: Size, wanted: Size) -> Size
       @links,
       @spare,
       @finder.cut_off(),
-      neighborhood,
+      slot,
       0,
     )
-    @limit_rivals(neighborhood, 0)
+    @limit_rivals(slot, 0)
   }
 
   found
 }
 
 // Finds couriers for all of these further orders, or else for none of them.
-pub fn Matching.carry_all(edit self, neighborhood: Size, orders: Size) -> Bool {
-  claim gained(old @links, @links, neighborhood, if result { orders } else { 0 })
+pub fn Matching.carry_all(edit self, slot: Size, orders: Size) -> Bool {
+  claim gained(old @links, @links, slot, if result { orders } else { 0 })
   claim @couriers == old @couriers
   claim if (old self).knows_its_limits() {
-    @knows_its_limits() and (result or @lacks_room(neighborhood, orders))
+    @knows_its_limits() and (result or @lacks_room(slot, orders))
   }
 
-  if @most_room[neighborhood] < orders { return false }
-  found = @fill(neighborhood, orders)
+  if @most_room[slot] < orders { return false }
+  found = @fill(slot, orders)
   if found == orders { return true }
 
   // They have no room now, so they'll only have what's released.
@@ -135,64 +133,62 @@ pub fn Matching.carry_all(edit self, neighborhood: Size, orders: Size) -> Bool {
     @links,
     @spare,
     @finder.cut_off(),
-    neighborhood,
+    slot,
     found,
   )
-  @limit_rivals(neighborhood, found)
-  @release(neighborhood, found)
+  @limit_rivals(slot, found)
+  @release(slot, found)
   false
 }
 
-// How many more orders one path could bring to this neighborhood. Other paths may have more room.
-pub fn Matching.room_on_one_path(edit self, neighborhood: Size) -> Size {
+// How many more orders one path could bring to this slot. Other paths may have more room.
+pub fn Matching.room_on_one_path(edit self, slot: Size) -> Size {
   claim @links == old @links and @couriers == old @couriers
   claim if (old self).knows_its_limits() { @knows_its_limits() }
 
-  if @most_room[neighborhood] == 0 { return 0 }
-  path = @finder.find(@links, @spare, neighborhood) else return 0
+  if @most_room[slot] == 0 { return 0 }
+  path = @finder.find(@links, @spare, slot) else return 0
   @room_along(path)
 }
 
-// The neighborhoods that compete with this one for couriers, including itself.
-pub fn Matching.rivals(self, neighborhood: Size) -> List<Size> {
-  @finder.rivals(@links, neighborhood)
-}
+// The slots that compete with this one for couriers, including itself.
+pub fn Matching.rivals(self, slot: Size) -> List<Size> { @finder.rivals(@links, slot) }
 
-fn Matching.limit_rivals(edit self, neighborhood: Size, most: Size) {
-  proved require @is_stuck_at(neighborhood)
+fn Matching.limit_rivals(edit self, slot: Size, most: Size) {
+  proved require @is_stuck_at(slot)
   claim @most_room.size == (old @most_room).size
   claim every at, limit in @most_room {
     limit == (old @most_room)[at] or (limit == most and is_in(@finder.cut_off(), at))
   }
 
-  for rival in @rivals(neighborhood) { @most_room[rival] = min(@most_room[rival], most) }
+  for rival in @rivals(slot) { @most_room[rival] = min(@most_room[rival], most) }
 }
 
-fn Matching.fill(edit self, neighborhood: Size, wanted: Size) -> Size {
-  claim result <= wanted and gained(old @links, @links, neighborhood, result)
+fn Matching.fill(edit self, slot: Size, wanted: Size) -> Size {
+  claim result <= wanted and gained(old @links, @links, slot, result)
   claim @couriers == old @couriers
-  claim result == wanted or @is_stuck_at(neighborhood)
+  claim result == wanted or @is_stuck_at(slot)
 
   var left: Size = wanted
-  while left > 0 and @finder.find(@links, @spare, neighborhood) is some(path) {
-    left -= @augment(neighborhood, path, min(left, @room_along(path)))
+  while left > 0 and @finder.find(@links, @spare, slot) is some(path) {
+    left -= @augment(slot, path, min(left, @room_along(path)))
   }
 
   wanted - left
 }
 
-fn Matching.release(edit self, neighborhood: Size, orders: Size) {
-  proved require orders <= carried(@links, neighborhood)
-  claim gained(old @links, @links, neighborhood, -orders)
+fn Matching.release(edit self, slot: Size, orders: Size) {
+  proved require orders <= carried(@links, slot)
+  claim gained(old @links, @links, slot, -orders)
   claim @couriers == old @couriers
 
   var left: Size = orders
   for at in 0..@links.size {
-    invariant gained(old @links, @links, neighborhood, left - orders)
-    invariant left <= carried(@links[at..], neighborhood)
+    invariant gained(old @links, @links, slot, left - orders)
+    invariant left <= carried(@links[at..], slot)
 
     if left == 0 { break }
-    if @links[at].neighborhood != neighborhood { continue }
+    if @links[at].slot != slot { continue }
     freed = min(left, @links[at].orders)
     @adjust(at, -freed)
     left -= freed
@@ -206,9 +202,9 @@ fn Matching.room_along(self, path: AugmentingPath) -> Size {
 }
 
 // Each step moves only what fits, so the claims don't depend on the search being right.
-fn Matching.augment(edit self, neighborhood: Size, path: AugmentingPath, wanted: Size) -> Size {
-  require @links[path.target].neighborhood == neighborhood
-  claim result <= wanted and gained(old @links, @links, neighborhood, result)
+fn Matching.augment(edit self, slot: Size, path: AugmentingPath, wanted: Size) -> Size {
+  require @links[path.target].slot == slot
+  claim result <= wanted and gained(old @links, @links, slot, result)
   claim @couriers == old @couriers
 
   for handover in path.handovers {
@@ -223,7 +219,7 @@ fn Matching.augment(edit self, neighborhood: Size, path: AugmentingPath, wanted:
 }
 
 fn Matching.hand_over(edit self, handover: Handover, wanted: Size) {
-  require @links[handover.giver].neighborhood == @links[handover.taker].neighborhood
+  require @links[handover.giver].slot == @links[handover.taker].slot
 
   moved = min(wanted, min(@links[handover.giver].orders, @spare_of(handover.taker)))
   @adjust(handover.giver, -moved)
@@ -232,7 +228,7 @@ fn Matching.hand_over(edit self, handover: Handover, wanted: Size) {
 
 fn Matching.adjust(edit self, link: Size, change: Int) {
   proved require -@links[link].orders <= change <= @spare_of(link)
-  claim gained(old @links, @links, @links[link].neighborhood, change)
+  claim gained(old @links, @links, @links[link].slot, change)
 
   @links[link].orders += change
   @spare[@links[link].courier] -= change

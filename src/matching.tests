@@ -1,17 +1,17 @@
 import graph
 import random
 
-fn matching_of(neighborhood_count: Size, couriers: [Supply]) -> Matching {
-  var matching = Matching(neighborhood_count)
+fn matching_of(slot_count: Size, couriers: [Supply]) -> Matching {
+  var matching = Matching(slot_count)
   for supply in couriers { matching.add_courier(supply) }
   matching
 }
 
 test "couriers relieve one another along a chain" {
   var matching = matching_of(3, [
-    Supply { orders: 5, neighborhoods: [0, 1] },
-    Supply { orders: 5, neighborhoods: [1, 2] },
-    Supply { orders: 3, neighborhoods: [2] },
+    Supply { orders: 5, slots: [0, 1] },
+    Supply { orders: 5, slots: [1, 2] },
+    Supply { orders: 3, slots: [2] },
   ])
 
   expect matching.rivals(0) == [0]
@@ -22,13 +22,13 @@ test "couriers relieve one another along a chain" {
 }
 
 test "orders that don't all fit leave their room to others" {
-  var matching = matching_of(2, [Supply { orders: 5, neighborhoods: [0, 1] }])
+  var matching = matching_of(2, [Supply { orders: 5, slots: [0, 1] }])
   expect not matching.carry_all(0, 6)
   expect matching.carry_all(1, 5)
 }
 
-test "a neighborhood that nobody goes to has no room" {
-  var matching = matching_of(2, [Supply { orders: 5, neighborhoods: [1] }])
+test "a slot that nobody goes to has no room" {
+  var matching = matching_of(2, [Supply { orders: 5, slots: [1] }])
   expect matching.carry_up_to(0, 1) == 0
   expect matching.rivals(0) == [0]
 }
@@ -47,7 +47,7 @@ fn smallest_cut(couriers: [Supply], demand: [Int]) -> Int {
     }
 
     for supply in couriers {
-      if supply.neighborhoods.any(place => ((group >> place) & 1) == 1) { cut += supply.orders }
+      if supply.slots.any(place => ((group >> place) & 1) == 1) { cut += supply.orders }
     }
 
     smallest = min(smallest, cut)
@@ -64,7 +64,7 @@ test "the flow is always as large as the smallest cut" (steps: List<Step>) {
     before = demand.sum()
     match step {
       :hire(orders, first, second) => {
-        supply = Supply { orders, neighborhoods: [first, second] }
+        supply = Supply { orders, slots: [first, second] }
         couriers.push(supply)
         matching.add_courier(supply)
       }
@@ -91,10 +91,10 @@ test "along a long road, the flow is as large as the library's" (seed: u8) {
   var edges = List<(Int, Int)>(), capacities = List<u32>()
   for node in stops..source {
     first = rng.below(stops - 2)
-    supply = Supply { orders: rng.below(50), neighborhoods: [first, first + 1, first + 2] }
+    supply = Supply { orders: rng.below(50), slots: [first, first + 1, first + 2] }
     matching.add_courier(supply)
     edges.push((node, sink))
-    for stop in supply.neighborhoods { edges.push((stop, node)) }
+    for stop in supply.slots { edges.push((stop, node)) }
     capacities.grow_to(edges.size, u32(supply.orders))
   }
 

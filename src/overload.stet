@@ -24,26 +24,18 @@ spec fn expected_in(plan: Plan, group: [Size], count: Int) -> Int {
 }
 
 spec fn offered_to(couriers: [Supply], group: [Size]) -> Int {
-  couriers.sum(supply => if supply.neighborhoods.any(at => group.has(at)) {
-    supply.orders
-  } else {
-    0
-  })
+  couriers.sum(supply => if supply.slots.any(at => group.has(at)) { supply.orders } else { 0 })
 }
 
 spec fn orders_in(link: Link, group: [Size]) -> Int {
-  if group.has(link.neighborhood) { link.orders } else { 0 }
+  if group.has(link.slot) { link.orders } else { 0 }
 }
 
 proof fn expected_orders_are_carried(plan: Plan, group: [Size], count: Int) {
   require 0 <= count <= plan.demands.size
   require every at in group { at < plan.demands.size and plan.unmatched[at] == 0 }
   claim expected_in(plan, group, count)
-    == plan.matching.links.sum(link => if link.neighborhood < count {
-      orders_in(link, group)
-    } else {
-      0
-    })
+    == plan.matching.links.sum(link => if link.slot < count { orders_in(link, group) } else { 0 })
 
   if count > 0 { expected_orders_are_carried(plan, group, count - 1) }
 }

@@ -2,11 +2,11 @@
 // that leads toward spare time by a shortest way, and then serves for many paths.
 //
 // This only proposes paths, so a mistake here can't overload a courier. What's proved here is that
-// it leaves no room unused: it only gives up on a neighborhood that's in a bottleneck.
+// it leaves no room unused: it only gives up on a slot that's in a bottleneck.
 import ./matching { Link }
 import ./room { is_bottleneck, is_closed, is_in }
 
-// One courier passes some of a neighborhood's orders to another. Both fields are links.
+// One courier passes some of a slot's orders to another. Both fields are links.
 pub data Handover { giver: Size, taker: Size }
 
 // The first handover's taker has time to spare. Each handover frees the next one's taker, and the
@@ -18,19 +18,19 @@ type Links = List<Size>
 
 pub type PathFinder {
   courier_links: List<Links> = [],
-  neighborhood_links: List<Links>,
+  slot_links: List<Links>,
 
   // The last survey's steps, less those that have turned out to be used up.
-  takers: List<Links>,       // by neighborhood: who might carry more of its orders
+  takers: List<Links>,       // by slot: who might carry more of its orders
   givers: List<Links> = [],  // by courier: which orders they might be relieved of
 }
-  claim @takers.size == @neighborhood_links.size and @givers.size == @courier_links.size
+  claim @takers.size == @slot_links.size and @givers.size == @courier_links.size
 
-// Whether it has each of these links under its courier and its neighborhood, and no others.
+// Whether it has each of these links under its courier and its slot, and no others.
 pub spec fn PathFinder.knows(self, links: [Link], courier_count: Int) -> Bool {
   @courier_links.size == courier_count
     and sorts(@courier_links, links, link => link.courier)
-    and sorts(@neighborhood_links, links, link => link.neighborhood)
+    and sorts(@slot_links, links, link => link.slot)
 }
 
 spec fn sorts(lists: [Links], links: [Link], end: fn(Link) -> Int) -> Bool {
@@ -42,79 +42,74 @@ spec fn sorts(lists: [Links], links: [Link], end: fn(Link) -> Int) -> Bool {
 
 pub spec fn PathFinder.courier_count(self) -> Int { @courier_links.size }
 
-// The neighborhoods from which the last survey's steps lead nowhere.
+// The slots from which the last survey's steps lead nowhere.
 pub spec fn PathFinder.cut_off(self) -> [Bool] { @takers.map(steps => steps.is_empty()) }
 
-pub fn PathFinder.new(neighborhood_count: Size) -> PathFinder {
+pub fn PathFinder.new(slot_count: Size) -> PathFinder {
   claim result.knows([], 0)
 
-  no_links = List.filled(neighborhood_count, List<Size>())
-  PathFinder { neighborhood_links: no_links, takers: no_links }
+  no_links = List.filled(slot_count, List<Size>())
+  PathFinder { slot_links: no_links, takers: no_links }
 }
 
-// The courier has a link for each of these neighborhoods, from `first_link` on.
-pub fn PathFinder.add_courier(edit self, first_link: Size, neighborhoods: [Size]) {
+// The courier has a link for each of these slots, from `first_link` on.
+pub fn PathFinder.add_courier(edit self, first_link: Size, slots: [Size]) {
   // If it knew the matching's links before, it knows them with the new ones.
   spec courier = (old @courier_links).size
   claim every before: List<Link> {
     every after: List<Link> {
       if (old self).knows(before, courier)
           and before.size == first_link
-          and has_added(before, after, courier, neighborhoods) {
+          and has_added(before, after, courier, slots) {
         @knows(after, courier + 1)
       }
     }
   }
 
-  for at, neighborhood in neighborhoods {
-    invariant every place, list in @neighborhood_links {
+  for at, slot in slots {
+    invariant every place, list in @slot_links {
       every link in list {
-        (old @neighborhood_links)[place].has(link)
-          or (first_link <= link < first_link + at and neighborhoods[link - first_link] == place)
+        (old @slot_links)[place].has(link)
+          or (first_link <= link < first_link + at and slots[link - first_link] == place)
       }
     }
 
-    @neighborhood_links[neighborhood].push(first_link + at)
+    @slot_links[slot].push(first_link + at)
   }
 
-  @courier_links.push(List.filled_by(neighborhoods.size, at => first_link + at))
+  @courier_links.push(List.filled_by(slots.size, at => first_link + at))
   @givers.push([])
 
-  prove every link in first_link..first_link + neighborhoods.size {
+  prove every link in first_link..first_link + slots.size {
     @courier_links[courier][link - first_link] == link and @courier_links[courier].has(link)
   }
 
-  prove every link in first_link..first_link + neighborhoods.size {
-    @neighborhood_links[neighborhoods[link - first_link]].has(link)
+  prove every link in first_link..first_link + slots.size {
+    @slot_links[slots[link - first_link]].has(link)
   }
 }
 
-// Whether `after` is `before` and then a link from this courier to each of these neighborhoods.
-pub spec fn has_added(before: [Link], after: [Link], courier: Int, neighborhoods: [Size]) -> Bool {
-  after.size == before.size + neighborhoods.size and every at, link in after {
+// Whether `after` is `before` and then a link from this courier to each of these slots.
+pub spec fn has_added(before: [Link], after: [Link], courier: Int, slots: [Size]) -> Bool {
+  after.size == before.size + slots.size and every at, link in after {
     if at < before.size {
       link == before[at]
     } else {
-      link.courier == courier and link.neighborhood == neighborhoods[at - before.size]
+      link.courier == courier and link.slot == slots[at - before.size]
     }
   }
 }
 
-// Returns none only if the neighborhood has no room left. `spare` is by courier.
-pub fn PathFinder.find(
-  edit self,
-  links: [Link],
-  spare: [Size],
-  neighborhood: Size,
-) -> AugmentingPath? {
+// Returns none only if the slot has no room left. `spare` is by courier.
+pub fn PathFinder.find(edit self, links: [Link], spare: [Size], slot: Size) -> AugmentingPath? {
   proved require @knows(links, spare.size)
   claim if result is none {
-    is_in(@cut_off(), neighborhood) and is_bottleneck(@cut_off(), links, spare)
+    is_in(@cut_off(), slot) and is_bottleneck(@cut_off(), links, spare)
   }
 
-  if @follow(links, spare, neighborhood) is some(path) { return path }
+  if @follow(links, spare, slot) is some(path) { return path }
   @survey(links, spare)
-  @follow(links, spare, neighborhood)
+  @follow(links, spare, slot)
 }
 
 // Whether each step leads to spare time or to another step, as it does just after a survey.
@@ -126,7 +121,7 @@ spec fn PathFinder.has_no_dead_ends(self, links: [Link], spare: [Size]) -> Bool 
   })
     and every steps in @givers {
       every giver in steps {
-        giver < links.size and links[giver].orders > 0 and @has_help(links[giver].neighborhood)
+        giver < links.size and links[giver].orders > 0 and @has_help(links[giver].slot)
       }
     }
 }
@@ -137,38 +132,32 @@ spec fn PathFinder.can_help(self, spare: [Size], courier: Size) -> Bool {
     and (spare[courier] > 0 or not @givers[courier].is_empty())
 }
 
-spec fn PathFinder.has_help(self, neighborhood: Size) -> Bool {
-  neighborhood < @takers.size and not @takers[neighborhood].is_empty()
+spec fn PathFinder.has_help(self, slot: Size) -> Bool {
+  slot < @takers.size and not @takers[slot].is_empty()
 }
 
-fn PathFinder.follow(
-  edit self,
-  links: [Link],
-  spare: [Size],
-  neighborhood: Size,
-) -> AugmentingPath? {
-  claim @takers.size == (old @takers).size and neighborhood < @takers.size
+fn PathFinder.follow(edit self, links: [Link], spare: [Size], slot: Size) -> AugmentingPath? {
+  claim @takers.size == (old @takers).size and slot < @takers.size
   claim if (old self).has_no_dead_ends(links, spare) {
     @takers == old @takers
       and @givers == old @givers
-      and (result is none) == @takers[neighborhood].is_empty()
+      and (result is none) == @takers[slot].is_empty()
   }
 
-  while @takers[neighborhood].last() is some(taker) {
+  while @takers[slot].last() is some(taker) {
     courier = links[taker].courier
     if spare[courier] > 0 { return AugmentingPath { target: taker } }
 
     while @givers[courier].last() is some(giver) {
       // allow(may-not-terminate): each call is a step nearer to where the survey began.
-      if links[giver].orders > 0
-          and @follow(links, spare, links[giver].neighborhood) is some(relief) {
+      if links[giver].orders > 0 and @follow(links, spare, links[giver].slot) is some(relief) {
         return relief.extended(giver, taker)
       }
 
       _ = @givers[courier].pop()
     }
 
-    _ = @takers[neighborhood].pop()
+    _ = @takers[slot].pop()
   }
 
   none
@@ -197,21 +186,19 @@ fn PathFinder.survey(edit self, links: [Link], spare: [Size]) {
 
   while not couriers.is_empty() {
     // Help has spread along every link that it can, apart from those of `couriers`. So when they
-    // run out, the neighborhoods that have no help are a bottleneck.
+    // run out, the slots that have no help are a bottleneck.
     invariant @has_no_dead_ends(links, spare)
     invariant every courier in couriers { @can_help(spare, courier) }
     invariant every link in links {
-      if @can_help(spare, link.courier) {
-        @has_help(link.neighborhood) or couriers.has(link.courier)
-      }
+      if @can_help(spare, link.courier) { @has_help(link.slot) or couriers.has(link.courier) }
     }
 
     invariant every link in links {
-      if @has_help(link.neighborhood) and link.orders > 0 { @can_help(spare, link.courier) }
+      if @has_help(link.slot) and link.orders > 0 { @can_help(spare, link.courier) }
     }
 
-    neighborhoods = spread(couriers, @courier_links, edit @takers, link => links[link].neighborhood)
-    couriers = spread(neighborhoods, @neighborhood_links, edit @givers, link => {
+    slots = spread(couriers, @courier_links, edit @takers, link => links[link].slot)
+    couriers = spread(slots, @slot_links, edit @givers, link => {
       Link { courier, orders, .. } = links[link]
       if orders > 0 and spare[courier] == 0 { courier } else { none }
     })
@@ -261,31 +248,31 @@ fn spread(
   reached
 }
 
-// Returns this neighborhood, and all those whose orders take up a courier who could help it,
+// Returns this slot, and all those whose orders take up a courier who could help it,
 // directly or by relieving another.
-pub fn PathFinder.rivals(self, links: [Link], neighborhood: Size) -> List<Size> {
+pub fn PathFinder.rivals(self, links: [Link], slot: Size) -> List<Size> {
   proved require @knows(links, @courier_count())
-  claim result.has(neighborhood)
+  claim result.has(slot)
   spec group = @cut_off()
-  spec starts_inside = is_in(group, neighborhood) and is_closed(group, links)
+  spec starts_inside = is_in(group, slot) and is_closed(group, links)
   claim if starts_inside {
     every rival in result { is_in(group, rival) }
   }
 
-  var rivals = Set.of([neighborhood]), pending: List<Size> = [neighborhood]
+  var rivals = Set.of([slot]), pending: List<Size> = [slot]
   var is_tried = List.filled(@courier_links.size, false)
   while pending.pop() is some(here) {
-    invariant rivals.has(neighborhood) and if starts_inside { are_in(group, rivals, pending) }
+    invariant rivals.has(slot) and if starts_inside { are_in(group, rivals, pending) }
 
-    for wanted in @neighborhood_links[here] {
-      invariant rivals.has(neighborhood) and if starts_inside { are_in(group, rivals, pending) }
+    for wanted in @slot_links[here] {
+      invariant rivals.has(slot) and if starts_inside { are_in(group, rivals, pending) }
 
       courier = links[wanted].courier
       if replace(edit is_tried[courier], true) { continue }
       for busy in @courier_links[courier] {
-        invariant rivals.has(neighborhood) and if starts_inside { are_in(group, rivals, pending) }
+        invariant rivals.has(slot) and if starts_inside { are_in(group, rivals, pending) }
 
-        there = links[busy].neighborhood
+        there = links[busy].slot
         if links[busy].orders > 0 and not rivals.has(there) {
           rivals.add(there)
           pending.push(there)

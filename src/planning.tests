@@ -2,9 +2,7 @@ fn crowd(expected: Size = 0, per_invitation: Size = 1, waiting: Size = 100) -> D
   Demand { expected, per_invitation, waiting }
 }
 
-fn courier(orders: Size, take neighborhoods: List<Size>) -> Supply {
-  Supply { orders, neighborhoods }
-}
+fn courier(orders: Size, take slots: List<Size>) -> Supply { Supply { orders, slots } }
 
 fn wave(demands: [Demand], couriers: [Supply], limit: Size = 1000) -> List<Size> {
   var plan = Plan(demands, couriers)

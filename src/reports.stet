@@ -63,7 +63,7 @@ fn couriers_by_neighborhood(city: Forecast) -> List<Map<Text, Orders>> {
   var couriers = List.filled(city.neighborhoods.size, Map<Text, Orders>())
   for link in city.plan.matching.links {
     if link.orders > 0 {
-      couriers[link.neighborhood][city.couriers[link.courier]] = Orders.units(link.orders)
+      couriers[link.slot][city.couriers[link.courier]] = Orders.units(link.orders)
     }
   }
 

@@ -1,40 +1,38 @@
-// What it means for a neighborhood to have no room, and why a bottleneck shows that it has none.
+// What it means for a slot to have no room, and why a bottleneck shows that it has none.
 // This is all for proofs.
 import ./matching { carried, Link, load, Supply }
 
-// A way to use the couriers that keeps each of them within their hours and their neighborhoods.
+// A way to use the couriers that keeps each of them within their hours and their slots.
 pub spec fn is_schedule(couriers: [Supply], links: [Link]) -> Bool {
   (every link in links {
-    link.courier < couriers.size and couriers[link.courier].neighborhoods.has(link.neighborhood)
+    link.courier < couriers.size and couriers[link.courier].slots.has(link.slot)
   }) and every courier, supply in couriers { load(links, courier) <= supply.orders }
 }
 
-// Whether `other` carries at least as many orders as `links` does, in every neighborhood.
+// Whether `other` carries at least as many orders as `links` does, in every slot.
 pub spec fn drops_no_orders(links: [Link], other: [Link]) -> Bool {
-  every neighborhood: Int { carried(other, neighborhood) >= carried(links, neighborhood) }
+  every slot: Int { carried(other, slot) >= carried(links, slot) }
 }
 
-// However the couriers are rearranged, they can't carry that many more orders in this neighborhood
+// However the couriers are rearranged, they can't carry that many more orders in this slot
 // unless they carry fewer in another.
-pub spec fn lacks_room(couriers: [Supply], links: [Link], neighborhood: Int, orders: Int) -> Bool {
+pub spec fn lacks_room(couriers: [Supply], links: [Link], slot: Int, orders: Int) -> Bool {
   every other: List<Link> {
     if is_schedule(couriers, other) and drops_no_orders(links, other) {
-      carried(other, neighborhood) < carried(links, neighborhood) + orders
+      carried(other, slot) < carried(links, slot) + orders
     }
   }
 }
 
-// A group of neighborhoods has a Bool for each of the city's.
-pub spec fn is_in(group: [Bool], neighborhood: Int) -> Bool {
-  0 <= neighborhood < group.size and group[neighborhood]
-}
+// A group of slots has a Bool for each of the city's.
+pub spec fn is_in(group: [Bool], slot: Int) -> Bool { 0 <= slot < group.size and group[slot] }
 
 // The couriers who could work in the group carry no orders outside it.
 pub spec fn is_closed(group: [Bool], links: [Link]) -> Bool {
   every wanted in links {
     every busy in links {
-      if is_in(group, wanted.neighborhood) and busy.courier == wanted.courier and busy.orders > 0 {
-        is_in(group, busy.neighborhood)
+      if is_in(group, wanted.slot) and busy.courier == wanted.courier and busy.orders > 0 {
+        is_in(group, busy.slot)
       }
     }
   }
@@ -43,17 +41,15 @@ pub spec fn is_closed(group: [Bool], links: [Link]) -> Bool {
 // Nor have they any time to spare.
 pub spec fn is_bottleneck(group: [Bool], links: [Link], spare: [Size]) -> Bool {
   is_closed(group, links) and every link in links {
-    if is_in(group, link.neighborhood) { spare.get(link.courier) == 0 }
+    if is_in(group, link.slot) { spare.get(link.courier) == 0 }
   }
 }
 
-pub spec fn has_link(links: [Link], courier: Int, neighborhood: Int) -> Bool {
-  any link in links {
-    link.courier == courier and link.neighborhood == neighborhood
-  }
+pub spec fn has_link(links: [Link], courier: Int, slot: Int) -> Bool {
+  any link in links { link.courier == courier and link.slot == slot }
 }
 
-// If `orders` more in one neighborhood would make a bottleneck, then none of the neighborhoods in
+// If `orders` more in one slot would make a bottleneck, then none of the slots in
 // it has room for more than that.
 pub proof fn a_bottleneck_limits_room(
   couriers: [Supply],
@@ -61,27 +57,27 @@ pub proof fn a_bottleneck_limits_room(
   filled: [Link],
   spare: [Size],
   group: [Bool],
-  neighborhood: Int,
+  slot: Int,
   orders: Int,
 ) {
   require is_schedule(couriers, filled) and is_bottleneck(group, filled, spare)
   require spare.size == couriers.size
   require every courier, supply in couriers {
     load(filled, courier) + spare[courier] == supply.orders
-      and every place in supply.neighborhoods { has_link(filled, courier, place) }
+      and every place in supply.slots { has_link(filled, courier, place) }
   }
 
-  require is_in(group, neighborhood) and matching.gained(links, filled, neighborhood, orders)
+  require is_in(group, slot) and matching.gained(links, filled, slot, orders)
   claim every rival: Int {
     if is_in(group, rival) { lacks_room(couriers, links, rival, orders + 1) }
   }
 
   all_offers_are_used(couriers, filled, spare, group, couriers.size)
-  sum_by_neighborhood(filled, group, group.size)
-  one_gains(links, filled, group, neighborhood, orders, group.size)
+  sum_by_slot(filled, group, group.size)
+  one_gains(links, filled, group, slot, orders, group.size)
 
   // The group's couriers are used up, and no other schedule gets more from them. So what one of its
-  // neighborhoods gains beyond `orders`, another loses.
+  // slots gains beyond `orders`, another loses.
   prove carried_in(links, group, group.size) + orders == offered_to(couriers, group)
   prove every other: List<Link> {
     if is_schedule(couriers, other) and drops_no_orders(links, other) {
@@ -91,14 +87,14 @@ pub proof fn a_bottleneck_limits_room(
     }
   } by {
     offers_limit_orders(couriers, other, group, couriers.size)
-    sum_by_neighborhood(other, group, group.size)
+    sum_by_slot(other, group, group.size)
     none_loses(links, other, group, group.size)
     prove carried_in(other, group, group.size) <= offered_to(couriers, group)
   }
 }
 
 spec fn serves(supply: Supply, group: [Bool]) -> Bool {
-  supply.neighborhoods.any(place => is_in(group, place))
+  supply.slots.any(place => is_in(group, place))
 }
 
 spec fn offered_to(couriers: [Supply], group: [Bool]) -> Int {
@@ -106,10 +102,10 @@ spec fn offered_to(couriers: [Supply], group: [Bool]) -> Int {
 }
 
 spec fn orders_in(link: Link, group: [Bool]) -> Int {
-  if is_in(group, link.neighborhood) { link.orders } else { 0 }
+  if is_in(group, link.slot) { link.orders } else { 0 }
 }
 
-// The orders that are carried in the group's neighborhoods that are numbered below `count`.
+// The orders that are carried in the group's slots that are numbered below `count`.
 spec fn carried_in(links: [Link], group: [Bool], count: Int) -> Int {
   if count <= 0 { return 0 }
   at = count - 1
@@ -121,12 +117,12 @@ spec fn carried_by(links: [Link], group: [Bool], count: Int) -> Int {
   links.sum(link => if link.courier < count { orders_in(link, group) } else { 0 })
 }
 
-proof fn sum_by_neighborhood(links: [Link], group: [Bool], count: Int) {
+proof fn sum_by_slot(links: [Link], group: [Bool], count: Int) {
   require 0 <= count <= group.size
   claim carried_in(links, group, count)
-    == links.sum(link => if link.neighborhood < count { orders_in(link, group) } else { 0 })
+    == links.sum(link => if link.slot < count { orders_in(link, group) } else { 0 })
 
-  if count > 0 { sum_by_neighborhood(links, group, count - 1) }
+  if count > 0 { sum_by_slot(links, group, count - 1) }
 }
 
 proof fn offers_limit_orders(couriers: [Supply], links: [Link], group: [Bool], count: Int) {
@@ -147,7 +143,7 @@ proof fn all_offers_are_used(
   require is_schedule(couriers, links) and is_bottleneck(group, links, spare)
   require every courier, supply in couriers {
     load(links, courier) + spare[courier] == supply.orders
-      and every place in supply.neighborhoods { has_link(links, courier, place) }
+      and every place in supply.slots { has_link(links, courier, place) }
   }
 
   claim carried_by(links, group, count) == offered_to(couriers[..count], group)
@@ -161,18 +157,16 @@ proof fn one_gains(
   links: [Link],
   other: [Link],
   group: [Bool],
-  neighborhood: Int,
+  slot: Int,
   orders: Int,
   count: Int,
 ) {
   require 0 <= count <= group.size
-  require is_in(group, neighborhood) and matching.gained(links, other, neighborhood, orders)
+  require is_in(group, slot) and matching.gained(links, other, slot, orders)
   claim carried_in(other, group, count)
-    == carried_in(links, group, count) + if neighborhood < count { orders } else { 0 }
+    == carried_in(links, group, count) + if slot < count { orders } else { 0 }
 
-  if count > 0 {
-    one_gains(links, other, group, neighborhood, orders, count - 1)
-  }
+  if count > 0 { one_gains(links, other, group, slot, orders, count - 1) }
 }
 
 proof fn none_loses(links: [Link], other: [Link], group: [Bool], count: Int) {
