@@ -9,6 +9,7 @@ import ./state { Courier, State }
 // Whether the forecast has every neighborhood and courier once, each with the right numbers.
 pub spec fn describes(city: Forecast, state: State) -> Bool {
   has_the_neighborhoods(city.neighborhoods, state)
+    and city.plan.waiting == city.neighborhoods.map(id => state.headcount(id).waiting)
     and has_the_demands(city.plan.demands, city.neighborhoods, state)
     and has_the_couriers(city.plan.matching.couriers, city.neighborhoods, state)
 }
@@ -25,14 +26,15 @@ pub spec fn are_distinct(ids: [Text]) -> Bool {
 }
 
 pub spec fn has_the_demands(demands: [Demand], ids: [Text], state: State) -> Bool {
-  demands.size == ids.size and every at, demand in demands { is_demand_in(demand, ids[at], state) }
+  demands.size == ids.size and every at, demand in demands {
+    demand.neighborhood == at and is_demand_in(demand, ids[at], state)
+  }
 }
 
 pub spec fn is_demand_in(demand: Demand, id: Text, state: State) -> Bool {
   people = state.headcount(id)
   demand.expected == orders_from(state, id, people.members, people.invited)
     and demand.per_invitation == orders_from(state, id, members: 0, invited: 1)
-    and demand.waiting == people.waiting
 }
 
 // A member counts in full, and an unanswered invitation for the policy's percentage of one.
@@ -121,7 +123,7 @@ pub proof fn a_followed_plan_holds(wave: Forecast, start: Forecast, before: Stat
   require wave.neighborhoods == start.neighborhoods and plan.unmatched == start.plan.unmatched
 
   claim carries_the_wave(wave, start, before, after)
-  claim if every at in 0..plan.demands.size { plan.is_full(at) } {
+  claim if every at in 0..plan.waiting.size { plan.is_full(at) } {
     leaves_no_room(wave, before, after)
   }
 }

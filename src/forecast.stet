@@ -31,7 +31,9 @@ pub fn Forecast.of(state: State) -> Forecast {
     ),
   })
 
-  plan = Plan(neighborhoods.map(id => demand_in(state, id)), supplies)
+  waiting = neighborhoods.map(id => state.headcount(id).waiting)
+  demands = List.filled_by(neighborhoods.size, at => demand_in(state, at, neighborhoods[at]))
+  plan = Plan(waiting, demands, supplies)
   Forecast { neighborhoods, couriers: state.couriers.all().keys(), plan }
 }
 
@@ -50,7 +52,7 @@ pub fn capacity(hours: Hours, orders_per_hour: OrdersPerHour) -> Size {
   hours.units * orders_per_hour.units
 }
 
-fn demand_in(state: State, id: Str) -> Demand {
+fn demand_in(state: State, at: Size, id: Str) -> Demand {
   claim estimates.is_demand_in(result, id, state)
 
   neighborhood = state.neighborhoods.get(id) else panic("the id came from this table")
@@ -58,8 +60,8 @@ fn demand_in(state: State, id: Str) -> Demand {
   per_invitation = neighborhood.orders_per_member.units * state.policy.acceptance_percent
   people = state.headcount(id)
   Demand {
+    neighborhood: at,
     expected: people.members * per_member + people.invited * per_invitation,
     per_invitation,
-    waiting: people.waiting,
   }
 }

@@ -38,7 +38,7 @@ fn rank_placements(state: State, recruit: Recruit) -> List<Placement> {
       neighborhood,
       admits: trial.invited.sum() - city.plan.invited.sum(),
       covers_unmatched_orders: Orders.units(city.plan.unmatched.sum() - trial.unmatched.sum()),
-      waiting: city.plan.demands[at].waiting,
+      waiting: city.plan.waiting[at],
     })
   }
 

@@ -1,10 +1,10 @@
 // Matches orders to couriers, as a flow that grows along shortest augmenting paths.
-// A wave asks for room a little at a time, so the flow is extended, and never solved afresh.
+// A wave asks for more room, so the flow is extended, and never solved afresh.
 //
 // Orders come in slots, each of which is a place and a time that a courier may offer to serve.
 // Slots and couriers are numbered from 0, and orders may be in any unit.
 import ./paths { AugmentingPath, Handover, PathFinder }
-import ./room { has_link, is_bottleneck, is_in }
+import ./room { has_link, is_bottleneck, is_in, offered_to }
 
 // How many orders one courier can carry in all, and where.
 pub data Supply { orders: Size, slots: List<Size> }
@@ -12,15 +12,15 @@ pub data Supply { orders: Size, slots: List<Size> }
 // The orders that one courier carries in one slot.
 pub data Link { courier: Size, slot: Size, orders: Size = 0 }
 
+// A group of slots whose orders once didn't all fit, and all that their couriers can carry.
+pub data Bottleneck { slots: List<Bool>, offered: Size }
+
 pub type Matching {
   pub readonly couriers: List<Supply> = [],
   pub readonly links: List<Link> = [],
+  pub readonly bottlenecks: List<Bottleneck> = [],
   spare: List<Size> = [],  // by courier
   finder: PathFinder,
-
-  // By slot, the most room that it can still have. Room only shrinks until a courier is
-  // added, so one search that fails saves all of that slot's rivals from making another.
-  most_room: List<Size>,
 }
   // A courier only carries orders where they offered to go.
   claim every link in @links {
@@ -39,17 +39,17 @@ pub type Matching {
     every place in supply.slots { has_link(@links, courier, place) }
   }
 
+  // A bottleneck leaves out no courier who could serve it.
+  claim every bottleneck in @bottlenecks {
+    offered_to(@couriers, bottleneck.slots) <= bottleneck.offered
+  }
+
 pub spec fn Matching.lacks_room(self, slot: Int, orders: Int) -> Bool {
   room.lacks_room(@couriers, @links, slot, orders)
 }
 
-// Whether `most_room` is right. This isn't a claim on the type, since `release` alone can break it.
-pub spec fn Matching.knows_its_limits(self) -> Bool {
-  every at, limit in @most_room { limit == Size.largest() or @lacks_room(at, limit + 1) }
-}
-
-spec fn Matching.is_stuck_at(self, slot: Size) -> Bool {
-  is_in(@finder.cut_off(), slot) and is_bottleneck(@finder.cut_off(), @links, @spare)
+pub spec fn Matching.lacks_room_for(self, orders: [Int]) -> Bool {
+  room.lacks_room_for(@couriers, @links, orders)
 }
 
 pub spec fn load(links: [Link], courier: Int) -> Int {
@@ -68,130 +68,106 @@ pub spec fn gained(before: [Link], after: [Link], slot: Int, orders: Int) -> Boo
   }
 }
 
+// Whether each slot has that many more orders carried than before.
+pub spec fn all_gained(before: [Link], after: [Link], orders: [Size]) -> Bool {
+  every slot: Int {
+    carried(after, slot) == carried(before, slot) + (orders.get(slot) else 0)
+  }
+}
+
+// Whether these have as many orders in each slot, counting those that have no courier.
+pub spec fn add_up_alike(links: [Link], left: [Size], other: [Link], other_left: [Size]) -> Bool {
+  left.size == other_left.size and every slot: Int {
+    carried(links, slot) + (left.get(slot) else 0)
+      == carried(other, slot) + (other_left.get(slot) else 0)
+  }
+}
+
 pub fn Matching.new(slot_count: Size) -> Matching {
   claim result.couriers.is_empty() and result.links.is_empty()
-  claim result.knows_its_limits()
 
-  Matching { finder: PathFinder(slot_count), most_room: List.filled(slot_count, Size.largest()) }
+  Matching { finder: PathFinder(slot_count) }
 }
 
 pub fn Matching.add_courier(edit self, take supply: Supply) {
-  claim @couriers == old @couriers + [old supply] and @knows_its_limits()
+  claim @couriers == old @couriers + [old supply]
   claim every other: Int { carried(@links, other) == carried(old @links, other) }
+
+  for edit bottleneck in @bottlenecks {
+    if supply.slots.any(slot => bottleneck.slots[slot]) { bottleneck.offered += supply.orders }
+  }
 
   courier = @couriers.size
   @finder.add_courier(@links.size, supply.slots)
   for slot in supply.slots { @links.push(Link { courier, slot }) }
   @spare.push(supply.orders)
   @couriers.push(supply)
-  for edit limit in @most_room { limit = Size.largest() }
 }
 
-// Finds couriers for as many as possible of `wanted` more orders, and returns how many that is.
-// Orders that already have a courier may get a different one, but are never dropped.
-pub fn Matching.carry_up_to(edit self, slot: Size, wanted: Size) -> Size {
-  claim result <= wanted and gained(old @links, @links, slot, result)
-  claim @couriers == old @couriers
-  claim if (old self).knows_its_limits() {
-    @knows_its_limits() and (result == wanted or @lacks_room(slot, 1))
+// Finds couriers for as many as possible of each slot's further orders, and leaves the rest in
+// `left`. Orders that already have a courier may get a different one, but are never dropped.
+pub fn Matching.carry_most(edit self, edit left: [Size]) {
+  claim @couriers == old @couriers and add_up_alike(@links, left, old @links, old left)
+  claim every slot, orders in left {
+    orders <= (old left)[slot] and (orders == 0 or @lacks_room(slot, 1))
   }
 
-  if @most_room[slot] == 0 { return 0 }
-  found = @fill(slot, wanted)
-  if found < wanted {
-    proof room.a_bottleneck_limits_room(
-      @couriers,
-      @links,
-      @links,
-      @spare,
-      @finder.cut_off(),
-      slot,
-      0,
-    )
-    @limit_rivals(slot, 0)
+  loop {
+    for slot in 0..left.size { left[slot] -= @fill(slot, left[slot]) }
+    if left.all(orders => orders == 0) { return }
+    @finder.survey(@links, @spare)
+    if @finder.has_cut_off(left) { return }
   }
-
-  found
 }
 
-// Finds couriers for all of these further orders, or else for none of them.
-pub fn Matching.carry_all(edit self, slot: Size, orders: Size) -> Bool {
-  claim gained(old @links, @links, slot, if result { orders } else { 0 })
+// Finds couriers for all of these further orders, by slot. Or else it finds them for none, and
+// records the bottlenecks that were in the way.
+pub fn Matching.carry_all(edit self, orders: [Size]) -> Bool {
+  claim all_gained(old @links, @links, if result { orders } else { [] })
   claim @couriers == old @couriers
-  claim if (old self).knows_its_limits() {
-    @knows_its_limits() and (result or @lacks_room(slot, orders))
+
+  var left = copy orders
+  @carry_most(edit left)
+  if left.all(rest => rest == 0) { return true }
+
+  known = @bottlenecks.size
+  for slot, rest in left {
+    if rest > 0 and not @bottlenecks[known..].any(bottleneck => bottleneck.slots[slot]) {
+      @bottlenecks.push(@finder.bottleneck_around(@couriers, @links, slot))
+    }
   }
 
-  if @most_room[slot] < orders { return false }
-  found = @fill(slot, orders)
-  if found == orders { return true }
-
-  // They have no room now, so they'll only have what's released.
-  proof room.a_bottleneck_limits_room(
-    @couriers,
-    old @links,
-    @links,
-    @spare,
-    @finder.cut_off(),
-    slot,
-    found,
-  )
-  @limit_rivals(slot, found)
-  @release(slot, found)
+  @release(List.filled_by(orders.size, slot => Size(orders[slot] - left[slot])))
   false
 }
 
-// How many more orders one path could bring to this slot. Other paths may have more room.
-pub fn Matching.room_on_one_path(edit self, slot: Size) -> Size {
-  claim @links == old @links and @couriers == old @couriers
-  claim if (old self).knows_its_limits() { @knows_its_limits() }
+// These slots, and those that compete with any of them for couriers.
+pub fn Matching.rivals(self, slots: [Size]) -> Set<Size> { @finder.rivals(@links, slots) }
 
-  if @most_room[slot] == 0 { return 0 }
-  path = @finder.find(@links, @spare, slot) else return 0
-  @room_along(path)
-}
-
-// The slots that compete with this one for couriers, including itself.
-pub fn Matching.rivals(self, slot: Size) -> List<Size> { @finder.rivals(@links, slot) }
-
-fn Matching.limit_rivals(edit self, slot: Size, most: Size) {
-  proved require @is_stuck_at(slot)
-  claim @most_room.size == (old @most_room).size
-  claim every at, limit in @most_room {
-    limit == (old @most_room)[at] or (limit == most and is_in(@finder.cut_off(), at))
-  }
-
-  for rival in @rivals(slot) { @most_room[rival] = min(@most_room[rival], most) }
-}
-
+// Carries up to `wanted` more orders along the last survey's paths, and returns how many.
 fn Matching.fill(edit self, slot: Size, wanted: Size) -> Size {
   claim result <= wanted and gained(old @links, @links, slot, result)
   claim @couriers == old @couriers
-  claim result == wanted or @is_stuck_at(slot)
 
   var left: Size = wanted
-  while left > 0 and @finder.find(@links, @spare, slot) is some(path) {
+  while left > 0 and @finder.follow(@links, @spare, slot) is some(path) {
     left -= @augment(slot, path, min(left, @room_along(path)))
   }
 
   wanted - left
 }
 
-fn Matching.release(edit self, slot: Size, orders: Size) {
-  proved require orders <= carried(@links, slot)
-  claim gained(old @links, @links, slot, -orders)
+fn Matching.release(edit self, orders: [Size]) {
+  proved require every slot, count in orders { count <= carried(@links, slot) }
+  claim all_gained(@links, old @links, orders)
   claim @couriers == old @couriers
 
-  var left: Size = orders
+  var left = copy orders
   for at in 0..@links.size {
-    invariant gained(old @links, @links, slot, left - orders)
-    invariant left <= carried(@links[at..], slot)
-
-    if left == 0 { break }
-    if @links[at].slot != slot { continue }
-    freed = min(left, @links[at].orders)
+    slot = @links[at].slot
+    freed = min(left[slot], @links[at].orders)
     @adjust(at, -freed)
-    left -= freed
+    left[slot] -= freed
   }
 }
 

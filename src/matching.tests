@@ -7,6 +7,15 @@ fn matching_of(slot_count: Size, couriers: [Supply]) -> Matching {
   matching
 }
 
+// Returns how many of these further orders in one slot found a courier.
+fn Matching.carry_up_to(edit self, slot: Size, wanted: Size) -> Int {
+  var left = only_in(slot, wanted)
+  @carry_most(edit left)
+  wanted - left[slot]
+}
+
+fn only_in(slot: Size, orders: Size) -> List<Size> { List.filled(slot, Size(0)) + [orders] }
+
 test "couriers relieve one another along a chain" {
   var matching = matching_of(3, [
     Supply { orders: 5, slots: [0, 1] },
@@ -14,23 +23,24 @@ test "couriers relieve one another along a chain" {
     Supply { orders: 3, slots: [2] },
   ])
 
-  expect matching.rivals(0) == [0]
+  expect matching.rivals([0]).keys() == [0]
   expect matching.carry_up_to(1, 5) == 5
   expect matching.carry_up_to(2, 5) == 5
   expect matching.carry_up_to(0, 9) == 3
-  expect matching.rivals(0) == [0, 1, 2]
+  expect matching.rivals([0]).keys() == [0, 1, 2]
 }
 
 test "orders that don't all fit leave their room to others" {
   var matching = matching_of(2, [Supply { orders: 5, slots: [0, 1] }])
-  expect not matching.carry_all(0, 6)
-  expect matching.carry_all(1, 5)
+  expect not matching.carry_all([6, 0])
+  expect not matching.carry_all([3, 3])
+  expect matching.carry_all([0, 5])
 }
 
 test "a slot that nobody goes to has no room" {
   var matching = matching_of(2, [Supply { orders: 5, slots: [1] }])
   expect matching.carry_up_to(0, 1) == 0
-  expect matching.rivals(0) == [0]
+  expect matching.rivals([0]).keys() == [0]
 }
 
 const places = 5
@@ -56,7 +66,7 @@ fn smallest_cut(couriers: [Supply], demand: [Int]) -> Int {
   smallest
 }
 
-type Step = hire(Few, Place, Place) | ask(Place, Few) | insist(Place, Few)
+type Step = hire(Few, Place, Place) | ask(Place, Few) | insist(Place, Few, Place, Few)
 
 test "the flow is always as large as the smallest cut" (steps: List<Step>) {
   var matching = Matching(places), couriers = List<Supply>(), demand = List.filled(places, 0)
@@ -74,11 +84,14 @@ test "the flow is always as large as the smallest cut" (steps: List<Step>) {
         expect matching.carry_up_to(place, orders) == fitting
         demand[place] -= orders - fitting
       }
-      :insist(place, orders) => {
-        demand[place] += orders
-        fits = smallest_cut(couriers, demand) == demand.sum()
-        expect matching.carry_all(place, orders) == fits
-        if not fits { demand[place] -= orders }
+      :insist(first, count, second, others) => {
+        var orders = List.filled(places, Size(0))
+        orders[first] += count
+        orders[second] += others
+        more = List.filled_by(places, place => demand[place] + orders[place])
+        fits = smallest_cut(couriers, more) == more.sum()
+        expect matching.carry_all(orders) == fits
+        if fits { demand = more }
       }
     }
   }

@@ -1,12 +1,14 @@
 // The harm that a wave must never do, stated without any matching: to leave a group of
-// neighborhoods expecting more orders than all the couriers who go to any of them can carry.
+// slots expecting more orders than all the couriers who go to any of them can carry.
 import ./matching { carried, Link, Matching, Supply }
 import ./planning { Plan }
 
-// The group may be any neighborhoods that were sent invitations, with any others that were coping.
+// The group may be any periods of neighborhoods that were sent invitations, with any slots that
+// were coping.
 pub proof fn no_group_is_overloaded(plan: Plan, group: [Size]) {
   require every at in group {
-    at < plan.demands.size and (plan.invited[at] > 0 or plan.unmatched[at] == 0)
+    at < plan.demands.size
+      and (plan.invited[plan.demands[at].neighborhood] > 0 or plan.unmatched[at] == 0)
   }
 
   claim expected_in(plan, group, plan.demands.size) <= offered_to(plan.matching.couriers, group)
@@ -15,11 +17,12 @@ pub proof fn no_group_is_overloaded(plan: Plan, group: [Size]) {
   carried_orders_were_offered(plan.matching, group, plan.matching.couriers.size)
 }
 
-// The orders that the group expects after the wave, in its neighborhoods numbered below `count`.
+// The orders that the group expects after the wave, in its slots numbered below `count`.
 spec fn expected_in(plan: Plan, group: [Size], count: Int) -> Int {
   if not (0 < count <= plan.demands.size) { return 0 }
   at = count - 1
-  orders = plan.demands[at].expected + plan.invited[at] * plan.demands[at].per_invitation
+  demand = plan.demands[at]
+  orders = demand.expected + plan.invited[demand.neighborhood] * demand.per_invitation
   expected_in(plan, group, at) + if group.has(at) { orders } else { 0 }
 }
 

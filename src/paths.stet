@@ -3,7 +3,7 @@
 //
 // This only proposes paths, so a mistake here can't overload a courier. What's proved here is that
 // it leaves no room unused: it only gives up on a slot that's in a bottleneck.
-import ./matching { Link }
+import ./matching { Bottleneck, Link, Supply }
 import ./room { is_bottleneck, is_closed, is_in }
 
 // One courier passes some of a slot's orders to another. Both fields are links.
@@ -100,16 +100,15 @@ pub spec fn has_added(before: [Link], after: [Link], courier: Int, slots: [Size]
   }
 }
 
-// Returns none only if the slot has no room left. `spare` is by courier.
-pub fn PathFinder.find(edit self, links: [Link], spare: [Size], slot: Size) -> AugmentingPath? {
-  proved require @knows(links, spare.size)
-  claim if result is none {
-    is_in(@cut_off(), slot) and is_bottleneck(@cut_off(), links, spare)
+// Whether the last survey found no way to any slot that has orders left.
+pub fn PathFinder.has_cut_off(self, left: [Size]) -> Bool {
+  claim result == every slot, orders in left { orders == 0 or is_in(@cut_off(), slot) }
+
+  for slot, orders in left {
+    if orders > 0 and not @takers[slot].is_empty() { return false }
   }
 
-  if @follow(links, spare, slot) is some(path) { return path }
-  @survey(links, spare)
-  @follow(links, spare, slot)
+  true
 }
 
 // Whether each step leads to spare time or to another step, as it does just after a survey.
@@ -136,14 +135,8 @@ spec fn PathFinder.has_help(self, slot: Size) -> Bool {
   slot < @takers.size and not @takers[slot].is_empty()
 }
 
-fn PathFinder.follow(edit self, links: [Link], spare: [Size], slot: Size) -> AugmentingPath? {
-  claim @takers.size == (old @takers).size and slot < @takers.size
-  claim if (old self).has_no_dead_ends(links, spare) {
-    @takers == old @takers
-      and @givers == old @givers
-      and (result is none) == @takers[slot].is_empty()
-  }
-
+// Returns a path to this slot, unless the last survey's are used up. `spare` is by courier.
+pub fn PathFinder.follow(edit self, links: [Link], spare: [Size], slot: Size) -> AugmentingPath? {
   while @takers[slot].last() is some(taker) {
     courier = links[taker].courier
     if spare[courier] > 0 { return AugmentingPath { target: taker } }
@@ -170,7 +163,7 @@ fn AugmentingPath.extended(take self, giver: Size, target: Size) -> AugmentingPa
 }
 
 // A breadth-first search, outward from the couriers who have time to spare.
-fn PathFinder.survey(edit self, links: [Link], spare: [Size]) {
+pub fn PathFinder.survey(edit self, links: [Link], spare: [Size]) {
   proved require @knows(links, spare.size)
   claim @has_no_dead_ends(links, spare) and is_bottleneck(@cut_off(), links, spare)
 
@@ -248,30 +241,44 @@ fn spread(
   reached
 }
 
-// Returns this slot, and all those whose orders take up a courier who could help it,
-// directly or by relieving another.
-pub fn PathFinder.rivals(self, links: [Link], slot: Size) -> List<Size> {
-  proved require @knows(links, @courier_count())
-  claim result.has(slot)
-  spec group = @cut_off()
-  spec starts_inside = is_in(group, slot) and is_closed(group, links)
-  claim if starts_inside {
-    every rival in result { is_in(group, rival) }
+// Returns this slot, and those that are cut off and are joined to it by couriers.
+pub fn PathFinder.bottleneck_around(
+  self,
+  couriers: [Supply],
+  links: [Link],
+  slot: Size,
+) -> Bottleneck {
+  var slots = List.filled(@slot_links.size, false), pending: List<Size> = [slot]
+  var is_counted = List.filled(couriers.size, false), offered: Size = 0
+  slots[slot] = true
+  while pending.pop() is some(here) {
+    for link in @slot_links[here] {
+      courier = links[link].courier
+      if replace(edit is_counted[courier], true) { continue }
+      offered += couriers[courier].orders
+      for there in couriers[courier].slots {
+        if @takers[there].is_empty() and not replace(edit slots[there], true) {
+          pending.push(there)
+        }
+      }
+    }
   }
 
-  var rivals = Set.of([slot]), pending: List<Size> = [slot]
+  Bottleneck { slots, offered }
+}
+
+// Returns these slots, and all those whose orders take up a courier who could help one of them,
+// directly or by relieving another.
+pub fn PathFinder.rivals(self, links: [Link], slots: [Size]) -> Set<Size> {
+  claim every slot in slots { result.has(slot) }
+
+  var rivals = Set.of(slots), pending = copy slots
   var is_tried = List.filled(@courier_links.size, false)
   while pending.pop() is some(here) {
-    invariant rivals.has(slot) and if starts_inside { are_in(group, rivals, pending) }
-
     for wanted in @slot_links[here] {
-      invariant rivals.has(slot) and if starts_inside { are_in(group, rivals, pending) }
-
       courier = links[wanted].courier
       if replace(edit is_tried[courier], true) { continue }
       for busy in @courier_links[courier] {
-        invariant rivals.has(slot) and if starts_inside { are_in(group, rivals, pending) }
-
         there = links[busy].slot
         if links[busy].orders > 0 and not rivals.has(there) {
           rivals.add(there)
@@ -281,9 +288,5 @@ pub fn PathFinder.rivals(self, links: [Link], slot: Size) -> List<Size> {
     }
   }
 
-  rivals.keys()
-}
-
-spec fn are_in(group: [Bool], rivals: Set<Size>, pending: [Size]) -> Bool {
-  (every rival in rivals { is_in(group, rival) }) and every rival in pending { is_in(group, rival) }
+  rivals
 }

@@ -1,159 +1,141 @@
 // Decides how many people each neighborhood has room to invite.
-import ./matching { carried, Matching, Supply }
+import ./matching { Bottleneck, carried, Matching, Supply }
+import ./turns { Limit, take_turns }
 
-// What a plan needs to know of one neighborhood.
+// What a plan needs to know of one slot, which is one neighborhood's orders in one period.
 pub data Demand {
+  neighborhood: Size,
   expected: Size,        // orders from its members and its unanswered invitations
   per_invitation: Size,  // orders that one more invitation would add
-  waiting: Size,         // people
 }
 
-// Each list has an item for each neighborhood.
 pub type Plan {
-  pub readonly demands: List<Demand>,
-  pub readonly invited: List<Size>,
-  pub readonly unmatched: List<Size>,  // expected orders that have no courier
+  pub readonly waiting: List<Size>,    // people, by neighborhood
+  pub readonly invited: List<Size>,    // people, by neighborhood
+  pub readonly demands: List<Demand>,  // by slot
+  pub readonly unmatched: List<Size>,  // by slot, the expected orders that have no courier
   pub readonly matching: Matching,
 }
-  claim @invited.size == @demands.size and @unmatched.size == @demands.size
+  claim @invited.size == @waiting.size and @unmatched.size == @demands.size
+  claim every demand in @demands { demand.neighborhood < @waiting.size }
 
   // All orders have a courier, those of the new invitations too, apart from the unmatched ones.
-  claim every at, demand in @demands {
-    carried(@matching.links, at) + @unmatched[at]
-      == demand.expected + @invited[at] * demand.per_invitation
+  claim every slot, demand in @demands {
+    carried(@matching.links, slot) + @unmatched[slot]
+      == demand.expected + @invited[demand.neighborhood] * demand.per_invitation
   }
 
-  // Nobody is invited to a neighborhood that has an order without a courier.
-  claim every at, count in @invited { count == 0 or @unmatched[at] == 0 }
-  claim every at, count in @invited { count <= @demands[at].waiting }
+  // Nobody is invited to a neighborhood that has an order without a courier, in any period.
+  claim every slot, demand in @demands {
+    @invited[demand.neighborhood] == 0 or @unmatched[slot] == 0
+  }
+
+  claim every at, count in @invited { count <= @waiting[at] }
 
   // An order is only left unmatched if no way of using the couriers has room for it too.
-  claim every at, orders in @unmatched { orders == 0 or @matching.lacks_room(at, 1) }
-  claim @matching.knows_its_limits()
+  claim every slot, orders in @unmatched { orders == 0 or @matching.lacks_room(slot, 1) }
 
 // Whether nobody is left waiting here, or no way of using the couriers has room for one more.
 pub spec fn Plan.is_full(self, at: Int) -> Bool {
-  0 <= at < @demands.size
-    and (@invited[at] == @demands[at].waiting
-      or @matching.lacks_room(at, @unmatched[at] + @demands[at].per_invitation))
+  0 <= at < @waiting.size and (@invited[at] == @waiting[at] or @matching.lacks_room_for(@needs(at)))
+}
+
+// By slot, the further orders that would need a courier if this neighborhood had one more
+// invitation.
+pub spec fn Plan.needs(self, at: Int) -> [Int] {
+  range_list(0, @demands.size).map(slot => {
+    demand = @demands[slot]
+    if demand.neighborhood == at { @unmatched[slot] + demand.per_invitation } else { 0 }
+  })
 }
 
 // A plan that invites nobody yet, and matches as many of the expected orders as it can.
-pub fn Plan.new(demands: [Demand], couriers: [Supply]) -> Plan {
-  claim result.demands == demands and result.matching.couriers == couriers
+pub fn Plan.new(waiting: [Size], demands: [Demand], take couriers: List<Supply>) -> Plan {
+  require demands.all(demand => demand.neighborhood < waiting.size)
+  claim result.waiting == waiting and result.demands == demands
+  claim result.matching.couriers == old couriers
   claim every count in result.invited { count == 0 }
 
   var flow = Matching(demands.size), unmatched = demands.map(demand => demand.expected)
-  for supply in couriers { flow.add_courier(supply) }
-  match_orders(edit flow, edit unmatched)
-  Plan { demands, invited: List.filled(demands.size, 0), unmatched, matching: flow }
+  for supply in take couriers { flow.add_courier(supply) }
+  flow.carry_most(edit unmatched)
+  Plan { waiting, invited: List.filled(waiting.size, 0), demands, unmatched, matching: flow }
 }
 
 // The new courier's time goes to any unmatched orders first.
 pub fn Plan.add_courier(edit self, take supply: Supply) {
   @matching.add_courier(supply)
-  match_orders(edit @matching, edit @unmatched)
+  @matching.carry_most(edit @unmatched)
 }
 
-fn match_orders(edit flow: Matching, edit unmatched: [Size]) {
-  proved require flow.knows_its_limits()
-  claim flow.knows_its_limits() and flow.couriers == (old flow).couriers
-  claim every at, orders in unmatched {
-    orders <= (old unmatched)[at]
-      and carried(flow.links, at) + orders == carried((old flow).links, at) + (old unmatched)[at]
-      and (orders == 0 or flow.lacks_room(at, 1))
-  }
-
-  for at in 0..unmatched.size { unmatched[at] -= flow.carry_up_to(at, unmatched[at]) }
-}
-
-// Adds up to `limit` invitations. The neighborhoods take turns, one invitation at a time and in
-// their order in the list, until each has run out of room or of people.
-pub fn Plan.invite(edit self, limit: Size) {
+// Adds up to `most` invitations, for which the neighborhoods take turns.
+//
+// Finding couriers for each turn would be too slow. So the turns are taken within the limits of the
+// bottlenecks that are known, and then the whole wave is matched. If it doesn't fit, that shows up
+// more bottlenecks, and the turns are taken again. If it does, then so did each of its turns.
+pub fn Plan.invite(edit self, most: Size) {
   // No order loses its courier to a new invitation.
   claim @unmatched == old @unmatched
-  claim @demands == old @demands and @matching.couriers == old @matching.couriers
-  claim @invited.sum() <= (old @invited).sum() + limit
+  claim @waiting == old @waiting and @demands == old @demands
+  claim @matching.couriers == old @matching.couriers
+  claim @invited.sum() <= (old @invited).sum() + most
 
   // Nobody is left waiting where there's room, unless the limit was reached.
-  claim @invited.sum() == (old @invited).sum() + limit
-    or every at in 0..@demands.size { @is_full(at) }
+  claim @invited.sum() == (old @invited).sum() + most
+    or every at in 0..@waiting.size { @is_full(at) }
 
-  var turns = List<Size>(), left: Size = limit
-  for at in 0..@demands.size { turns.push(at) }
-
-  while left > 0 and not turns.is_empty() {
-    invariant @invited.sum() + left == (old @invited).sum() + limit
-    invariant every other in 0..@demands.size { turns.has(other) or @is_full(other) }
-
-    // The hiring advice plans far too many invitations to find room for each one by itself.
-    rounds = max(1, @rounds_that_fit(turns, left))
-    var next_turns = List<Size>()
-    for done, at in turns {
-      invariant @invited.sum() + left == (old @invited).sum() + limit
-      invariant every other in 0..@demands.size {
-        turns[done..].has(other) or next_turns.has(other) or @is_full(other)
-      }
-
-      if left == 0 { return }
-      if @invite_all(at, rounds) {
-        left -= rounds
-        next_turns.push(at)
-      } else if rounds > 1 {
-        panic("these rounds were sure to fit")
-      }
+  candidates = @candidates()
+  loop {
+    limits = @matching.bottlenecks.map(bottleneck => @limit_of(bottleneck))
+    counts = take_turns(candidates, limits, most)
+    orders: List<Size> = @demands.map(demand => counts[demand.neighborhood] * demand.per_invitation)
+    if @matching.carry_all(orders) {
+      for at, count in counts { @invited[at] += count }
+      return
     }
-
-    turns = next_turns
   }
 }
 
-// How many rounds of turns are sure to go by before anyone runs out of room or of people. Each
-// neighborhood's path has room for all of their orders, so it doesn't matter if the paths overlap.
-fn Plan.rounds_that_fit(edit self, turns: [Size], limit: Size) -> Int {
-  claim @matching.links == old @matching.links and @matching.couriers == old @matching.couriers
-
-  orders_per_round = turns.sum(at => @demands[at].per_invitation)
-  var rounds = limit / turns.size
-  for at in turns {
-    if rounds <= 1 { break }
-    rounds = min(rounds, @demands[at].waiting - @invited[at])
-    rounds = min(rounds, @matching.room_on_one_path(at) / orders_per_round)
+// By neighborhood, the people who'd be invited if there were room for their own orders.
+fn Plan.candidates(self) -> List<Size> {
+  var people = List.filled_by(@waiting.size, at => Size(@waiting[at] - @invited[at]))
+  for slot, demand in @demands {
+    if @unmatched[slot] > 0 { people[demand.neighborhood] = 0 }
   }
 
-  rounds
+  people
 }
 
-// Invites this many more people to the neighborhood, or else nobody.
-fn Plan.invite_all(edit self, at: Size, count: Size) -> Bool {
-  claim @invited
-    == if result {
-      (old @invited).with_item_at(at, (old @invited)[at] + count)
-    } else {
-      old @invited
-    }
-
-  claim result or count != 1 or @is_full(at)
-  claim every other in 0..@demands.size {
-    other == at or @is_full(other) or not (old self).is_full(other)
+fn Plan.limit_of(self, bottleneck: Bottleneck) -> Limit {
+  var limit = Limit { room: bottleneck.offered, costs: List.filled(@waiting.size, 0) }
+  for slot, demand in @demands {
+    if not bottleneck.slots[slot] { continue }
+    orders = demand.expected + @invited[demand.neighborhood] * demand.per_invitation
+    limit.room -= orders - @unmatched[slot]
+    limit.costs[demand.neighborhood] += demand.per_invitation
   }
 
-  demand = @demands[at]
-  if @unmatched[at] > 0 or @invited[at] + count > demand.waiting { return false }
-  if not @matching.carry_all(at, count * demand.per_invitation) { return false }
-  @invited[at] += count
-  true
+  limit
 }
 
-// The neighborhoods that are short of couriers. Where several compete for the same ones, it's an
-// accident of the matching whose orders were left over, so this has them all.
+// The slots that are short of couriers. Where several compete for the same ones, it's an accident
+// of the matching whose orders were left over, so this has them all.
+pub fn Plan.short_slots(self) -> Set<Size> {
+  claim every slot, orders in @unmatched { orders == 0 or result.has(slot) }
+
+  var stranded = List<Size>()
+  for slot, orders in @unmatched {
+    if orders > 0 { stranded.push(slot) }
+  }
+
+  @matching.rivals(stranded)
+}
+
+// The neighborhoods that are short in any period.
 pub fn Plan.paused(self) -> Set<Size> {
-  claim every at, orders in @unmatched { orders == 0 or result.has(at) }
+  claim every slot, demand in @demands { @unmatched[slot] == 0 or result.has(demand.neighborhood) }
 
   var paused = Set<Size>()
-  for at, orders in @unmatched {
-    if orders > 0 and not paused.has(at) { paused.extend(@matching.rivals(at)) }
-  }
-
+  for slot in @short_slots() { paused.add(@demands[slot].neighborhood) }
   paused
 }

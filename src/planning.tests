@@ -1,11 +1,23 @@
-fn crowd(expected: Size = 0, per_invitation: Size = 1, waiting: Size = 100) -> Demand {
-  Demand { expected, per_invitation, waiting }
+// A neighborhood that has just one slot.
+data Crowd { expected: Size, per_invitation: Size, waiting: Size }
+
+fn crowd(expected: Size = 0, per_invitation: Size = 1, waiting: Size = 100) -> Crowd {
+  Crowd { expected, per_invitation, waiting }
+}
+
+fn plan_for(crowds: [Crowd], couriers: [Supply]) -> Plan {
+  demands = List.filled_by(crowds.size, neighborhood => {
+    Crowd { expected, per_invitation, .. } = crowds[neighborhood]
+    Demand { neighborhood, expected, per_invitation }
+  })
+
+  Plan(crowds.map(it => it.waiting), demands, couriers)
 }
 
 fn courier(orders: Size, take slots: List<Size>) -> Supply { Supply { orders, slots } }
 
-fn wave(demands: [Demand], couriers: [Supply], limit: Size = 1000) -> List<Size> {
-  var plan = Plan(demands, couriers)
+fn wave(crowds: [Crowd], couriers: [Supply], limit: Size = 1000) -> List<Size> {
+  var plan = plan_for(crowds, couriers)
   plan.invite(limit)
   plan.invited
 }
@@ -37,7 +49,7 @@ data SmallCity { demands: [(Few, Cost, Few); 4], couriers: List<(Few, Place, Pla
 
 // `scale` multiplies the orders and the lines, but not what one invitation adds.
 fn SmallCity.plan(self, scale: Size = 1) -> Plan {
-  Plan(
+  plan_for(
     @demands.map(((expected, cost, waiting)) => crowd(expected * scale, cost, waiting * scale)),
     @couriers.map(((orders, first, second)) => courier(orders * scale, [first, second])),
   )

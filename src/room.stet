@@ -24,6 +24,15 @@ pub spec fn lacks_room(couriers: [Supply], links: [Link], slot: Int, orders: Int
   }
 }
 
+// Nor can they carry all of these further orders, by slot, at once.
+pub spec fn lacks_room_for(couriers: [Supply], links: [Link], orders: [Int]) -> Bool {
+  every other: List<Link> {
+    if is_schedule(couriers, other) and drops_no_orders(links, other) {
+      any slot in 0..orders.size { carried(other, slot) < carried(links, slot) + orders[slot] }
+    }
+  }
+}
+
 // A group of slots has a Bool for each of the city's.
 pub spec fn is_in(group: [Bool], slot: Int) -> Bool { 0 <= slot < group.size and group[slot] }
 
@@ -97,7 +106,7 @@ spec fn serves(supply: Supply, group: [Bool]) -> Bool {
   supply.slots.any(place => is_in(group, place))
 }
 
-spec fn offered_to(couriers: [Supply], group: [Bool]) -> Int {
+pub spec fn offered_to(couriers: [Supply], group: [Bool]) -> Int {
   couriers.sum(supply => if serves(supply, group) { supply.orders } else { 0 })
 }
 

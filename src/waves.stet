@@ -96,7 +96,7 @@ fn plan_wave(state: State) -> Forecast {
   claim plan.unmatched == Forecast.of(state).plan.unmatched
   claim plan.invited.sum() <= state.policy.max_wave_size
   claim plan.invited.sum() == state.policy.max_wave_size
-    or every at in 0..plan.demands.size { plan.is_full(at) }
+    or every at in 0..plan.waiting.size { plan.is_full(at) }
 
   var city = Forecast.of(state)
   city.plan.invite(state.policy.max_wave_size)

@@ -1,0 +1,124 @@
+// Shares out a wave among the neighborhoods, which take turns within some limits on their orders.
+
+// How many more orders some couriers can carry, and how many of those one invitation to each
+// neighborhood would take.
+pub data Limit { room: Int, costs: List<Size> }
+
+pub spec fn cost_of(costs: [Size], invited: [Size]) -> Int {
+  range_list(0, costs.size).sum(at => costs[at] * (invited.get(at) else 0))
+}
+
+// Whether one more invitation to this neighborhood would go over the limit.
+pub spec fn Limit.stops(self, invited: [Size], at: Int) -> Bool {
+  0 <= at < @costs.size and cost_of(@costs, invited) + @costs[at] > @room
+}
+
+type Wave {
+  waiting: List<Size>,  // by neighborhood
+  invited: List<Size>,  // by neighborhood
+  limits: List<Limit>,
+  rooms: List<Int>,  // by limit, what's left of its room
+}
+  claim @invited.size == @waiting.size and every at, count in @invited { count <= @waiting[at] }
+  claim @rooms.size == @limits.size and every number, limit in @limits {
+    limit.costs.size == @waiting.size
+      and @rooms[number] == limit.room - cost_of(limit.costs, @invited)
+  }
+
+pub spec fn is_done(waiting: [Size], limits: [Limit], invited: [Size], at: Int) -> Bool {
+  invited.get(at) == waiting.get(at) or any limit in limits { limit.stops(invited, at) }
+}
+
+spec fn Wave.is_done(self, at: Int) -> Bool { is_done(@waiting, @limits, @invited, at) }
+
+// Returns how many of `most` invitations each neighborhood gets. They take turns, one invitation at
+// a time and in their order in the list, until each has run out of room or of people.
+pub fn take_turns(waiting: [Size], limits: [Limit], most: Size) -> List<Size> {
+  proved require every limit in limits { limit.costs.size == waiting.size }
+  claim result.size == waiting.size and every at, count in result { count <= waiting[at] }
+  claim result.sum() <= most
+  claim result.sum() == most or every at in 0..waiting.size { is_done(waiting, limits, result, at) }
+
+  var wave = Wave {
+    waiting,
+    invited: List.filled(waiting.size, 0),
+    limits,
+    rooms: limits.map(limit => limit.room),
+  }
+
+  wave.invite(most)
+  wave.invited
+}
+
+fn Wave.invite(edit self, most: Size) {
+  claim @waiting == old @waiting and @limits == old @limits
+  claim @invited.sum() <= (old @invited).sum() + most
+  claim @invited.sum() == (old @invited).sum() + most
+    or every at in 0..@waiting.size { @is_done(at) }
+
+  var turns = List<Size>(), left: Size = most
+  for at in 0..@waiting.size { turns.push(at) }
+
+  while left > 0 and not turns.is_empty() {
+    invariant @invited.sum() + left == (old @invited).sum() + most
+    invariant every other in 0..@waiting.size { turns.has(other) or @is_done(other) }
+
+    // The hiring advice plans far too many invitations to take each turn by itself.
+    rounds = max(1, @rounds_that_fit(turns, left))
+    var next_turns = List<Size>()
+    for done, at in turns {
+      invariant @invited.sum() + left == (old @invited).sum() + most
+      invariant every other in 0..@waiting.size {
+        turns[done..].has(other) or next_turns.has(other) or @is_done(other)
+      }
+
+      if left == 0 { return }
+      if @invite_all(at, rounds) {
+        left -= rounds
+        next_turns.push(at)
+      } else if rounds > 1 {
+        panic("these rounds were sure to fit")
+      }
+    }
+
+    turns = next_turns
+  }
+}
+
+// How many rounds of turns go by before anyone runs out of room or of people.
+fn Wave.rounds_that_fit(self, turns: [Size], most: Size) -> Int {
+  var rounds = most / turns.size
+  for at in turns { rounds = min(rounds, @waiting[at] - @invited[at]) }
+  for number, limit in @limits {
+    if rounds <= 1 { break }
+    orders_per_round = turns.sum(at => limit.costs[at])
+    if orders_per_round > 0 { rounds = min(rounds, @rooms[number] / orders_per_round) }
+  }
+
+  rounds
+}
+
+// Invites this many more people to the neighborhood, or else nobody.
+fn Wave.invite_all(edit self, at: Size, count: Size) -> Bool {
+  claim @waiting == old @waiting and @limits == old @limits
+  claim @invited
+    == if result {
+      (old @invited).with_item_at(at, (old @invited)[at] + count)
+    } else {
+      old @invited
+    }
+
+  claim result or count != 1 or @is_done(at)
+  claim every other in 0..@waiting.size {
+    other == at or @is_done(other) or not (old self).is_done(other)
+  }
+
+  if @invited[at] + count > @waiting[at] { return false }
+  for number, limit in @limits {
+    if count * limit.costs[at] > @rooms[number] { return false }
+  }
+
+  for number, limit in @limits { @rooms[number] -= count * limit.costs[at] }
+  @invited[at] += count
+  true
+}
