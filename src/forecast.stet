@@ -2,14 +2,23 @@
 import ./estimates
 import ./matching { Supply }
 import ./planning { Demand, Plan }
-import ./state { Hours, OrdersPerHour, State }
+import ./state { Courier, Hours, Neighborhood, OrdersPerHour, Share, State }
 
 // Plans count in this type's units. Hundredths of an hour at hundredths of an order an hour are a
-// whole number of them, and so is a percentage of a member's orders, so nothing is ever rounded.
-pub type Orders = Decimal(4)
+// whole number of them, and so is a period's share of a percentage of a member's orders, so nothing
+// is ever rounded.
+pub type Orders = Decimal(6)
 
-// The lists have the ids of the plan's neighborhoods and couriers, in its order.
-pub data Forecast { neighborhoods: List<Text>, couriers: List<Text>, plan: Plan }
+// The lists have the ids of the plan's neighborhoods, periods and couriers, in its order.
+//
+// The plan has a slot for each period of the first neighborhood, then of the second, and so on. Its
+// supplies are every courier's free hours, then their shifts in the first period, and so on.
+pub data Forecast {
+  neighborhoods: List<Text>,
+  periods: List<Text>,
+  couriers: List<Text>,
+  plan: Plan,
+}
 
 pub fn Forecast.of(state: State) -> Forecast {
   claim estimates.describes(result, state)
@@ -17,25 +26,28 @@ pub fn Forecast.of(state: State) -> Forecast {
 
   // The first turn goes to the longest wait, or one neighborhood would get all of each small wave.
   neighborhoods = state.neighborhoods.all().keys().sorted_by(id => first_ticket(state, id))
-  var numbers = Map<Text, Size>()
-  for number, id in neighborhoods {
-    invariant every known, at in numbers { at < neighborhoods.size and neighborhoods[at] == known }
+  periods = state.periods.keys().sorted()
+  plan = Plan(
+    neighborhoods.map(id => state.headcount(id).waiting),
+    demands_in(state, neighborhoods, periods),
+    supplies_in(state, neighborhoods, periods),
+  )
 
-    numbers[id] = number
-  }
-
-  supplies = state.couriers.all().values().map(courier => Supply {
-    orders: capacity(courier.hours, courier.orders_per_hour),
-    slots: courier.neighborhoods.map(
-      id => numbers.get(id) else panic("a courier's neighborhoods exist")
-    ),
-  })
-
-  waiting = neighborhoods.map(id => state.headcount(id).waiting)
-  demands = List.filled_by(neighborhoods.size, at => demand_in(state, at, neighborhoods[at]))
-  plan = Plan(waiting, demands, supplies)
-  Forecast { neighborhoods, couriers: state.couriers.all().keys(), plan }
+  Forecast { neighborhoods, periods, couriers: state.couriers.all().keys(), plan }
 }
+
+// A city that has no periods is planned as if the whole week were one.
+fn slots_each(periods: [Text]) -> Size { max(1, periods.size) }
+
+// The slots of these neighborhoods in one period, or else in all of them.
+pub fn slots_in(neighborhoods: [Size], periods: [Text], period: Size?) -> List<Size> {
+  width = slots_each(periods)
+  if period is some(only) { return neighborhoods.map(at => at * width + only) }
+  List.filled_by(neighborhoods.size * width, n => neighborhoods[n / width] * width + n % width)
+}
+
+// Whose hours one of the plan's supplies is.
+pub fn Forecast.courier_of(self, supply: Size) -> Str { @couriers[supply % @couriers.size] }
 
 // The ids of the neighborhoods that are short of couriers.
 pub fn Forecast.paused(self) -> Set<Text> {
@@ -49,19 +61,70 @@ fn first_ticket(state: State, neighborhood: Str) -> Int {
 }
 
 pub fn capacity(hours: Hours, orders_per_hour: OrdersPerHour) -> Size {
-  hours.units * orders_per_hour.units
+  hours.units * orders_per_hour.units * 100
 }
 
-fn demand_in(state: State, at: Size, id: Str) -> Demand {
-  claim estimates.is_demand_in(result, id, state)
+fn supplies_in(state: State, neighborhoods: [Text], periods: [Text]) -> List<Supply> {
+  claim estimates.has_the_couriers(result, neighborhoods, periods, state)
+
+  var numbers = Map<Text, Size>()
+  for number, id in neighborhoods {
+    invariant every known, at in numbers { at < neighborhoods.size and neighborhoods[at] == known }
+
+    numbers[id] = number
+  }
+
+  couriers = state.couriers.all().values()
+  reaches = couriers.map(
+    courier => courier.neighborhoods.map(
+      id => numbers.get(id) else panic("a courier's neighborhoods exist")
+    )
+  )
+
+  List.filled_by(couriers.size * (1 + periods.size), supply => {
+    at = supply % couriers.size
+    supply_from(couriers[at], reaches[at], periods, Size.of(supply / couriers.size - 1))
+  })
+}
+
+// The courier's shift in this period, or else their free hours.
+fn supply_from(courier: Courier, reach: [Size], periods: [Text], period: Size?) -> Supply {
+  hours: Hours = match period {
+    some(only) => courier.shifts?.get(periods[only]) else 0
+    none => courier.free_hours()
+  }
+
+  // Hours that aren't there would only slow the matching down.
+  slots = if hours > 0 { slots_in(reach, periods, period) } else { [] }
+  Supply { orders: capacity(hours, courier.orders_per_hour), slots }
+}
+
+fn demands_in(state: State, neighborhoods: [Text], periods: [Text]) -> List<Demand> {
+  claim estimates.has_the_demands(result, neighborhoods, periods, state)
+
+  width = slots_each(periods)
+  List.filled_by(neighborhoods.size * width, slot => {
+    demand_in(state, slot / width, neighborhoods[slot / width], periods.get(slot % width))
+  })
+}
+
+fn demand_in(state: State, at: Size, id: Str, period: Text?) -> Demand {
+  claim result.neighborhood == at and estimates.is_demand_in(result, id, period, state)
 
   neighborhood = state.neighborhoods.get(id) else panic("the id came from this table")
+  share = share_of(state, neighborhood, period)
   per_member = neighborhood.orders_per_member.units * 100
   per_invitation = neighborhood.orders_per_member.units * state.policy.acceptance_percent
   people = state.headcount(id)
   Demand {
     neighborhood: at,
-    expected: people.members * per_member + people.invited * per_invitation,
-    per_invitation,
+    expected: (people.members * per_member + people.invited * per_invitation) * share,
+    per_invitation: per_invitation * share,
   }
+}
+
+fn share_of(state: State, neighborhood: Neighborhood, period: Text?) -> Share {
+  id = period else return 100
+  if neighborhood.shares is some(own) { return own.get(id) else 0 }
+  state.periods.get(id) else panic("the id came from these periods")
 }

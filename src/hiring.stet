@@ -32,7 +32,7 @@ fn rank_placements(state: State, recruit: Recruit) -> List<Placement> {
 
   for at, neighborhood in city.neighborhoods {
     var trial = copy city.plan
-    trial.add_courier(Supply { orders, slots: [at] })
+    trial.add_courier(Supply { orders, slots: forecast.slots_in([at], city.periods, none) })
     trial.invite(everyone)
     placements.push(Placement {
       neighborhood,

@@ -99,7 +99,7 @@ fn act(edit launch: Launch, action: Action) {
         .put("orders_per_hour", Hundredths.units(rate))
         .put("neighborhoods", places.map(place => copy place.name))
       expect manager().put("/couriers/{rider.name}", form.finish()).status() == 200
-      launch.riders[rider.name] = Rider { orders: time * rate, places }
+      launch.riders[rider.name] = Rider { orders: time * rate * 100, places }
     }
     :lose(rider) => {
       was_removed = manager().delete("/couriers/{rider.name}").status() == 204
@@ -165,7 +165,7 @@ fn compare_people(launch: Launch) {
 }
 
 // The replies are declared again here, so that a change to their names or units is noticed.
-type Orders = Decimal(4)
+type Orders = Decimal(6)
 
 data Capacity is Json {
   expected_orders: Orders,
@@ -237,7 +237,7 @@ fn compare_advice(launch: Launch, time: Time, rate: Rate) {
       waiting: it.waiting,
     })
 
-  expect shown == launch.advise(time * rate)
+  expect shown == launch.advise(time * rate * 100)
 }
 
 fn compare(actions: [Action]) {

@@ -4,7 +4,7 @@ import json { Json }
 
 pub type Place = docks | hill | park
 
-// Rates and hours are in hundredths here, and so orders are in ten-thousandths.
+// Rates and hours are in hundredths here, and orders are in millionths.
 pub type Rate = Int where 10 <= it <= 300
 pub type Time = Int where 0 <= it <= 1_200
 
@@ -117,7 +117,7 @@ fn Launch.invite_if_room(edit self, place: Place) -> Text? {
   }
 
   var demand = @demand()
-  demand[Int(place)] += @orders_per_member[Int(place)] * @terms.acceptance_percent
+  demand[Int(place)] += @orders_per_member[Int(place)] * @terms.acceptance_percent * 100
   if @shortfall_of(demand) > @shortfall() { return none }
 
   @sent[Int(place)] += 1
@@ -140,7 +140,7 @@ pub fn Launch.demand(self) -> List<Int> {
       :waiting | :lapsed | :withdrawn => 0
     }
 
-    demand[Int(resident.place)] += @orders_per_member[Int(resident.place)] * percent
+    demand[Int(resident.place)] += @orders_per_member[Int(resident.place)] * percent * 100
   }
 
   demand

@@ -1,6 +1,8 @@
+import json { Json }
 import tasks
 import server/scenarios { kill, start }
 import ./scenes {
+  accept_for, app, invited_so_far, line_up, release_wave, set_policy, set_shifts, status_of,
   add_courier, add_neighborhood, manager, put_periods, put_shares, put_shifts, set_periods,
   with_server,
 }
@@ -75,5 +77,112 @@ test "if a period is dropped just as it's named, only one of the two is done" wi
     }))
 
     expect statuses == [200, 400] or statuses == [409, 200]
+  })
+}
+
+type Orders = Decimal(6)
+data Report is Json { unmatched_orders: Orders, neighborhoods: List<Shown> }
+
+data Shown {
+  id: Text,
+  is_paused: Bool,
+  next_wave: Int,
+  expected_orders: Orders,
+  periods: List<ShownPeriod>,
+}
+
+data ShownPeriod { id: Text, expected_orders: Orders, is_short: Bool }
+
+fn report() -> Report { json.decode<Report>(manager().get("/capacity").body) }
+
+fn shown(id: Str) -> Shown {
+  report().neighborhoods.first_where(it => it.id == id) else panic("the report has them all")
+}
+
+// Each period's orders, as in "dinner 6, late 3 short".
+fn orders_in(id: Str) -> Text {
+  shown(id).periods
+    .map(it => {
+      mark = if it.is_short { " short" } else { "" }
+      "{it.id} {it.expected_orders.text().without_trailing_zeros()}{mark}"
+    })
+    .join(", ")
+}
+
+fn add_people(neighborhood: Str, count: Int) {
+  for number in 0..count { line_up(neighborhood, ["{neighborhood}-{number}"]) }
+}
+
+fn wave_by_neighborhood() -> Text { manager().post("/waves", "").json_at("neighborhoods") }
+
+test "a launch is held to each period's couriers, as shares and shifts change" with scenarios {
+  with_server(() => {
+    add_neighborhood("docks", 2)
+    add_people("docks", 15)
+    add_courier("cy", 20, ["docks"])
+    expect shown("docks").next_wave == 10 and shown("docks").periods.is_empty()
+    set_periods(`{"lunch":25,"dinner":75}`)
+    expect shown("docks").next_wave == 10
+
+    set_shifts("cy", 20, ["docks"], `{"lunch":14,"dinner":6}`)
+    expect release_wave() == 4
+    expect not shown("docks").is_paused and orders_in("docks") == "dinner 6, lunch 2"
+
+    set_shifts("cy", 20, ["docks"], `{"lunch":11,"dinner":6}`)
+    expect release_wave() == 2
+
+    expect put_shares("mill", 1, `{"lunch":100}`).status() == 200
+    add_people("mill", 15)
+    set_shifts("cy", 20, ["docks", "mill"], `{"lunch":11,"dinner":6}`)
+    expect wave_by_neighborhood() == `{"mill":8}`
+
+    members = invited_so_far()
+    for id in members { expect accept_for(id).status() == 200 }
+    set_shifts("cy", 20, ["docks", "mill"], `{"lunch":14,"dinner":6}`)
+    expect report().unmatched_orders == 3
+    expect shown("docks").is_paused and orders_in("docks") == "dinner 9 short, lunch 3"
+    expect not shown("mill").is_paused and wave_by_neighborhood() == `{"mill":3}`
+    expect members.size == 14 and members.all(id => status_of(id) == "member")
+
+    for shares in [`{"lunch":100}`, `{}`] {
+      expect put_periods(shares).text_at("error") == "period_in_use"
+    }
+
+    expect put_periods(`{"lunch":25,"dinner":74}`).status() == 400
+    expect put_shifts("cy", 20, ["docks"], `{"lunch":15,"dinner":6}`).status() == 400
+    expect put_shifts("cy", 20, ["docks"], `{"brunch":1}`).text_at("error") == "unknown_period"
+    expect app().get("/periods").status() == 403
+    expect app().put("/periods", `{"shares":{}}`).status() == 403
+    set_periods(`{"lunch":25,"dinner":50,"late":25}`)
+    kill()
+    start([])
+    expect orders_in("docks") == "dinner 6, late 3 short, lunch 3"
+    expect orders_in("mill") == "dinner 0, late 0, lunch 11"
+  })
+}
+
+test "a free hour isn't counted twice, nor held for an invitation that doesn't fit" with scenarios {
+  with_server(() => {
+    set_periods(`{"lunch":50,"dinner":50}`)
+    add_neighborhood("docks", 2)
+    expect put_shares("mill", 1, `{"dinner":100}`).status() == 200
+    set_shifts("cy", 3, ["docks", "mill"], `{"lunch":1,"dinner":1}`)
+    add_people("docks", 3)
+    expect wave_by_neighborhood() == `{"docks":1}`
+    add_people("mill", 3)
+    expect wave_by_neighborhood() == `{"mill":1}`
+  })
+}
+
+test "orders are split among the periods with no rounding" with scenarios {
+  with_server(() => {
+    set_periods(`{"lunch":33,"dinner":67}`)
+    set_policy(`{"acceptance_percent":33}`)
+    _ = manager().put("/neighborhoods/docks", `{"orders_per_member":0.33}`)
+    add_courier("cy", 1, ["docks"])
+    add_people("docks", 1)
+    expect release_wave() == 1
+    expect orders_in("docks") == "dinner 0.072963, lunch 0.035937"
+    expect shown("docks").expected_orders == 0.1089
   })
 }

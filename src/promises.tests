@@ -212,3 +212,11 @@ test "shares and shifts have to add up, in periods that the city has" {
   dropped.periods = Map()
   expect not shares_and_shifts_fit(before, dropped)
 }
+
+test "nor is a wave saved that overloads them in just one period" {
+  dinner = each(Hours.units(224), Hours.units(225))
+  expect (dinner == 2.25) == is_allowed(city => {
+    set_shift(edit city, "lunch", 3 - dinner)
+    invite(edit city, ["ann"])
+  })
+}

@@ -23,6 +23,14 @@ data NeighborhoodCapacity {
   next_wave: Int,
   expected_orders: Orders,
   couriers: Map<Text, Orders>,  // one way to carry those orders
+  periods: List<PeriodCapacity>,
+}
+
+data PeriodCapacity {
+  id: Text,
+  expected_orders: Orders,
+  is_short: Bool,
+  couriers: Map<Text, Orders>,
 }
 
 fn show_capacity(_: Staff<Text>, request: Request) -> Capacity {
@@ -32,13 +40,15 @@ fn show_capacity(_: Staff<Text>, request: Request) -> Capacity {
 fn capacity_of(state: State) -> Capacity {
   city = Forecast.of(state)
   paused = city.paused()
-  couriers = couriers_by_neighborhood(city)
+  short = city.plan.short_slots()
+  couriers = couriers_by_slot(city)
   var wave = copy city.plan
   wave.invite(state.policy.max_wave_size)
 
   var neighborhoods = List<NeighborhoodCapacity>()
   for at, id in city.neighborhoods {
     people = state.headcount(id)
+    slots = forecast.slots_in([at], city.periods, none)
     neighborhoods.push(NeighborhoodCapacity {
       id,
       is_paused: paused.has(id),
@@ -46,8 +56,14 @@ fn capacity_of(state: State) -> Capacity {
       invited: people.invited,
       waiting: people.waiting,
       next_wave: wave.invited[at],
-      expected_orders: Orders.units(city.plan.demands[at].expected),
-      couriers: couriers[at],
+      expected_orders: Orders.units(slots.sum(slot => city.plan.demands[slot].expected)),
+      couriers: total_over(slots, couriers),
+      periods: List.filled_by(city.periods.size, period => PeriodCapacity {
+        id: city.periods[period],
+        expected_orders: Orders.units(city.plan.demands[slots[period]].expected),
+        is_short: short.has(slots[period]),
+        couriers: couriers[slots[period]],
+      }),
     })
   }
 
@@ -59,13 +75,23 @@ fn capacity_of(state: State) -> Capacity {
   }
 }
 
-fn couriers_by_neighborhood(city: Forecast) -> List<Map<Text, Orders>> {
-  var couriers = List.filled(city.neighborhoods.size, Map<Text, Orders>())
+fn couriers_by_slot(city: Forecast) -> List<Map<Text, Orders>> {
+  var couriers = List.filled(city.plan.demands.size, Map<Text, Orders>())
   for link in city.plan.matching.links {
     if link.orders > 0 {
-      couriers[link.slot][city.couriers[link.courier]] = Orders.units(link.orders)
+      courier = city.courier_of(link.courier)
+      couriers[link.slot].get_or_insert(courier, 0) += Orders.units(link.orders)
     }
   }
 
   couriers
+}
+
+fn total_over(slots: [Size], couriers: [Map<Text, Orders>]) -> Map<Text, Orders> {
+  var totals = Map<Text, Orders>()
+  for slot in slots {
+    for courier, orders in couriers[slot] { totals.get_or_insert(courier, 0) += orders }
+  }
+
+  totals
 }

@@ -38,7 +38,8 @@ test "the report shows a shortfall, whom it pauses, and what the next wave would
       waiting: 1,
       next_wave: 0,
       expected_orders: 3,
-      couriers: Map.of_pairs([("cy", Orders.units(30_000))]),
+      couriers: Map.of_pairs([("cy", Orders.units(3_000_000))]),
+      periods: [],
     }
 
     expect manager().post("/waves", "").body == `{"invited":1,"neighborhoods":{"park":1}}`

@@ -54,6 +54,10 @@ pub fn put_shifts(id: Str, hours: Int, neighborhoods: List<Text>, shifts: Str) -
   manager().put("/couriers/{id}", "{form.trim_suffix("}")},\"shifts\":{shifts}}")
 }
 
+pub fn set_shifts(id: Str, hours: Int, neighborhoods: List<Text>, shifts: Str) {
+  expect put_shifts(id, hours, neighborhoods, shifts).status() == 200
+}
+
 pub fn join_line(neighborhood: Str, id: Str) -> Reply {
   app().post("/people", json.object().put("id", id).put("neighborhood", neighborhood).finish())
 }

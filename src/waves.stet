@@ -93,6 +93,7 @@ fn plan_wave(state: State) -> Forecast {
   spec plan = result.plan
   claim estimates.describes(result, state)
   claim result.neighborhoods == Forecast.of(state).neighborhoods
+  claim result.periods == Forecast.of(state).periods
   claim plan.unmatched == Forecast.of(state).plan.unmatched
   claim plan.invited.sum() <= state.policy.max_wave_size
   claim plan.invited.sum() == state.policy.max_wave_size
