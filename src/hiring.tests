@@ -58,3 +58,9 @@ test "a recruit covers a shortfall before admitting anyone" with scenarios {
       == Placement { neighborhood: "hill", admits: 0, covers_unmatched_orders: 1, waiting: 2 }
   })
 }
+
+test "a period is unknown to a city that has none, even if it has no neighborhoods" with scenarios {
+  with_server(
+    () => expect manager().get("/hiring?period=lunch").text_at("error") == "unknown_period"
+  )
+}

@@ -1,6 +1,6 @@
 import json { Json }
 import tasks
-import server/scenarios { kill, start }
+import server/scenarios { kill, Reply, start }
 import ./scenes {
   accept_for, app, invited_so_far, line_up, release_wave, set_policy, set_shifts, status_of,
   add_courier, add_neighborhood, manager, put_periods, put_shares, put_shifts, set_periods,
@@ -115,6 +115,10 @@ fn add_people(neighborhood: Str, count: Int) {
 
 fn wave_by_neighborhood() -> Text { manager().post("/waves", "").json_at("neighborhoods") }
 
+fn advice(query: Str) -> Reply { manager().get("/hiring?hours=3&orders_per_hour=1&{query}") }
+
+fn admitted(query: Str) -> Int { advice(query).int_at("placements.0.admits") }
+
 test "a launch is held to each period's couriers, as shares and shifts change" with scenarios {
   with_server(() => {
     add_neighborhood("docks", 2)
@@ -127,6 +131,9 @@ test "a launch is held to each period's couriers, as shares and shifts change" w
     set_shifts("cy", 20, ["docks"], `{"lunch":14,"dinner":6}`)
     expect release_wave() == 4
     expect not shown("docks").is_paused and orders_in("docks") == "dinner 6, lunch 2"
+    expect ["period=lunch", "period=dinner", "", "period="].map(it => admitted(it)) == [0, 2, 2, 2]
+    expect advice("period=brunch").status() == 400
+    expect advice("period=brunch").text_at("error") == "unknown_period"
 
     set_shifts("cy", 20, ["docks"], `{"lunch":11,"dinner":6}`)
     expect release_wave() == 2
@@ -143,6 +150,8 @@ test "a launch is held to each period's couriers, as shares and shifts change" w
     expect shown("docks").is_paused and orders_in("docks") == "dinner 9 short, lunch 3"
     expect not shown("mill").is_paused and wave_by_neighborhood() == `{"mill":3}`
     expect members.size == 14 and members.all(id => status_of(id) == "member")
+    expect advice("period=dinner").json_at("placements.0")
+      == `{"neighborhood":"docks","admits":0,"covers_unmatched_orders":3.000000,"waiting":9}`
 
     for shares in [`{"lunch":100}`, `{}`] {
       expect put_periods(shares).text_at("error") == "period_in_use"
