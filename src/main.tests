@@ -4,10 +4,10 @@ import random
 import server/access_test { Customer }
 import server/request_search
 import server/scenarios { anonymous, power_loss, start, wait }
-import ./model { Advice, Launch, Place, Rate, Rider, Terms, Time }
+import ./model { Advice, ByPeriod, Launch, Place, Rate, Rider, Rush, Share, Terms, Time }
 import ./scenes {
   accept_for, add_courier, add_neighborhood, app, invited_so_far, join_line, line_up, manager,
-  refer, release_wave, set_policy, status_of, with_server,
+  put_periods, refer, release_wave, set_policy, status_of, with_server,
 }
 
 fn set_up(name: Str) -> Customer {
@@ -65,6 +65,24 @@ const population = 15
 type Who = Int where 0 <= it < population
 type RiderName = cy | di | ed
 
+type Period = dinner | late | lunch
+
+// Some shares of the periods. The last one that's named has the rest of the orders.
+type Split = nothing | one(Period) | two(Period, Share, Period) | three(Share, Share)
+
+fn Split.shares(self) -> ByPeriod {
+  parts: List<(Period, Int)> = match self {
+    :nothing => []
+    :one(period) => [(period, 100)]
+    :two(first, share, second) => [(first, share), (second, 100 - share)]
+    :three(a, b) => [(:lunch, min(a, b)), (:late, (a - b).abs()), (:dinner, 100 - max(a, b))]
+  }
+
+  var shares = ByPeriod()
+  for (period, share) in parts { shares.get_or_insert(period.name, 0) += share }
+  shares
+}
+
 type Action =
   | join(Who, Place)
   | refer(Who, by: Who)
@@ -74,7 +92,10 @@ type Action =
   | lose(RiderName)
   | set_rate(Place, Rate)
   | set_terms(Terms)
-  | ask_advice(Time, Rate)
+  | set_periods(Split)
+  | set_shares(Place, Split)
+  | set_shift(RiderName, Period, Time)
+  | ask_advice(Time, Rate, Period?)
   | wave
   | wait
   | lose_power
@@ -94,12 +115,21 @@ fn act(edit launch: Launch, action: Action) {
       == launch.withdraw("p{who}")
     :hire(rider, time, rate, first, second) => {
       places = Place.all.filter(place => place == first or place == second)
+      hire(edit launch, rider, Rider { time, rate, places })
+    }
+    :set_shift(name, period, time) => {
+      var rider = copy (launch.riders.get(name.name) else return)
+      rider.shifts[period.name] = time
+      hire(edit launch, name, rider)
+    }
+    :set_periods(split) => expect (put_periods(json.encode(split.shares())).status() == 200)
+      == launch.set_periods(split.shares())
+    :set_shares(place, split) => {
       form = json.object()
-        .put("hours", Hundredths.units(time))
-        .put("orders_per_hour", Hundredths.units(rate))
-        .put("neighborhoods", places.map(place => copy place.name))
-      expect manager().put("/couriers/{rider.name}", form.finish()).status() == 200
-      launch.riders[rider.name] = Rider { orders: time * rate * 100, places }
+        .put("orders_per_member", Hundredths.units(launch.orders_per_member[Int(place)]))
+        .put("shares", split.shares())
+      expect (manager().put("/neighborhoods/{place.name}", form.finish()).status() == 200)
+        == launch.set_shares(place, split.shares())
     }
     :lose(rider) => {
       was_removed = manager().delete("/couriers/{rider.name}").status() == 204
@@ -109,12 +139,14 @@ fn act(edit launch: Launch, action: Action) {
       form = json.object().put("orders_per_member", Hundredths.units(rate))
       expect manager().put("/neighborhoods/{place.name}", form.finish()).status() == 200
       launch.orders_per_member[Int(place)] = rate
+      _ = launch.own_shares.swap_remove(place)
     }
     :set_terms(terms) => {
       set_policy(json.encode(terms))
       launch.terms = terms
     }
-    :ask_advice(time, rate) => compare_advice(launch, time, rate)
+    :ask_advice(time, rate, period) =>
+      compare_advice(launch, time, rate, period.map(it => copy it.name))
     :wave => {
       compare_capacity(launch)
       listed = launch.invited.size
@@ -131,6 +163,20 @@ fn act(edit launch: Launch, action: Action) {
       start([])
     }
   }
+}
+
+fn hire(edit launch: Launch, name: RiderName, rider: Rider) {
+  var form = json.object()
+    .put("hours", Hundredths.units(rider.time))
+    .put("orders_per_hour", Hundredths.units(rider.rate))
+    .put("neighborhoods", rider.places.map(place => copy place.name))
+  if not rider.shifts.is_empty() {
+    shifts = rider.shifts.map((period, time) => (copy period, Hundredths.units(time)))
+    form = form.put("shifts", Map.of_pairs(shifts))
+  }
+
+  expect (manager().put("/couriers/{name.name}", form.finish()).status() == 200)
+    == launch.hire(name.name, rider)
 }
 
 // Starts with lines, a member and some referrals, so that a few actions can reach every rule.
@@ -183,28 +229,45 @@ data PlaceCapacity {
   next_wave: Int,
   expected_orders: Orders,
   couriers: Map<Text, Orders>,
+  periods: List<PeriodCapacity>,
+}
+
+data PeriodCapacity {
+  id: Text,
+  expected_orders: Orders,
+  is_short: Bool,
+  couriers: Map<Text, Orders>,
 }
 
 fn compare_capacity(launch: Launch) {
   report = json.decode<Capacity>(manager().get("/capacity").body)
   expect report.expected_orders.units == launch.demand().sum()
-  expect report.offered_orders.units == launch.riders.values().sum(rider => rider.orders)
+  expect report.offered_orders.units
+    == launch.riders.values().sum(rider => rider.orders_in(rider.time))
   expect report.unmatched_orders.units == launch.shortfall()
   expect report.neighborhoods.map(it => it.id) == Place.all
 
   var next = copy launch
   next.wave()
+  shortages = launch.shortages()
   for shown in report.neighborhoods {
     place = shown.id
-    expect shown.is_paused == launch.is_paused(place)
+    expect shown.is_paused == shortages.any(it => it.place == place)
     expect shown.members == launch.everyone(place, :member).size
     expect shown.invited == launch.everyone(place, :invited).size
     expect shown.waiting == launch.everyone(place, :waiting).size
     expect shown.next_wave == shown.waiting - next.everyone(place, :waiting).size
     expect shown.expected_orders.units == launch.demand()[Int(place)]
+
+    rushes = launch.split(launch.demand())
+      .filter(it => it.place == place and launch.periods.has(it.period))
+    expect shown.periods.map(
+      it => (Rush { place, period: it.id, orders: it.expected_orders.units }, it.is_short)
+    ) == rushes.map(rush => (copy rush, shortages.has(rush)))
   }
 
   check_couriers(report, launch)
+  if not launch.periods.is_empty() { check_shifts(report, launch) }
 }
 
 // There are many ways to carry the orders, so this checks that the report's is one of them.
@@ -220,30 +283,67 @@ fn check_couriers(report: Capacity, launch: Launch) {
     expect left == 0 or (left > 0 and shown.is_paused)
   }
 
-  expect loads.all((name, orders) => orders <= launch.riders[name].orders)
+  expect loads.all(
+    (name, orders) => orders <= launch.riders[name].orders_in(launch.riders[name].time)
+  )
   expect loads.values().sum() == launch.demand().sum() - launch.shortfall()
+}
+
+// The periods' couriers add up to the neighborhoods', and what a courier carries beyond a period's
+// shift has to come out of their free hours.
+fn check_shifts(report: Capacity, launch: Launch) {
+  var loads = Map<(Text, Text), Int>()
+  for shown in report.neighborhoods {
+    var totals = Map<Text, Orders>()
+    for period in shown.periods {
+      for name, orders in period.couriers {
+        expect orders > 0
+        totals.get_or_insert(name, 0) += orders
+        loads.get_or_insert((name, period.id), 0) += orders.units
+      }
+
+      left = period.expected_orders.units - period.couriers.values().sum(orders => orders.units)
+      expect left == 0 or (left > 0 and period.is_short)
+    }
+
+    expect totals == shown.couriers
+  }
+
+  for name, rider in launch.riders {
+    beyond_shifts = launch.periods.keys().sum(period => {
+      max(0, (loads.get((name, period)) else 0) - rider.orders_in(rider.shifts.get(period) else 0))
+    })
+
+    expect beyond_shifts <= rider.orders_in(rider.free_time())
+  }
 }
 
 data Placements is Json { placements: List<Placement> }
 data Placement { neighborhood: Place, admits: Int, covers_unmatched_orders: Orders, waiting: Int }
 
-fn compare_advice(launch: Launch, time: Time, rate: Rate) {
-  query = "hours={Hundredths.units(time)}&orders_per_hour={Hundredths.units(rate)}"
-  shown = json.decode<Placements>(manager().get("/hiring?{query}").body).placements
-    .map(it => Advice {
-      place: it.neighborhood,
-      admits: it.admits,
-      covers: it.covers_unmatched_orders.units,
-      waiting: it.waiting,
-    })
+fn compare_advice(launch: Launch, time: Time, rate: Rate, period: Text?) {
+  var query = "hours={Hundredths.units(time)}&orders_per_hour={Hundredths.units(rate)}"
+  if period is some(id) { query += "&period={id}" }
+  reply = manager().get("/hiring?{query}")
+  if period is some(id) and not launch.periods.has(id) {
+    expect reply.status() == 400 and reply.text_at("error") == "unknown_period"
+    return
+  }
 
-  expect shown == launch.advise(time * rate * 100)
+  shown = json.decode<Placements>(reply.body).placements.map(it => Advice {
+    place: it.neighborhood,
+    admits: it.admits,
+    covers: it.covers_unmatched_orders.units,
+    waiting: it.waiting,
+  })
+
+  expect shown == launch.advise(time, rate, period)
 }
 
 fn compare(actions: [Action]) {
   with_server(() => {
     var launch = begin_launch()
-    for action in actions + [Action.ask_advice(250, 150), :wave] { act(edit launch, action) }
+    for action in actions + [Action.ask_advice(250, 150, none), :wave] { act(edit launch, action) }
     compare_people(launch)
   })
 }
@@ -280,7 +380,31 @@ fn busy_action(edit rng: random.Rng) -> Action {
       max_wave_size: 1 + rng.below(4),
     })
     13 => :wait
-    14 | 15 => :ask_advice(50 * rng.below(11), rate)
+    14 | 15 => :ask_advice(50 * rng.below(11), rate, none)
     else => :wave
+  }
+}
+
+test "it does so through a launch whose periods, shares and shifts keep changing" (seed: u16)
+    with scenarios {
+  var rng = random.new(seed), actions: List<Action> = [:set_periods(:three(25, 50))]
+  for _ in 0..20 {
+    actions.push(busy_action(edit rng))
+    actions.push(timely_action(edit rng))
+  }
+
+  compare(actions)
+}
+
+fn timely_action(edit rng: random.Rng) -> Action {
+  (period, second) = (Period.all[rng.below(3)], Period.all[rng.below(3)])
+  (share, other) = (25 * rng.below(5), 25 * rng.below(5))
+  split = if rng.below(2) == 0 { Split.two(period, share, second) } else { :three(share, other) }
+  match rng.below(10) {
+    0 => :set_periods(split)
+    1 => :set_shares(Place.all[rng.below(3)], split)
+    2 => :ask_advice(50 * rng.below(11), 100, period)
+    3 => :wave
+    else => :set_shift(RiderName.all[rng.below(3)], period, 50 * rng.below(6))
   }
 }

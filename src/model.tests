@@ -32,12 +32,24 @@ pub data Resident {
   minutes_left: Int = 0,
 }
 
-pub data Rider { orders: Int, places: List<Place> }
+// Percentages of orders, or hundredths of an hour, by the name of a period.
+pub type ByPeriod = Map<Text, Int>
+
+pub data Rider { time: Int, rate: Int, places: List<Place>, shifts: ByPeriod = Map() }
+
+pub fn Rider.orders_in(self, time: Int) -> Int { time * @rate * 100 }
+
+pub fn Rider.free_time(self) -> Int { @time - @shifts.values().sum() }
+
+// Some orders that one place expects in one period.
+pub data Rush { place: Place, period: Text, orders: Int }
 
 pub data Launch {
   terms: Terms,
   orders_per_member: [Int; 3] = [0; 3],  // by place
-  residents: List<Resident> = [],        // in the order that they joined
+  periods: ByPeriod = Map(),
+  own_shares: Map<Place, ByPeriod> = Map(),
+  residents: List<Resident> = [],  // in the order that they joined
   riders: Map<Text, Rider> = Map(),
   invited: List<Text> = [],
   sent: [Int; 3] = [0; 3],  // by place
@@ -47,7 +59,7 @@ pub fn Launch.stands(self, id: Str, standings: [Standing]) -> Bool {
   @residents.any(it => it.id == id and standings.has(it.standing))
 }
 
-// This and the next three return whether the request is allowed.
+// This and the next six return whether the request is allowed.
 pub fn Launch.join(edit self, id: Str, place: Place) -> Bool {
   if @stands(id, [:waiting, :invited, :member]) { return false }
   @residents.retain(it => it.id != id)
@@ -70,6 +82,27 @@ pub fn Launch.withdraw(edit self, id: Str) -> Bool {
   if @stands(id, [:waiting, :invited]) { @resident(id).standing = :withdrawn }
   @stands(id, [:withdrawn, :lapsed])
 }
+
+pub fn Launch.set_periods(edit self, shares: ByPeriod) -> Bool {
+  named = @own_shares.values() + @riders.values().map(rider => copy rider.shifts)
+  if not named.all(it => names_only(it, shares)) { return false }
+  @periods = shares
+  true
+}
+
+pub fn Launch.set_shares(edit self, place: Place, shares: ByPeriod) -> Bool {
+  if not names_only(shares, @periods) or shares.values().sum() != 100 { return false }
+  @own_shares[place] = shares
+  true
+}
+
+pub fn Launch.hire(edit self, name: Str, rider: Rider) -> Bool {
+  if not names_only(rider.shifts, @periods) or rider.free_time() < 0 { return false }
+  @riders[name] = rider
+  true
+}
+
+fn names_only(named: ByPeriod, periods: ByPeriod) -> Bool { named.all((id, _) => periods.has(id)) }
 
 fn Launch.resident(self, id: Str) -> edit Resident {
   @residents.first_where(it => it.id == id) else panic("they have joined")
@@ -118,7 +151,7 @@ fn Launch.invite_if_room(edit self, place: Place) -> Text? {
 
   var demand = @demand()
   demand[Int(place)] += @orders_per_member[Int(place)] * @terms.acceptance_percent * 100
-  if @shortfall_of(demand) > @shortfall() { return none }
+  if @shortfall_of(@split(demand)) > @shortfall() { return none }
 
   @sent[Int(place)] += 1
   @resident(chosen.id).standing = :invited
@@ -146,24 +179,44 @@ pub fn Launch.demand(self) -> List<Int> {
   demand
 }
 
-pub fn Launch.shortfall(self) -> Int { @shortfall_of(@demand()) }
+// Splits each place's orders among the periods, in the order of their names.
+pub fn Launch.split(self, demand: [Int]) -> List<Rush> {
+  var rushes = List<Rush>()
+  for place in Place.all {
+    orders = demand[Int(place)]
+    if @periods.is_empty() { rushes.push(Rush { place, period: "any time", orders }) }
+    for period in @periods.keys().sorted() {
+      share = (@own_shares.get(place) else @periods).get(period) else 0
+      rushes.push(Rush { place, period, orders: orders * share / 100 })
+    }
+  }
 
-// A place is paused if the least drop in its orders would lessen the shortfall.
-pub fn Launch.is_paused(self, place: Place) -> Bool {
-  var demand = @demand()
-  demand[Int(place)] -= 1
-  @shortfall_of(demand) < @shortfall()
+  rushes
+}
+
+pub fn Launch.shortfall(self) -> Int { @shortfall_of(@split(@demand())) }
+
+// Where and when the least drop in the orders would lessen the shortfall.
+pub fn Launch.shortages(self) -> List<Rush> {
+  rushes = @split(@demand())
+  shortfall = @shortfall()
+  rushes.filter(short => {
+    fewer = rushes.map(it => Rush { ..it, orders: it.orders - Int(it == short) })
+    @shortfall_of(fewer) < shortfall
+  })
 }
 
 pub data Advice { place: Place, admits: Int, covers: Int, waiting: Int }
 
 // Uses up today's room, and then tries a recruit in each place, whose first turn is as it is today.
-pub fn Launch.advise(self, orders: Int) -> List<Advice> {
+pub fn Launch.advise(self, time: Int, rate: Int, period: Text?) -> List<Advice> {
   var full = copy self
   full.invite(@turns(), @residents.size)
   advice = Place.all.map(place => {
     var trial = copy full
-    trial.riders["recruit"] = Rider { orders, places: [place] }
+    var recruit = Rider { time, rate, places: [place] }
+    if period is some(id) { recruit.shifts[id] = time }
+    trial.riders["recruit"] = recruit
     trial.invite(@turns(), @residents.size)
     Advice {
       place,
@@ -176,21 +229,40 @@ pub fn Launch.advise(self, orders: Int) -> List<Advice> {
   advice.sorted_by(it => (-it.admits, -it.covers, -it.waiting))
 }
 
-// The most by which any group of places exceeds the riders who go there.
-fn Launch.shortfall_of(self, demand: [Int]) -> Int {
+// The most by which any group of rushes exceeds the hours that could be used for one of them.
+fn Launch.shortfall_of(self, rushes: [Rush]) -> Int {
+  var offers = List<(Int, Int)>()  // orders, and the group that they could be for
+  for _, rider in @riders {
+    reached = group_of(rushes, it => rider.places.has(it.place))
+    offers.push((rider.orders_in(rider.free_time()), reached))
+    for period, time in rider.shifts {
+      offers.push((rider.orders_in(time), reached & group_of(rushes, it => it.period == period)))
+    }
+  }
+
   var worst = 0
-  for bits in 0..8 {
+  for group in 0..(1 << rushes.size) {
     var excess = 0
-    for place, orders in demand {
-      if ((bits >> place) & 1) == 1 { excess += orders }
+    for at, rush in rushes {
+      if ((group >> at) & 1) == 1 { excess += rush.orders }
     }
 
-    for _, rider in @riders {
-      if rider.places.any(place => ((bits >> Int(place)) & 1) == 1) { excess -= rider.orders }
+    for (orders, served) in offers {
+      if (served & group) != 0 { excess -= orders }
     }
 
     worst = max(worst, excess)
   }
 
   worst
+}
+
+// A group has a bit for each rush.
+fn group_of(rushes: [Rush], is_in: fn(Rush) -> Bool) -> Int {
+  var group = 0
+  for at, rush in rushes {
+    if is_in(rush) { group += 1 << at }
+  }
+
+  group
 }

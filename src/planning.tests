@@ -147,3 +147,61 @@ test "a courier who's added later does as much as one who was there" (
   late.invite(1000)
   expect late.invited == early.invited and late.unmatched.sum() == early.unmatched.sum()
 }
+
+// Three neighborhoods with two slots each, which any couriers may serve.
+type Slot = Int where 0 <= it < 6
+type Part = Int where 0 <= it <= 4
+
+// A slot has a number of people, and the orders that each of them adds.
+data TimedCity { slots: [(Part, Part); 6], waiting: [Few; 3], couriers: List<(Few, Slot, Slot)> }
+
+const busy = 7  // multiplies the couriers and the lines, so that many rounds go by
+
+fn TimedCity.shortfall(self, invited: [Size]) -> Int {
+  var worst = 0
+  for group in 0..64 {
+    var excess = 0
+    for slot, (people, cost) in @slots {
+      if is_in(group, slot) { excess += (people + invited[slot / 2]) * cost }
+    }
+
+    for (orders, first, second) in @couriers {
+      if is_in(group, first) or is_in(group, second) { excess -= orders * busy }
+    }
+
+    worst = max(worst, excess)
+  }
+
+  worst
+}
+
+test "each turn needs room in all of its slots at once, and takes none if it doesn't fit" (
+  city: TimedCity,
+  limit: u8,
+) {
+  var plan = Plan(
+    city.waiting.map(people => Size(people * busy)),
+    List.filled_by(6, slot => Demand {
+      neighborhood: slot / 2,
+      expected: city.slots[slot].0 * city.slots[slot].1,
+      per_invitation: city.slots[slot].1,
+    }),
+    city.couriers.map(((orders, first, second)) => courier(orders * busy, [first, second])),
+  )
+  before = city.shortfall([0, 0, 0])
+  expect plan.unmatched.sum() == before
+
+  var invited: List<Size> = [0, 0, 0], turns: List<Size> = [0, 1, 2]
+  while invited.sum() < limit and not turns.is_empty() {
+    place = turns.remove(0)
+    var more = copy invited
+    more[place] += 1
+    if more[place] <= city.waiting[place] * busy and city.shortfall(more) == before {
+      invited = more
+      turns.push(place)
+    }
+  }
+
+  plan.invite(limit)
+  expect plan.invited == invited
+}
