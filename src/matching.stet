@@ -4,12 +4,13 @@
 // Orders come in slots, each of which is a place and a time that a courier may offer to serve.
 // Slots and couriers are numbered from 0, and orders may be in any unit.
 import ./paths { AugmentingPath, Handover, PathFinder }
-import ./room { has_link, is_bottleneck, is_in, offered_to }
+import ./room { is_bottleneck, is_in, offered_to }
 
 // How many orders one courier can carry in all, and where.
 pub data Supply { orders: Size, slots: List<Size> }
 
-// The orders that one courier carries in one slot.
+// The orders that one courier carries in one slot. Most offers are never used, so a link is only
+// made when it's first needed.
 pub data Link { courier: Size, slot: Size, orders: Size = 0 }
 
 // A group of slots whose orders once didn't all fit, and all that their couriers can carry.
@@ -34,10 +35,7 @@ pub type Matching {
   }
 
   // The search can reach every courier, wherever they offered to go.
-  claim @finder.knows(@links, @couriers.size)
-  claim every courier, supply in @couriers {
-    every place in supply.slots { has_link(@links, courier, place) }
-  }
+  claim @finder.knows(@couriers, @links)
 
   // A bottleneck leaves out no courier who could serve it.
   claim every bottleneck in @bottlenecks {
@@ -97,9 +95,7 @@ pub fn Matching.add_courier(edit self, take supply: Supply) {
     if supply.slots.any(slot => bottleneck.slots[slot]) { bottleneck.offered += supply.orders }
   }
 
-  courier = @couriers.size
-  @finder.add_courier(@links.size, supply.slots)
-  for slot in supply.slots { @links.push(Link { courier, slot }) }
+  @finder.add_courier(supply.slots)
   @spare.push(supply.orders)
   @couriers.push(supply)
 }
@@ -115,7 +111,7 @@ pub fn Matching.carry_most(edit self, edit left: [Size]) {
   loop {
     for slot in 0..left.size { left[slot] -= @fill(slot, left[slot]) }
     if left.all(orders => orders == 0) { return }
-    @finder.survey(@links, @spare)
+    @finder.survey(@couriers, @links, @spare)
     if @finder.has_cut_off(left) { return }
   }
 }
@@ -133,7 +129,7 @@ pub fn Matching.carry_all(edit self, orders: [Size]) -> Bool {
   known = @bottlenecks.size
   for slot, rest in left {
     if rest > 0 and not @bottlenecks[known..].any(bottleneck => bottleneck.slots[slot]) {
-      @bottlenecks.push(@finder.bottleneck_around(@couriers, @links, slot))
+      @bottlenecks.push(@finder.bottleneck_around(@couriers, slot))
     }
   }
 
@@ -172,14 +168,13 @@ fn Matching.release(edit self, orders: [Size]) {
 }
 
 fn Matching.room_along(self, path: AugmentingPath) -> Size {
-  var most: Size = @spare_of(path.handovers.first()?.taker else path.target)
+  var most: Size = @spare[path.handovers.first()?.taker else path.target]
   for handover in path.handovers { most = min(most, @links[handover.giver].orders) }
   most
 }
 
 // Each step moves only what fits, so the claims don't depend on the search being right.
 fn Matching.augment(edit self, slot: Size, path: AugmentingPath, wanted: Size) -> Size {
-  require @links[path.target].slot == slot
   claim result <= wanted and gained(old @links, @links, slot, result)
   claim @couriers == old @couriers
 
@@ -189,25 +184,30 @@ fn Matching.augment(edit self, slot: Size, path: AugmentingPath, wanted: Size) -
     @hand_over(handover, wanted)
   }
 
-  added = min(wanted, @spare_of(path.target))
-  @adjust(path.target, added)
+  added = min(wanted, @spare[path.target])
+  @adjust(@link_between(path.target, slot), added)
   added
 }
 
 fn Matching.hand_over(edit self, handover: Handover, wanted: Size) {
-  require @links[handover.giver].slot == @links[handover.taker].slot
-
-  moved = min(wanted, min(@links[handover.giver].orders, @spare_of(handover.taker)))
+  taker = @link_between(handover.taker, @links[handover.giver].slot)
+  moved = min(wanted, min(@links[handover.giver].orders, @spare[handover.taker]))
   @adjust(handover.giver, -moved)
-  @adjust(handover.taker, moved)
+  @adjust(taker, moved)
+}
+
+fn Matching.link_between(edit self, courier: Size, slot: Size) -> Size {
+  if @finder.find_link(@links, courier, slot) is some(link) { return link }
+  if not @couriers[courier].slots.has(slot) { panic("a path only uses what was offered") }
+  @finder.add_link(@links.size, Link { courier, slot })
+  @links.push(Link { courier, slot })
+  @links.size - 1
 }
 
 fn Matching.adjust(edit self, link: Size, change: Int) {
-  proved require -@links[link].orders <= change <= @spare_of(link)
+  proved require -@links[link].orders <= change <= @spare[@links[link].courier]
   claim gained(old @links, @links, @links[link].slot, change)
 
   @links[link].orders += change
   @spare[@links[link].courier] -= change
 }
-
-fn Matching.spare_of(self, link: Size) -> Size { @spare[@links[link].courier] }

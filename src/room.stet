@@ -36,26 +36,15 @@ pub spec fn lacks_room_for(couriers: [Supply], links: [Link], orders: [Int]) -> 
 // A group of slots has a Bool for each of the city's.
 pub spec fn is_in(group: [Bool], slot: Int) -> Bool { 0 <= slot < group.size and group[slot] }
 
-// The couriers who could work in the group carry no orders outside it.
-pub spec fn is_closed(group: [Bool], links: [Link]) -> Bool {
-  every wanted in links {
-    every busy in links {
-      if is_in(group, wanted.slot) and busy.courier == wanted.courier and busy.orders > 0 {
-        is_in(group, busy.slot)
+// The couriers who could work in the group carry no orders outside it, and have no time to spare.
+pub spec fn is_bottleneck(group: [Bool], couriers: [Supply], links: [Link], spare: [Size]) -> Bool {
+  every courier, supply in couriers {
+    if serves(supply, group) {
+      spare.get(courier) == 0 and every link in links {
+        if link.courier == courier and link.orders > 0 { is_in(group, link.slot) }
       }
     }
   }
-}
-
-// Nor have they any time to spare.
-pub spec fn is_bottleneck(group: [Bool], links: [Link], spare: [Size]) -> Bool {
-  is_closed(group, links) and every link in links {
-    if is_in(group, link.slot) { spare.get(link.courier) == 0 }
-  }
-}
-
-pub spec fn has_link(links: [Link], courier: Int, slot: Int) -> Bool {
-  any link in links { link.courier == courier and link.slot == slot }
 }
 
 // If `orders` more in one slot would make a bottleneck, then none of the slots in
@@ -69,11 +58,10 @@ pub proof fn a_bottleneck_limits_room(
   slot: Int,
   orders: Int,
 ) {
-  require is_schedule(couriers, filled) and is_bottleneck(group, filled, spare)
+  require is_schedule(couriers, filled) and is_bottleneck(group, couriers, filled, spare)
   require spare.size == couriers.size
   require every courier, supply in couriers {
     load(filled, courier) + spare[courier] == supply.orders
-      and every place in supply.slots { has_link(filled, courier, place) }
   }
 
   require is_in(group, slot) and matching.gained(links, filled, slot, orders)
@@ -149,10 +137,9 @@ proof fn all_offers_are_used(
   count: Int,
 ) {
   require 0 <= count <= couriers.size and spare.size == couriers.size
-  require is_schedule(couriers, links) and is_bottleneck(group, links, spare)
+  require is_schedule(couriers, links) and is_bottleneck(group, couriers, links, spare)
   require every courier, supply in couriers {
     load(links, courier) + spare[courier] == supply.orders
-      and every place in supply.slots { has_link(links, courier, place) }
   }
 
   claim carried_by(links, group, count) == offered_to(couriers[..count], group)
