@@ -116,14 +116,18 @@ pub fn Matching.carry_most(edit self, edit left: [Size]) {
   }
 }
 
-// Finds couriers for all of these further orders, by slot. Or else it finds them for none, and
-// records the bottlenecks that were in the way.
-pub fn Matching.carry_all(edit self, orders: [Size]) -> Bool {
-  claim all_gained(old @links, @links, if result { orders } else { [] })
-  claim @couriers == old @couriers
+// Changes the orders in `extra`, which are being carried on trial, to as many as possible of those
+// in `wanted`. If that isn't all of them, it records the bottlenecks that were in the way.
+pub fn Matching.try_instead(edit self, edit extra: [Size], wanted: [Size]) -> Bool {
+  proved require wanted.size == extra.size
+  proved require every slot, orders in extra { orders <= carried(@links, slot) }
+  claim @couriers == old @couriers and add_up_alike(@links, old extra, old @links, extra)
+  claim if result { extra == wanted }
 
-  var left = copy orders
+  var left = List.filled_by(extra.size, slot => Size(max(wanted[slot] - extra[slot], 0)))
+  @release(List.filled_by(extra.size, slot => Size(max(extra[slot] - wanted[slot], 0))))
   @carry_most(edit left)
+  for slot, rest in left { extra[slot] = wanted[slot] - rest }
   if left.all(rest => rest == 0) { return true }
 
   known = @bottlenecks.size
@@ -133,8 +137,17 @@ pub fn Matching.carry_all(edit self, orders: [Size]) -> Bool {
     }
   }
 
-  @release(List.filled_by(orders.size, slot => Size(orders[slot] - left[slot])))
   false
+}
+
+// How many orders have a courier, in each of the first `slot_count` slots.
+pub fn Matching.carried_by_slot(self, slot_count: Size) -> List<Size> {
+  claim result.size == slot_count
+    and every slot, orders in result { orders == carried(@links, slot) }
+
+  var totals = List.filled(slot_count, Size(0))
+  for link in @links { totals[link.slot] += link.orders }
+  totals
 }
 
 // These slots, and those that compete with any of them for couriers.

@@ -14,6 +14,15 @@ fn Matching.carry_up_to(edit self, slot: Size, wanted: Size) -> Int {
   wanted - left[slot]
 }
 
+// Finds couriers for all of these further orders, or else tries for none of them.
+fn Matching.carry_all(edit self, orders: [Size]) -> Bool {
+  nothing = List.filled(orders.size, Size(0))
+  var extra = copy nothing
+  if @try_instead(edit extra, orders) { return true }
+  expect @try_instead(edit extra, nothing)
+  false
+}
+
 fn only_in(slot: Size, orders: Size) -> List<Size> { List.filled(slot, Size(0)) + [orders] }
 
 test "couriers relieve one another along a chain" {

@@ -1,6 +1,6 @@
 // Decides how many people each neighborhood has room to invite.
-import ./matching { Bottleneck, carried, Matching, Supply }
-import ./turns { Limit, take_turns }
+import ./fitting { fit_turns }
+import ./matching { carried, Matching, Supply }
 
 // What a plan needs to know of one slot, which is one neighborhood's orders in one period.
 pub data Demand {
@@ -69,10 +69,6 @@ pub fn Plan.add_courier(edit self, take supply: Supply) {
 }
 
 // Adds up to `most` invitations, for which the neighborhoods take turns.
-//
-// Finding couriers for each turn would be too slow. So the turns are taken within the limits of the
-// bottlenecks that are known, and then the whole wave is matched. If it doesn't fit, that shows up
-// more bottlenecks, and the turns are taken again. If it does, then so did each of its turns.
 pub fn Plan.invite(edit self, most: Size) {
   // No order loses its courier to a new invitation.
   claim @unmatched == old @unmatched
@@ -85,15 +81,8 @@ pub fn Plan.invite(edit self, most: Size) {
     or every at in 0..@waiting.size { @is_full(at) }
 
   candidates = @candidates()
-  loop {
-    limits = @matching.bottlenecks.map(bottleneck => @limit_of(bottleneck))
-    counts = take_turns(candidates, limits, most)
-    orders: List<Size> = @demands.map(demand => counts[demand.neighborhood] * demand.per_invitation)
-    if @matching.carry_all(orders) {
-      for at, count in counts { @invited[at] += count }
-      return
-    }
-  }
+  counts = fit_turns(edit @matching, @demands, candidates, most)
+  for at, count in counts { @invited[at] += count }
 }
 
 // By neighborhood, the people who'd be invited if there were room for their own orders.
@@ -104,18 +93,6 @@ fn Plan.candidates(self) -> List<Size> {
   }
 
   people
-}
-
-fn Plan.limit_of(self, bottleneck: Bottleneck) -> Limit {
-  var limit = Limit { room: bottleneck.offered, costs: List.filled(@waiting.size, 0) }
-  for slot, demand in @demands {
-    if not bottleneck.slots[slot] { continue }
-    orders = demand.expected + @invited[demand.neighborhood] * demand.per_invitation
-    limit.room -= orders - @unmatched[slot]
-    limit.costs[demand.neighborhood] += demand.per_invitation
-  }
-
-  limit
 }
 
 // The slots that are short of couriers. Where several compete for the same ones, it's an accident

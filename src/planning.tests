@@ -1,3 +1,5 @@
+import random
+
 // A neighborhood that has just one slot.
 data Crowd { expected: Size, per_invitation: Size, waiting: Size }
 
@@ -204,4 +206,33 @@ test "each turn needs room in all of its slots at once, and takes none if it doe
 
   plan.invite(limit)
   expect plan.invited == invited
+}
+
+// Where invitations are large and couriers overlap, whether a turn fits hangs on many earlier ones.
+// This runs out of time if the plan keeps guessing at the whole wave.
+test "a wave is quick to plan even if each turn that's refused changes all the later ones" {
+  (stops, periods) = (200, 6)
+  var rng = random.new(each(0..8)), demands = List<Demand>(), couriers = List<Supply>()
+  for neighborhood in 0..stops {
+    per_invitation = 10 + rng.below(70) * rng.below(70)
+    for _ in 0..periods {
+      demands.push(Demand { neighborhood, expected: 0, per_invitation })
+    }
+  }
+
+  for _ in 0..10 * stops {
+    length = 1 + rng.below(8)
+    first = periods * rng.below(stops + 1 - length)
+    couriers.push(courier(rng.below(400), List.filled_by(length * periods, at => first + at)))
+    for period in 0..periods {
+      slots: List<Size> = List.filled_by(length, at => first + at * periods + period)
+      couriers.push(courier(rng.below(1_300), slots))
+    }
+  }
+
+  var plan = Plan(List.filled(stops, Size(5_000)), demands, couriers)
+  plan.invite(5_000)
+  invited = plan.invited.sum()
+  plan.invite(5_000)
+  expect 0 < invited < 5_000 and plan.invited.sum() == invited
 }

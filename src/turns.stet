@@ -14,9 +14,9 @@ pub spec fn Limit.stops(self, invited: [Size], at: Int) -> Bool {
 }
 
 type Wave {
-  waiting: List<Size>,  // by neighborhood
+  waiting: [Size],      // by neighborhood
   invited: List<Size>,  // by neighborhood
-  limits: List<Limit>,
+  limits: [Limit],
   rooms: List<Int>,  // by limit, what's left of its room
 }
   claim @invited.size == @waiting.size and every at, count in @invited { count <= @waiting[at] }
