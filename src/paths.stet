@@ -1,5 +1,5 @@
-// Finds the augmenting paths of a matching, as Dinic's algorithm does: one survey lists every step
-// that leads toward spare time by a shortest way, and then serves for many paths.
+// Finds the augmenting paths of a matching, as Dinic's algorithm does: one survey finds how far
+// each slot and courier is from spare time, and then serves for many shortest paths.
 //
 // This only proposes paths, so a mistake here can't overload a courier. What's proved here is that
 // it leaves no room unused: it only gives up on a slot that's in a bottleneck.
@@ -22,12 +22,18 @@ pub type PathFinder {
   slot_links: List<Links>,
   courier_links: List<Links> = [],
 
-  // The last survey's steps, less those that have turned out to be used up.
-  takers: List<Couriers>,    // by slot: who might carry more of its orders
-  givers: List<Links> = [],  // by courier: which orders they might be relieved of
+  // How many handovers from spare time the last survey found each slot and courier to be.
+  slot_levels: List<Int>,
+  courier_levels: List<Int> = [],
+
+  // How many of each slot's couriers, and of each courier's links, aren't yet known to be used up.
+  takers_left: List<Size>,
+  givers_left: List<Size> = [],
 }
-  claim @takers.size == @slot_links.size and @takers.size == @slot_couriers.size
-  claim @givers.size == @courier_links.size
+  claim @slot_levels.size == @slot_couriers.size and @slot_links.size == @slot_couriers.size
+  claim @courier_levels.size == @courier_links.size
+
+const unreached = -1
 
 // Whether it has each of these couriers and links under their slots.
 pub spec fn PathFinder.knows(self, couriers: [Supply], links: [Link]) -> Bool {
@@ -42,20 +48,26 @@ pub spec fn PathFinder.knows(self, couriers: [Supply], links: [Link]) -> Bool {
     }
 }
 
-// The slots from which the last survey's steps lead nowhere.
-pub spec fn PathFinder.cut_off(self) -> [Bool] { @takers.map(steps => steps.is_empty()) }
+// The slots that the last survey didn't reach.
+pub spec fn PathFinder.cut_off(self) -> [Bool] { @slot_levels.map(level => level == unreached) }
 
 pub fn PathFinder.new(slot_count: Size) -> PathFinder {
   claim result.knows([], [])
 
   empty = List.filled(slot_count, List<Size>())
-  PathFinder { slot_couriers: empty, slot_links: empty, takers: empty }
+  PathFinder {
+    slot_couriers: empty,
+    slot_links: empty,
+    slot_levels: List.filled(slot_count, unreached),
+    takers_left: List.filled(slot_count, 0),
+  }
 }
 
 pub fn PathFinder.add_courier(edit self, slots: [Size]) {
   for slot in slots { @slot_couriers[slot].push(@courier_links.size) }
   @courier_links.push([])
-  @givers.push([])
+  @courier_levels.push(unreached)
+  @givers_left.push(0)
 }
 
 pub fn PathFinder.add_link(edit self, at: Size, link: Link) {
@@ -76,49 +88,35 @@ pub fn PathFinder.has_cut_off(self, left: [Size]) -> Bool {
   claim result == every slot, orders in left { orders == 0 or is_in(@cut_off(), slot) }
 
   for slot, orders in left {
-    if orders > 0 and not @takers[slot].is_empty() { return false }
+    if orders > 0 and @slot_levels[slot] != unreached { return false }
   }
 
   true
 }
 
-// Whether each step leads to spare time or to another step, as it does just after a survey.
-spec fn PathFinder.has_no_dead_ends(self, links: [Link], spare: [Size]) -> Bool {
-  (every steps in @takers {
-    every taker in steps { @can_help(spare, taker) }
-  })
-    and every steps in @givers {
-      every giver in steps {
-        giver < links.size and links[giver].orders > 0 and @has_help(links[giver].slot)
-      }
-    }
-}
-
-spec fn PathFinder.can_help(self, spare: [Size], courier: Size) -> Bool {
-  courier < spare.size
-    and courier < @givers.size
-    and (spare[courier] > 0 or not @givers[courier].is_empty())
-}
-
-spec fn PathFinder.has_help(self, slot: Size) -> Bool {
-  slot < @takers.size and not @takers[slot].is_empty()
-}
-
 // Returns a path to this slot, unless the last survey's are used up. `spare` is by courier.
 pub fn PathFinder.follow(edit self, links: [Link], spare: [Size], slot: Size) -> AugmentingPath? {
-  while @takers[slot].last() is some(taker) {
-    if spare[taker] > 0 { return AugmentingPath { target: taker } }
+  level = @slot_levels[slot]
+  while @takers_left[slot] > 0 {
+    taker = @slot_couriers[slot][@takers_left[slot] - 1]
+    if @courier_levels[taker] == level {
+      if spare[taker] > 0 { return AugmentingPath { target: taker } }
 
-    while @givers[taker].last() is some(giver) {
-      // allow(may-not-terminate): each call is a step nearer to where the survey began.
-      if links[giver].orders > 0 and @follow(links, spare, links[giver].slot) is some(relief) {
-        return relief.extended(giver, taker)
+      while @givers_left[taker] > 0 {
+        giver = @courier_links[taker][@givers_left[taker] - 1]
+
+        // allow(may-not-terminate): each call is a step nearer to where the survey began.
+        if links[giver].orders > 0
+            and @slot_levels[links[giver].slot] == level - 1
+            and @follow(links, spare, links[giver].slot) is some(relief) {
+          return relief.extended(giver, taker)
+        }
+
+        @givers_left[taker] -= 1
       }
-
-      _ = @givers[taker].pop()
     }
 
-    _ = @takers[slot].pop()
+    @takers_left[slot] -= 1
   }
 
   none
@@ -133,54 +131,58 @@ fn AugmentingPath.extended(take self, giver: Size, target: Size) -> AugmentingPa
 // A breadth-first search, outward from the couriers who have time to spare.
 pub fn PathFinder.survey(edit self, couriers: [Supply], links: [Link], spare: [Size]) {
   proved require @knows(couriers, links)
-  claim @has_no_dead_ends(links, spare) and is_bottleneck(@cut_off(), couriers, links, spare)
+  claim is_bottleneck(@cut_off(), couriers, links, spare)
 
-  for edit steps in @takers { steps.clear() }
-  for edit steps in @givers { steps.clear() }
+  @slot_levels.fill(unreached)
+  @courier_levels.fill(unreached)
+  @takers_left.fill(0)
+  @givers_left.fill(0)
 
-  var helpers = List<Size>()
+  var helpers = List<Size>(), level: Size = 0
   for courier, orders in spare {
-    if orders > 0 { helpers.push(courier) }
+    if orders > 0 {
+      @courier_levels[courier] = 0
+      helpers.push(courier)
+    }
   }
 
   while not helpers.is_empty() {
-    slots = offer_help(helpers, couriers, edit @takers)
-    helpers = relieve(slots, @slot_links, links, spare, edit @givers)
+    slots = @reach_slots(helpers, couriers, level)
+    level += 1
+    helpers = @reach_couriers(slots, links, level)
   }
 }
 
-// Records these couriers as the takers of their slots that had none, and returns those slots.
-fn offer_help(helpers: [Size], couriers: [Supply], edit takers: [Couriers]) -> List<Size> {
-  is_new = takers.map(found => found.is_empty())
+// Gives this level to the slots that these couriers serve and that had none, and returns those.
+fn PathFinder.reach_slots(
+  edit self,
+  helpers: [Size],
+  couriers: [Supply],
+  level: Size,
+) -> List<Size> {
   var reached = List<Size>()
   for helper in helpers {
     for slot in couriers[helper].slots {
-      if not is_new[slot] { continue }
-      if takers[slot].is_empty() { reached.push(slot) }
-      takers[slot].push(helper)
+      if @slot_levels[slot] != unreached { continue }
+      @slot_levels[slot] = level
+      @takers_left[slot] = @slot_couriers[slot].size
+      reached.push(slot)
     }
   }
 
   reached
 }
 
-// Records these slots' orders as the givers of their busy couriers who had none, and returns those
-// couriers.
-fn relieve(
-  slots: [Size],
-  slot_links: [Links],
-  links: [Link],
-  spare: [Size],
-  edit givers: [Links],
-) -> List<Size> {
-  is_new = givers.map(found => found.is_empty())
+// The same, for the couriers who carry these slots' orders.
+fn PathFinder.reach_couriers(edit self, slots: [Size], links: [Link], level: Size) -> List<Size> {
   var reached = List<Size>()
   for slot in slots {
-    for giver in slot_links[slot] {
+    for giver in @slot_links[slot] {
       Link { courier, orders, .. } = links[giver]
-      if orders == 0 or spare[courier] > 0 or not is_new[courier] { continue }
-      if givers[courier].is_empty() { reached.push(courier) }
-      givers[courier].push(giver)
+      if orders == 0 or @courier_levels[courier] != unreached { continue }
+      @courier_levels[courier] = level
+      @givers_left[courier] = @courier_links[courier].size
+      reached.push(courier)
     }
   }
 
@@ -197,9 +199,9 @@ pub fn PathFinder.bottleneck_around(self, couriers: [Supply], slot: Size) -> Bot
       if replace(edit is_counted[courier], true) { continue }
       offered += couriers[courier].orders
       for there in couriers[courier].slots {
-        if @takers[there].is_empty() and not replace(edit slots[there], true) {
-          pending.push(there)
-        }
+        if slots[there] or @slot_levels[there] != unreached { continue }
+        slots[there] = true
+        pending.push(there)
       }
     }
   }
