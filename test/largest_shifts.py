@@ -1,0 +1,80 @@
+#!/usr/bin/env python3
+"""Runs the built server on the largest city, with six periods and shifts for every courier."""
+import random
+
+from service import call, start, timed
+
+NEIGHBORHOODS = [f"n{number}" for number in range(200)]
+PERIODS = {"breakfast": 5, "lunch": 25, "tea": 10, "dinner": 45, "late": 14, "night": 1}
+COURIERS = 2_000
+PEOPLE = 1_000_000
+BATCH = 2_000
+
+
+def split(rng, total, count):
+    cuts = [0, *sorted(rng.randint(0, total) for _ in range(count - 1)), total]
+    return [after - before for before, after in zip(cuts, cuts[1:])]
+
+
+def fill_city():
+    rng = random.Random(1)
+    call("PUT", "/periods", {"shares": PERIODS})
+    for name in NEIGHBORHOODS:
+        form = {"orders_per_member": rng.randint(50, 300) / 100}
+        if rng.random() < 0.5:
+            form["shares"] = dict(zip(PERIODS, split(rng, 100, len(PERIODS))))
+        call("PUT", f"/neighborhoods/{name}", form)
+
+    # Each courier has part of a stretch of one long road, six shifts and some free hours.
+    for number in range(COURIERS):
+        first = rng.randint(0, len(NEIGHBORHOODS) - 30)
+        hours = rng.randint(5, 40)
+        shifts = [part / 100 for part in split(rng, 100 * hours, len(PERIODS) + 1)]
+        offer = {
+            "hours": hours,
+            "orders_per_hour": 2.25,
+            "neighborhoods": rng.sample(NEIGHBORHOODS[first : first + 30], 25),
+            "shifts": dict(zip(PERIODS, shifts)),
+        }
+        call("PUT", f"/couriers/c{number}", offer)
+
+    for first in range(0, PEOPLE, BATCH):
+        people = [
+            {"id": f"{number:064}", "neighborhood": rng.choice(NEIGHBORHOODS)}
+            for number in range(first, first + BATCH)
+        ]
+        call("POST", "/imports", {"people": people})
+
+
+def advise(query):
+    assert len(timed("GET", f"/hiring?{query}")["placements"]) == len(NEIGHBORHOODS)
+
+
+def launch():
+    assert len(timed("GET", "/couriers")["couriers"]) == COURIERS
+    for percent, period in [(6, "dinner"), (100, "")]:
+        call("PATCH", "/policy", {"acceptance_percent": percent})
+        advise(f"hours=168&orders_per_hour=10&period={period}")
+
+    while timed("POST", "/waves")["invited"] > 0:
+        pass
+    report = timed("GET", "/capacity")
+    assert report["unmatched_orders"] == 0 and report["expected_orders"] > 0
+    assert all(len(shown["periods"]) == len(PERIODS) for shown in report["neighborhoods"])
+
+
+def move_orders_to_the_night():
+    call("PUT", "/periods", {"shares": dict.fromkeys(PERIODS, 0) | {"night": 100}})
+    assert timed("GET", "/capacity")["unmatched_orders"] > 0
+    timed("POST", "/waves")
+    advice = timed("GET", "/hiring?period=night")
+    assert max(placement["covers_unmatched_orders"] for placement in advice["placements"]) == 40
+
+
+server = start()
+try:
+    fill_city()
+    launch()
+    move_orders_to_the_night()
+finally:
+    server.kill()
