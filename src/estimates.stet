@@ -90,14 +90,16 @@ pub spec fn is_offer(
   periods: [Text],
 ) -> Bool {
   hours = hundredths_of_hours(courier, periods.get(period))
-  supply.orders == hours * courier.orders_per_hour.units * 100 and every slot: Int {
+  supply.orders == hours * courier.orders_per_hour.units * 100 and every slot: Size {
     supply.slots.has(slot)
       == (hours > 0
-        and slot >= 0
-        and ids.get(neighborhood_of(slot, periods)) is some(id)
-        and courier.neighborhoods.has(id)
+        and goes_to(courier, ids, neighborhood_of(slot, periods))
         and (period == -1 or period == period_of(slot, periods)))
   }
+}
+
+pub spec fn goes_to(courier: Courier, ids: [Text], at: Int) -> Bool {
+  ids.get(at) is some(id) and courier.neighborhoods.any(offered => offered == id)
 }
 
 spec fn hundredths_of_hours(courier: Courier, period: Text?) -> Int {
@@ -183,5 +185,20 @@ pub proof fn a_followed_plan_holds(wave: Forecast, start: Forecast, before: Stat
   claim carries_the_wave(wave, start, before, after)
   claim if every at in 0..plan.waiting.size { plan.is_full(at) } {
     leaves_no_room(wave, before, after)
+  }
+
+  prove every at in 0..plan.waiting.size {
+    if plan.matching.lacks_room_for(plan.needs(at)) {
+      plan.matching.lacks_room_for(needed_for_one_more(wave, before, after, at))
+    }
+  } by {
+    spec needed = needed_for_one_more(wave, before, after, at)
+    prove every slot in 0..plan.demands.size { plan.needs(at)[slot] == needed[slot] }
+    room.more_orders_lack_room_too(
+      plan.matching.couriers,
+      plan.matching.links,
+      plan.needs(at),
+      needed,
+    )
   }
 }

@@ -1,5 +1,5 @@
 // Estimates the city's weekly orders from the stored data, and matches them to its couriers.
-import ./estimates
+import ./estimates { goes_to, neighborhood_of, period_of }
 import ./matching { Supply }
 import ./planning { Demand, Plan }
 import ./state { Courier, Hours, Neighborhood, OrdersPerHour, Share, State }
@@ -41,9 +41,30 @@ fn slots_each(periods: [Text]) -> Size { max(1, periods.size) }
 
 // The slots of these neighborhoods in one period, or else in all of them.
 pub fn slots_in(neighborhoods: [Size], periods: [Text], period: Size?) -> List<Size> {
+  require if period is some(only) { only < periods.size }
+  claim every slot: Size {
+    result.has(slot)
+      == (neighborhoods.any(at => at == neighborhood_of(slot, periods))
+        and (period is none or period == period_of(slot, periods)))
+  }
+
   width = slots_each(periods)
   if period is some(only) { return neighborhoods.map(at => at * width + only) }
-  List.filled_by(neighborhoods.size * width, n => neighborhoods[n / width] * width + n % width)
+
+  var slots = List<Size>()
+  for done, at in neighborhoods {
+    invariant every slot: Size { slots.has(slot) == neighborhoods[..done].has(slot / width) }
+
+    for slot in at * width..(at + 1) * width {
+      invariant every other: Size {
+        slots.has(other) == (neighborhoods[..done].has(other / width) or at * width <= other < slot)
+      }
+
+      slots.push(slot)
+    }
+  }
+
+  slots
 }
 
 // Whose hours one of the plan's supplies is.
@@ -65,6 +86,7 @@ pub fn capacity(hours: Hours, orders_per_hour: OrdersPerHour) -> Size {
 }
 
 fn supplies_in(state: State, neighborhoods: [Text], periods: [Text]) -> List<Supply> {
+  proved require estimates.are_distinct(neighborhoods)
   claim estimates.has_the_couriers(result, neighborhoods, periods, state)
 
   var numbers = Map<Text, Size>()
@@ -81,6 +103,12 @@ fn supplies_in(state: State, neighborhoods: [Text], periods: [Text]) -> List<Sup
     )
   )
 
+  prove every at, courier in couriers {
+    every number: Size {
+      reaches[at].has(number) == goes_to(courier, neighborhoods, number)
+    }
+  }
+
   List.filled_by(couriers.size * (1 + periods.size), supply => {
     at = supply % couriers.size
     supply_from(couriers[at], reaches[at], periods, Size.of(supply / couriers.size - 1))
@@ -89,6 +117,19 @@ fn supplies_in(state: State, neighborhoods: [Text], periods: [Text]) -> List<Sup
 
 // The courier's shift in this period, or else their free hours.
 fn supply_from(courier: Courier, reach: [Size], periods: [Text], period: Size?) -> Supply {
+  require if period is some(only) { only < periods.size }
+  claim every ids: List<Text> {
+    if every number: Size { reach.has(number) == goes_to(courier, ids, number) } {
+      estimates.is_offer(
+        result,
+        courier,
+        if period is some(only) { Int(only) } else { -1 },
+        ids,
+        periods,
+      )
+    }
+  }
+
   hours: Hours = match period {
     some(only) => courier.shifts?.get(periods[only]) else 0
     none => courier.free_hours()

@@ -109,10 +109,15 @@ pub fn Matching.carry_most(edit self, edit left: [Size]) {
   }
 
   loop {
+    invariant add_up_alike(@links, left, old @links, old left)
+
     for slot in 0..left.size { left[slot] -= @fill(slot, left[slot]) }
     if left.all(orders => orders == 0) { return }
     @finder.survey(@couriers, @links, @spare)
-    if @finder.has_cut_off(left) { return }
+    if @finder.has_cut_off(left) {
+      proof room.a_bottleneck_has_no_room(@couriers, @links, @spare, @finder.cut_off())
+      return
+    }
   }
 }
 
@@ -151,7 +156,11 @@ pub fn Matching.carried_by_slot(self, slot_count: Size) -> List<Size> {
 }
 
 // These slots, and those that compete with any of them for couriers.
-pub fn Matching.rivals(self, slots: [Size]) -> Set<Size> { @finder.rivals(@links, slots) }
+pub fn Matching.rivals(self, slots: [Size]) -> Set<Size> {
+  claim every slot in slots { result.has(slot) }
+
+  @finder.rivals(@links, slots)
+}
 
 // Carries up to `wanted` more orders along the last survey's paths, and returns how many.
 fn Matching.fill(edit self, slot: Size, wanted: Size) -> Size {
@@ -173,6 +182,13 @@ fn Matching.release(edit self, orders: [Size]) {
 
   var left = copy orders
   for at in 0..@links.size {
+    invariant left.size == orders.size and every slot: Int {
+      carried(@links, slot) - (left.get(slot) else 0)
+        == carried(old @links, slot) - (orders.get(slot) else 0)
+    }
+
+    invariant every slot, count in left { count <= carried(@links[at..], slot) }
+
     slot = @links[at].slot
     freed = min(left[slot], @links[at].orders)
     @adjust(at, -freed)
@@ -210,6 +226,10 @@ fn Matching.hand_over(edit self, handover: Handover, wanted: Size) {
 }
 
 fn Matching.link_between(edit self, courier: Size, slot: Size) -> Size {
+  claim result < @links.size and @links[result].courier == courier and @links[result].slot == slot
+  claim @links == old @links or @links == old @links + [Link { courier, slot }]
+  claim @couriers == old @couriers and @spare == old @spare
+
   if @finder.find_link(@links, courier, slot) is some(link) { return link }
   if not @couriers[courier].slots.has(slot) { panic("a path only uses what was offered") }
   @finder.add_link(@links.size, Link { courier, slot })

@@ -4,7 +4,7 @@
 // This only proposes paths, so a mistake here can't overload a courier. What's proved here is that
 // it leaves no room unused: it only gives up on a slot that's in a bottleneck.
 import ./matching { Bottleneck, Link, Supply }
-import ./room { is_bottleneck, is_in }
+import ./room { is_bottleneck, is_in, offered_to, serves }
 
 // The courier of the link `giver` passes some of its orders to the courier `taker`.
 pub data Handover { giver: Size, taker: Size }
@@ -64,6 +64,16 @@ pub fn PathFinder.new(slot_count: Size) -> PathFinder {
 }
 
 pub fn PathFinder.add_courier(edit self, slots: [Size]) {
+  claim @courier_links.size == (old @courier_links).size + 1 and @slot_links == old @slot_links
+  claim @slot_couriers.size == (old @slot_couriers).size
+  claim every slot in slots {
+    slot < @slot_couriers.size and @slot_couriers[slot].has((old @courier_links).size)
+  }
+
+  claim every slot, before in old @slot_couriers {
+    every courier in before { @slot_couriers[slot].has(courier) }
+  }
+
   for slot in slots { @slot_couriers[slot].push(@courier_links.size) }
   @courier_links.push([])
   @courier_levels.push(unreached)
@@ -96,6 +106,9 @@ pub fn PathFinder.has_cut_off(self, left: [Size]) -> Bool {
 
 // Returns a path to this slot, unless the last survey's are used up. `spare` is by courier.
 pub fn PathFinder.follow(edit self, links: [Link], spare: [Size], slot: Size) -> AugmentingPath? {
+  claim @slot_couriers == old @slot_couriers and @slot_links == old @slot_links
+  claim @courier_links == old @courier_links
+
   level = @slot_levels[slot]
   while @takers_left[slot] > 0 {
     taker = @slot_couriers[slot][@takers_left[slot] - 1]
@@ -130,7 +143,8 @@ fn AugmentingPath.extended(take self, giver: Size, target: Size) -> AugmentingPa
 
 // A breadth-first search, outward from the couriers who have time to spare.
 pub fn PathFinder.survey(edit self, couriers: [Supply], links: [Link], spare: [Size]) {
-  proved require @knows(couriers, links)
+  proved require @knows(couriers, links) and spare.size == couriers.size
+  proved require every link in links { link.courier < couriers.size }
   claim is_bottleneck(@cut_off(), couriers, links, spare)
 
   @slot_levels.fill(unreached)
@@ -140,6 +154,10 @@ pub fn PathFinder.survey(edit self, couriers: [Supply], links: [Link], spare: [S
 
   var helpers = List<Size>(), level: Size = 0
   for courier, orders in spare {
+    invariant every other, found in @courier_levels {
+      if found == unreached { other >= courier or spare[other] == 0 } else { helpers.has(other) }
+    }
+
     if orders > 0 {
       @courier_levels[courier] = 0
       helpers.push(courier)
@@ -147,10 +165,31 @@ pub fn PathFinder.survey(edit self, couriers: [Supply], links: [Link], spare: [S
   }
 
   while not helpers.is_empty() {
+    // Help has spread wherever it can, except from `helpers`. So when they run out, the slots that
+    // it hasn't reached are a bottleneck.
+    invariant every courier, orders in spare { orders == 0 or @reached_courier(courier) }
+    invariant every courier, supply in couriers {
+      if @reached_courier(courier) and not helpers.has(courier) {
+        every slot in supply.slots { @reached_slot(slot) }
+      }
+    }
+
+    invariant every link in links {
+      if @reached_slot(link.slot) and link.orders > 0 { @reached_courier(link.courier) }
+    }
+
     slots = @reach_slots(helpers, couriers, level)
     level += 1
     helpers = @reach_couriers(slots, links, level)
   }
+}
+
+spec fn PathFinder.reached_slot(self, slot: Int) -> Bool {
+  0 <= slot < @slot_levels.size and @slot_levels[slot] != unreached
+}
+
+spec fn PathFinder.reached_courier(self, courier: Int) -> Bool {
+  0 <= courier < @courier_levels.size and @courier_levels[courier] != unreached
 }
 
 // Gives this level to the slots that these couriers serve and that had none, and returns those.
@@ -160,6 +199,14 @@ fn PathFinder.reach_slots(
   couriers: [Supply],
   level: Size,
 ) -> List<Size> {
+  claim every slot: Size {
+    @reached_slot(slot) == ((old self).reached_slot(slot) or result.has(slot))
+  }
+
+  claim every helper in helpers {
+    helper < couriers.size and every slot in couriers[helper].slots { @reached_slot(slot) }
+  }
+
   var reached = List<Size>()
   for helper in helpers {
     for slot in couriers[helper].slots {
@@ -175,6 +222,16 @@ fn PathFinder.reach_slots(
 
 // The same, for the couriers who carry these slots' orders.
 fn PathFinder.reach_couriers(edit self, slots: [Size], links: [Link], level: Size) -> List<Size> {
+  claim every courier: Size {
+    @reached_courier(courier) == ((old self).reached_courier(courier) or result.has(courier))
+  }
+
+  claim every slot in slots {
+    slot < @slot_links.size and every at in @slot_links[slot] {
+      at < links.size and (links[at].orders == 0 or @reached_courier(links[at].courier))
+    }
+  }
+
   var reached = List<Size>()
   for slot in slots {
     for giver in @slot_links[slot] {
@@ -191,14 +248,23 @@ fn PathFinder.reach_couriers(edit self, slots: [Size], links: [Link], level: Siz
 
 // Returns this slot, and those that are cut off and are joined to it by couriers.
 pub fn PathFinder.bottleneck_around(self, couriers: [Supply], slot: Size) -> Bottleneck {
+  proved require @knows(couriers, [])
+  claim offered_to(couriers, result.slots) <= result.offered
+
   var slots = List.filled(@slot_links.size, false), pending: List<Size> = [slot]
-  var is_counted = List.filled(couriers.size, false), offered: Size = 0
+  var is_found = List.filled(couriers.size, false)
   slots[slot] = true
   while pending.pop() is some(here) {
-    for courier in @slot_couriers[here] {
-      if replace(edit is_counted[courier], true) { continue }
-      offered += couriers[courier].orders
+    invariant @has_found(slots, pending, is_found, except: -1)
+
+    for done, courier in @slot_couriers[here] {
+      invariant @has_found(slots, pending, is_found, except: here)
+      invariant every other in @slot_couriers[here][..done] { is_in(is_found, other) }
+
+      if replace(edit is_found[courier], true) { continue }
       for there in couriers[courier].slots {
+        invariant @has_found(slots, pending, is_found, except: here)
+
         if slots[there] or @slot_levels[there] != unreached { continue }
         slots[there] = true
         pending.push(there)
@@ -206,7 +272,30 @@ pub fn PathFinder.bottleneck_around(self, couriers: [Supply], slot: Size) -> Bot
     }
   }
 
+  var offered: Size = 0
+  for courier, supply in couriers {
+    invariant offered_to(couriers[..courier], slots) <= offered
+
+    prove if serves(supply, slots) { is_found[courier] }
+    if is_found[courier] { offered += supply.orders }
+  }
+
   Bottleneck { slots, offered }
+}
+
+// Whether every courier of these slots is found, apart from those of the slots that are to come.
+spec fn PathFinder.has_found(
+  self,
+  slots: [Bool],
+  pending: [Size],
+  is_found: [Bool],
+  except: Int,
+) -> Bool {
+  every slot, couriers in @slot_couriers {
+    if is_in(slots, slot) and slot != except and not pending.has(slot) {
+      every courier in couriers { is_in(is_found, courier) }
+    }
+  }
 }
 
 // Returns these slots, and all those whose orders take up a courier who could help one of them,

@@ -1,5 +1,5 @@
 // Decides how many people each neighborhood has room to invite.
-import ./fitting { fit_turns }
+import ./fitting { fit_turns, one_invitation }
 import ./matching { carried, Matching, Supply }
 
 // What a plan needs to know of one slot, which is one neighborhood's orders in one period.
@@ -87,6 +87,12 @@ pub fn Plan.invite(edit self, most: Size) {
 
 // By neighborhood, the people who'd be invited if there were room for their own orders.
 fn Plan.candidates(self) -> List<Size> {
+  claim result.size == @waiting.size and every at, count in result {
+    count == @waiting[at] - @invited[at] or (count == 0 and @is_full(at))
+  }
+
+  claim every slot, demand in @demands { @unmatched[slot] == 0 or result[demand.neighborhood] == 0 }
+
   var people = List.filled_by(@waiting.size, at => Size(@waiting[at] - @invited[at]))
   for slot, demand in @demands {
     if @unmatched[slot] > 0 { people[demand.neighborhood] = 0 }
@@ -102,6 +108,8 @@ pub fn Plan.short_slots(self) -> Set<Size> {
 
   var stranded = List<Size>()
   for slot, orders in @unmatched {
+    invariant every earlier in 0..slot { @unmatched[earlier] == 0 or stranded.has(earlier) }
+
     if orders > 0 { stranded.push(slot) }
   }
 
@@ -112,7 +120,11 @@ pub fn Plan.short_slots(self) -> Set<Size> {
 pub fn Plan.paused(self) -> Set<Size> {
   claim every slot, demand in @demands { @unmatched[slot] == 0 or result.has(demand.neighborhood) }
 
+  short = @short_slots()
   var paused = Set<Size>()
-  for slot in @short_slots() { paused.add(@demands[slot].neighborhood) }
+  for slot, demand in @demands {
+    if short.has(slot) { paused.add(demand.neighborhood) }
+  }
+
   paused
 }

@@ -47,50 +47,81 @@ pub spec fn is_bottleneck(group: [Bool], couriers: [Supply], links: [Link], spar
   }
 }
 
-// If `orders` more in one slot would make a bottleneck, then none of the slots in
-// it has room for more than that.
-pub proof fn a_bottleneck_limits_room(
+pub proof fn a_bottleneck_has_no_room(
   couriers: [Supply],
   links: [Link],
-  filled: [Link],
   spare: [Size],
   group: [Bool],
-  slot: Int,
-  orders: Int,
 ) {
-  require is_schedule(couriers, filled) and is_bottleneck(group, couriers, filled, spare)
+  require is_schedule(couriers, links) and is_bottleneck(group, couriers, links, spare)
   require spare.size == couriers.size
   require every courier, supply in couriers {
-    load(filled, courier) + spare[courier] == supply.orders
+    load(links, courier) + spare[courier] == supply.orders
   }
 
-  require is_in(group, slot) and matching.gained(links, filled, slot, orders)
-  claim every rival: Int {
-    if is_in(group, rival) { lacks_room(couriers, links, rival, orders + 1) }
+  claim every slot: Int {
+    if is_in(group, slot) { lacks_room(couriers, links, slot, 1) }
   }
 
-  all_offers_are_used(couriers, filled, spare, group, couriers.size)
-  sum_by_slot(filled, group, group.size)
-  one_gains(links, filled, group, slot, orders, group.size)
+  all_offers_are_used(couriers, links, spare, group, couriers.size)
+  sum_by_slot(links, group, group.size)
 
   // The group's couriers are used up, and no other schedule gets more from them. So what one of its
-  // slots gains beyond `orders`, another loses.
-  prove carried_in(links, group, group.size) + orders == offered_to(couriers, group)
+  // slots gains, another loses.
+  prove carried_in(links, group, group.size) == offered_to(couriers, group)
   prove every other: List<Link> {
     if is_schedule(couriers, other) and drops_no_orders(links, other) {
-      every rival: Int {
-        if is_in(group, rival) { carried(other, rival) <= carried(links, rival) + orders }
+      every slot: Int {
+        if is_in(group, slot) { carried(other, slot) <= carried(links, slot) }
       }
     }
   } by {
-    offers_limit_orders(couriers, other, group, couriers.size)
-    sum_by_slot(other, group, group.size)
+    a_group_gets_only_its_offers(couriers, other, group, group.size)
     none_loses(links, other, group, group.size)
-    prove carried_in(other, group, group.size) <= offered_to(couriers, group)
   }
 }
 
-spec fn serves(supply: Supply, group: [Bool]) -> Bool {
+// Further orders don't fit if they'd take any group of slots beyond what its couriers offer.
+pub proof fn offers_limit_room(couriers: [Supply], links: [Link], group: [Bool], orders: [Int]) {
+  require carried_in(links, group, orders.size) + total_in(orders, group, orders.size)
+    > offered_to(couriers, group)
+  claim lacks_room_for(couriers, links, orders)
+
+  prove every other: List<Link> {
+    if is_schedule(couriers, other) {
+      any slot in 0..orders.size { carried(other, slot) < carried(links, slot) + orders[slot] }
+    }
+  } by {
+    a_group_gets_only_its_offers(couriers, other, group, orders.size)
+    all_gain(links, other, group, orders, orders.size)
+  }
+}
+
+pub proof fn more_orders_lack_room_too(
+  couriers: [Supply],
+  links: [Link],
+  orders: [Int],
+  more: [Int],
+) {
+  require lacks_room_for(couriers, links, orders)
+  require more.size == orders.size and every slot, count in orders { count <= more[slot] }
+  claim lacks_room_for(couriers, links, more)
+}
+
+proof fn a_group_gets_only_its_offers(
+  couriers: [Supply],
+  links: [Link],
+  group: [Bool],
+  count: Int,
+) {
+  require is_schedule(couriers, links) and count >= 0
+  claim carried_in(links, group, count) <= offered_to(couriers, group)
+
+  offers_limit_orders(couriers, links, group, couriers.size)
+  sum_by_slot(links, group, count)
+}
+
+pub spec fn serves(supply: Supply, group: [Bool]) -> Bool {
   supply.slots.any(place => is_in(group, place))
 }
 
@@ -103,10 +134,17 @@ spec fn orders_in(link: Link, group: [Bool]) -> Int {
 }
 
 // The orders that are carried in the group's slots that are numbered below `count`.
-spec fn carried_in(links: [Link], group: [Bool], count: Int) -> Int {
+pub spec fn carried_in(links: [Link], group: [Bool], count: Int) -> Int {
   if count <= 0 { return 0 }
   at = count - 1
   carried_in(links, group, at) + if is_in(group, at) { carried(links, at) } else { 0 }
+}
+
+// The same, for some orders that are given by slot.
+pub spec fn total_in(orders: [Int], group: [Bool], count: Int) -> Int {
+  if count <= 0 { return 0 }
+  at = count - 1
+  total_in(orders, group, at) + if is_in(group, at) { orders.get(at) else 0 } else { 0 }
 }
 
 // The orders that are carried in the group by the couriers who are numbered below `count`.
@@ -115,7 +153,7 @@ spec fn carried_by(links: [Link], group: [Bool], count: Int) -> Int {
 }
 
 proof fn sum_by_slot(links: [Link], group: [Bool], count: Int) {
-  require 0 <= count <= group.size
+  require count >= 0
   claim carried_in(links, group, count)
     == links.sum(link => if link.slot < count { orders_in(link, group) } else { 0 })
 
@@ -149,20 +187,13 @@ proof fn all_offers_are_used(
   }
 }
 
-proof fn one_gains(
-  links: [Link],
-  other: [Link],
-  group: [Bool],
-  slot: Int,
-  orders: Int,
-  count: Int,
-) {
-  require 0 <= count <= group.size
-  require is_in(group, slot) and matching.gained(links, other, slot, orders)
+proof fn all_gain(links: [Link], other: [Link], group: [Bool], orders: [Int], count: Int) {
+  require 0 <= count <= orders.size
   claim carried_in(other, group, count)
-    == carried_in(links, group, count) + if slot < count { orders } else { 0 }
+      >= carried_in(links, group, count) + total_in(orders, group, count)
+    or any slot in 0..count { carried(other, slot) < carried(links, slot) + orders[slot] }
 
-  if count > 0 { one_gains(links, other, group, slot, orders, count - 1) }
+  if count > 0 { all_gain(links, other, group, orders, count - 1) }
 }
 
 proof fn none_loses(links: [Link], other: [Link], group: [Bool], count: Int) {

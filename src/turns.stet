@@ -120,5 +120,33 @@ fn Wave.invite_all(edit self, at: Size, count: Size) -> Bool {
 
   for number, limit in @limits { @rooms[number] -= count * limit.costs[at] }
   @invited[at] += count
+  prove every limit in @limits {
+    cost_of(limit.costs, @invited) == cost_of(limit.costs, old @invited) + count * limit.costs[at]
+  } by {
+    invitations_add_their_cost(limit.costs, old @invited, @invited, at, count)
+  }
+
   true
+}
+
+proof fn invitations_add_their_cost(
+  costs: [Size],
+  before: [Size],
+  after: [Size],
+  at: Size,
+  count: Size,
+) {
+  require costs.size == before.size and after.size == before.size and at < before.size
+  require every other, invited in after {
+    invited == before[other] + if other == at { Int(count) } else { 0 }
+  }
+
+  claim cost_of(costs, after) == cost_of(costs, before) + count * costs[at]
+
+  sum_differs_at(
+    range_list(0, costs.size),
+    at,
+    other => costs[other] * (after.get(other) else 0),
+    other => costs[other] * (before.get(other) else 0),
+  )
 }
