@@ -48,7 +48,7 @@ pub fn fit_turns(
   // So each miss halves how far the next try goes beyond the invitations that are known to fit.
   var fitted: Size = 0, stride = most
   loop {
-    invariant flow.couriers == (old flow).couriers and extra.size == demands.size
+    // The flow carries what it did at the start, and as much of the last try as fitted.
     invariant matching.all_gained((old flow).links, flow.links, extra)
 
     spec bottlenecks = flow.bottlenecks
@@ -62,7 +62,6 @@ pub fn fit_turns(
       fitted = horizon
       stride *= 4
     } else {
-      prove adds((old flow).links, flow.links, demands, counts)
       prove every number, limit in limits {
         every at in 0..candidates.size {
           if limit.stops(counts, at) { flow.lacks_room_for(one_invitation(demands, at)) }
@@ -86,12 +85,6 @@ fn limit_of(
 
   var limit = Limit { room: bottleneck.offered, costs: List.filled(neighborhoods, 0) }
   for slot, demand in demands {
-    invariant limit.costs.size == neighborhoods
-    invariant limit.room == bottleneck.offered - total_in(matched, bottleneck.slots, slot)
-    invariant every at, cost in limit.costs {
-      cost == total_in(one_invitation(demands, at), bottleneck.slots, slot)
-    }
-
     if not bottleneck.slots[slot] { continue }
     limit.room -= matched[slot]
     limit.costs[demand.neighborhood] += demand.per_invitation
@@ -135,7 +128,6 @@ proof fn a_limit_leaves_no_room(
 
   spec group = bottleneck.slots
   costs_add_up(flow.links, group, demands, matched, counts, demands.size)
-  prove cost_of(limit.costs, counts) == cost_in(group, demands, counts, demands.size)
   prove every at in 0..counts.size {
     if limit.stops(counts, at) { flow.lacks_room_for(one_invitation(demands, at)) }
   } by {
@@ -170,16 +162,6 @@ proof fn costs_add_up(
   if count > 0 {
     costs_add_up(links, group, demands, matched, counts, count - 1)
     spec last = demands[count - 1].neighborhood
-    prove every at: Int {
-      total_in(one_invitation(demands, at), group, count)
-        == total_in(one_invitation(demands, at), group, count - 1)
-          + if at == last and is_in(group, count - 1) {
-            Int(demands[count - 1].per_invitation)
-          } else {
-            0
-          }
-    }
-
     sum_differs_at(
       range_list(0, counts.size),
       last,

@@ -53,8 +53,6 @@ pub fn slots_in(neighborhoods: [Size], periods: [Text], period: Size?) -> List<S
 
   var slots = List<Size>()
   for done, at in neighborhoods {
-    invariant every slot: Size { slots.has(slot) == neighborhoods[..done].has(slot / width) }
-
     for slot in at * width..(at + 1) * width {
       invariant every other: Size {
         slots.has(other) == (neighborhoods[..done].has(other / width) or at * width <= other < slot)

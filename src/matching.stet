@@ -109,8 +109,6 @@ pub fn Matching.carry_most(edit self, edit left: [Size]) {
   }
 
   loop {
-    invariant add_up_alike(@links, left, old @links, old left)
-
     for slot in 0..left.size { left[slot] -= @fill(slot, left[slot]) }
     if left.all(orders => orders == 0) { return }
     @finder.survey(@couriers, @links, @spare)

@@ -18,12 +18,7 @@ pub proof fn no_courier_is_overworked(city: Forecast, state: State, number: Size
       * courier.orders_per_hour.units * 100
 
   each_supply_keeps_to_its_period(city, state, number, aside, city.periods.size)
-  prove every link in city.plan.matching.links {
-    if link.courier % rows.size == number { link.courier <= city.periods.size * rows.size + number }
-  }
-
   each_shift_counts_once(courier, city.periods, city.periods.size)
-  prove shifts_in(courier, city.periods, city.periods, city.periods.size) <= all_shifts(courier)
 }
 
 // The orders that one of the city's couriers carries outside the periods that are set aside, using

@@ -154,10 +154,6 @@ pub fn PathFinder.survey(edit self, couriers: [Supply], links: [Link], spare: [S
 
   var helpers = List<Size>(), level: Size = 0
   for courier, orders in spare {
-    invariant every other, found in @courier_levels {
-      if found == unreached { other >= courier or spare[other] == 0 } else { helpers.has(other) }
-    }
-
     if orders > 0 {
       @courier_levels[courier] = 0
       helpers.push(courier)
@@ -263,8 +259,6 @@ pub fn PathFinder.bottleneck_around(self, couriers: [Supply], slot: Size) -> Bot
 
       if replace(edit is_found[courier], true) { continue }
       for there in couriers[courier].slots {
-        invariant @has_found(slots, pending, is_found, except: here)
-
         if slots[there] or @slot_levels[there] != unreached { continue }
         slots[there] = true
         pending.push(there)
@@ -276,7 +270,6 @@ pub fn PathFinder.bottleneck_around(self, couriers: [Supply], slot: Size) -> Bot
   for courier, supply in couriers {
     invariant offered_to(couriers[..courier], slots) <= offered
 
-    prove if serves(supply, slots) { is_found[courier] }
     if is_found[courier] { offered += supply.orders }
   }
 

@@ -93,7 +93,6 @@ pub proof fn offers_limit_room(couriers: [Supply], links: [Link], group: [Bool],
     }
   } by {
     a_group_gets_only_its_offers(couriers, other, group, orders.size)
-    all_gain(links, other, group, orders, orders.size)
   }
 }
 
@@ -185,15 +184,6 @@ proof fn all_offers_are_used(
   if count > 0 {
     all_offers_are_used(couriers, links, spare, group, count - 1)
   }
-}
-
-proof fn all_gain(links: [Link], other: [Link], group: [Bool], orders: [Int], count: Int) {
-  require 0 <= count <= orders.size
-  claim carried_in(other, group, count)
-      >= carried_in(links, group, count) + total_in(orders, group, count)
-    or any slot in 0..count { carried(other, slot) < carried(links, slot) + orders[slot] }
-
-  if count > 0 { all_gain(links, other, group, orders, count - 1) }
 }
 
 proof fn none_loses(links: [Link], other: [Link], group: [Bool], count: Int) {

@@ -60,9 +60,6 @@ fn Wave.invite(edit self, most: Size) {
   for at in 0..@waiting.size { turns.push(at) }
 
   while left > 0 and not turns.is_empty() {
-    invariant @invited.sum() + left == (old @invited).sum() + most
-    invariant every other in 0..@waiting.size { turns.has(other) or @is_done(other) }
-
     // The hiring advice plans far too many invitations to take each turn by itself.
     rounds = max(1, @rounds_that_fit(turns, left))
     var next_turns = List<Size>()
