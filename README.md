@@ -1,6 +1,6 @@
 # Invitations for a Launch
 
-An HTTP service that releases a new city's delivery invitations, neighborhood by neighborhood, only as fast as the couriers can cope. It estimates each neighborhood's weekly orders from its members and unanswered invitations, matches them to couriers' hours as a flow, and invites more people where there's room. NOTES.md has its rules.
+An HTTP service that releases a new city's delivery invitations, neighborhood by neighborhood, only as fast as the couriers can cope. It estimates each neighborhood's weekly orders from its members and unanswered invitations, splits them among the periods of the day, matches them to couriers' hours as a flow, and invites more people where there's room. NOTES.md has its rules.
 
 ## Running it
 
@@ -35,14 +35,15 @@ Both settings are lists of `name:token`, with commas between. Managers may use e
 
 | For managers | |
 |-|-|
-| `PUT /neighborhoods/:id` | Sets `{orders_per_member}` a week, from 0.1 to 50. |
-| `PUT /couriers/:id` | Sets `{hours, orders_per_hour, neighborhoods}`: up to 168 hours a week, at 0.1 to 10 orders each, in up to 25 neighborhoods. |
+| `GET /periods`, `PUT /periods` | Shows or replaces `{shares}`, which names the city's periods and gives the percentage of orders in each. |
+| `PUT /neighborhoods/:id` | Sets `{orders_per_member}` a week, from 0.1 to 50, and any `shares` of its own. |
+| `PUT /couriers/:id` | Sets `{hours, orders_per_hour, neighborhoods}`: up to 168 hours a week, at 0.1 to 10 orders each, in up to 25 neighborhoods. Any `shifts` tie some of those hours to periods. |
 | `GET /couriers`, `DELETE /couriers/:id` | Lists the couriers, or removes one. |
 | `POST /imports` | Adds `{people: [{id, neighborhood}, …]}` in order, up to 2,000 at a time, all or none. |
 | `GET /policy`, `PATCH /policy` | Shows or changes the settings below. |
 | `POST /waves` | Releases a wave now. Just after an outage it may get 503 `recycling`, so try again in a few seconds. |
-| `GET /capacity` | Shows each neighborhood's people, expected orders and couriers, whether it's paused, and its part of the next wave. |
-| `GET /hiring?hours=20&orders_per_hour=2` | Ranks the neighborhoods by how many more people such a courier there would admit across the city, once today's room is used. |
+| `GET /capacity` | Shows each neighborhood's people, expected orders and couriers, whether it's paused, and its part of the next wave. Its `periods` has each one's `expected_orders`, `couriers` and whether it `is_short`. |
+| `GET /hiring?hours=20&orders_per_hour=2` | Ranks the neighborhoods by how many more people such a courier there would admit across the city, once today's room is used. With `&period=dinner`, all their hours are in that period, and otherwise they're free. |
 
 | Policy | Default | |
 |-|-|-|
@@ -52,7 +53,21 @@ Both settings are lists of `name:token`, with commas between. Managers may use e
 | `acceptance_percent` | 100 | How much of a member an unanswered invitation counts for. A lower one fills the city sooner, but if more than that accept, the couriers can be overloaded. |
 | `max_wave_size` | 5,000 | The most invitations in one wave, up to 5,000. |
 
-An id is 1 to 64 letters, digits, hyphens or underscores, and hours and orders are given to at most two decimal places. A city may have 200 neighborhoods, 2,000 couriers and a million people. At that size a wave took 0.2 to 0.3 s, the hiring advice up to 9 s, and the server up to 260 MB. A refusal has an `error` code and a `message`. A write that's repeated within a day with the same `Idempotency-Key` header is done once. Keys are limited only by memory, and a million of them take about 300 MB.
+An id is 1 to 64 letters, digits, hyphens or underscores, and hours and orders are given to at most two decimal places. A city may have 200 neighborhoods, 2,000 couriers and a million people. At that size, with six periods and shifts for every courier, a wave took about 0.2 s, the hiring advice 4 to 8 s, and the server about 230 MB. In the hardest of some thousand generated cities, planning alone took 0.5 s for a wave, which gets 1 s, and up to 20 s on a busy machine for the advice, which gets 30 s. A refusal has an `error` code and a `message`. A write that's repeated within a day with the same `Idempotency-Key` header is done once. Keys are limited only by memory, and a million of them take about 300 MB.
+
+## Periods
+
+    manager /periods -X PUT --json '{"shares": {"lunch": 25, "dinner": 75}}'
+    manager /neighborhoods/mill -X PUT --json '{"orders_per_member": 1, "shares": {"lunch": 100}}'
+    manager /couriers/di -X PUT --json '{"hours": 20, "orders_per_hour": 1, "neighborhoods": ["docks", "mill"], "shifts": {"lunch": 11, "dinner": 6}}'
+
+A city starts with no periods, and may have up to six, whose names are ids. Shares are whole percentages that add up to 100, and `{"shares": {}}` means no periods. A neighborhood follows the city's shares unless it has its own, and has no orders in a period that those leave out.
+
+A shift can be used only in its period, in any of the courier's neighborhoods. Shifts are part of `hours`, and the rest are free hours, which may be split in any way among periods and neighborhoods. **A period has no length,** so nothing checks that a shift would fit in it, and all of a courier's free hours may be counted toward one period.
+
+Someone is invited only if their orders in every period can be carried at once. A neighborhood is paused if it's short in any period. Orders are never rounded, so they're shown to six decimal places.
+
+Naming a period that the city doesn't have gets 400 `unknown_period`. Dropping one that a neighborhood or a courier still names, even with a zero, gets 409 `period_in_use`.
 
 ## How we know that it works
 
@@ -69,23 +84,24 @@ The proofs take the store library on trust. They don't cover a request that pani
 That no two waiting people share a ticket is proved too, starting from an empty store, but isn't checked as the server runs.
 
 **Proved of the wave that's saved,** whether it's manual or automatic (`release` in src/waves.stet):
-- The couriers can carry all the orders expected in each neighborhood that gets invitations, and no other neighborhood has fewer orders covered than before. No courier is counted on for more than they offer, or where they don't go. Those orders and offers are proved to follow from the headcounts and the stored rates, hours and policy (src/estimates.stet).
+- The couriers can carry all the orders expected in every period of each neighborhood that gets invitations, and no other neighborhood has fewer orders covered in any period than before. No courier is counted on where they don't go. Those orders and offers are proved to follow from the headcounts and the stored rates, shares, hours, shifts and policy (src/estimates.stet).
+- No courier is counted on for more hours than they offer, so free hours are never counted twice. Hours offered for one period are never counted toward another (src/overwork.stet).
 - No invitation that has reached its deadline is still holding room, and none lapses early to make room.
-- Unless the wave reaches its size limit, which it never exceeds, each neighborhood either has as many invited as were counted in its line, or has no room. That means that no rearrangement of the couriers could carry its orders with one more invitation, without dropping some elsewhere (src/room.stet).
+- Unless the wave reaches its size limit, which it never exceeds, each neighborhood either has as many invited as were counted in its line, or has no room. That means that no rearrangement of the couriers could carry its orders in all periods at once with one more invitation, without dropping some elsewhere (src/room.stet).
 - Nobody who's left waiting was passed by more people than the referrals' share of their neighborhood's invitations. A referred person is only left waiting if all of that share went to other referred people (src/fairness.stet). Under one policy, the share of any run of invitations is less than one away from its exact percentage (src/line.stet).
 
-**Proved of every plan,** which the reports use too: an order is only unmatched if there's no room for it, and its neighborhood is then paused (src/planning.stet). No group of invited neighborhoods expects more orders than the couriers who go there can carry (src/overload.stet).
+**Proved of every plan,** which the reports use too: an order is only unmatched if there's no room for it, and its neighborhood is then short in that period, and paused (src/planning.stet). No group of invited neighborhoods expects more orders, in any of their periods, than the hours that can be used there and then can carry (src/overload.stet).
 
 **Proved of each page of invitations** (`read_on` in src/waves.stet): it's refused just when `after` is neither empty nor an id on the list. Otherwise it has the next invitations in the order of their ids, with none twice and none skipped. That new invitations get later ids is checked at run time, and turning the page or the refusal into a reply is only tested.
 
 **Checked at run time:**
-- The proofs rely on three checks that are made on every call: that each step of the search for room keeps orders in their own neighborhood, that rounds of turns which are taken together do fit, and that each invitation adds one to its neighborhood's count of turns.
-- Before any change is saved, even one that doesn't go through `release`: a fresh matching finds no shortfall where someone was just invited, referrals had their share and no more, new invitations are listed after the old ones, and the quotas hold.
+- The proofs rely on three checks that are made on every call: that each step of the search for room uses a courier where and when they offered to work, that rounds of turns which are taken together do fit, and that each invitation adds one to its neighborhood's count of turns.
+- Before any change is saved, even one that doesn't go through `release`: a fresh matching finds no shortfall where someone was just invited, referrals had their share and no more, new invitations are listed after the old ones, and the quotas hold. So do the rules for shares and shifts: they name only the city's periods, shares add up to 100 so that no order is left out, and shifts fit in `hours`.
 
-**Only tested,** against a plain model under changing policies and rates, brute force, simulated crashes and the largest city:
+**Only tested,** against a plain model under changing policies, rates, shares and shifts, brute force, simulated crashes and the largest city:
 - The headcounts. The store counts people by its indexes. It's proved that members and invited people are filed under the right ones, but not that the count of those waiting is right.
 - That the search for room comes to an end, and that valid requests are accepted and get the right replies.
-- How neighborhoods take turns, and which others a shortfall pauses.
+- How neighborhoods take turns, and which others a shortfall makes short or pauses.
 - That people are only made members by a request about them. The proofs would allow any route or job to accept an invitation that's in time.
 - That the `position` which someone is shown never gets worse, through days of automatic waves while couriers come and go (src/places.tests).
 - That a due invitation lapses between waves too, and that automatic waves go out.

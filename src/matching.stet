@@ -2,6 +2,7 @@
 // A wave asks for more room, so the flow is extended, and never solved afresh.
 //
 // Orders come in slots, each of which is a place and a time that a courier may offer to serve.
+// Someone who has shifts is a courier here for each of them, and another for their free hours.
 // Slots and couriers are numbered from 0, and orders may be in any unit.
 import ./paths { AugmentingPath, Handover, PathFinder }
 import ./room { is_bottleneck, is_in, offered_to }
