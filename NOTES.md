@@ -1,10 +1,10 @@
 # Notes
 
 ## Open questions
-None.
+- Should a decline hold its room for a while, so that a quick undo always works? The ticket lets a decline be taken back until its deadline, but declining still frees the room at once, and a wave may give it away or couriers may leave. Restoring would then break rule 1, so for now it gets 409 `no_room`. Holding the room would keep the next person waiting longer.
 
 ## Rules that must always hold
-1. Nobody is invited unless the couriers can carry all the orders expected in their neighborhood, in every period, without taking a courier from orders that were already expected elsewhere.
+1. Nobody is invited, by a wave or by a restore, unless the couriers can carry all the orders expected in their neighborhood, in every period, without taking a courier from orders that were already expected elsewhere.
 2. No courier is counted on for more hours than they offer, or in a neighborhood that they don't go to.
 3. Nobody who joined my neighborhood's line after me is invited before me, unless they were referred.
 4. Referrals never jump the line more often than their fixed share allows.
@@ -18,6 +18,8 @@ None.
 12. I'm only withdrawn when a request to withdraw me is made.
 13. Hours that I offer for one period are never counted toward another, and my free hours are never counted twice.
 14. Shares and shifts only name periods that the city has.
+15. An invitation that I take back has the deadline that it always had.
+16. I only get back an invitation that I declined myself, and only when a request to restore me is made.
 
 ## Other rules
 - A neighborhood is short in a period when its orders then can't all be matched, or compete for hours with orders that can't. It's paused just when it's short in some period. Where it expects no orders, it's never short.
@@ -33,7 +35,10 @@ None.
 - Neighborhoods that share couriers take turns, one invitation each. The first turn of a wave goes to the one whose first person has waited longest.
 - An invitation that was sent stays good when couriers leave, and keeps its deadline when the policy changes.
 - An invitation can't be accepted from its deadline on, and any wave from then on gets its room. If more than 5,000 have expired and aren't yet marked as lapsed, as after an outage, a manager's wave gets 503 `recycling` for the few seconds that marking them takes, and an automatic wave is tried again.
-- Until it's marked, an expired invitation still shows as `invited`, counts in the reports, and stops its person from joining again.
+- Until it's marked, an expired invitation still shows as `invited`, counts in the reports, and stops its person from joining again. Restoring them gets 200 and changes nothing.
+- A restore needs the room that a wave would need for one more invitation there, under today's policy, so it's refused in a paused neighborhood. After `no_room` it may be tried again until the deadline, but no room is kept for it.
+- From a declined invitation's deadline on, a restore gets `lapsed`, whether or not there's room.
+- A restore gets the room of expired invitations, as a wave does. If it finds none while more than 5,000 are still to be marked, it gets 409 `recycling` and not `no_room`.
 - Accepting or withdrawing a second time changes nothing, and isn't an error.
 - A referred person keeps their ordinary place too, and is invited by whichever comes first. A referral's turn that nobody can use goes to the front of the line, and isn't saved up.
 - When the referrals' share is changed, the new one applies from each neighborhood's next invitation, and doesn't make up for earlier ones.
