@@ -94,7 +94,7 @@ fn add_all_to_line(edit state: State, newcomers: [Newcomer]) {
 }
 
 spec fn has_just_joined(before: State, after: State, id: Text) -> Bool {
-  before.people.row(id)?.status is none | some(:lapsed | :withdrawn)
+  before.people.row(id)?.status is none | some(:lapsed | :withdrawn | :declined(_))
     and after.people.row(id) is some(person)
     and person.status is :waiting
     and person.referred_by is none

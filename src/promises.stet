@@ -17,11 +17,20 @@ pub fn invitations_last(before: State, after: State, now: Moment) -> Bool {
   after.people.all_changes(before.people, (_, was, person) => {
     some(:invited(deadline)) = was?.status else return true
     match person?.status {
-      some(:invited(kept)) => kept == deadline
-      some(:member | :withdrawn) => true
+      some(:invited(kept) | :declined(kept)) => kept == deadline
+      some(:member) => true
       some(:lapsed) => now >= deadline
-      some(:waiting) | none => false
+      some(:waiting | :withdrawn) | none => false
     }
+  })
+}
+
+// A decline keeps all that its invitation had, and isn't edited afterward.
+pub fn declines_are_real(before: State, after: State) -> Bool {
+  after.people.all_changes(before.people, (_, was, changed) => {
+    person = changed else return true
+    :declined(deadline) = person.status else return true
+    was == person or was == Person { ..person, status: :invited(deadline) }
   })
 }
 
@@ -30,7 +39,7 @@ pub fn invitations_last(before: State, after: State, now: Moment) -> Bool {
 pub fn places_are_kept(before: State, after: State) -> Bool {
   after.people.all_changes(before.people, (_, was, changed) => {
     earlier = was else return true
-    if earlier.status is :lapsed | :withdrawn { return true }
+    if earlier.status is :lapsed | :withdrawn | :declined(_) { return true }
     person = changed else return false
     person.neighborhood == earlier.neighborhood
       and person.ticket == earlier.ticket
@@ -45,8 +54,8 @@ pub fn neighborhoods_stay(before: State, after: State) -> Bool {
 
 pub fn withdrawals_were_requested(before: State, after: State) -> Bool {
   after.people.all_changes(before.people, (id, was, person) => {
-    person?.status is not some(:withdrawn)
-      or was?.status is some(:withdrawn)
+    person?.status is not some(:withdrawn | :declined(_))
+      or was?.status == person?.status
       or after.withdrawals.has_new(before.withdrawals, id)
   })
 }

@@ -6,16 +6,17 @@ import ./status { Status }
 
 const deadline = Moment.epoch() + 72h
 
-// Mo is a member and Ivy is invited, which leaves room for one more. Wes has withdrawn, and Ann, Bo
-// and Ray are waiting.
+// Mo is a member and Ivy is invited, which leaves room for one more. Dee has declined, Wes has left
+// the line, and Ann, Bo and Ray are waiting.
 fn docks() -> State {
   var city = State {}
   city.periods = Map.of_pairs([("lunch", 25), ("dinner", 75)])
   city.neighborhoods.put("docks", Neighborhood { orders_per_member: 1 })
   city.couriers.put("cy", Courier { hours: 3, orders_per_hour: 1, neighborhoods: ["docks"] })
-  for id in ["mo", "ivy", "wes", "ann", "bo", "ray"] { join(edit city, id) }
+  for id in ["mo", "ivy", "dee", "wes", "ann", "bo", "ray"] { join(edit city, id) }
 
   set_status(edit city, "mo", :member)
+  set_status(edit city, "dee", :declined(deadline))
   set_status(edit city, "wes", :withdrawn)
   invite(edit city, ["ivy"])
   set_referrer(edit city, "ray", "mo")
@@ -86,6 +87,16 @@ test "a deadline isn't moved, even once it has passed" {
   expect not is_allowed(city => set_status(edit city, "ivy", :invited(moved)), now)
 }
 
+test "a decline is of the invitation that its person had, and isn't edited" {
+  id = each("ivy", "dee", "wes", "ann")
+  declined = each(deadline, deadline + 1h)
+  before = docks()
+  var after = copy before
+  set_status(edit after, id, :declined(declined))
+  expect declines_are_real(before, after) == ((id == "ivy" or id == "dee") and declined == deadline)
+  expect not is_allowed(city => _ = city.people.update("dee", it => { it.neighborhood = "hill" }))
+}
+
 test "nobody is moved, renumbered or dropped from the line" {
   expect not is_allowed(city => set_status(edit city, "ann", :withdrawn))
   expect not is_allowed(city => set_status(edit city, "ann", :lapsed))
@@ -102,7 +113,7 @@ test "a neighborhood may change, but isn't removed from under its line" {
 }
 
 test "a newcomer goes to the back, and so does someone who returns" {
-  id = each("zed", "wes")
+  id = each("zed", "wes", "dee")
   expect is_allowed(city => join(edit city, id))
   for step in [-1, 0, 1] {
     expect not is_allowed(city => {
@@ -155,7 +166,7 @@ test "the list only grows, and only at its end" {
 }
 
 test "an invitation goes to someone who waits, for as long as the policy says" {
-  expect not is_allowed(city => invite(edit city, [each("wes", "nobody")]))
+  expect not is_allowed(city => invite(edit city, [each("wes", "dee", "nobody")]))
   expect not is_allowed(city => {
     set_status(edit city, "ann", :invited(deadline - 1h))
     list(edit city, Invitation { ..entry_for("ann"), expires_at: deadline - 1h })

@@ -98,7 +98,7 @@ pub PersonIndexes is store.Indexes<Text, Person> {
         @lapses.add(expires_at)
       }
       :member => @members.add(person.neighborhood)
-      :lapsed | :withdrawn => {}
+      :lapsed | :withdrawn | :declined(_) => {}
     }
   }
 }
@@ -265,6 +265,12 @@ pub State is saved_state.Stored {
       promises.invitations_last(before, after, tx.now),
     )
     proved require invitations_last
+
+    declines_are_real = tx.keeps_rule(
+      "a decline is of the invitation that its person had",
+      promises.declines_are_real(before, after),
+    )
+    proved require declines_are_real
 
     stay_listed = tx.keeps_rule(
       "the list of invitations is only added to",

@@ -1,6 +1,12 @@
 // Where a person stands, and how that changes when they answer an invitation or leave.
 
-pub type Status = waiting | invited(expires_at: Moment) | member | lapsed | withdrawn
+pub type Status =
+  | waiting
+  | invited(expires_at: Moment)
+  | member
+  | lapsed
+  | withdrawn  // from the line, or from an invitation before declines were saved as such
+  | declined(expires_at: Moment)
 
 pub fn Status.word(self) -> Text {
   match self {
@@ -8,12 +14,12 @@ pub fn Status.word(self) -> Text {
     :invited(_) => "invited"
     :member => "member"
     :lapsed => "lapsed"
-    :withdrawn => "withdrawn"
+    :withdrawn | :declined(_) => "withdrawn"
   }
 }
 
 // Someone who has left may join again, at the back of a line.
-pub fn Status.has_left(self) -> Bool { self is :lapsed | :withdrawn }
+pub fn Status.has_left(self) -> Bool { self is :lapsed | :withdrawn | :declined(_) }
 
 pub type Refusal = not_invited | lapsed | is_member
 
@@ -27,15 +33,16 @@ pub fn Status.after_accepting(self, now: Moment) -> Status {
     :member => :member
     // The job that marks an invitation as lapsed may run late.
     :invited(_) | :lapsed => fail Refusal.lapsed
-    :waiting | :withdrawn => fail Refusal.not_invited
+    :waiting | :withdrawn | :declined(_) => fail Refusal.not_invited
   }
 }
 
 // Gives up a place in line, or declines an invitation.
 pub fn Status.after_withdrawing(self) -> Status {
   match self {
-    :waiting | :invited(_) => :withdrawn
-    :lapsed | :withdrawn => self
+    :waiting => :withdrawn
+    :invited(expires_at) => :declined(expires_at)
+    :lapsed | :withdrawn | :declined(_) => self
     :member => fail Refusal.is_member
   }
 }

@@ -15,8 +15,9 @@ fn is_allowed(status: Status, askers: [Str], withdrawn: [Str]) -> Bool {
 
   var after = copy before, tx = saved_state.fake_tx("app", Moment.epoch())
   for id in askers { after.withdrawals.note(id) }
+  ending: Status = if status is :invited(deadline) { :declined(deadline) } else { :withdrawn }
   for id in withdrawn {
-    _ = after.people.update(id, person => { person.status = :withdrawn })
+    _ = after.people.update(id, person => { person.status = ending })
   }
 
   saved_state.run_rules(before, after, edit tx)
