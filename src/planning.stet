@@ -85,6 +85,20 @@ pub fn Plan.invite(edit self, most: Size) {
   for at, count in counts { @invited[at] += count }
 }
 
+// Whether this neighborhood could have one more invitation, whether or not anyone is waiting there.
+pub fn Plan.has_room(self, at: Size) -> Bool {
+  require at < @waiting.size
+  claim result == not @matching.lacks_room_for(@needs(at))
+
+  for slot, demand in @demands {
+    if demand.neighborhood == at and @unmatched[slot] > 0 { return false }
+  }
+
+  var flow = copy @matching, candidates = List.filled(@waiting.size, Size(0))
+  candidates[at] = 1
+  fit_turns(edit flow, @demands, candidates, 1)[at] == 1
+}
+
 // By neighborhood, the people who'd be invited if there were room for their own orders.
 fn Plan.candidates(self) -> List<Size> {
   claim result.size == @waiting.size and every at, count in result {

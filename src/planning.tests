@@ -159,6 +159,18 @@ data TimedCity { slots: [(Part, Part); 6], waiting: [Few; 3], couriers: List<(Fe
 
 const busy = 7  // multiplies the couriers and the lines, so that many rounds go by
 
+fn TimedCity.plan(self) -> Plan {
+  Plan(
+    @waiting.map(people => Size(people * busy)),
+    List.filled_by(6, slot => Demand {
+      neighborhood: slot / 2,
+      expected: @slots[slot].0 * @slots[slot].1,
+      per_invitation: @slots[slot].1,
+    }),
+    @couriers.map(((orders, first, second)) => courier(orders * busy, [first, second])),
+  )
+}
+
 fn TimedCity.shortfall(self, invited: [Size]) -> Int {
   var worst = 0
   for group in 0..64 {
@@ -181,15 +193,7 @@ test "each turn needs room in all of its slots at once, and takes none if it doe
   city: TimedCity,
   limit: u8,
 ) {
-  var plan = Plan(
-    city.waiting.map(people => Size(people * busy)),
-    List.filled_by(6, slot => Demand {
-      neighborhood: slot / 2,
-      expected: city.slots[slot].0 * city.slots[slot].1,
-      per_invitation: city.slots[slot].1,
-    }),
-    city.couriers.map(((orders, first, second)) => courier(orders * busy, [first, second])),
-  )
+  var plan = city.plan()
   before = city.shortfall([0, 0, 0])
   expect plan.unmatched.sum() == before
 
@@ -206,6 +210,17 @@ test "each turn needs room in all of its slots at once, and takes none if it doe
 
   plan.invite(limit)
   expect plan.invited == invited
+}
+
+test "there's room for one more invitation just if it adds nothing to the shortfall" (
+  city: TimedCity,
+) {
+  plan = city.plan()
+  for place in 0..3 {
+    var one: List<Size> = [0, 0, 0]
+    one[place] = 1
+    expect plan.has_room(place) == (city.shortfall(one) == city.shortfall([0, 0, 0]))
+  }
 }
 
 // Where invitations are large and couriers overlap, whether a turn fits hangs on many earlier ones.
