@@ -73,6 +73,12 @@ pub fn Forecast.paused(self) -> Set<Text> {
   Set.of(@plan.paused().map(at => copy @neighborhoods[at]))
 }
 
+// Whether the couriers could carry one more invitation's orders in this neighborhood.
+pub fn has_room(state: State, neighborhood: Text) -> Bool {
+  city = Forecast.of(state)
+  city.plan.has_room(city.neighborhoods.find(neighborhood) else panic("neighborhoods stay"))
+}
+
 // If nobody is waiting, this is the ticket that the next person to join would get.
 fn first_ticket(state: State, neighborhood: Str) -> Int {
   (_, person) = state.first_in_line(neighborhood) else return state.last_ticket + 1

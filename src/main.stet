@@ -19,8 +19,8 @@ import ./state { database }
 import ./waves
 import ./withdrawals
 
-// No job, and no other route, can say that someone asked to withdraw.
-claim never uses withdrawals.Requests.note except [withdrawals.withdraw]
+// No job, and no other route, can say that someone asked to withdraw or to be restored.
+claim never uses withdrawals.Requests.note except [withdrawals.withdraw, withdrawals.restore]
 
 fn add_routes(edit router: http.Router<Text>) {
   periods.add_routes(edit router)

@@ -32,6 +32,7 @@ const app_routes: List<Str> = [
   "POST /people/ann/referral",
   "POST /people/ann/accept",
   "POST /people/ann/withdraw",
+  "POST /people/ann/restore",
 ]
 
 const manager_routes: List<Str> = [

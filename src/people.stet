@@ -134,6 +134,7 @@ pub fn conflict(refusal: Refusal) -> error.Error {
     :not_invited => error.conflict("this person has no invitation", code: "not_invited")
     :lapsed => error.conflict("the invitation has lapsed", code: "lapsed")
     :is_member => error.conflict("this person is already a member", code: "is_member")
+    :not_declined => error.conflict("this person has no decline to take back", code: "not_declined")
   }
 }
 

@@ -56,7 +56,19 @@ pub fn withdrawals_were_requested(before: State, after: State) -> Bool {
   after.people.all_changes(before.people, (id, was, person) => {
     person?.status is not some(:withdrawn | :declined(_))
       or was?.status == person?.status
-      or after.withdrawals.has_new(before.withdrawals, id)
+      or after.withdrawals.has_new(before.withdrawals, :withdraw, id)
+  })
+}
+
+// This covers every way of becoming invited, apart from out of the line.
+pub fn restores_undo_declines(before: State, after: State, now: Moment) -> Bool {
+  after.people.all_changes(before.people, (id, was, changed) => {
+    person = changed else return true
+    :invited(deadline) = person.status else return true
+    if was?.status is some(:waiting | :invited(_)) { return true }
+    was == Person { ..person, status: :declined(deadline) }
+      and now < deadline
+      and after.withdrawals.has_new(before.withdrawals, :restore, id)
   })
 }
 
@@ -137,14 +149,14 @@ pub fn each_invitation_is_listed_once(before: State, after: State) -> Bool {
     true
   })
 
-  listed.sorted() == newly_invited(before, after).map(((id, _)) => copy id).sorted()
+  listed.sorted() == newly_sent(before, after).map(((id, _)) => copy id).sorted()
 }
 
 // The same, in the form that's proved.
 pub spec fn lists_everyone_once(before: State, after: State) -> Bool {
   every id: Text {
     after.invitations.sum_change(before.invitations, entry => Int(entry.person == id))
-      == Int(is_invited(after, id) and not is_invited(before, id))
+      == Int(is_invited(after, id) and not is_invited(before, id) and not has_declined(before, id))
   }
 }
 
@@ -152,8 +164,12 @@ spec fn is_invited(state: State, id: Text) -> Bool {
   state.people.row(id)?.status is some(:invited(_))
 }
 
+spec fn has_declined(state: State, id: Text) -> Bool {
+  state.people.row(id)?.status is some(:declined(_))
+}
+
 pub fn only_referrals_jump_the_line(before: State, after: State) -> Bool {
-  invited_by_neighborhood(before, after).all((neighborhood, invited) => {
+  by_neighborhood(newly_invited(before, after)).all((neighborhood, invited) => {
     (_, front) = after.first_in_line(neighborhood) else return true
     invited.all(person => person.referred_by is not none or person.ticket <= front.ticket)
   })
@@ -162,7 +178,7 @@ pub fn only_referrals_jump_the_line(before: State, after: State) -> Bool {
 // Each wave's share is exact, so under one policy the shares add up over any run of waves.
 pub fn referrals_keep_to_their_share(before: State, after: State) -> Bool {
   percent = before.policy.referral_percent
-  invited_by_neighborhood(before, after).all((neighborhood, invited) => {
+  by_neighborhood(newly_sent(before, after)).all((neighborhood, invited) => {
     (_, front) = after.first_in_line(neighborhood) else return true
     sent = before.invitations_sent(neighborhood)
     share = (sent + invited.size) * percent / 100 - sent * percent / 100
@@ -197,13 +213,17 @@ pub fn couriers_can_cope(before: State, after: State) -> Bool {
   invited.all(((_, person)) => not paused.has(person.neighborhood))
 }
 
-fn invited_by_neighborhood(before: State, after: State) -> Map<Text, List<Person>> {
+fn by_neighborhood(invited: [(Text, Person)]) -> Map<Text, List<Person>> {
   var groups = Map<Text, List<Person>>()
-  for (_, person) in newly_invited(before, after) {
-    groups.get_or_insert(person.neighborhood, []).push(person)
-  }
+  for (_, person) in invited { groups.get_or_insert(person.neighborhood, []).push(person) }
 
   groups
+}
+
+// Leaves out those who were restored, since their invitation was listed and had its turn before.
+fn newly_sent(before: State, after: State) -> List<(Text, Person)> {
+  newly_invited(before, after)
+    .filter(((id, _)) => before.people.get(id)?.status is not some(:declined(_)))
 }
 
 fn newly_invited(before: State, after: State) -> List<(Text, Person)> {

@@ -83,6 +83,10 @@ pub fn listed(query: Str) -> List<Text> {
 
 pub fn accept_for(id: Str) -> Reply { app().post("/people/{id}/accept", "") }
 
+pub fn withdraw_for(id: Str) -> Reply { app().post("/people/{id}/withdraw", "") }
+
+pub fn restore_for(id: Str) -> Reply { app().post("/people/{id}/restore", "") }
+
 pub fn status_of(id: Str) -> Text { app().get("/people/{id}").text_at("status") }
 
 pub fn position(id: Str) -> Int { app().get("/people/{id}").int_at("position") }

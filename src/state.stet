@@ -272,6 +272,12 @@ pub State is saved_state.Stored {
     )
     proved require declines_are_real
 
+    restored_on_request = tx.keeps_rule(
+      "only a declined invitation comes back, as it was, in time and on request",
+      promises.restores_undo_declines(before, after, tx.now),
+    )
+    proved require restored_on_request
+
     stay_listed = tx.keeps_rule(
       "the list of invitations is only added to",
       promises.invitations_stay_listed(before, after),

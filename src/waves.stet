@@ -39,21 +39,28 @@ fn release_if_automatic(edit state: State, edit tx: Tx) {
 
 const most_recycled = 5_000  // which is a whole wave's, and as many as a change has time for
 
-// Frees the room of expired invitations that the lapse job hasn't reached yet. If there are too
-// many, as after an outage, the wave is refused until the job has caught up.
+// Frees the room of expired invitations that the lapse job hasn't reached yet. Returns false if
+// there were too many, as after an outage.
+pub fn try_recycling(edit state: State, edit tx: Tx) -> Bool {
+  claim only_lapses(old state, state, tx.now)
+  claim if result { estimates.invitations_are_in_time(state, tx.now) }
+
+  for id in state.due_to_lapse(tx.now, most_recycled) { people.lapse(edit state, edit tx, id) }
+  state.due_to_lapse(tx.now, 1).is_empty()
+}
+
+// If there are too many, a wave is refused until the job has caught up.
 fn recycle(edit state: State, edit tx: Tx) {
   claim only_lapses(old state, state, tx.now)
   claim if succeeds { estimates.invitations_are_in_time(state, tx.now) }
 
-  for id in state.due_to_lapse(tx.now, most_recycled) { people.lapse(edit state, edit tx, id) }
-
-  if not state.due_to_lapse(tx.now, 1).is_empty() {
+  if not try_recycling(edit state, edit tx) {
     refusal = error.unavailable("too many invitations have expired at once", code: "recycling")
     fail error.with_client_message(refusal, "expired invitations are being recycled, so try again")
   }
 }
 
-spec fn only_lapses(before: State, after: State, now: Moment) -> Bool {
+pub spec fn only_lapses(before: State, after: State, now: Moment) -> Bool {
   every id: Text {
     after.people.row(id) == before.people.row(id)
       or (before.people.row(id) is some(was)

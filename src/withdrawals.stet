@@ -1,40 +1,53 @@
-// The route by which someone leaves the line or declines an invitation. `State.rules` refuses to
-// withdraw anyone whose request wasn't noted in the same change, and only this route can note one.
+// The routes by which someone leaves the line, declines an invitation or takes a decline back.
+// `State.rules` refuses to withdraw or restore anyone whose request wasn't noted in the same
+// change, and only these routes can note one.
 import error
 import server/http { Request, Response, SignedIn }
+import server/saved_state { Tx }
 import server/store
 import server/verbs { Verbs }
+import ./forecast
 import ./people
-import ./state { database, Id }
+import ./state { database, Id, State }
+import ./waves
 
 pub fn add_routes(edit router: http.Router<Text>) {
-  claim before http.Router.adds(_, route, _) { route.text == "POST /people/:id/withdraw" }
+  claim before http.Router.adds(_, route, _) {
+    route.text == "POST /people/:id/withdraw" or route.text == "POST /people/:id/restore"
+  }
 
   router.write("POST /people/:id/withdraw", withdraw)
+  router.write("POST /people/:id/restore", restore)
 }
 
-// The person who last asked to withdraw, and how many times in a row. The count tells a new request
+pub type Wish = withdraw | restore
+data Asked { wish: Wish, count: Int }
+
+// The person who last asked for either, and how many times in a row. The count tells a new request
 // from an earlier one of theirs. It's only read within a change, so it isn't saved.
-pub type Requests { latest: store.Table<Text, Int, store.Unsaved> = store.Table() }
+pub type Requests { latest: store.Table<Text, Asked, store.Unsaved> = store.Table() }
 
 pub Requests is store.Tables
 
 pub fn Requests.new() -> Requests { Requests {} }
 
-pub fn Requests.has_new(self, before: Requests, id: Str) -> Bool { @count(id) > before.count(id) }
+pub fn Requests.has_new(self, before: Requests, wish: Wish, id: Str) -> Bool {
+  @count(id) > before.count(id) and @latest.get(id)?.wish == wish
+}
 
-fn Requests.count(self, id: Str) -> Int { @latest.get(id) else 0 }
+fn Requests.count(self, id: Str) -> Int { @latest.get(id)?.count else 0 }
 
-fn Requests.note(edit self, id: Str) {
+fn Requests.note(edit self, wish: Wish, id: Str) {
   claim every other: Text { @latest.has(other) == (other == id) }
+  claim @latest.row(id)?.wish == wish
 
   count = @count(id) + 1
   @latest.clear()
-  @latest.put(id, count)
+  @latest.put(id, Asked { wish, count })
 }
 
 fn withdraw(caller: SignedIn<Text>, request: Request, id: Id) -> Response {
-  claim before Requests.note(_, noted) { noted == id }
+  claim before Requests.note(_, wish, noted) { wish is :withdraw and noted == id }
 
   database.write(request, caller, (state, _) => {
     var person = error.found(state.people.get(id))
@@ -42,8 +55,36 @@ fn withdraw(caller: SignedIn<Text>, request: Request, id: Id) -> Response {
       fail people.conflict(refusal)
     }
 
-    state.withdrawals.note(id)
+    state.withdrawals.note(:withdraw, id)
     state.people.put(id, person)
     http.json_of(200, people.view(state, id))
   })
+}
+
+fn restore(caller: SignedIn<Text>, request: Request, id: Id) -> Response {
+  claim before Requests.note(_, wish, noted) { wish is :restore and noted == id }
+
+  database.write(request, caller, (state, tx) => {
+    var person = error.found(state.people.get(id))
+    status = person.status.after_restoring(tx.now) catch refusal { fail people.conflict(refusal) }
+    if status != person.status {
+      check_room(edit state, edit tx, person.neighborhood)
+      person.status = status
+      state.withdrawals.note(:restore, id)
+      state.people.put(id, person)
+    }
+
+    http.json_of(200, people.view(state, id))
+  })
+}
+
+// A decline frees its room, which a wave may have given away since, or couriers taken with them.
+fn check_room(edit state: State, edit tx: Tx, neighborhood: Text) {
+  is_recycled = waves.try_recycling(edit state, edit tx)
+  if forecast.has_room(state, neighborhood) { return }
+  if not is_recycled {
+    fail error.conflict("expired invitations are being recycled, so try again", code: "recycling")
+  }
+
+  fail error.conflict("the couriers have no room for this invitation now", code: "no_room")
 }

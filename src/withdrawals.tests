@@ -1,21 +1,29 @@
-// These break the rule on purpose, as promises.tests does the others. They're here because only
-// this module can note a request.
+import time
 import server/saved_state
-import ./state { Person, State }
+import server/scenarios { anonymous, kill, move_clock, start, wait }
+import ./scenes {
+  accept_for, add_courier, add_neighborhood, app, invited_so_far, line_up, manager, position, refer,
+  release_wave, restore_for, set_policy, status_of, with_server, withdraw_for,
+}
+import ./state { Courier, Neighborhood, Person }
 import ./status { Status }
 
+// ## The rules
+// These break them on purpose, as promises.tests does the others. They're here because only this
+// module can note a request.
+
 // Ann asked to withdraw once, and has joined again since.
-fn is_allowed(status: Status, askers: [Str], withdrawn: [Str]) -> Bool {
+fn is_allowed(status: Status, askers: [Str], withdrawn: [Str], wish: Wish = :withdraw) -> Bool {
   var before = State { last_ticket: 2 }
   for at, id in ["ann", "bo"] {
     before.people.put(id, Person { neighborhood: "docks", ticket: at + 1, status })
   }
 
-  before.withdrawals.note("ann")
+  before.withdrawals.note(:withdraw, "ann")
 
   var after = copy before, tx = saved_state.fake_tx("app", Moment.epoch())
-  for id in askers { after.withdrawals.note(id) }
-  ending: Status = if status is :invited(deadline) { :declined(deadline) } else { :withdrawn }
+  for id in askers { after.withdrawals.note(wish, id) }
+  ending: Status = if status is :invited(end) { :declined(end) } else { :withdrawn }
   for id in withdrawn {
     _ = after.people.update(id, person => { person.status = ending })
   }
@@ -31,4 +39,198 @@ test "a withdrawal takes a new request about that very person" {
   expect not is_allowed(status, askers: [], withdrawn: [id])
   expect not is_allowed(status, askers: [other], withdrawn: [id])
   expect not is_allowed(status, askers: [id], withdrawn: [id, other])
+  expect not is_allowed(status, askers: [id], withdrawn: [id], wish: :restore)
+}
+
+const deadline = Moment.epoch() + 72h
+const restored = Person { neighborhood: "docks", ticket: 1, status: :invited(deadline) }
+
+// Makes Ann, who has this status, into `person`. Her courier can carry `orders` in either place.
+fn may_restore(
+  status: Status = :declined(deadline),
+  person: Person = restored,
+  asked: (Wish, Text)? = (:restore, "ann"),
+  now: Moment = deadline - 1ms,
+  orders: state.Hours = 1,
+) -> Bool {
+  var before = State { last_ticket: 1 }
+  places: List<state.Id> = ["docks", "hill"]
+  for id in places {
+    before.neighborhoods.put(id, Neighborhood { orders_per_member: 1 })
+  }
+
+  before.couriers.put("cy", Courier { hours: orders, orders_per_hour: 1, neighborhoods: places })
+  before.people.put("ann", Person { ..restored, status })
+  before.withdrawals.note(:restore, "ann")
+
+  var after = copy before, tx = saved_state.fake_tx("app", now)
+  if asked is some((wish, id)) { after.withdrawals.note(wish, id) }
+  after.people.put("ann", person)
+  saved_state.run_rules(before, after, edit tx)
+  tx.broken_rule is none
+}
+
+test "a restore takes a decline, a new request about that very person, time and room" {
+  expect may_restore()
+  expect not may_restore(status: each(Status.waiting, Status.lapsed, Status.withdrawn))
+  expect not may_restore(asked: none)
+  expect not may_restore(asked: (:restore, "bo"))
+  expect not may_restore(asked: (:withdraw, "ann"))
+  expect not may_restore(now: deadline)
+  expect not may_restore(orders: 0.99)
+}
+
+test "an invitation only comes back as it was" {
+  expect not may_restore(person: Person { ..restored, status: :invited(deadline + 1h) })
+  expect not may_restore(person: Person { ..restored, neighborhood: "hill" })
+  expect not may_restore(person: Person { ..restored, referred_by: "mo" })
+}
+
+// ## The routes
+
+fn open_docks(hours: Int) {
+  add_neighborhood("docks")
+  add_courier("cy", hours, ["docks"])
+}
+
+fn invite(ids: [Str]) {
+  line_up("docks", ids)
+  expect release_wave() == ids.size
+}
+
+fn leave(id: Str) {
+  reply = withdraw_for(id)
+  expect reply.text_at("status") == "withdrawn" and not reply.contains("expires_at")
+}
+
+fn shown(id: Str) -> Text { app().get("/people/{id}").body }
+
+fn expect_restored(id: Str, as_before: Str) {
+  reply = restore_for(id)
+  expect reply.status() == 200 and reply.text_at("status") == "invited"
+  expect reply.body == as_before and shown(id) == as_before
+}
+
+fn expect_refused(id: Str, code: Str) {
+  before = shown(id)
+  reply = restore_for(id)
+  expect reply.status() == 409 and reply.text_at("error") == code and shown(id) == before
+}
+
+fn expect_invited_in_docks(count: Int) {
+  report = manager().get("/capacity")
+  expect report.int_at("neighborhoods.0.invited") == count
+  expect report.json_at("neighborhoods.0.expected_orders") == "{count}.000000"
+}
+
+test "a restored invitation counts again, and isn't listed again" with scenarios {
+  with_server(() => {
+    open_docks(20)
+    invite(["ann", "bo"])
+    (ann, list) = (shown("ann"), app().get("/invitations").body)
+    leave("ann")
+    expect_invited_in_docks(1)
+    for _ in 0..2 {
+      expect_restored("ann", ann)
+      expect_invited_in_docks(2)
+      expect app().get("/invitations").body == list
+    }
+  })
+}
+
+test "a decline can be taken back after a repeat or a restart, and more than once" with scenarios {
+  with_server(() => {
+    open_docks(20)
+    invite(["bo"])
+    bo = shown("bo")
+    leave("bo")
+    leave("bo")
+    kill()
+    start([])
+    expect_restored("bo", bo)
+    leave("bo")
+    expect accept_for("bo").text_at("error") == "not_invited"
+    expect manager().post("/people/bo/restore", "").body == bo
+    expect accept_for("bo").text_at("status") == "member"
+    expect_refused("bo", "not_declined")
+  })
+}
+
+test "leaving the line can't be taken back" with scenarios {
+  with_server(() => {
+    open_docks(20)
+    line_up("docks", ["cal"])
+    expect_refused("cal", "not_declined")
+    leave("cal")
+    expect_refused("cal", "not_declined")
+    expect restore_for("nobody").status() == 404
+    expect anonymous().post("/people/cal/restore", "").status() == 401
+  })
+}
+
+test "joining again gives up a declined invitation for good" with scenarios {
+  with_server(() => {
+    open_docks(20)
+    invite(["dee"])
+    leave("dee")
+    line_up("docks", ["dee"])
+    expect_refused("dee", "not_declined")
+    leave("dee")
+    expect_refused("dee", "not_declined")
+  })
+}
+
+test "a declined invitation keeps its deadline when the policy changes" with scenarios {
+  with_server(() => {
+    open_docks(20)
+    set_policy(`{"invitation_hours":1}`)
+    invite(["eve", "fay"])
+    eve = app().get("/people/eve")
+    leave("eve")
+    leave("fay")
+    set_policy(`{"invitation_hours":72}`)
+    wait(30m)
+    expect_restored("eve", eve.body)
+
+    expires_at = time.parse(eve.text_at("expires_at")) else panic("a deadline is a time")
+    wait(expires_at - Clock.now())
+    expect_refused("fay", "lapsed")
+    wait(1m)
+    expect status_of("fay") == "withdrawn" and status_of("eve") == "lapsed"
+    expect_refused("eve", "not_declined")
+  })
+}
+
+test "a restore keeps its referral, moves nobody and uses no turn" with scenarios {
+  with_server(() => {
+    open_docks(20)
+    set_policy(`{"referral_percent":50,"max_wave_size":1}`)
+    invite(["ann"])
+    expect accept_for("ann").status() == 200
+    line_up("docks", ["bo", "cal", "dee", "eve"])
+    for id in ["dee", "eve"] { expect refer(id, by: "ann").status() == 200 }
+    expect release_wave() == 1
+    leave("dee")
+    expect restore_for("dee").text_at("referred_by") == "ann"
+    expect position("bo") == 1 and position("cal") == 2 and position("eve") == 3
+    expect release_wave() == 1 and release_wave() == 1
+    expect invited_so_far() == ["ann", "dee", "bo", "eve"]
+  })
+}
+
+test "a restore is refused while a wave has given its room to someone else" with scenarios {
+  with_server(() => {
+    open_docks(1)
+    invite(["ann"])
+    ann = shown("ann")
+    leave("ann")
+    invite(["bo"])
+    expect_refused("ann", "no_room")
+    expect_invited_in_docks(1)
+
+    line_up("docks", ["cal"])
+    leave("bo")
+    expect_restored("ann", ann)
+    expect release_wave() == 0
+  })
 }
