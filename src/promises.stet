@@ -222,14 +222,18 @@ fn by_neighborhood(invited: [(Text, Person)]) -> Map<Text, List<Person>> {
 
 // Leaves out those who were restored, since their invitation was listed and had its turn before.
 fn newly_sent(before: State, after: State) -> List<(Text, Person)> {
-  newly_invited(before, after)
-    .filter(((id, _)) => before.people.get(id)?.status is not some(:declined(_)))
+  newly_invited(before, after, counts_restores: false)
 }
 
-fn newly_invited(before: State, after: State) -> List<(Text, Person)> {
+fn newly_invited(
+  before: State,
+  after: State,
+  counts_restores: Bool = true,
+) -> List<(Text, Person)> {
   var invited = List<(Text, Person)>()
   _ = after.people.all_changes(before.people, (id, was, changed) => {
     person = changed else return true
+    if not counts_restores and was?.status is some(:declined(_)) { return true }
     if person.status is :invited(_) and was?.status is not some(:invited(_)) {
       invited.push((id, person))
     }

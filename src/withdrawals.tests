@@ -1,9 +1,11 @@
+import tasks
 import time
 import server/saved_state
 import server/scenarios { anonymous, kill, move_clock, start, wait }
 import ./scenes {
   accept_for, add_courier, add_neighborhood, app, invited_so_far, line_up, manager, position, refer,
-  release_wave, restore_for, set_policy, status_of, with_server, withdraw_for,
+  release_wave, restore_for, set_periods, set_policy, set_shifts, status_of, with_server,
+  withdraw_for,
 }
 import ./state { Courier, Neighborhood, Person }
 import ./status { Status }
@@ -232,5 +234,87 @@ test "a restore is refused while a wave has given its room to someone else" with
     leave("bo")
     expect_restored("ann", ann)
     expect release_wave() == 0
+  })
+}
+
+test "a restore needs room in every period, but an invitation that's held needs none"
+    with scenarios {
+  with_server(() => {
+    set_periods(`{"lunch":25,"dinner":75}`)
+    open_docks(2)
+    invite(["ann", "bo"])
+    (ann, bo) = (shown("ann"), shown("bo"))
+    leave("ann")
+    set_shifts("cy", 2, ["docks"], `{"lunch":0.51}`)
+    expect_refused("ann", "no_room")
+    expect manager().delete("/couriers/cy").status() == 204
+    expect_refused("ann", "no_room")
+    expect_restored("bo", bo)
+    set_shifts("cy", 2, ["docks"], `{"lunch":0.5}`)
+    expect_restored("ann", ann)
+  })
+}
+
+test "a restore may move couriers around, but takes none from orders elsewhere" with scenarios {
+  with_server(() => {
+    for id in ["docks", "hill"] { add_neighborhood(id) }
+    add_courier("cy", 1, ["docks", "hill"])
+    invite(["ann"])
+    ann = shown("ann")
+    leave("ann")
+    line_up("hill", ["bo"])
+    expect release_wave() == 1
+    expect_refused("ann", "no_room")
+    add_courier("di", 1, ["hill"])
+    expect_restored("ann", ann)
+  })
+}
+
+test "a restore gets the room of expired invitations, or says that there are too many to tell"
+    with scenarios {
+  expired = each(5_000, 5_001)
+  with_server(() => {
+    open_docks(60)
+    invite(["ann"])
+    ann = shown("ann")
+    leave("ann")
+    for batch in List
+        .filled_by(expired, at => "\{\"id\":\"p{at}\",\"neighborhood\":\"docks\"}")
+        .chunks(2_000) {
+      expect manager().post("/imports", "\{\"people\":[{batch.join(",")}]}").status() == 201
+    }
+
+    set_policy(`{"invitation_hours":1,"acceptance_percent":1}`)
+    expect release_wave() + release_wave() == expired
+    set_policy(`{"acceptance_percent":100}`)
+    add_courier("cy", 1, ["docks"])
+    move_clock(2h)
+    if expired > 5_000 {
+      expect_refused("ann", "recycling")
+      wait(1m)
+    }
+
+    expect_restored("ann", ann)
+  })
+}
+
+test "two restores and a wave that race for one room get it once between them" with scenarios {
+  with_server(() => {
+    open_docks(1)
+    for id in ["ann", "bo"] {
+      invite([id])
+      leave(id)
+    }
+
+    line_up("docks", ["cal"])
+    admitted = simulate(only: [], () => tasks.map_index(3, at => {
+      if at == 2 { return release_wave() }
+      reply = restore_for(["ann", "bo"][at])
+      expect reply.status() == 200 or reply.text_at("error") == "no_room"
+      Int(reply.status() == 200)
+    }))
+
+    expect admitted.sum() == 1
+    expect_invited_in_docks(1)
   })
 }
