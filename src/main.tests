@@ -7,7 +7,7 @@ import server/scenarios { anonymous, power_loss, start, wait }
 import ./model { Advice, ByPeriod, Launch, Place, Rate, Rider, Rush, Share, Terms, Time }
 import ./scenes {
   accept_for, add_courier, add_neighborhood, app, invited_so_far, join_line, line_up, manager,
-  put_periods, refer, release_wave, set_policy, status_of, with_server,
+  put_periods, refer, release_wave, restore_for, set_policy, status_of, with_server,
 }
 
 fn set_up(name: Str) -> Customer {
@@ -89,6 +89,7 @@ type Action =
   | refer(Who, by: Who)
   | accept(Who)
   | withdraw(Who)
+  | restore(Who)
   | hire(RiderName, Time, Rate, Place, Place)
   | lose(RiderName)
   | set_rate(Place, Rate)
@@ -114,6 +115,13 @@ fn act(edit launch: Launch, action: Action) {
     :accept(who) => expect (accept_for("p{who}").status() == 200) == launch.accept("p{who}")
     :withdraw(who) => expect (app().post("/people/p{who}/withdraw", "").status() == 200)
       == launch.withdraw("p{who}")
+    :restore(who) => {
+      reply = restore_for("p{who}")
+      match launch.restore("p{who}") {
+        some(code) => expect reply.status() == 409 and reply.text_at("error") == code
+        none => expect reply.status() == 200
+      }
+    }
     :hire(rider, time, rate, first, second) => {
       places = Place.all.filter(place => place == first or place == second)
       hire(edit launch, rider, Rider { time, rate, places })
@@ -408,4 +416,19 @@ fn timely_action(edit rng: random.Rng) -> Action {
     3 => :wave
     else => :set_shift(RiderName.all[rng.below(3)], period, 50 * rng.below(6))
   }
+}
+
+test "it does so through a launch whose people keep changing their minds" (seed: u16)
+    with scenarios {
+  var rng = random.new(seed), actions: List<Action> = [:set_periods(:three(25, 50))]
+  for _ in 0..10 {
+    who = rng.below(8)  // These are the first to be invited.
+    actions.push(:withdraw(who))
+    actions.push(busy_action(edit rng))
+    actions.push(if rng.below(4) == 0 { :wait } else { timely_action(edit rng) })
+    actions.push(:restore(who))
+    actions.push(:restore(rng.below(8)))
+  }
+
+  compare(actions)
 }

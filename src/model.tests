@@ -29,6 +29,7 @@ pub data Resident {
   place: Place,
   standing: Standing = :waiting,
   is_referred: Bool = false,
+  has_declined: Bool = false,
   minutes_left: Int = 0,
 }
 
@@ -79,6 +80,7 @@ pub fn Launch.accept(edit self, id: Str) -> Bool {
 }
 
 pub fn Launch.withdraw(edit self, id: Str) -> Bool {
+  if @stands(id, [:invited]) { @resident(id).has_declined = true }
   if @stands(id, [:waiting, :invited]) { @resident(id).standing = :withdrawn }
   @stands(id, [:withdrawn, :lapsed])
 }
@@ -102,6 +104,18 @@ pub fn Launch.hire(edit self, name: Str, rider: Rider) -> Bool {
   true
 }
 
+// Returns the code of the refusal, if there is one.
+pub fn Launch.restore(edit self, id: Str) -> Text? {
+  resident = copy @resident(id)
+  if resident.standing is :invited { return none }
+  if not resident.has_declined { return "not_declined" }
+  if resident.minutes_left <= 0 { return "lapsed" }
+  if not @has_room(resident.place) { return "no_room" }
+  @resident(id).standing = :invited
+  @resident(id).has_declined = false
+  none
+}
+
 fn names_only(named: ByPeriod, periods: ByPeriod) -> Bool { named.all((id, _) => periods.has(id)) }
 
 fn Launch.resident(self, id: Str) -> edit Resident {
@@ -110,9 +124,8 @@ fn Launch.resident(self, id: Str) -> edit Resident {
 
 pub fn Launch.wait(edit self, minutes: Int) {
   for edit resident in @residents {
-    if resident.standing is not :invited { continue }
     resident.minutes_left -= minutes
-    if resident.minutes_left <= 0 { resident.standing = :lapsed }
+    if resident.standing is :invited and resident.minutes_left <= 0 { resident.standing = :lapsed }
   }
 }
 
@@ -149,14 +162,18 @@ fn Launch.invite_if_room(edit self, place: Place) -> Text? {
     chosen = referred
   }
 
-  var demand = @demand()
-  demand[Int(place)] += @orders_per_member[Int(place)] * @terms.acceptance_percent * 100
-  if @shortfall_of(@split(demand)) > @shortfall() { return none }
+  if not @has_room(place) { return none }
 
   @sent[Int(place)] += 1
   @resident(chosen.id).standing = :invited
   @resident(chosen.id).minutes_left = 60 * @terms.invitation_hours
   chosen.id
+}
+
+fn Launch.has_room(self, place: Place) -> Bool {
+  var demand = @demand()
+  demand[Int(place)] += @orders_per_member[Int(place)] * @terms.acceptance_percent * 100
+  @shortfall_of(@split(demand)) <= @shortfall()
 }
 
 pub fn Launch.everyone(self, place: Place, standing: Standing) -> List<Resident> {

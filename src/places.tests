@@ -5,7 +5,7 @@ import random
 import server/scenarios { kill, start, wait }
 import ./scenes {
   accept_for, add_courier, add_neighborhood, app, join_line, line_up, manager, refer, release_wave,
-  set_policy, with_server,
+  restore_for, set_policy, with_server,
 }
 
 const everyone: List<Text> = ["ann", "bo", "cat", "dev", "eve", "fay", "gus", "hal"]
@@ -26,11 +26,11 @@ fn look() -> Sighting {
   Sighting { people, invitations: feed.invitations }
 }
 
-// Returns the person that the step let join, accept or withdraw, if it did.
+// Returns the person that the step let join, accept, withdraw or be restored, if it did.
 fn take_step(edit rng: random.Rng) -> Text? {
   (id, other) = (everyone[rng.below(everyone.size)], everyone[rng.below(everyone.size)])
   (place, courier) = (places[rng.below(2)], "c{rng.below(2)}")
-  match rng.below(18) {
+  match rng.below(20) {
     0..=2 => if join_line(place, id).status() == 201 { return id }
     3 | 4 => if accept_for(id).status() == 200 { return id }
     5 => if app().post("/people/{id}/withdraw", "").status() == 200 { return id }
@@ -51,6 +51,7 @@ fn take_step(edit rng: random.Rng) -> Text? {
       start([])
     }
     14 => wait(24h * (1 + rng.below(4)))
+    15 | 16 => if restore_for(id).status() == 200 { return id }
     else => wait(1m * rng.below(90))
   }
 

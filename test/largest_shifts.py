@@ -63,6 +63,13 @@ def launch():
     assert all(len(shown["periods"]) == len(PERIODS) for shown in report["neighborhoods"])
 
 
+def take_back_a_decline():
+    person = call("GET", "/invitations?limit=1")["invitations"][0]["person"]
+    invited = call("GET", f"/people/{person}")
+    assert timed("POST", f"/people/{person}/withdraw")["status"] == "withdrawn"
+    assert timed("POST", f"/people/{person}/restore") == invited
+
+
 def move_orders_to_the_night():
     call("PUT", "/periods", {"shares": dict.fromkeys(PERIODS, 0) | {"night": 100}})
     assert timed("GET", "/capacity")["unmatched_orders"] > 0
@@ -75,6 +82,7 @@ server = start()
 try:
     fill_city()
     launch()
+    take_back_a_decline()
     move_orders_to_the_night()
 finally:
     server.kill()
