@@ -31,6 +31,7 @@ Both settings are lists of `name:token`, with commas between. Managers may use e
 | `POST /people/:id/referral` | Records that the member `{by}` refers this waiting person. |
 | `POST /people/:id/accept` | Accepts an invitation, which makes them a member. |
 | `POST /people/:id/withdraw` | Leaves the line, or declines an invitation. |
+| `POST /people/:id/restore` | Takes back a decline, or gets 409 with one of the codes [below](#taking-back-a-decline). |
 | `GET /invitations?after=ID&limit=100` | Lists the invitations sent since that one, oldest first, up to 1,000. With no `after`, or an empty one, it starts at the beginning. An invitation's id stays good for ever, and anything else gets 400 `unknown_invitation`. |
 
 | For managers | |
@@ -54,6 +55,17 @@ Both settings are lists of `name:token`, with commas between. Managers may use e
 | `max_wave_size` | 5,000 | The most invitations in one wave, up to 5,000. |
 
 An id is 1 to 64 letters, digits, hyphens or underscores, and hours and orders are given to at most two decimal places. A city may have 200 neighborhoods, 2,000 couriers and a million people. At that size, with six periods and shifts for every courier, a wave took about 0.2 s, the hiring advice 4 to 8 s, and the server about 230 MB. In the hardest of some thousand generated cities, planning alone took 0.5 s for a wave, which gets 1 s, and up to 20 s on a busy machine for the advice, which gets 30 s. A refusal has an `error` code and a `message`. A write that's repeated within a day with the same `Idempotency-Key` header is done once. Keys are limited only by memory, and a million of them take about 300 MB.
+
+## Taking back a decline
+
+A restore takes no body. It makes someone who declined `invited` again, with the same `expires_at` and `referred_by`, and shows them as `GET /people/:id` does. It adds nothing to the list of invitations, moves nobody in line and uses no turn. Someone who's already invited gets 200, and an unknown person 404. A refusal gets 409, and changes nothing:
+
+| Code | |
+|-|-|
+| `not_declined` | They're waiting, a member or lapsed, or withdrew from the line. Joining again gives up a declined invitation, and a decline that was saved before this route existed can't be taken back. |
+| `lapsed` | The declined invitation's deadline has come. |
+| `no_room` | The couriers can't carry its orders now. **A decline frees its room at once,** so a wave may have given it away, or couriers may have left. It can be tried again until the deadline. |
+| `recycling` | Just after an outage, expired invitations may still be holding the room. Try again in a few seconds. |
 
 ## Periods
 
