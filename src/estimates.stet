@@ -202,3 +202,30 @@ pub proof fn a_followed_plan_holds(wave: Forecast, start: Forecast, before: Stat
     )
   }
 }
+
+// ## A restore
+
+// Whether some way of using the couriers carries all of this neighborhood's orders with one more
+// invitation, in every period at once, and drops none elsewhere.
+pub spec fn has_room_in(city: Forecast, state: State, id: Text) -> Bool {
+  city.neighborhoods.find(id) is some(at)
+    and not city.plan.matching.lacks_room_for(needed_for_one_more(city, state, state, at))
+}
+
+pub proof fn a_plan_needs_what_the_rows_do(city: Forecast, state: State, at: Size) {
+  spec flow = city.plan.matching
+  spec needed = needed_for_one_more(city, state, state, at)
+
+  require describes(city, state) and every count in city.plan.invited { count == 0 }
+
+  claim flow.lacks_room_for(city.plan.needs(at)) == flow.lacks_room_for(needed)
+
+  prove every slot in 0..city.plan.demands.size { city.plan.needs(at)[slot] == needed[slot] }
+  prove if flow.lacks_room_for(needed) { flow.lacks_room_for(city.plan.needs(at)) } by {
+    room.more_orders_lack_room_too(flow.couriers, flow.links, needed, city.plan.needs(at))
+  }
+
+  prove if flow.lacks_room_for(city.plan.needs(at)) { flow.lacks_room_for(needed) } by {
+    room.more_orders_lack_room_too(flow.couriers, flow.links, city.plan.needs(at), needed)
+  }
+}

@@ -75,8 +75,12 @@ pub fn Forecast.paused(self) -> Set<Text> {
 
 // Whether the couriers could carry one more invitation's orders in this neighborhood.
 pub fn has_room(state: State, neighborhood: Text) -> Bool {
+  claim result == estimates.has_room_in(Forecast.of(state), state, neighborhood)
+
   city = Forecast.of(state)
-  city.plan.has_room(city.neighborhoods.find(neighborhood) else panic("neighborhoods stay"))
+  at = city.neighborhoods.find(neighborhood) else panic("a neighborhood is never removed")
+  proof estimates.a_plan_needs_what_the_rows_do(city, state, at)
+  city.plan.has_room(at)
 }
 
 // If nobody is waiting, this is the ticket that the next person to join would get.

@@ -6,6 +6,7 @@ import server/http { Request, Response, SignedIn }
 import server/saved_state { Tx }
 import server/store
 import server/verbs { Verbs }
+import ./estimates
 import ./forecast
 import ./people
 import ./state { database, Id, State }
@@ -80,6 +81,9 @@ fn restore(caller: SignedIn<Text>, request: Request, id: Id) -> Response {
 
 // A decline frees its room, which a wave may have given away since, or couriers taken with them.
 fn check_room(edit state: State, edit tx: Tx, neighborhood: Text) {
+  claim waves.only_lapses(old state, state, tx.now)
+  claim succeeds == estimates.has_room_in(forecast.Forecast.of(state), state, neighborhood)
+
   is_recycled = waves.try_recycling(edit state, edit tx)
   if forecast.has_room(state, neighborhood) { return }
   if not is_recycled {
