@@ -50,6 +50,36 @@ pub spec fn only_referrals_jump(before: State, after: State) -> Bool {
   }
 }
 
+// Whoever holds or has declined an invitation is ahead of all who wait in their line, or will join
+// it, unless they were referred. That's why a restore passes nobody.
+pub spec fn the_invited_came_first(state: State) -> Bool {
+  every id: Text {
+    if state.people.row(id) is some(person)
+        and person.status is :invited(_) | :declined(_)
+        and person.referred_by is none {
+      person.ticket <= state.last_ticket and is_ahead_of_the_line(state, person)
+    }
+  }
+}
+
+spec fn is_ahead_of_the_line(state: State, person: Person) -> Bool {
+  every id: Text {
+    if state.people.row(id) is some(waiter)
+        and waiter.status is :waiting
+        and waiter.neighborhood == person.neighborhood {
+      person.ticket <= waiter.ticket
+    }
+  }
+}
+
+pub proof fn a_new_city_has_passed_nobody() { claim the_invited_came_first(State {}) }
+
+pub spec fn restores_nobody(before: State, after: State) -> Bool {
+  every id: Text {
+    not (promises.has_declined(before, id) and promises.is_invited(after, id))
+  }
+}
+
 // Nobody is passed by more people than the referrals' share of their neighborhood's invitations,
 // and a referred person is only left waiting if that share all went to other referred people.
 pub spec fn referrals_have_their_share(before: State, after: State) -> Bool {

@@ -160,11 +160,11 @@ pub spec fn lists_everyone_once(before: State, after: State) -> Bool {
   }
 }
 
-spec fn is_invited(state: State, id: Text) -> Bool {
+pub spec fn is_invited(state: State, id: Text) -> Bool {
   state.people.row(id)?.status is some(:invited(_))
 }
 
-spec fn has_declined(state: State, id: Text) -> Bool {
+pub spec fn has_declined(state: State, id: Text) -> Bool {
   state.people.row(id)?.status is some(:declined(_))
 }
 

@@ -337,7 +337,15 @@ pub State is saved_state.Stored {
       }
 
       proved require promises.lists_everyone_once(before, after)
-      proved require fairness.only_referrals_jump(before, after)
+
+      spec came_first = fairness.the_invited_came_first(before)
+      proved require if came_first or fairness.restores_nobody(before, after) {
+        fairness.only_referrals_jump(before, after)
+      }
+
+      proved require if came_first and promises.tickets_give_an_order(before) {
+        fairness.the_invited_came_first(after)
+      }
     }
   }
 }
