@@ -27,7 +27,8 @@ fn add_routes(edit router: http.Router<Text>) {
   neighborhoods.add_routes(edit router)
   couriers.add_routes(edit router)
   people.add_routes(edit router)
-  withdrawals.add_routes(edit router)
+  withdrawals.add_withdraw_route(edit router)
+  withdrawals.add_restore_route(edit router)
   policy.add_routes(edit router)
   waves.add_routes(edit router)
   reports.add_routes(edit router)

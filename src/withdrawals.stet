@@ -12,12 +12,16 @@ import ./people
 import ./state { database, Id, State }
 import ./waves
 
-pub fn add_routes(edit router: http.Router<Text>) {
-  claim before http.Router.adds(_, route, _) {
-    route.text == "POST /people/:id/withdraw" or route.text == "POST /people/:id/restore"
-  }
+// The routes are added apart, so that each claim ties one path to its handler.
+pub fn add_withdraw_route(edit router: http.Router<Text>) {
+  claim before http.Router.adds(_, route, _) { route.text == "POST /people/:id/withdraw" }
 
   router.write("POST /people/:id/withdraw", withdraw)
+}
+
+pub fn add_restore_route(edit router: http.Router<Text>) {
+  claim before http.Router.adds(_, route, _) { route.text == "POST /people/:id/restore" }
+
   router.write("POST /people/:id/restore", restore)
 }
 
@@ -79,7 +83,7 @@ fn restore(caller: SignedIn<Text>, request: Request, id: Id) -> Response {
   })
 }
 
-// A decline frees its room, which a wave may have given away since, or couriers taken with them.
+// A decline frees its room, so a wave may have given that away since. Or couriers may have left.
 fn check_room(edit state: State, edit tx: Tx, neighborhood: Text) {
   claim waves.only_lapses(old state, state, tx.now)
   claim succeeds == estimates.has_room_in(forecast.Forecast.of(state), state, neighborhood)
