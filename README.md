@@ -87,11 +87,12 @@ The proofs take the store library on trust. They don't cover a request that pani
 
 **Proved of every route and job,** including any that's added later, and also checked before each change is saved (src/promises.stet):
 - A member is never removed or changed, and nobody becomes one without an invitation that's still in time.
-- An invitation's deadline never moves, and it doesn't lapse before then.
+- An invitation's deadline never moves, even if it's declined and taken back, and it doesn't lapse before then.
 - Someone who waits keeps their neighborhood and their ticket, and only leaves the line as invited or as withdrawn. A newcomer, or someone who comes back, gets a later ticket than any before. A neighborhood is never removed.
 - Nobody is withdrawn, from the line or from an invitation, except by `POST /people/:id/withdraw` with their own id (src/withdrawals.stet).
-- Nobody is invited ahead of someone who joined their line earlier, unless they were referred. A referral names a member.
-- The list of invitations is only added to. Each new invitation is on it exactly once, with the right person, neighborhood and deadline, and nothing else is added.
+- Someone who isn't waiting only becomes invited by `POST /people/:id/restore` with their own id. What they get is the invitation that they declined, before its deadline, with the same neighborhood and referral.
+- Nobody is invited ahead of someone who joined their line earlier, unless they were referred. For a restore, that's proved starting from an empty store. A referral names a member.
+- The list of invitations is only added to. Each new invitation is on it exactly once, with the right person, neighborhood and deadline, and nothing else is added, so a restore adds nothing.
 
 That no two waiting people share a ticket is proved too, starting from an empty store, but isn't checked as the server runs.
 
@@ -102,13 +103,15 @@ That no two waiting people share a ticket is proved too, starting from an empty 
 - Unless the wave reaches its size limit, which it never exceeds, each neighborhood either has as many invited as were counted in its line, or has no room. That means that no rearrangement of the couriers could carry its orders in all periods at once with one more invitation, without dropping some elsewhere (src/room.stet).
 - Nobody who's left waiting was passed by more people than the referrals' share of their neighborhood's invitations. A referred person is only left waiting if all of that share went to other referred people (src/fairness.stet). Under one policy, the share of any run of invitations is less than one away from its exact percentage (src/line.stet).
 
+**Proved of a restore's check for room** (`check_room` in src/withdrawals.stet): it passes just when some way of using the couriers carries the neighborhood's orders with one more invitation, in every period at once, and drops none elsewhere.
+
 **Proved of every plan,** which the reports use too: an order is only unmatched if there's no room for it, and its neighborhood is then short in that period, and paused (src/planning.stet). No group of invited neighborhoods expects more orders, in any of their periods, than the hours that can be used there and then can carry (src/overload.stet).
 
 **Proved of each page of invitations** (`read_on` in src/waves.stet): it's refused just when `after` is neither empty nor an id on the list. Otherwise it has the next invitations in the order of their ids, with none twice and none skipped. That new invitations get later ids is checked at run time, and turning the page or the refusal into a reply is only tested.
 
 **Checked at run time:**
 - The proofs rely on three checks that are made on every call: that each step of the search for room uses a courier where and when they offered to work, that rounds of turns which are taken together do fit, and that each invitation adds one to its neighborhood's count of turns.
-- Before any change is saved, even one that doesn't go through `release`: a fresh matching finds no shortfall where someone was just invited, referrals had their share and no more, new invitations are listed after the old ones, and the quotas hold. So do the rules for shares and shifts: they name only the city's periods, shares add up to 100 so that no order is left out, and shifts fit in `hours`.
+- Before any change is saved, even one that doesn't go through `release`: a fresh matching finds no shortfall where someone was just invited or restored, referrals had their share and no more, new invitations are listed after the old ones, and the quotas hold. So do the rules for shares and shifts: they name only the city's periods, shares add up to 100 so that no order is left out, and shifts fit in `hours`.
 
 **Only tested,** against a plain model under changing policies, rates, shares and shifts, brute force, simulated crashes and the largest city:
 - The headcounts. The store counts people by its indexes. It's proved that members and invited people are filed under the right ones, but not that the count of those waiting is right.
