@@ -54,7 +54,7 @@ Both settings are lists of `name:token`, with commas between. Managers may use e
 | `acceptance_percent` | 100 | How much of a member an unanswered invitation counts for. A lower one fills the city sooner, but if more than that accept, the couriers can be overloaded. |
 | `max_wave_size` | 5,000 | The most invitations in one wave, up to 5,000. |
 
-An id is 1 to 64 letters, digits, hyphens or underscores, and hours and orders are given to at most two decimal places. A city may have 200 neighborhoods, 2,000 couriers and a million people. At that size, with six periods and shifts for every courier, a wave took about 0.2 s, the hiring advice 4 to 8 s, and the server about 230 MB. In the hardest of some thousand generated cities, planning alone took 0.5 s for a wave, which gets 1 s, and up to 20 s on a busy machine for the advice, which gets 30 s. A refusal has an `error` code and a `message`. A write that's repeated within a day with the same `Idempotency-Key` header is done once. Keys are limited only by memory, and a million of them take about 300 MB.
+An id is 1 to 64 letters, digits, hyphens or underscores, and hours and orders are given to at most two decimal places. A city may have 200 neighborhoods, 2,000 couriers and a million people. At that size, with six periods and shifts for every courier, a wave took about 0.2 s, a restore up to 0.15 s, the hiring advice 4 to 8 s, and the server about 230 MB. Other writes wait for a wave or a restore. In the hardest of some thousand generated cities, planning alone took 0.5 s for a wave, which gets 1 s, and up to 20 s on a busy machine for the advice, which gets 30 s. A refusal has an `error` code and a `message`. A write that's repeated within a day with the same `Idempotency-Key` header is done once. Keys are limited only by memory, and a million of them take about 300 MB.
 
 ## Taking back a decline
 
