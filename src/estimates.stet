@@ -193,7 +193,10 @@ pub proof fn a_followed_plan_holds(wave: Forecast, start: Forecast, before: Stat
     }
   } by {
     spec needed = needed_for_one_more(wave, before, after, at)
-    prove every slot in 0..plan.demands.size { plan.needs(at)[slot] == needed[slot] }
+    prove every slot in 0..plan.demands.size { plan.needs(at)[slot] == needed[slot] } by {
+      a_slot_needs_what_its_rows_do(wave, before, after, at, slot)
+    }
+
     room.more_orders_lack_room_too(
       plan.matching.couriers,
       plan.matching.links,
@@ -201,6 +204,26 @@ pub proof fn a_followed_plan_holds(wave: Forecast, start: Forecast, before: Stat
       needed,
     )
   }
+}
+
+// The arithmetic is done for one slot at a time, which keeps the search short.
+proof fn a_slot_needs_what_its_rows_do(
+  wave: Forecast,
+  before: State,
+  after: State,
+  at: Int,
+  slot: Int,
+) {
+  spec plan = wave.plan
+
+  require describes(wave, before) and invites_just(wave.neighborhoods, plan.invited, before, after)
+  require 0 <= slot < plan.demands.size
+
+  claim plan.needs(at)[slot] == needed_for_one_more(wave, before, after, at)[slot]
+
+  spec demand = plan.demands[slot]
+  prove expected_in(wave, before, after, slot, 1)
+    == demand.expected + (plan.invited[demand.neighborhood] + 1) * demand.per_invitation
 }
 
 // ## A restore
@@ -220,7 +243,10 @@ pub proof fn a_plan_needs_what_the_rows_do(city: Forecast, state: State, at: Siz
 
   claim flow.lacks_room_for(city.plan.needs(at)) == flow.lacks_room_for(needed)
 
-  prove every slot in 0..city.plan.demands.size { city.plan.needs(at)[slot] == needed[slot] }
+  prove every slot in 0..city.plan.demands.size { city.plan.needs(at)[slot] == needed[slot] } by {
+    a_slot_needs_what_its_rows_do(city, state, state, at, slot)
+  }
+
   prove if flow.lacks_room_for(needed) { flow.lacks_room_for(city.plan.needs(at)) } by {
     room.more_orders_lack_room_too(flow.couriers, flow.links, needed, city.plan.needs(at))
   }
