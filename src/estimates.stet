@@ -244,14 +244,7 @@ pub proof fn a_plan_needs_what_the_rows_do(city: Forecast, state: State, at: Siz
   claim flow.lacks_room_for(city.plan.needs(at)) == flow.lacks_room_for(needed)
 
   prove every slot in 0..city.plan.demands.size { city.plan.needs(at)[slot] == needed[slot] } by {
+    // A forecast is a wave that invites nobody.
     a_slot_needs_what_its_rows_do(city, state, state, at, slot)
-  }
-
-  prove if flow.lacks_room_for(needed) { flow.lacks_room_for(city.plan.needs(at)) } by {
-    room.more_orders_lack_room_too(flow.couriers, flow.links, needed, city.plan.needs(at))
-  }
-
-  prove if flow.lacks_room_for(city.plan.needs(at)) { flow.lacks_room_for(needed) } by {
-    room.more_orders_lack_room_too(flow.couriers, flow.links, city.plan.needs(at), needed)
   }
 }
