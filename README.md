@@ -83,29 +83,31 @@ Naming a period that the city doesn't have gets 400 `unknown_period`. Dropping o
 
 ## How we know that it works
 
-The proofs take the store library on trust. They don't cover a request that panics, which saves nothing.
+The proofs take the store library on trust. They say what may be saved, and not that a request succeeds: one that panics or runs out of time saves nothing. A proof about orders is about those that are expected, where an unanswered invitation counts for `acceptance_percent` of a member.
 
 **Proved of every route and job,** including any that's added later, and also checked before each change is saved (src/promises.stet):
 - A member is never removed or changed, and nobody becomes one without an invitation that's still in time.
-- An invitation's deadline never moves, even if it's declined and taken back, and it doesn't lapse before then.
-- Someone who waits keeps their neighborhood and their ticket, and only leaves the line as invited or as withdrawn. A newcomer, or someone who comes back, gets a later ticket than any before. A neighborhood is never removed.
-- Nobody is withdrawn, from the line or from an invitation, except by `POST /people/:id/withdraw` with their own id (src/withdrawals.stet).
-- Someone who isn't waiting only becomes invited by `POST /people/:id/restore` with their own id. What they get is the invitation that they declined, before its deadline, with the same neighborhood and referral.
-- Nobody is invited ahead of someone who joined their line earlier, unless they were referred. For a restore, that's proved starting from an empty store. A referral names a member.
+- An invitation's deadline never moves, even if it's declined and taken back. An unanswered one doesn't lapse before then.
+- Someone who waits keeps their neighborhood and their ticket, which is their number in the order of joining. They only leave the line as invited or as withdrawn. Whoever joins, or joins again, gets a later ticket than any before. A neighborhood is never removed.
+- Nobody is withdrawn, from the line or from an invitation, without a request to withdraw them.
+- Someone who isn't waiting only becomes invited by a request to restore them. What they get is the invitation that they declined, before its deadline, with the same neighborhood and referral.
+- Nobody is invited ahead of someone who joined their line earlier, unless they were referred. A referral names a member.
 - The list of invitations is only added to. Each new invitation is on it exactly once, with the right person, neighborhood and deadline, and nothing else is added, so a restore adds nothing.
 
-That no two waiting people share a ticket is proved too, starting from an empty store, but isn't checked as the server runs.
+A request to withdraw or restore someone means a call, with their id, of that route's handler in src/withdrawals.stet. The proofs wouldn't notice another route that used the same handler. The app and any manager may make the request, so it's up to them to check that the person asked.
+
+Two things are proved only of data that this code has kept from an empty store: that a restore passes nobody in line, and that no two waiting people share a ticket. The second isn't checked as the server runs.
 
 **Proved of the wave that's saved,** whether it's manual or automatic (`release` in src/waves.stet):
 - The couriers can carry all the orders expected in every period of each neighborhood that gets invitations, and no other neighborhood has fewer orders covered in any period than before. No courier is counted on where they don't go. Those orders and offers are proved to follow from the headcounts and the stored rates, shares, hours, shifts and policy (src/estimates.stet).
 - No courier is counted on for more hours than they offer, so free hours are never counted twice. Hours offered for one period are never counted toward another (src/overwork.stet).
 - No invitation that has reached its deadline is still holding room, and none lapses early to make room.
-- Unless the wave reaches its size limit, which it never exceeds, each neighborhood either has as many invited as were counted in its line, or has no room. That means that no rearrangement of the couriers could carry its orders in all periods at once with one more invitation, without dropping some elsewhere (src/room.stet).
+- A wave never exceeds its size limit. Short of that, it invites as many as were counted in each line, or goes on until that neighborhood has no room. There's room if some way of using the couriers carries its orders with one more invitation, in every period at once, and drops none elsewhere (src/room.stet).
 - Nobody who's left waiting was passed by more people than the referrals' share of their neighborhood's invitations. A referred person is only left waiting if all of that share went to other referred people (src/fairness.stet). Under one policy, the share of any run of invitations is less than one away from its exact percentage (src/line.stet).
 
-**Proved of a restore's check for room** (`check_room` in src/withdrawals.stet): it passes just when some way of using the couriers carries the neighborhood's orders with one more invitation, in every period at once, and drops none elsewhere.
+**Proved of a restore's check for room** (`check_room` in src/withdrawals.stet): it passes just when there's room in that sense, counting everyone who's still marked as invited. That no restore is saved without room isn't proved, but is checked at run time.
 
-**Proved of every plan,** which the reports use too: an order is only unmatched if there's no room for it, and its neighborhood is then short in that period, and paused (src/planning.stet). No group of invited neighborhoods expects more orders, in any of their periods, than the hours that can be used there and then can carry (src/overload.stet).
+**Proved of every plan,** which is the matching of orders to couriers behind a wave or a report: an order is only unmatched if there's no room for it, and its neighborhood is then short in that period, and paused (src/planning.stet). No group of invited neighborhoods expects more orders, in any of their periods, than the hours that can be used there and then can carry (src/overload.stet).
 
 **Proved of each page of invitations** (`read_on` in src/waves.stet): it's refused just when `after` is neither empty nor an id on the list. Otherwise it has the next invitations in the order of their ids, with none twice and none skipped. That new invitations get later ids is checked at run time, and turning the page or the refusal into a reply is only tested.
 
@@ -116,6 +118,7 @@ That no two waiting people share a ticket is proved too, starting from an empty 
 **Only tested,** against a plain model under changing policies, rates, shares and shifts, brute force, simulated crashes and the largest city:
 - The headcounts. The store counts people by its indexes. It's proved that members and invited people are filed under the right ones, but not that the count of those waiting is right.
 - That the search for room comes to an end, and that valid requests are accepted and get the right replies.
+- That a decline can still be taken back until its deadline, if there's room. The proofs would allow a route or job to mark it as lapsed early, or a restore not to free the room of expired invitations.
 - How neighborhoods take turns, and which others a shortfall makes short or pauses.
 - That people are only made members by a request about them. The proofs would allow any route or job to accept an invitation that's in time.
 - That the `position` which someone is shown never gets worse, through days of automatic waves while couriers come and go (src/places.tests).
