@@ -61,3 +61,23 @@ README.md or NOTES.md names each of these, so they aren't bugs. Each was seen, a
 4. **An `acceptance_percent` under 100 can overload the couriers for good.** At 50, room for 10 orders invited 20 people. All accepted, which left 10 orders with no courier.
 5. **A member can't leave.** Withdrawing gets 409 `is_member`, so someone who closes their account holds their room for ever.
 6. **The million is never freed.** The next person to join gets 409 `conflict`, and no route removes anyone, so false sign-ups could close the list for good.
+
+## 2027-01-09, a second review, at efd79ea
+No new bug was found. The code is the same as in the review above, so its bug is still open. Its wave took about 0.9 s in three more runs, and wasn't refused.
+
+### What was tried, where the first review didn't look
+- **Upgrades.** Twelve launches were begun on builds of four earlier commits, and carried on by this one, after a kill or a clean stop. People, places, invitations, reports and an idempotency key came through unchanged, and old declines got `not_declined`. Going back to the build before restores was refused at startup.
+- **Periods without shifts.** In 40 cities of 30 or 200 neighborhoods, with random shares, the waves, pauses and hiring advice were just those of the build from before periods.
+- **A launch to its end.** With 64-character ids, six periods and a quarter of the line referred, 200 waves listed each of a million people once, and none took over 0.35 s. Then 600,000 accepted, the couriers' hours were cut, and the server was killed. Every neighborhood paused, and no member was lost. Memory peaked at 620 MB, so README.md's 230 MB is too little to size a machine by.
+- **Cities shaped like real ones.** There were 100 towns, roads and rings with 2,000 couriers. Most were filled by waves, and then lost couriers. The slowest wave took 0.26 s, and the slowest advice 3.4 s. Eight requests for advice at once didn't hold up the app.
+- **Automatic waves.** One went out for each ten minutes, on a real clock with four cores, and in a simulation that killed the server every three minutes. They went on after the clock was moved either way.
+- **Running out.** At a memory limit, joining got 507, while accepting and waves still worked. On a simulated full or failing disk, writes got 507 or 503, and the server recovered by itself.
+- README.md's commands as written, a manager and an app with the same name and idempotency key, repeated JSON names, and bad patches of the policy.
+
+### More for the owner to decide
+These follow from the rules as they stand, so they aren't bugs. Each was seen, and could hurt someone. The last two were simulated.
+
+7. **One member can take all the referrals' share.** A member referred 100 people, who got all 20 referral turns of the next wave. Another member's only referral, who had joined later, got none.
+8. **A slip of the thumb in the line has no undo.** The same route declines and leaves the line. Someone at position 11 withdrew, got `not_declined` from a restore, and joined again at 101.
+9. **Deadlines run on while nobody can accept.** With the disk full for two hours, someone who accepted a one-hour invitation in time got 507. When the disk was freed he lapsed, and the next in line was invited. `/healthz` still answered 200 at the end of those two hours.
+10. **A wrong clock does lasting harm.** Set 30 days ahead for a minute, it lapsed every open invitation. The automatic wave that followed sent invitations that were good for 33 days once the clock was put right. Set back an hour, it let a restore succeed that had already got `lapsed`.
