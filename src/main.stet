@@ -9,6 +9,7 @@ import server/http
 import server/saved_state
 import ./access
 import ./couriers
+import ./health
 import ./hiring
 import ./neighborhoods
 import ./people
@@ -33,7 +34,7 @@ fn add_routes(edit router: http.Router<Text>) {
   waves.add_routes(edit router)
   reports.add_routes(edit router)
   hiring.add_routes(edit router)
-  router.health("/healthz", () => true)
+  health.add_routes(edit router)
 }
 
 pub fn main() {

@@ -1,0 +1,72 @@
+import server/scenarios { DiskFault, anonymous, set_disk_fault, wait }
+import ./scenes {
+  accept_for, add_courier, add_neighborhood, app, invited_so_far, join_line, line_up, position,
+  release_wave, set_policy, status_of, with_server,
+}
+
+fn health() -> Int { anonymous().get("/healthz").status() }
+
+// Ann and Bo have an hour to accept, and Cat is waiting.
+fn invite_two() {
+  add_neighborhood("docks")
+  add_courier("cy", 2, ["docks"])
+  set_policy(`{"invitation_hours":1}`)
+  line_up("docks", ["ann", "bo", "cat"])
+  expect release_wave() == 2
+}
+
+test "the health check fails while the disk is full or failing, and recovers by itself"
+    with scenarios {
+  (fault, refusal) = each((DiskFault.full, 507), (DiskFault.error, 503))
+  with_server(() => {
+    invite_two()
+    deadline = app().get("/people/bo").text_at("expires_at")
+    expect health() == 200
+
+    set_disk_fault(fault)
+    expect accept_for("ann").status() == refusal
+    for pause in [1m, 9m] {
+      wait(pause)
+      expect health() == 503
+      expect status_of("ann") == "invited" and invited_so_far() == ["ann", "bo"]
+    }
+
+    set_disk_fault(:ok)
+    wait(1m)
+    expect health() == 200
+    expect accept_for("ann").text_at("status") == "member"
+    expect status_of("bo") == "invited" and position("cat") == 1
+    expect app().get("/people/bo").text_at("expires_at") == deadline
+  })
+}
+
+test "deadlines run on while nothing can be saved" with scenarios {
+  with_server(() => {
+    invite_two()
+    set_disk_fault(:full)
+    expect accept_for("ann").status() == 507
+    wait(2h)
+    expect health() == 503
+
+    set_disk_fault(:ok)
+    wait(1m)
+    expect health() == 200
+    late = accept_for("ann")
+    expect late.status() == 409 and late.text_at("error") == "lapsed"
+    expect release_wave() == 1 and invited_so_far() == ["ann", "bo", "cat"]
+  })
+}
+
+test "other refusals, and a day with no writes, leave the service healthy" with scenarios {
+  with_server(() => {
+    invite_two()
+    early = accept_for("cat")
+    expect early.status() == 409 and early.text_at("error") == "not_invited"
+    expect join_line("nowhere", "dev").status() == 400
+    expect anonymous().post("/waves", "").status() == 401
+    for pause in [0s, 1m, 24h] {
+      wait(pause)
+      expect health() == 200
+    }
+  })
+}
