@@ -1,7 +1,7 @@
-import server/scenarios { DiskFault, anonymous, set_disk_fault, wait }
+import server/scenarios { DiskFault, Reply, anonymous, becomes_true, set_disk_fault, wait }
 import ./scenes {
-  accept_for, add_courier, add_neighborhood, app, invited_so_far, join_line, line_up, position,
-  release_wave, set_policy, status_of, with_server,
+  accept_for, add_courier, add_neighborhood, app, invited_so_far, join_line, line_up, manager,
+  position, release_wave, set_policy, status_of, with_server, withdraw_for,
 }
 
 fn health() -> Int { anonymous().get("/healthz").status() }
@@ -68,5 +68,63 @@ test "other refusals, and a day with no writes, leave the service healthy" with 
       wait(pause)
       expect health() == 200
     }
+  })
+}
+
+type Write = accept | join | withdraw | import_people | change_policy | wave
+
+fn Write.send(self) -> Reply {
+  match self {
+    :accept => accept_for("ann")
+    :join => join_line("docks", "dev")
+    :withdraw => withdraw_for("bo")
+    :import_people => manager().post("/imports", `{"people":[{"id":"dev","neighborhood":"docks"}]}`)
+    :change_policy => manager().patch("/policy", `{"referral_percent":50}`)
+    :wave => manager().post("/waves", "")
+  }
+}
+
+type Trouble = full | failing
+type Seconds = Int where 0 <= it <= 150
+
+// The trouble goes on after a caller's write has met it, ends at once, or is met by no caller.
+type Outage = lasting(Write, Seconds) | brief(Write) | only_jobs_write
+
+test "whichever write the disk refuses, the health check says so until it can save again" (
+  trouble: Trouble,
+  begins_after: Seconds,
+  outage: Outage,
+) with scenarios {
+  with_server(() => {
+    invite_two()
+    add_courier("di", 1, ["docks"])  // so that a wave has something to save
+    wait(1s * begins_after)
+    expect health() == 200
+
+    set_disk_fault(if trouble is :full { :full } else { :error })
+    refusal = if trouble is :full { 507 } else { 503 }
+    match outage {
+      :lasting(write, seconds) => {
+        expect write.send().status() == refusal
+        expect becomes_true(1m, () => health() == 503)
+        for _ in 0..seconds by 10 {
+          wait(10s)
+          expect health() == 503
+        }
+      }
+      :brief(write) => {
+        expect write.send().status() == refusal
+        set_disk_fault(:ok)
+        expect becomes_true(1m, () => health() == 503)
+      }
+      :only_jobs_write => {
+        wait(62m)  // The invitations can't be marked as lapsed.
+        expect health() == 503
+      }
+    }
+
+    set_disk_fault(:ok)
+    wait(1m)
+    expect health() == 200 and join_line("docks", "eve").status() == 201
   })
 }
