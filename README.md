@@ -56,6 +56,14 @@ Both settings are lists of `name:token`, with commas between. Managers may use e
 
 An id is 1 to 64 letters, digits, hyphens or underscores, and hours and orders are given to at most two decimal places. A city may have 200 neighborhoods, 2,000 couriers and a million people. At that size, with six periods and shifts for every courier, a wave took about 0.2 s, a restore up to 0.15 s, the hiring advice 4 to 8 s, and the server about 230 MB. Other writes wait for a wave or a restore. In the hardest of some thousand generated cities, planning alone took 0.5 s for a wave, which gets 1 s, and up to 20 s on a busy machine for the advice, which gets 30 s. A refusal has an `error` code and a `message`. A write that's repeated within a day with the same `Idempotency-Key` header is done once. Keys are limited only by memory, and a million of them take about 300 MB.
 
+## The health check
+
+`GET /healthz` needs no token, and tells nothing of the city. It gets 200 while the service can save, and 503 within a minute of the disk filling up, failing or hanging. It gets 200 again within a minute of the disk working, with no restart. It also gets 503 while the server shuts down. A write that's refused for another reason, such as a 507 for lack of memory, doesn't count.
+
+The service finds out by saving a small change of its own every 10 s, so it needs no caller to write. A disk that's nearly full may take those and refuse a large write, and the check then fails for about half a minute after each caller that's refused.
+
+Have it call a person, and don't route requests by it, since reads still work on a full disk. **Deadlines run on while the service is down or can't save,** so someone whose acceptance was refused may have lapsed by the time that it's mended.
+
 ## Taking back a decline
 
 A restore takes no body. It makes someone who declined `invited` again, with the same `expires_at` and `referred_by`, and shows them as `GET /people/:id` does. It adds nothing to the list of invitations, moves nobody in line and uses no turn. Someone who's already invited gets 200, and an unknown person 404. A refusal gets 409, and changes nothing:
@@ -124,4 +132,5 @@ Two things are proved only of data that this code has kept from an empty store: 
 - That the `position` which someone is shown never gets worse, through days of automatic waves while couriers come and go (src/places.tests).
 - That a due invitation lapses between waves too, and that automatic waves go out.
 - The capacity report and the hiring advice.
+- The health check, on a simulated disk that's full or failing. A disk that hangs was only tried by hand.
 - Who may call each route, and that saved data survives a crash.

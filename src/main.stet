@@ -49,14 +49,14 @@ pub fn main() {
 
   // Check the settings first, since opening the data may upgrade it, and that can't be undone.
   http_config.validate(host)
-  with saved_state.Store = database.open(store_options) {
+  with saved_state.Store = database.open(store_options), health.Disk = health.DiskRecord {} {
     cores.each(config.core_count(port), _ => {
       http.serve(
         host,
         port,
         http_config,
         request => callers.sign_in(request),
-        http.coded_errors,
+        health.errors,
         add_routes,
         store: database.upkeep(),
       )

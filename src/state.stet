@@ -141,6 +141,7 @@ pub type State {
   pub periods: CityShares = Map(),
   pub policy: Policy = Policy {},
   pub last_ticket: Int = 0,
+  pub probes: Int = 0,  // only there to give the health check something to save
   pub withdrawals: withdrawals.Requests = withdrawals.Requests(),
 }
 
@@ -222,6 +223,7 @@ pub State is saved_state.Stored {
       periods: _,
       policy: _,
       last_ticket: _,
+      probes: _,
       withdrawals: _,
     } = after
 
