@@ -21,6 +21,7 @@
 15. An invitation that I take back has the deadline that it always had.
 16. I only get back an invitation that I declined myself, and only when a request to restore me is made.
 17. If the service has been refusing writes because of its disk, its health check says so, until it can save again.
+18. In a city that's within the limits, a manager's wave invites everyone for whom there's room, up to its size limit, and isn't refused for being hard to plan.
 
 ## Other rules
 - A neighborhood is short in a period when its orders then can't all be matched, or compete for hours with orders that can't. It's paused just when it's short in some period. Where it expects no orders, it's never short.

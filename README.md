@@ -54,7 +54,21 @@ Both settings are lists of `name:token`, with commas between. Managers may use e
 | `acceptance_percent` | 100 | How much of a member an unanswered invitation counts for. A lower one fills the city sooner, but if more than that accept, the couriers can be overloaded. |
 | `max_wave_size` | 5,000 | The most invitations in one wave, up to 5,000. |
 
-An id is 1 to 64 letters, digits, hyphens or underscores, and hours and orders are given to at most two decimal places. A city may have 200 neighborhoods, 2,000 couriers and a million people. At that size, with six periods and shifts for every courier, a wave took about 0.2 s, a restore up to 0.15 s, the hiring advice 4 to 8 s, and the server about 230 MB. Other writes wait for a wave or a restore. In the hardest of some thousand generated cities, planning alone took 0.5 s for a wave, which gets 1 s, and up to 20 s on a busy machine for the advice, which gets 30 s. A refusal has an `error` code and a `message`. A write that's repeated within a day with the same `Idempotency-Key` header is done once. Keys are limited only by memory, and a million of them take about 300 MB.
+An id is 1 to 64 letters, digits, hyphens or underscores, and hours and orders are given to at most two decimal places. A city may have 200 neighborhoods, 2,000 couriers and a million people. At that size the server took about 230 MB. A refusal has an `error` code and a `message`. A write that's repeated within a day with the same `Idempotency-Key` header is done once. Keys are limited only by memory, and a million of them take about 300 MB.
+
+## How long it takes
+
+These are for cities of the largest size, with six periods and shifts for every courier, on four cores. The last is the hardest of some five thousand that were generated in a search for slow waves. slow/hard_waves.py times the last two.
+
+| City | A wave | With eight busy processes | Five times slower |
+|-|-|-|-|
+| An ordinary one | 0.2 s | | |
+| The one in REVIEWS.md | 0.8 to 1 s | 2.2 s | 5.6 s |
+| The hardest known | 1.4 s | 3.4 s | 8.1 s |
+
+**Other writes wait for the whole of a wave,** whether it's manual or automatic, and reads don't. A write waits at most 10 s for any one wave. The store then drops the wave, which invites nobody, and gets 503 or is tried again if it's automatic. The hardest known city would need a machine that's about seven times slower for that. A lower `max_wave_size` makes a wave quicker.
+
+Writes wait for a restore too, which took up to 0.15 s. The hiring advice is a read, and gets 30 s. It took 4 to 8 s in an ordinary city, and 26 s in the hardest.
 
 ## The health check
 
@@ -126,6 +140,7 @@ Two things are proved only of data that this code has kept from an empty store: 
 **Only tested,** against a plain model under changing policies, rates, shares and shifts, brute force, simulated crashes and the largest city:
 - The headcounts. The store counts people by its indexes. It's proved that members and invited people are filed under the right ones, but not that the count of those waiting is right.
 - That the search for room comes to an end, and that valid requests are accepted and get the right replies.
+- That a wave is planned in time, in the hardest known cities. No bound is proved for every city.
 - That a decline can still be taken back until its deadline, if there's room. The proofs would allow a route or job to mark it as lapsed early, or a restore not to free the room of expired invitations.
 - How neighborhoods take turns, and which others a shortfall makes short or pauses.
 - That people are only made members by a request about them. The proofs would allow any route or job to accept an invitation that's in time.

@@ -9,7 +9,7 @@ import threading
 import time
 
 from alone import new_data_and_port
-from hard_cities import fill_reviewed_city, next_wave
+from hard_cities import fill_hardest_city, fill_reviewed_city, next_wave
 from service import call, start, timed
 
 
@@ -54,7 +54,7 @@ def five_times_slower(server):
             thread.join()
 
 
-for fill_city in [fill_reviewed_city]:
+for fill_city in [fill_reviewed_city, fill_hardest_city]:
     for machine in [quiet, busy, five_times_slower]:
         print(f"{fill_city.__name__}, {machine.__name__}")
         with new_data_and_port():

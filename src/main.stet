@@ -42,7 +42,11 @@ pub fn main() {
   host = settings.host("HOST") else "127.0.0.1"
   port = settings.port("PORT") else 8080
   callers = access.Callers.from_settings()
-  http_config = http.Config { max_body: 65_536, staff_role: access.manager_role }
+  http_config = http.Config {
+    max_body: 65_536,
+    staff_role: access.manager_role,
+    max_background_slice: waves.planning_time,  // for an automatic wave
+  }
 
   // The app acts for the whole city, so a quota on one caller would turn customers away.
   store_options = saved_state.Options { max_idempotency_keys_per_caller: system.no_limit }

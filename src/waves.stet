@@ -13,8 +13,12 @@ import ./people
 import ./promises
 import ./state { database, Invitation, Person, State }
 
+// For any change that plans, which takes a hard city longer than the usual second. The store still
+// makes a change give way once another writer has waited 10 s for it.
+pub const planning_time = 30s
+
 pub fn add_routes(edit router: http.Router<Text>) {
-  router.write("POST /waves", release_now)
+  router.with(http.Options { cpu: planning_time }, group => group.write("POST /waves", release_now))
   router.read("GET /invitations", list_invitations)
   router.background(() => jobs.every(database, "automatic wave", 10m, release_if_automatic))
 }

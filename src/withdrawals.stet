@@ -22,7 +22,10 @@ pub fn add_withdraw_route(edit router: http.Router<Text>) {
 pub fn add_restore_route(edit router: http.Router<Text>) {
   claim before http.Router.adds(_, route, _) { route.text == "POST /people/:id/restore" }
 
-  router.write("POST /people/:id/restore", restore)
+  router.with(
+    http.Options { cpu: waves.planning_time },
+    group => group.write("POST /people/:id/restore", restore),
+  )
 }
 
 pub type Wish = withdraw | restore

@@ -54,6 +54,26 @@ def fill_reviewed_city():
     return 4_950
 
 
+def fill_hardest_city():
+    """Much the same, but most couriers offer a few minutes in 25 neighborhoods, which makes each
+    search for room longer. Returns the size of its first wave."""
+    rng = random.Random(382)
+    put_neighborhoods(rng, least_orders=3.67, spread=6)
+    for number in range(2_000):
+        if number < 1_300:
+            first = rng.randint(0, 100)
+            reach = rng.sample(NEIGHBORHOODS[first : first + 100], 25)
+            hundredths = rng.randint(4, 12)
+            free = int(0.44 * hundredths * rng.random())
+        else:
+            reach = rng.sample(NEIGHBORHOODS, rng.randint(1, 2))
+            hundredths = rng.randint(2_400, 7_000)
+            free = int(0.015 * hundredths * rng.random())
+        put_courier(rng, number, reach, hundredths, free)
+    line_up_a_million(rng)
+    return 4_612
+
+
 def next_wave():
     report = timed("GET", "/capacity")["neighborhoods"]
     return {shown["id"]: shown["next_wave"] for shown in report if shown["next_wave"] > 0}
