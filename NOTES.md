@@ -1,7 +1,7 @@
 # Notes
 
 ## Open questions
-- Should a decline hold its room for a while, so that a quick undo always works? The ticket lets a decline be taken back until its deadline, but declining still frees the room at once, and a wave may give it away or couriers may leave. Restoring would then break rule 1, so for now it gets 409 `no_room`. Holding the room would keep the next person waiting longer.
+- Is a ceiling of 10 s on a wave acceptable? The store drops any change that keeps another writer waiting that long, so rule 18 depends on the machine's speed. README.md gives the margin. Removing the ceiling would mean planning outside the change, and planning again whenever the city changed meanwhile.
 
 ## Rules that must always hold
 1. Nobody is invited, by a wave or by a restore, unless the couriers can carry all the orders expected in their neighborhood, in every period, without taking a courier from orders that were already expected elsewhere.
@@ -38,6 +38,7 @@
 - An invitation that was sent stays good when couriers leave, and keeps its deadline when the policy changes.
 - An invitation can't be accepted from its deadline on, and any wave from then on gets its room. If more than 5,000 have expired and aren't yet marked as lapsed, as after an outage, a manager's wave gets 503 `recycling` for the few seconds that marking them takes, and an automatic wave is tried again.
 - Until it's marked, an expired invitation still shows as `invited`, counts in the reports, and stops its person from joining again. Restoring them gets 200 and changes nothing.
+- A decline doesn't hold its room, so taking it back may get `no_room`, however soon that's tried.
 - A restore needs the room that a wave would need for one more invitation there, under today's policy, so it's refused in a paused neighborhood. After `no_room` it may be tried again until the deadline, but no room is kept for it.
 - From a declined invitation's deadline on, a restore gets `lapsed`, whether or not there's room.
 - A restore gets the room of expired invitations, as a wave does. If it finds none while more than 5,000 are still to be marked, it gets 409 `recycling` and not `no_room`.
