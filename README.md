@@ -21,7 +21,7 @@ Both settings are lists of `name:token`, with commas between. Managers may use e
     app /people/ann/accept -X POST
     manager /hiring                   # Another courier in the docks would admit one more.
 
-**Give the server 2 GB of memory** for the largest city. In a launch that ran to its end, a million people with 64-character ids joined, were referred, were invited and accepted, and the server peaked at about 680 MB. With an idempotency key on each acceptance, all in one day, it peaked at about 1 GB (slow/whole_launch.py). The rest is headroom, since writes that add data get 507 once three quarters of the memory is in use. Add 600 MB for each further million keys in a day.
+**Give the server 2 GB of memory** for the largest city. In a launch that ran to its end, a million people with 64-character ids joined, were referred, were invited and accepted, and the server peaked at about 700 MB. With an idempotency key on each acceptance, all in one day, it peaked at about 1 GB (slow/whole_launch.py). The rest is headroom, since writes that add data get 507 once three quarters of the memory is in use. Add 600 MB for each further million keys in a day.
 
 **The machine's clock is trusted,** so keep it right. The service can't tell a clock that jumps ahead from an outage. Even a minute of that lapses for good every invitation whose deadline it passes, and one that's sent meanwhile keeps its late deadline, so it holds its room for that much longer. If the clock is set back, a deadline that had passed is in time again, unless its invitation was already marked as lapsed.
 
