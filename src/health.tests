@@ -1,3 +1,4 @@
+import tasks
 import server/scenarios { DiskFault, Reply, anonymous, becomes_true, set_disk_fault, wait }
 import ./scenes {
   accept_for, add_courier, add_neighborhood, app, invited_so_far, join_line, line_up, manager,
@@ -126,5 +127,20 @@ test "whichever write the disk refuses, the health check says so until it can sa
     set_disk_fault(:ok)
     wait(1m)
     expect health() == 200 and join_line("docks", "eve").status() == 201
+  })
+}
+
+test "callers who are refused at the same time leave the check failing until the disk is freed"
+    with scenarios {
+  with_server(() => {
+    invite_two()
+    set_disk_fault(:full)
+    simulate(only: [], () => tasks.map_index(3, at => {
+      expect join_line("docks", "p{at}").status() == 507 and health() == 503
+    }))
+
+    set_disk_fault(:ok)
+    wait(1m)
+    expect health() == 200
   })
 }
