@@ -2,7 +2,7 @@ import json
 import server/scenarios
 import ./scenes {
   accept_for, add_courier, add_neighborhood, app, invited_so_far, line_up, refer, release_wave,
-  set_policy, with_server,
+  set_policy, with_server, join_line, withdraw_for,
 }
 
 test "referrals' turns are spread evenly" {
@@ -52,5 +52,46 @@ test "only a member refers, and only someone who is waiting" with scenarios {
     for by in ["a", "b", "nobody"] { expect refer("a", by).text_at("error") == "not_a_member" }
     expect refer("mo", by: "mo").text_at("error") == "not_waiting"
     expect refer("nobody", by: "mo").status() == 404
+  })
+}
+
+test "the first referral is the one on record, until its person leaves and joins again"
+    with scenarios {
+  with_server(() => {
+    add_neighborhood("docks")
+    add_courier("cy", 2, ["docks"])
+    line_up("docks", ["ann", "bo", "cat", "dev"])
+    expect release_wave() == 2
+    for id in ["ann", "bo"] { expect accept_for(id).status() == 200 }
+    for by in ["ann", "bo"] {
+      reply = refer("cat", by)
+      expect reply.status() == 200
+      expect reply.text_at("referred_by") == "ann" and reply.int_at("position") == 1
+    }
+
+    expect withdraw_for("cat").status() == 200
+    back = join_line("docks", "cat")
+    expect back.status() == 201
+      and back.int_at("position") == 2
+      and not back.contains("referred_by")
+    expect refer("cat", by: "bo").text_at("referred_by") == "bo"
+  })
+}
+
+test "a new share for referrals doesn't make up for earlier invitations" with scenarios {
+  with_server(() => {
+    add_neighborhood("docks")
+    add_courier("cy", 4, ["docks"])
+    line_up("docks", ["ann", "bo", "cat", "dev", "eve", "fay", "gus", "hal", "ida"])
+    set_policy(`{"referral_percent":0,"max_wave_size":1}`)
+    expect release_wave() == 1 and accept_for("ann").status() == 200
+    for id in ["gus", "hal", "ida"] { expect refer(id, by: "ann").status() == 200 }
+    set_policy(`{"max_wave_size":5000}`)
+    expect release_wave() == 3 and invited_so_far() == ["ann", "bo", "cat", "dev"]
+
+    set_policy(`{"referral_percent":50}`)
+    add_courier("cy", 7, ["docks"])
+    expect release_wave() == 3
+    expect invited_so_far() == ["ann", "bo", "cat", "dev", "eve", "gus", "fay"]
   })
 }

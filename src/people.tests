@@ -54,6 +54,22 @@ test "an import keeps its order, and adds everyone or nobody" with scenarios {
   })
 }
 
+test "an import that names someone twice, or too many people, or nobody, adds nobody"
+    with scenarios {
+  with_server(() => {
+    add_neighborhood("docks")
+    twice = import_to_docks(["ann", "bo", "ann"])
+    expect twice.status() == 409 and twice.text_at("error") == "already_joined"
+    expect twice.text_at("field") == "people[2]"
+
+    crowd = List.filled_by(2_001, at => "\{\"id\":\"p{at}\",\"neighborhood\":\"docks\"}")
+    expect manager().post("/imports", "\{\"people\":[{crowd.join(",")}]}").status() == 400
+    nobody = import_to_docks([])
+    expect nobody.status() == 201 and nobody.body == `{"joined":0}`
+    expect manager().get("/capacity").int_at("neighborhoods.0.waiting") == 0
+  })
+}
+
 test "people can withdraw at the same time, and again after coming back" with scenarios {
   with_server(() => {
     add_neighborhood("docks")

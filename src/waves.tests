@@ -83,6 +83,28 @@ test "whatever fails, a wave is saved whole or not at all" with scenarios {
   })
 }
 
+test "a wave that's repeated with the same key is released once, even after a crash"
+    with scenarios {
+  with_server(() => {
+    add_neighborhood("docks")
+    add_courier("cy", 3, ["docks"])
+    line_up("docks", ["ann", "bo", "cat"])
+    set_policy(`{"max_wave_size":1}`)
+    expect_one_invited(key: "first")
+    kill()
+    start([])
+    expect_one_invited(key: "first")
+    expect invited_so_far() == ["ann"]
+    expect_one_invited(key: "second")
+    expect invited_so_far() == ["ann", "bo"]
+  })
+}
+
+fn expect_one_invited(key: Str) {
+  reply = manager().with_header("idempotency-key", key).post("/waves", "")
+  expect reply.status() == 200 and reply.body == `{"invited":1,"neighborhoods":{"docks":1}}`
+}
+
 test "a lapsed invitation's room goes to the next in line, and a member's doesn't" with scenarios {
   with_server(() => {
     make_room_for_two()
@@ -239,6 +261,18 @@ test "a place that isn't on the list of invitations is refused" with scenarios {
     for place in ["undefined", "null", "1", "ann", "{cut_short}", "0", "{ids[2]}x"] {
       reply = app().get("/invitations?after={place}")
       expect reply.status() == 400 and reply.text_at("error") == "unknown_invitation"
+    }
+  })
+}
+
+test "a query that can't be read, or whose limit is out of range, is a bad request" with scenarios {
+  with_server(() => {
+    make_room_for_two()
+    expect release_wave() == 2
+    first = app().get("/invitations").text_at("invitations.0.id")
+    for query in ["limit=0", "limit=1001", "after=%FF", "after={first}&after={first}"] {
+      reply = app().get("/invitations?{query}")
+      expect reply.status() == 400 and reply.text_at("error") == "bad_request"
     }
   })
 }
