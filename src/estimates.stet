@@ -13,7 +13,7 @@ pub spec fn describes(city: Forecast, state: State) -> Bool {
     and has_the_periods(city.periods, state)
     and city.plan.waiting == city.neighborhoods.map(id => state.headcount(id).waiting)
     and has_the_demands(city.plan.demands, city.neighborhoods, city.periods, state)
-    and has_the_couriers(city.plan.matching.couriers, city.neighborhoods, city.periods, state)
+    and has_the_supplies(city.plan.matching.supplies, city.neighborhoods, city.periods, state)
 }
 
 pub spec fn has_the_neighborhoods(ids: [Text], state: State) -> Bool {
@@ -69,7 +69,7 @@ spec fn percent_in(state: State, id: Text, period: Text?) -> Int {
 
 // Whether there's a supply for each courier's free hours, and then one for their shift in each
 // period.
-pub spec fn has_the_couriers(
+pub spec fn has_the_supplies(
   supplies: [Supply],
   ids: [Text],
   periods: [Text],
@@ -133,12 +133,12 @@ spec fn expected_in(wave: Forecast, before: State, after: State, slot: Int, extr
   orders_from(before, id, wave.periods.get(period_of(slot, wave.periods)), people.members, invited)
 }
 
-// Whether the wave's matching keeps each courier within their offer, and carries all the orders
-// that are now expected in each period, apart from those that had no courier before the wave
+// Whether the wave's matching keeps each supply within its offer, and carries all the orders
+// that are now expected in each period, apart from those that had no supply before the wave
 // either. Nobody was invited where there are any of those.
 pub spec fn carries_the_wave(wave: Forecast, start: Forecast, before: State, after: State) -> Bool {
   flow = wave.plan.matching
-  room.is_schedule(flow.couriers, flow.links)
+  room.is_schedule(flow.supplies, flow.links)
     and wave.neighborhoods == start.neighborhoods
     and wave.periods == start.periods
     and (every id: Text {
@@ -198,7 +198,7 @@ pub proof fn a_followed_plan_holds(wave: Forecast, start: Forecast, before: Stat
     }
 
     room.more_orders_lack_room_too(
-      plan.matching.couriers,
+      plan.matching.supplies,
       plan.matching.links,
       plan.needs(at),
       needed,

@@ -1,6 +1,6 @@
-// Finds the wave that the neighborhoods' turns would make, if each were given couriers or refused.
+// Finds the wave that the neighborhoods' turns would make, if each were given supplies or refused.
 //
-// Finding couriers for each turn would be too slow. So many turns are taken within the limits of
+// Finding supplies for each turn would be too slow. So many turns are taken within the limits of
 // the bottlenecks that are known, and then matched all at once. If they fit, then so did each of
 // them. If they don't, that shows up more bottlenecks, and the turns are taken again.
 import ./matching { Bottleneck, carried, Link, Matching, Supply }
@@ -34,7 +34,7 @@ pub fn fit_turns(
   most: Size,
 ) -> List<Size> {
   proved require every demand in demands { demand.neighborhood < candidates.size }
-  claim flow.couriers == (old flow).couriers and adds((old flow).links, flow.links, demands, result)
+  claim flow.supplies == (old flow).supplies and adds((old flow).links, flow.links, demands, result)
   claim result.size == candidates.size and every at, count in result { count <= candidates[at] }
   claim result.sum() <= most
   claim result.sum() == most or every at, count in result {
@@ -114,7 +114,7 @@ proof fn a_limit_leaves_no_room(
   matched: [Size],
   counts: [Size],
 ) {
-  require offered_to(flow.couriers, bottleneck.slots) <= bottleneck.offered
+  require offered_to(flow.supplies, bottleneck.slots) <= bottleneck.offered
   require is_limit_of(limit, bottleneck, demands, matched)
   require limit.costs.size == counts.size
     and every demand in demands { demand.neighborhood < counts.size }
@@ -131,7 +131,7 @@ proof fn a_limit_leaves_no_room(
   prove every at in 0..counts.size {
     if limit.stops(counts, at) { flow.lacks_room_for(one_invitation(demands, at)) }
   } by {
-    room.offers_limit_room(flow.couriers, flow.links, group, one_invitation(demands, at))
+    room.offers_limit_room(flow.supplies, flow.links, group, one_invitation(demands, at))
   }
 }
 

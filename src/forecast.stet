@@ -65,7 +65,7 @@ pub fn slots_in(neighborhoods: [Size], periods: [Text], period: Size?) -> List<S
   slots
 }
 
-// Whose hours one of the plan's supplies is.
+// The id of the courier whose shift or free hours this supply is.
 pub fn Forecast.courier_of(self, supply: Size) -> Str { @couriers[supply % @couriers.size] }
 
 // The ids of the neighborhoods that are short of couriers.
@@ -95,7 +95,7 @@ pub fn capacity(hours: Hours, orders_per_hour: OrdersPerHour) -> Size {
 
 fn supplies_in(state: State, neighborhoods: [Text], periods: [Text]) -> List<Supply> {
   proved require estimates.are_distinct(neighborhoods)
-  claim estimates.has_the_couriers(result, neighborhoods, periods, state)
+  claim estimates.has_the_supplies(result, neighborhoods, periods, state)
 
   var numbers = Map<Text, Size>()
   for number, id in neighborhoods {

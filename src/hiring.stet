@@ -40,7 +40,7 @@ fn rank_placements(state: State, recruit: Recruit) -> List<Placement> {
 
   for at, neighborhood in city.neighborhoods {
     var trial = copy city.plan
-    trial.add_courier(Supply { orders, slots: forecast.slots_in([at], city.periods, period) })
+    trial.add_supply(Supply { orders, slots: forecast.slots_in([at], city.periods, period) })
     trial.invite(everyone)
     placements.push(Placement {
       neighborhood,

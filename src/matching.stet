@@ -1,61 +1,59 @@
-// Matches orders to couriers, as a flow that grows along shortest augmenting paths.
+// Matches orders to supplies, as a flow that grows along shortest augmenting paths.
 // A wave asks for more room, so the flow is extended, and never solved afresh.
 //
-// Orders come in slots, each of which is a place and a time that a courier may offer to serve.
-// Someone who has shifts is a courier here for each of them, and another for their free hours.
-// Slots and couriers are numbered from 0, and orders may be in any unit.
+// Orders come in slots, each of which is one neighborhood in one period. They're carried by
+// supplies, each of which is one of a courier's shifts, or else that courier's free hours.
+// Slots and supplies are numbered from 0, and orders may be in any unit.
 import ./paths { AugmentingPath, Handover, PathFinder }
 import ./room { is_bottleneck, is_in, offered_to }
 
-// How many orders one courier can carry in all, and where.
+// How many orders one supply can carry in all, and where.
 pub data Supply { orders: Size, slots: List<Size> }
 
-// The orders that one courier carries in one slot. Most offers are never used, so a link is only
+// The orders that one supply carries in one slot. Most offers are never used, so a link is only
 // made when it's first needed.
-pub data Link { courier: Size, slot: Size, orders: Size = 0 }
+pub data Link { supply: Size, slot: Size, orders: Size = 0 }
 
-// A group of slots whose orders once didn't all fit, and all that their couriers can carry.
+// A group of slots whose orders once didn't all fit, and all that their supplies can carry.
 pub data Bottleneck { slots: List<Bool>, offered: Size }
 
 pub type Matching {
-  pub readonly couriers: List<Supply> = [],
+  pub readonly supplies: List<Supply> = [],
   pub readonly links: List<Link> = [],
   pub readonly bottlenecks: List<Bottleneck> = [],
-  spare: List<Size> = [],  // by courier
+  spare: List<Size> = [],  // by supply
   finder: PathFinder,
 }
-  // A courier only carries orders where they offered to go.
+  // A supply only carries orders in its own slots.
   claim every link in @links {
-    link.courier < @couriers.size and @couriers[link.courier].slots.has(link.slot)
+    link.supply < @supplies.size and @supplies[link.supply].slots.has(link.slot)
   }
 
-  // A courier never carries more than they offered, since what's spare can't be negative.
-  claim @spare.size == @couriers.size
-  claim every courier, supply in @couriers {
-    load(@links, courier) + @spare[courier] == supply.orders
-  }
+  // A supply never carries more than it offers, since what's spare can't be negative.
+  claim @spare.size == @supplies.size
+  claim every number, supply in @supplies { load(@links, number) + @spare[number] == supply.orders }
 
-  // The search can reach every courier, wherever they offered to go.
-  claim @finder.knows(@couriers, @links)
+  // The search can reach every supply, from each of its slots.
+  claim @finder.knows(@supplies, @links)
 
-  // A bottleneck leaves out no courier who could serve it.
+  // A bottleneck leaves out no supply that could serve it.
   claim every bottleneck in @bottlenecks {
-    offered_to(@couriers, bottleneck.slots) <= bottleneck.offered
+    offered_to(@supplies, bottleneck.slots) <= bottleneck.offered
   }
 
 pub spec fn Matching.lacks_room(self, slot: Int, orders: Int) -> Bool {
-  room.lacks_room(@couriers, @links, slot, orders)
+  room.lacks_room(@supplies, @links, slot, orders)
 }
 
 pub spec fn Matching.lacks_room_for(self, orders: [Int]) -> Bool {
-  room.lacks_room_for(@couriers, @links, orders)
+  room.lacks_room_for(@supplies, @links, orders)
 }
 
-pub spec fn load(links: [Link], courier: Int) -> Int {
-  links.sum(link => if link.courier == courier { link.orders } else { 0 })
+pub spec fn load(links: [Link], supply: Int) -> Int {
+  links.sum(link => if link.supply == supply { link.orders } else { 0 })
 }
 
-// How many of a slot's orders have a courier.
+// How many of a slot's orders have a supply.
 pub spec fn carried(links: [Link], slot: Int) -> Int {
   links.sum(link => if link.slot == slot { link.orders } else { 0 })
 }
@@ -74,7 +72,7 @@ pub spec fn all_gained(before: [Link], after: [Link], orders: [Size]) -> Bool {
   }
 }
 
-// Whether these have as many orders in each slot, counting those that have no courier.
+// Whether these have as many orders in each slot, counting those that have no supply.
 pub spec fn add_up_alike(links: [Link], left: [Size], other: [Link], other_left: [Size]) -> Bool {
   left.size == other_left.size and every slot: Int {
     carried(links, slot) + (left.get(slot) else 0)
@@ -83,28 +81,28 @@ pub spec fn add_up_alike(links: [Link], left: [Size], other: [Link], other_left:
 }
 
 pub fn Matching.new(slot_count: Size) -> Matching {
-  claim result.couriers.is_empty() and result.links.is_empty()
+  claim result.supplies.is_empty() and result.links.is_empty()
 
   Matching { finder: PathFinder(slot_count) }
 }
 
-pub fn Matching.add_courier(edit self, take supply: Supply) {
-  claim @couriers == old @couriers + [old supply]
+pub fn Matching.add_supply(edit self, take supply: Supply) {
+  claim @supplies == old @supplies + [old supply]
   claim every other: Int { carried(@links, other) == carried(old @links, other) }
 
   for edit bottleneck in @bottlenecks {
     if supply.slots.any(slot => bottleneck.slots[slot]) { bottleneck.offered += supply.orders }
   }
 
-  @finder.add_courier(supply.slots)
+  @finder.add_supply(supply.slots)
   @spare.push(supply.orders)
-  @couriers.push(supply)
+  @supplies.push(supply)
 }
 
-// Finds couriers for as many as possible of each slot's further orders, and leaves the rest in
-// `left`. Orders that already have a courier may get a different one, but are never dropped.
+// Finds supplies for as many as possible of each slot's further orders, and leaves the rest in
+// `left`. Orders that already have a supply may get a different one, but are never dropped.
 pub fn Matching.carry_most(edit self, edit left: [Size]) {
-  claim @couriers == old @couriers and add_up_alike(@links, left, old @links, old left)
+  claim @supplies == old @supplies and add_up_alike(@links, left, old @links, old left)
   claim every slot, orders in left {
     orders <= (old left)[slot] and (orders == 0 or @lacks_room(slot, 1))
   }
@@ -112,9 +110,9 @@ pub fn Matching.carry_most(edit self, edit left: [Size]) {
   loop {
     for slot in 0..left.size { left[slot] -= @fill(slot, left[slot]) }
     if left.all(orders => orders == 0) { return }
-    @finder.survey(@couriers, @links, @spare)
+    @finder.survey(@supplies, @links, @spare)
     if @finder.has_cut_off(left) {
-      proof room.a_bottleneck_has_no_room(@couriers, @links, @spare, @finder.cut_off())
+      proof room.a_bottleneck_has_no_room(@supplies, @links, @spare, @finder.cut_off())
       return
     }
   }
@@ -125,7 +123,7 @@ pub fn Matching.carry_most(edit self, edit left: [Size]) {
 pub fn Matching.try_instead(edit self, edit extra: [Size], wanted: [Size]) -> Bool {
   proved require wanted.size == extra.size
   proved require every slot, orders in extra { orders <= carried(@links, slot) }
-  claim @couriers == old @couriers and add_up_alike(@links, old extra, old @links, extra)
+  claim @supplies == old @supplies and add_up_alike(@links, old extra, old @links, extra)
   claim if result { extra == wanted }
 
   var left = List.filled_by(extra.size, slot => Size(max(wanted[slot] - extra[slot], 0)))
@@ -137,14 +135,14 @@ pub fn Matching.try_instead(edit self, edit extra: [Size], wanted: [Size]) -> Bo
   known = @bottlenecks.size
   for slot, rest in left {
     if rest > 0 and not @bottlenecks[known..].any(bottleneck => bottleneck.slots[slot]) {
-      @bottlenecks.push(@finder.bottleneck_around(@couriers, slot))
+      @bottlenecks.push(@finder.bottleneck_around(@supplies, slot))
     }
   }
 
   false
 }
 
-// How many orders have a courier, in each of the first `slot_count` slots.
+// How many orders have a supply, in each of the first `slot_count` slots.
 pub fn Matching.carried_by_slot(self, slot_count: Size) -> List<Size> {
   claim result.size == slot_count
     and every slot, orders in result { orders == carried(@links, slot) }
@@ -154,7 +152,7 @@ pub fn Matching.carried_by_slot(self, slot_count: Size) -> List<Size> {
   totals
 }
 
-// These slots, and those that compete with any of them for couriers.
+// These slots, and those that compete with any of them for supplies.
 pub fn Matching.rivals(self, slots: [Size]) -> Set<Size> {
   claim every slot in slots { result.has(slot) }
 
@@ -164,7 +162,7 @@ pub fn Matching.rivals(self, slots: [Size]) -> Set<Size> {
 // Carries up to `wanted` more orders along the last survey's paths, and returns how many.
 fn Matching.fill(edit self, slot: Size, wanted: Size) -> Size {
   claim result <= wanted and gained(old @links, @links, slot, result)
-  claim @couriers == old @couriers
+  claim @supplies == old @supplies
 
   var left: Size = wanted
   while left > 0 and @finder.follow(@links, @spare, slot) is some(path) {
@@ -177,7 +175,7 @@ fn Matching.fill(edit self, slot: Size, wanted: Size) -> Size {
 fn Matching.release(edit self, orders: [Size]) {
   proved require every slot, count in orders { count <= carried(@links, slot) }
   claim all_gained(@links, old @links, orders)
-  claim @couriers == old @couriers
+  claim @supplies == old @supplies
 
   var left = copy orders
   for at in 0..@links.size {
@@ -204,7 +202,7 @@ fn Matching.room_along(self, path: AugmentingPath) -> Size {
 // Each step moves only what fits, so the claims don't depend on the search being right.
 fn Matching.augment(edit self, slot: Size, path: AugmentingPath, wanted: Size) -> Size {
   claim result <= wanted and gained(old @links, @links, slot, result)
-  claim @couriers == old @couriers
+  claim @supplies == old @supplies
 
   for handover in path.handovers {
     invariant every other: Int { carried(@links, other) == carried(old @links, other) }
@@ -224,22 +222,22 @@ fn Matching.hand_over(edit self, handover: Handover, wanted: Size) {
   @adjust(taker, moved)
 }
 
-fn Matching.link_between(edit self, courier: Size, slot: Size) -> Size {
-  claim result < @links.size and @links[result].courier == courier and @links[result].slot == slot
-  claim @links == old @links or @links == old @links + [Link { courier, slot }]
-  claim @couriers == old @couriers and @spare == old @spare
+fn Matching.link_between(edit self, supply: Size, slot: Size) -> Size {
+  claim result < @links.size and @links[result].supply == supply and @links[result].slot == slot
+  claim @links == old @links or @links == old @links + [Link { supply, slot }]
+  claim @supplies == old @supplies and @spare == old @spare
 
-  if @finder.find_link(@links, courier, slot) is some(link) { return link }
-  if not @couriers[courier].slots.has(slot) { panic("a path only uses what was offered") }
-  @finder.add_link(@links.size, Link { courier, slot })
-  @links.push(Link { courier, slot })
+  if @finder.find_link(@links, supply, slot) is some(link) { return link }
+  if not @supplies[supply].slots.has(slot) { panic("a path only uses what was offered") }
+  @finder.add_link(@links.size, Link { supply, slot })
+  @links.push(Link { supply, slot })
   @links.size - 1
 }
 
 fn Matching.adjust(edit self, link: Size, change: Int) {
-  proved require -@links[link].orders <= change <= @spare[@links[link].courier]
+  proved require -@links[link].orders <= change <= @spare[@links[link].supply]
   claim gained(old @links, @links, @links[link].slot, change)
 
   @links[link].orders += change
-  @spare[@links[link].courier] -= change
+  @spare[@links[link].supply] -= change
 }

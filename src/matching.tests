@@ -1,20 +1,20 @@
 import graph
 import random
 
-fn matching_of(slot_count: Size, couriers: [Supply]) -> Matching {
+fn matching_of(slot_count: Size, supplies: [Supply]) -> Matching {
   var matching = Matching(slot_count)
-  for supply in couriers { matching.add_courier(supply) }
+  for supply in supplies { matching.add_supply(supply) }
   matching
 }
 
-// Returns how many of these further orders in one slot found a courier.
+// Returns how many of these further orders in one slot found a supply.
 fn Matching.carry_up_to(edit self, slot: Size, wanted: Size) -> Int {
   var left = only_in(slot, wanted)
   @carry_most(edit left)
   wanted - left[slot]
 }
 
-// Finds couriers for all of these further orders, or else tries for none of them.
+// Finds supplies for all of these further orders, or else tries for none of them.
 fn Matching.carry_all(edit self, orders: [Size]) -> Bool {
   nothing = List.filled(orders.size, Size(0))
   var extra = copy nothing
@@ -25,7 +25,7 @@ fn Matching.carry_all(edit self, orders: [Size]) -> Bool {
 
 fn only_in(slot: Size, orders: Size) -> List<Size> { List.filled(slot, Size(0)) + [orders] }
 
-test "couriers relieve one another along a chain" {
+test "supplies relieve one another along a chain" {
   var matching = matching_of(3, [
     Supply { orders: 5, slots: [0, 1] },
     Supply { orders: 5, slots: [1, 2] },
@@ -46,7 +46,7 @@ test "orders that don't all fit leave their room to others" {
   expect matching.carry_all([0, 5])
 }
 
-test "a slot that nobody goes to has no room" {
+test "a slot that no supply serves has no room" {
   var matching = matching_of(2, [Supply { orders: 5, slots: [1] }])
   expect matching.carry_up_to(0, 1) == 0
   expect matching.rivals([0]).keys() == [0]
@@ -57,7 +57,7 @@ type Place = Int where 0 <= it < places
 type Few = Int where 0 <= it <= 12
 
 // The most orders that can be carried, by trying every cut of the network.
-fn smallest_cut(couriers: [Supply], demand: [Int]) -> Int {
+fn smallest_cut(supplies: [Supply], demand: [Int]) -> Int {
   var smallest = demand.sum()
   for group in 0..(1 << places) {
     var cut = 0
@@ -65,7 +65,7 @@ fn smallest_cut(couriers: [Supply], demand: [Int]) -> Int {
       if ((group >> place) & 1) == 0 { cut += orders }
     }
 
-    for supply in couriers {
+    for supply in supplies {
       if supply.slots.any(place => ((group >> place) & 1) == 1) { cut += supply.orders }
     }
 
@@ -78,18 +78,18 @@ fn smallest_cut(couriers: [Supply], demand: [Int]) -> Int {
 type Step = hire(Few, Place, Place) | ask(Place, Few) | insist(Place, Few, Place, Few)
 
 test "the flow is always as large as the smallest cut" (steps: List<Step>) {
-  var matching = Matching(places), couriers = List<Supply>(), demand = List.filled(places, 0)
+  var matching = Matching(places), supplies = List<Supply>(), demand = List.filled(places, 0)
   for step in steps {
     before = demand.sum()
     match step {
       :hire(orders, first, second) => {
         supply = Supply { orders, slots: [first, second] }
-        couriers.push(supply)
-        matching.add_courier(supply)
+        supplies.push(supply)
+        matching.add_supply(supply)
       }
       :ask(place, orders) => {
         demand[place] += orders
-        fitting = smallest_cut(couriers, demand) - before
+        fitting = smallest_cut(supplies, demand) - before
         expect matching.carry_up_to(place, orders) == fitting
         demand[place] -= orders - fitting
       }
@@ -98,7 +98,7 @@ test "the flow is always as large as the smallest cut" (steps: List<Step>) {
         orders[first] += count
         orders[second] += others
         more = List.filled_by(places, place => demand[place] + orders[place])
-        fits = smallest_cut(couriers, more) == more.sum()
+        fits = smallest_cut(supplies, more) == more.sum()
         expect matching.carry_all(orders) == fits
         if fits { demand = more }
       }
@@ -107,14 +107,14 @@ test "the flow is always as large as the smallest cut" (steps: List<Step>) {
 }
 
 test "along a long road, the flow is as large as the library's" (seed: u8) {
-  (stops, courier_count) = (30, 60)
-  (source, sink) = (stops + courier_count, stops + courier_count + 1)
+  (stops, supply_count) = (30, 60)
+  (source, sink) = (stops + supply_count, stops + supply_count + 1)
   var rng = random.new(seed), matching = Matching(stops)
   var edges = List<(Int, Int)>(), capacities = List<u32>()
   for node in stops..source {
     first = rng.below(stops - 2)
     supply = Supply { orders: rng.below(50), slots: [first, first + 1, first + 2] }
-    matching.add_courier(supply)
+    matching.add_supply(supply)
     edges.push((node, sink))
     for stop in supply.slots { edges.push((stop, node)) }
     capacities.grow_to(edges.size, u32(supply.orders))

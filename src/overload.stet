@@ -1,5 +1,5 @@
 // The harm that a wave must never do, stated without any matching: to leave a group of
-// slots expecting more orders than all the couriers who go to any of them can carry.
+// slots expecting more orders than all the supplies that serve any of them can carry.
 import ./matching { carried, Link, Matching, Supply }
 import ./planning { Plan }
 
@@ -11,10 +11,10 @@ pub proof fn no_group_is_overloaded(plan: Plan, group: [Size]) {
       and (plan.invited[plan.demands[at].neighborhood] > 0 or plan.unmatched[at] == 0)
   }
 
-  claim expected_in(plan, group, plan.demands.size) <= offered_to(plan.matching.couriers, group)
+  claim expected_in(plan, group, plan.demands.size) <= offered_to(plan.matching.supplies, group)
 
   expected_orders_are_carried(plan, group, plan.demands.size)
-  carried_orders_were_offered(plan.matching, group, plan.matching.couriers.size)
+  carried_orders_were_offered(plan.matching, group, plan.matching.supplies.size)
 }
 
 // The orders that the group expects after the wave, in its slots numbered below `count`.
@@ -26,8 +26,8 @@ spec fn expected_in(plan: Plan, group: [Size], count: Int) -> Int {
   expected_in(plan, group, at) + if group.has(at) { orders } else { 0 }
 }
 
-spec fn offered_to(couriers: [Supply], group: [Size]) -> Int {
-  couriers.sum(supply => if supply.slots.any(at => group.has(at)) { supply.orders } else { 0 })
+spec fn offered_to(supplies: [Supply], group: [Size]) -> Int {
+  supplies.sum(supply => if supply.slots.any(at => group.has(at)) { supply.orders } else { 0 })
 }
 
 spec fn orders_in(link: Link, group: [Size]) -> Int {
@@ -44,9 +44,9 @@ proof fn expected_orders_are_carried(plan: Plan, group: [Size], count: Int) {
 }
 
 proof fn carried_orders_were_offered(flow: Matching, group: [Size], count: Int) {
-  require 0 <= count <= flow.couriers.size
-  claim flow.links.sum(link => if link.courier < count { orders_in(link, group) } else { 0 })
-    <= offered_to(flow.couriers[..count], group)
+  require 0 <= count <= flow.supplies.size
+  claim flow.links.sum(link => if link.supply < count { orders_in(link, group) } else { 0 })
+    <= offered_to(flow.supplies[..count], group)
 
   if count > 0 { carried_orders_were_offered(flow, group, count - 1) }
 }

@@ -13,7 +13,7 @@ pub proof fn no_courier_is_overworked(city: Forecast, state: State, number: Size
   require describes(city, state) and number < rows.size
 
   spec courier = rows[number].1
-  claim orders_outside(city, rows.size, number, aside, city.plan.matching.couriers.size)
+  claim orders_outside(city, rows.size, number, aside, city.plan.matching.supplies.size)
     <= (courier.hours.units - shifts_in(courier, city.periods, aside, city.periods.size))
       * courier.orders_per_hour.units * 100
 
@@ -22,10 +22,17 @@ pub proof fn no_courier_is_overworked(city: Forecast, state: State, number: Size
 }
 
 // The orders that one of the city's couriers carries outside the periods that are set aside, using
-// the supplies that are numbered below `end`.
-spec fn orders_outside(city: Forecast, couriers: Int, number: Int, aside: [Text], end: Int) -> Int {
+// the supplies that are numbered below `end`. The supplies go through all the couriers once for
+// their free hours, and again for each period.
+spec fn orders_outside(
+  city: Forecast,
+  courier_count: Int,
+  number: Int,
+  aside: [Text],
+  end: Int,
+) -> Int {
   city.plan.matching.links.sum(link => {
-    is_theirs = couriers > 0 and link.courier % couriers == number and link.courier < end
+    is_theirs = courier_count > 0 and link.supply % courier_count == number and link.supply < end
     if is_theirs and not is_aside(city, period_of(link.slot, city.periods), aside) {
       link.orders
     } else {
@@ -70,16 +77,16 @@ proof fn each_supply_keeps_to_its_period(
 
   prove supply % rows.size == number
     and supply / rows.size == count
-    and supply < city.plan.matching.couriers.size
+    and supply < city.plan.matching.supplies.size
   prove estimates.is_offer(
-    city.plan.matching.couriers[supply],
+    city.plan.matching.supplies[supply],
     courier,
     count - 1,
     city.neighborhoods,
     city.periods,
   )
   prove every link in links {
-    if supply - rows.size < link.courier < supply { link.courier % rows.size != number }
+    if supply - rows.size < link.supply < supply { link.supply % rows.size != number }
   }
 
   prove orders_outside(city, rows.size, number, aside, supply + 1)

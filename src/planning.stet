@@ -13,34 +13,34 @@ pub type Plan {
   pub readonly waiting: List<Size>,    // people, by neighborhood
   pub readonly invited: List<Size>,    // people, by neighborhood
   pub readonly demands: List<Demand>,  // by slot
-  pub readonly unmatched: List<Size>,  // by slot, the expected orders that have no courier
+  pub readonly unmatched: List<Size>,  // by slot, the expected orders that have no supply
   pub readonly matching: Matching,
 }
   claim @invited.size == @waiting.size and @unmatched.size == @demands.size
   claim every demand in @demands { demand.neighborhood < @waiting.size }
 
-  // All orders have a courier, those of the new invitations too, apart from the unmatched ones.
+  // All orders have a supply, those of the new invitations too, apart from the unmatched ones.
   claim every slot, demand in @demands {
     carried(@matching.links, slot) + @unmatched[slot]
       == demand.expected + @invited[demand.neighborhood] * demand.per_invitation
   }
 
-  // Nobody is invited to a neighborhood that has an order without a courier, in any period.
+  // Nobody is invited to a neighborhood that has an order without a supply, in any period.
   claim every slot, demand in @demands {
     @invited[demand.neighborhood] == 0 or @unmatched[slot] == 0
   }
 
   claim every at, count in @invited { count <= @waiting[at] }
 
-  // An order is only left unmatched if no way of using the couriers has room for it too.
+  // An order is only left unmatched if no way of using the supplies has room for it too.
   claim every slot, orders in @unmatched { orders == 0 or @matching.lacks_room(slot, 1) }
 
-// Whether nobody is left waiting here, or no way of using the couriers has room for one more.
+// Whether nobody is left waiting here, or no way of using the supplies has room for one more.
 pub spec fn Plan.is_full(self, at: Int) -> Bool {
   0 <= at < @waiting.size and (@invited[at] == @waiting[at] or @matching.lacks_room_for(@needs(at)))
 }
 
-// By slot, the further orders that would need a courier if this neighborhood had one more
+// By slot, the further orders that would need a supply if this neighborhood had one more
 // invitation.
 pub spec fn Plan.needs(self, at: Int) -> [Int] {
   range_list(0, @demands.size).map(slot => {
@@ -50,30 +50,30 @@ pub spec fn Plan.needs(self, at: Int) -> [Int] {
 }
 
 // A plan that invites nobody yet, and matches as many of the expected orders as it can.
-pub fn Plan.new(waiting: [Size], demands: [Demand], take couriers: List<Supply>) -> Plan {
+pub fn Plan.new(waiting: [Size], demands: [Demand], take supplies: List<Supply>) -> Plan {
   require demands.all(demand => demand.neighborhood < waiting.size)
   claim result.waiting == waiting and result.demands == demands
-  claim result.matching.couriers == old couriers
+  claim result.matching.supplies == old supplies
   claim every count in result.invited { count == 0 }
 
   var flow = Matching(demands.size), unmatched = demands.map(demand => demand.expected)
-  for supply in take couriers { flow.add_courier(supply) }
+  for supply in take supplies { flow.add_supply(supply) }
   flow.carry_most(edit unmatched)
   Plan { waiting, invited: List.filled(waiting.size, 0), demands, unmatched, matching: flow }
 }
 
-// The new courier's time goes to any unmatched orders first.
-pub fn Plan.add_courier(edit self, take supply: Supply) {
-  @matching.add_courier(supply)
+// The new supply's time goes to any unmatched orders first.
+pub fn Plan.add_supply(edit self, take supply: Supply) {
+  @matching.add_supply(supply)
   @matching.carry_most(edit @unmatched)
 }
 
 // Adds up to `most` invitations, for which the neighborhoods take turns.
 pub fn Plan.invite(edit self, most: Size) {
-  // No order loses its courier to a new invitation.
+  // No order loses its supply to a new invitation.
   claim @unmatched == old @unmatched
   claim @waiting == old @waiting and @demands == old @demands
-  claim @matching.couriers == old @matching.couriers
+  claim @matching.supplies == old @matching.supplies
   claim @invited.sum() <= (old @invited).sum() + most
 
   // Nobody is left waiting where there's room, unless the limit was reached.
@@ -115,7 +115,7 @@ fn Plan.candidates(self) -> List<Size> {
   people
 }
 
-// The slots that are short of couriers. Where several compete for the same ones, it's an accident
+// The slots that are short of supplies. Where several compete for the same ones, it's an accident
 // of the matching whose orders were left over, so this has them all.
 pub fn Plan.short_slots(self) -> Set<Size> {
   claim every slot, orders in @unmatched { orders == 0 or result.has(slot) }

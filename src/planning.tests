@@ -7,36 +7,36 @@ fn crowd(expected: Size = 0, per_invitation: Size = 1, waiting: Size = 100) -> C
   Crowd { expected, per_invitation, waiting }
 }
 
-fn plan_for(crowds: [Crowd], couriers: [Supply]) -> Plan {
+fn plan_for(crowds: [Crowd], supplies: [Supply]) -> Plan {
   demands = List.filled_by(crowds.size, neighborhood => {
     Crowd { expected, per_invitation, .. } = crowds[neighborhood]
     Demand { neighborhood, expected, per_invitation }
   })
 
-  Plan(crowds.map(it => it.waiting), demands, couriers)
+  Plan(crowds.map(it => it.waiting), demands, supplies)
 }
 
-fn courier(orders: Size, take slots: List<Size>) -> Supply { Supply { orders, slots } }
+fn supply(orders: Size, take slots: List<Size>) -> Supply { Supply { orders, slots } }
 
-fn wave(crowds: [Crowd], couriers: [Supply], limit: Size = 1000) -> List<Size> {
-  var plan = plan_for(crowds, couriers)
+fn wave(crowds: [Crowd], supplies: [Supply], limit: Size = 1000) -> List<Size> {
+  var plan = plan_for(crowds, supplies)
   plan.invite(limit)
   plan.invited
 }
 
-test "neighborhoods that share a courier take turns" {
-  expect wave([crowd(), crowd()], [courier(7, [0, 1])]) == [4, 3]
-  expect wave([crowd(waiting: 1), crowd()], [courier(7, [0, 1])]) == [1, 6]
-  expect wave([crowd(), crowd()], [courier(7, [0, 1])], limit: 3) == [2, 1]
+test "neighborhoods that share a supply take turns" {
+  expect wave([crowd(), crowd()], [supply(7, [0, 1])]) == [4, 3]
+  expect wave([crowd(waiting: 1), crowd()], [supply(7, [0, 1])]) == [1, 6]
+  expect wave([crowd(), crowd()], [supply(7, [0, 1])], limit: 3) == [2, 1]
 }
 
 test "room that's too small for one neighborhood goes to another" {
-  expect wave([crowd(per_invitation: 5), crowd()], [courier(4, [0, 1])]) == [0, 4]
+  expect wave([crowd(per_invitation: 5), crowd()], [supply(4, [0, 1])]) == [0, 4]
 }
 
-test "a shortfall stops those who'd need the same couriers, and nobody else" {
-  couriers = [courier(5, [0, 1]), courier(2, [2])]
-  expect wave([crowd(), crowd(expected: 6), crowd()], couriers) == [0, 0, 2]
+test "a shortfall stops those who'd need the same supplies, and nobody else" {
+  supplies = [supply(5, [0, 1]), supply(2, [2])]
+  expect wave([crowd(), crowd(expected: 6), crowd()], supplies) == [0, 0, 2]
 }
 
 test "an empty city invites nobody" {
@@ -47,18 +47,18 @@ test "an empty city invites nobody" {
 type Place = Int where 0 <= it < 4
 type Few = Int where 0 <= it <= 12
 type Cost = Int where 1 <= it <= 4
-data SmallCity { demands: [(Few, Cost, Few); 4], couriers: List<(Few, Place, Place)> }
+data SmallCity { demands: [(Few, Cost, Few); 4], supplies: List<(Few, Place, Place)> }
 
 // `scale` multiplies the orders and the lines, but not what one invitation adds.
 fn SmallCity.plan(self, scale: Size = 1) -> Plan {
   plan_for(
     @demands.map(((expected, cost, waiting)) => crowd(expected * scale, cost, waiting * scale)),
-    @couriers.map(((orders, first, second)) => courier(orders * scale, [first, second])),
+    @supplies.map(((orders, first, second)) => supply(orders * scale, [first, second])),
   )
 }
 
 // By Hall's theorem, the orders that can't be matched are the most by which any group of
-// neighborhoods exceeds the couriers who go there. This tries every group.
+// neighborhoods exceeds the supplies that serve it. This tries every group.
 fn SmallCity.shortfall(self, invited: [Size], scale: Size = 1) -> Int {
   var worst = 0
   for group in 0..16 {
@@ -67,7 +67,7 @@ fn SmallCity.shortfall(self, invited: [Size], scale: Size = 1) -> Int {
       if is_in(group, place) { excess += expected * scale + cost * invited[place] }
     }
 
-    for (orders, first, second) in @couriers {
+    for (orders, first, second) in @supplies {
       if is_in(group, first) or is_in(group, second) { excess -= orders * scale }
     }
 
@@ -136,28 +136,28 @@ test "a neighborhood is paused if one order fewer there would lessen the shortfa
   }
 }
 
-test "a courier who's added later does as much as one who was there" (
+test "a supply that's added later does as much as one that was there" (
   city: SmallCity,
   orders: Few,
   place: Place,
 ) {
   var staffed = copy city
-  staffed.couriers.push((orders, place, place))
+  staffed.supplies.push((orders, place, place))
   var early = staffed.plan(), late = city.plan()
-  late.add_courier(courier(orders, [place]))
+  late.add_supply(supply(orders, [place]))
   early.invite(1000)
   late.invite(1000)
   expect late.invited == early.invited and late.unmatched.sum() == early.unmatched.sum()
 }
 
-// Three neighborhoods with two slots each, which any couriers may serve.
+// Three neighborhoods with two slots each, which any supplies may serve.
 type Slot = Int where 0 <= it < 6
 type Part = Int where 0 <= it <= 4
 
 // A slot has a number of people, and the orders that each of them adds.
-data TimedCity { slots: [(Part, Part); 6], waiting: [Few; 3], couriers: List<(Few, Slot, Slot)> }
+data TimedCity { slots: [(Part, Part); 6], waiting: [Few; 3], supplies: List<(Few, Slot, Slot)> }
 
-const busy = 7  // multiplies the couriers and the lines, so that many rounds go by
+const busy = 7  // multiplies the supplies and the lines, so that many rounds go by
 
 fn TimedCity.plan(self) -> Plan {
   Plan(
@@ -167,7 +167,7 @@ fn TimedCity.plan(self) -> Plan {
       expected: @slots[slot].0 * @slots[slot].1,
       per_invitation: @slots[slot].1,
     }),
-    @couriers.map(((orders, first, second)) => courier(orders * busy, [first, second])),
+    @supplies.map(((orders, first, second)) => supply(orders * busy, [first, second])),
   )
 }
 
@@ -179,7 +179,7 @@ fn TimedCity.shortfall(self, invited: [Size]) -> Int {
       if is_in(group, slot) { excess += (people + invited[slot / 2]) * cost }
     }
 
-    for (orders, first, second) in @couriers {
+    for (orders, first, second) in @supplies {
       if is_in(group, first) or is_in(group, second) { excess -= orders * busy }
     }
 
@@ -223,11 +223,11 @@ test "there's room for one more invitation just if it adds nothing to the shortf
   }
 }
 
-// Where invitations are large and couriers overlap, whether a turn fits hangs on many earlier ones.
+// Where invitations are large and supplies overlap, whether a turn fits hangs on many earlier ones.
 // This runs out of time if the plan keeps guessing at the whole wave.
 test "a wave is quick to plan even if each turn that's refused changes all the later ones" {
   (stops, periods) = (200, 6)
-  var rng = random.new(each(0..8)), demands = List<Demand>(), couriers = List<Supply>()
+  var rng = random.new(each(0..8)), demands = List<Demand>(), supplies = List<Supply>()
   for neighborhood in 0..stops {
     per_invitation = 10 + rng.below(70) * rng.below(70)
     for _ in 0..periods {
@@ -238,14 +238,14 @@ test "a wave is quick to plan even if each turn that's refused changes all the l
   for _ in 0..10 * stops {
     length = 1 + rng.below(8)
     first = periods * rng.below(stops + 1 - length)
-    couriers.push(courier(rng.below(400), List.filled_by(length * periods, at => first + at)))
+    supplies.push(supply(rng.below(400), List.filled_by(length * periods, at => first + at)))
     for period in 0..periods {
       slots: List<Size> = List.filled_by(length, at => first + at * periods + period)
-      couriers.push(courier(rng.below(1_300), slots))
+      supplies.push(supply(rng.below(1_300), slots))
     }
   }
 
-  var plan = Plan(List.filled(stops, Size(5_000)), demands, couriers)
+  var plan = Plan(List.filled(stops, Size(5_000)), demands, supplies)
   plan.invite(5_000)
   invited = plan.invited.sum()
   plan.invite(5_000)

@@ -69,7 +69,7 @@ fn capacity_of(state: State) -> Capacity {
 
   Capacity {
     expected_orders: Orders.units(city.plan.demands.sum(demand => demand.expected)),
-    offered_orders: Orders.units(city.plan.matching.couriers.sum(supply => supply.orders)),
+    offered_orders: Orders.units(city.plan.matching.supplies.sum(supply => supply.orders)),
     unmatched_orders: Orders.units(city.plan.unmatched.sum()),
     neighborhoods: neighborhoods.sorted_by(neighborhood => neighborhood.id[..]),
   }
@@ -79,7 +79,7 @@ fn couriers_by_slot(city: Forecast) -> List<Map<Text, Orders>> {
   var couriers = List.filled(city.plan.demands.size, Map<Text, Orders>())
   for link in city.plan.matching.links {
     if link.orders > 0 {
-      courier = city.courier_of(link.courier)
+      courier = city.courier_of(link.supply)
       couriers[link.slot].get_or_insert(courier, 0) += Orders.units(link.orders)
     }
   }

@@ -2,11 +2,11 @@
 // This is all for proofs.
 import ./matching { carried, Link, load, Supply }
 
-// A way to use the couriers that keeps each of them within their hours and their slots.
-pub spec fn is_schedule(couriers: [Supply], links: [Link]) -> Bool {
+// A way to use the supplies that keeps each of them within its orders and its slots.
+pub spec fn is_schedule(supplies: [Supply], links: [Link]) -> Bool {
   (every link in links {
-    link.courier < couriers.size and couriers[link.courier].slots.has(link.slot)
-  }) and every courier, supply in couriers { load(links, courier) <= supply.orders }
+    link.supply < supplies.size and supplies[link.supply].slots.has(link.slot)
+  }) and every number, supply in supplies { load(links, number) <= supply.orders }
 }
 
 // Whether `other` carries at least as many orders as `links` does, in every slot.
@@ -14,20 +14,20 @@ pub spec fn drops_no_orders(links: [Link], other: [Link]) -> Bool {
   every slot: Int { carried(other, slot) >= carried(links, slot) }
 }
 
-// However the couriers are rearranged, they can't carry that many more orders in this slot
+// However the supplies are rearranged, they can't carry that many more orders in this slot
 // unless they carry fewer in another.
-pub spec fn lacks_room(couriers: [Supply], links: [Link], slot: Int, orders: Int) -> Bool {
+pub spec fn lacks_room(supplies: [Supply], links: [Link], slot: Int, orders: Int) -> Bool {
   every other: List<Link> {
-    if is_schedule(couriers, other) and drops_no_orders(links, other) {
+    if is_schedule(supplies, other) and drops_no_orders(links, other) {
       carried(other, slot) < carried(links, slot) + orders
     }
   }
 }
 
 // Nor can they carry all of these further orders, by slot, at once.
-pub spec fn lacks_room_for(couriers: [Supply], links: [Link], orders: [Int]) -> Bool {
+pub spec fn lacks_room_for(supplies: [Supply], links: [Link], orders: [Int]) -> Bool {
   every other: List<Link> {
-    if is_schedule(couriers, other) and drops_no_orders(links, other) {
+    if is_schedule(supplies, other) and drops_no_orders(links, other) {
       any slot in 0..orders.size { carried(other, slot) < carried(links, slot) + orders[slot] }
     }
   }
@@ -36,87 +36,85 @@ pub spec fn lacks_room_for(couriers: [Supply], links: [Link], orders: [Int]) -> 
 // A group of slots has a Bool for each of the city's.
 pub spec fn is_in(group: [Bool], slot: Int) -> Bool { 0 <= slot < group.size and group[slot] }
 
-// The couriers who could work in the group carry no orders outside it, and have no time to spare.
-pub spec fn is_bottleneck(group: [Bool], couriers: [Supply], links: [Link], spare: [Size]) -> Bool {
-  every courier, supply in couriers {
+// The supplies that could work in the group carry no orders outside it, and have no time to spare.
+pub spec fn is_bottleneck(group: [Bool], supplies: [Supply], links: [Link], spare: [Size]) -> Bool {
+  every number, supply in supplies {
     if serves(supply, group) {
-      spare.get(courier) == 0 and every link in links {
-        if link.courier == courier and link.orders > 0 { is_in(group, link.slot) }
+      spare.get(number) == 0 and every link in links {
+        if link.supply == number and link.orders > 0 { is_in(group, link.slot) }
       }
     }
   }
 }
 
 pub proof fn a_bottleneck_has_no_room(
-  couriers: [Supply],
+  supplies: [Supply],
   links: [Link],
   spare: [Size],
   group: [Bool],
 ) {
-  require is_schedule(couriers, links) and is_bottleneck(group, couriers, links, spare)
-  require spare.size == couriers.size
-  require every courier, supply in couriers {
-    load(links, courier) + spare[courier] == supply.orders
-  }
+  require is_schedule(supplies, links) and is_bottleneck(group, supplies, links, spare)
+  require spare.size == supplies.size
+  require every number, supply in supplies { load(links, number) + spare[number] == supply.orders }
 
   claim every slot: Int {
-    if is_in(group, slot) { lacks_room(couriers, links, slot, 1) }
+    if is_in(group, slot) { lacks_room(supplies, links, slot, 1) }
   }
 
-  all_offers_are_used(couriers, links, spare, group, couriers.size)
+  all_offers_are_used(supplies, links, spare, group, supplies.size)
   sum_by_slot(links, group, group.size)
 
-  // The group's couriers are used up, and no other schedule gets more from them. So what one of its
+  // The group's supplies are used up, and no other schedule gets more from them. So what one of its
   // slots gains, another loses.
-  prove carried_in(links, group, group.size) == offered_to(couriers, group)
+  prove carried_in(links, group, group.size) == offered_to(supplies, group)
   prove every other: List<Link> {
-    if is_schedule(couriers, other) and drops_no_orders(links, other) {
+    if is_schedule(supplies, other) and drops_no_orders(links, other) {
       every slot: Int {
         if is_in(group, slot) { carried(other, slot) <= carried(links, slot) }
       }
     }
   } by {
-    a_group_gets_only_its_offers(couriers, other, group, group.size)
+    a_group_gets_only_its_offers(supplies, other, group, group.size)
     none_loses(links, other, group, group.size)
   }
 }
 
-// Further orders don't fit if they'd take any group of slots beyond what its couriers offer.
-pub proof fn offers_limit_room(couriers: [Supply], links: [Link], group: [Bool], orders: [Int]) {
+// Further orders don't fit if they'd take any group of slots beyond what its supplies offer.
+pub proof fn offers_limit_room(supplies: [Supply], links: [Link], group: [Bool], orders: [Int]) {
   require carried_in(links, group, orders.size) + total_in(orders, group, orders.size)
-    > offered_to(couriers, group)
-  claim lacks_room_for(couriers, links, orders)
+    > offered_to(supplies, group)
+  claim lacks_room_for(supplies, links, orders)
 
   prove every other: List<Link> {
-    if is_schedule(couriers, other) {
+    if is_schedule(supplies, other) {
       any slot in 0..orders.size { carried(other, slot) < carried(links, slot) + orders[slot] }
     }
   } by {
-    a_group_gets_only_its_offers(couriers, other, group, orders.size)
+    a_group_gets_only_its_offers(supplies, other, group, orders.size)
   }
 }
 
 pub proof fn more_orders_lack_room_too(
-  couriers: [Supply],
+  supplies: [Supply],
   links: [Link],
   orders: [Int],
   more: [Int],
 ) {
-  require lacks_room_for(couriers, links, orders)
+  require lacks_room_for(supplies, links, orders)
   require more.size == orders.size and every slot, count in orders { count <= more[slot] }
-  claim lacks_room_for(couriers, links, more)
+  claim lacks_room_for(supplies, links, more)
 }
 
 proof fn a_group_gets_only_its_offers(
-  couriers: [Supply],
+  supplies: [Supply],
   links: [Link],
   group: [Bool],
   count: Int,
 ) {
-  require is_schedule(couriers, links) and count >= 0
-  claim carried_in(links, group, count) <= offered_to(couriers, group)
+  require is_schedule(supplies, links) and count >= 0
+  claim carried_in(links, group, count) <= offered_to(supplies, group)
 
-  offers_limit_orders(couriers, links, group, couriers.size)
+  offers_limit_orders(supplies, links, group, supplies.size)
   sum_by_slot(links, group, count)
 }
 
@@ -124,8 +122,8 @@ pub spec fn serves(supply: Supply, group: [Bool]) -> Bool {
   supply.slots.any(place => is_in(group, place))
 }
 
-pub spec fn offered_to(couriers: [Supply], group: [Bool]) -> Int {
-  couriers.sum(supply => if serves(supply, group) { supply.orders } else { 0 })
+pub spec fn offered_to(supplies: [Supply], group: [Bool]) -> Int {
+  supplies.sum(supply => if serves(supply, group) { supply.orders } else { 0 })
 }
 
 spec fn orders_in(link: Link, group: [Bool]) -> Int {
@@ -146,9 +144,9 @@ pub spec fn total_in(orders: [Int], group: [Bool], count: Int) -> Int {
   total_in(orders, group, at) + if is_in(group, at) { orders.get(at) else 0 } else { 0 }
 }
 
-// The orders that are carried in the group by the couriers who are numbered below `count`.
+// The orders that are carried in the group by the supplies that are numbered below `count`.
 spec fn carried_by(links: [Link], group: [Bool], count: Int) -> Int {
-  links.sum(link => if link.courier < count { orders_in(link, group) } else { 0 })
+  links.sum(link => if link.supply < count { orders_in(link, group) } else { 0 })
 }
 
 proof fn sum_by_slot(links: [Link], group: [Bool], count: Int) {
@@ -159,30 +157,28 @@ proof fn sum_by_slot(links: [Link], group: [Bool], count: Int) {
   if count > 0 { sum_by_slot(links, group, count - 1) }
 }
 
-proof fn offers_limit_orders(couriers: [Supply], links: [Link], group: [Bool], count: Int) {
-  require 0 <= count <= couriers.size and is_schedule(couriers, links)
-  claim carried_by(links, group, count) <= offered_to(couriers[..count], group)
+proof fn offers_limit_orders(supplies: [Supply], links: [Link], group: [Bool], count: Int) {
+  require 0 <= count <= supplies.size and is_schedule(supplies, links)
+  claim carried_by(links, group, count) <= offered_to(supplies[..count], group)
 
-  if count > 0 { offers_limit_orders(couriers, links, group, count - 1) }
+  if count > 0 { offers_limit_orders(supplies, links, group, count - 1) }
 }
 
 proof fn all_offers_are_used(
-  couriers: [Supply],
+  supplies: [Supply],
   links: [Link],
   spare: [Size],
   group: [Bool],
   count: Int,
 ) {
-  require 0 <= count <= couriers.size and spare.size == couriers.size
-  require is_schedule(couriers, links) and is_bottleneck(group, couriers, links, spare)
-  require every courier, supply in couriers {
-    load(links, courier) + spare[courier] == supply.orders
-  }
+  require 0 <= count <= supplies.size and spare.size == supplies.size
+  require is_schedule(supplies, links) and is_bottleneck(group, supplies, links, spare)
+  require every number, supply in supplies { load(links, number) + spare[number] == supply.orders }
 
-  claim carried_by(links, group, count) == offered_to(couriers[..count], group)
+  claim carried_by(links, group, count) == offered_to(supplies[..count], group)
 
   if count > 0 {
-    all_offers_are_used(couriers, links, spare, group, count - 1)
+    all_offers_are_used(supplies, links, spare, group, count - 1)
   }
 }
 

@@ -1,6 +1,6 @@
 // Shares out a wave among the neighborhoods, which take turns within some limits on their orders.
 
-// How many more orders some couriers can carry, and how many of those one invitation to each
+// How many more orders some supplies can carry, and how many of those one invitation to each
 // neighborhood would take.
 pub data Limit { room: Int, costs: List<Size> }
 
