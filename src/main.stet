@@ -11,6 +11,7 @@ import ./access
 import ./couriers
 import ./health
 import ./hiring
+import ./invitations
 import ./neighborhoods
 import ./people
 import ./periods
@@ -32,6 +33,7 @@ fn add_routes(edit router: http.Router<Text>) {
   withdrawals.add_restore_route(edit router)
   policy.add_routes(edit router)
   waves.add_routes(edit router)
+  invitations.add_routes(edit router)
   reports.add_routes(edit router)
   hiring.add_routes(edit router)
   health.add_routes(edit router)

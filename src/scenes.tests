@@ -94,3 +94,9 @@ pub fn position(id: Str) -> Int { app().get("/people/{id}").int_at("position") }
 pub fn refer(id: Str, by: Str) -> Reply {
   app().post("/people/{id}/referral", json.object().put("by", by).finish())
 }
+
+pub fn make_room_for_two() {
+  add_neighborhood("docks")
+  add_courier("cy", 2, ["docks"])
+  line_up("docks", ["a", "b", "c", "d"])
+}

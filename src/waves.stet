@@ -1,7 +1,7 @@
-// Releases waves of invitations, and lists them for the app to pass on.
+// Releases waves of invitations, at a manager's request or automatically.
 import error
 import json { Json }
-import server/http { Request, Response, SignedIn, Staff }
+import server/http { Request, Response, Staff }
 import server/jobs
 import server/saved_state { Tx }
 import server/verbs { Verbs }
@@ -19,7 +19,6 @@ pub const planning_time = 30s
 
 pub fn add_routes(edit router: http.Router<Text>) {
   router.with(http.Options { cpu: planning_time }, group => group.write("POST /waves", release_now))
-  router.read("GET /invitations", list_invitations)
   router.background(() => jobs.every(database, "automatic wave", 10m, release_if_automatic))
 }
 
@@ -187,60 +186,4 @@ fn invite_next(edit state: State, edit tx: Tx, neighborhood: Str) {
   }
 
   prove fairness.referrals_have_their_share(old state, state)
-}
-
-type PageSize = Int where 1 <= it <= 1_000
-data Wanted is http.Query { after: Text = "", limit: PageSize = 100 }
-
-data InvitationView is Json {
-  id: Text,
-  person: Text,
-  neighborhood: Text,
-  sent_at: Moment,
-  expires_at: Moment,
-}
-
-data Invitations is Json { invitations: List<InvitationView> }
-
-fn list_invitations(_: SignedIn<Text>, request: Request, wanted: Wanted) -> Invitations {
-  database.read(request, state => {
-    page = read_on(state, wanted.after, wanted.limit)
-    Invitations { invitations: page.map(((id, invitation)) => view(id, invitation)) }
-  })
-}
-
-// Ids sort by age, so the app gets each invitation once if it passes the last id that it has seen.
-fn read_on(state: State, place: Text, limit: PageSize) -> List<(Text, Invitation)> {
-  claim succeeds == (place == "" or state.invitations.row(place) is not none)
-
-  // The page has only later invitations, in order, and none of them twice.
-  claim if succeeds {
-    result.size <= limit
-      and every (id, entry) in result { id > place and state.invitations.row(id) == entry }
-  }
-
-  claim if succeeds {
-    every at in 1..result.size { result[at - 1].0 < result[at].0 }
-  }
-
-  // A later one is only left out if the page is full, and then it comes after the page's last.
-  claim if succeeds {
-    every id: Text {
-      if id > place and state.invitations.row(id) is some(entry) {
-        result.has((id, entry)) or (result.size == limit and id > result[limit - 1].0)
-      }
-    }
-  }
-
-  error.check(
-    place.is_empty() or state.invitations.has(place),
-    "`after` isn't the id of an invitation",
-    code: "unknown_invitation",
-  )
-  state.invitations.all().after(place).limit(limit).to_list()
-}
-
-fn view(id: Str, take invitation: Invitation) -> InvitationView {
-  Invitation { person, neighborhood, sent_at, expires_at } = take invitation
-  InvitationView { id, person, neighborhood, sent_at, expires_at }
 }
