@@ -9,6 +9,10 @@ import ./state { Courier, Hours, Neighborhood, OrdersPerHour, Share, State }
 // is ever rounded.
 pub type Orders = Decimal(6)
 
+// For any change that plans, which takes a hard city longer than the usual second. The store still
+// makes a change give way once another writer has waited 10 s for it.
+pub const planning_time = 30s
+
 // The lists have the ids of the plan's neighborhoods, periods and couriers, in its order.
 //
 // The plan has a slot for each period of the first neighborhood, then of the second, and so on. Its

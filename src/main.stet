@@ -9,9 +9,11 @@ import server/http
 import server/saved_state
 import ./access
 import ./couriers
+import ./forecast
 import ./health
 import ./hiring
 import ./invitations
+import ./lapses
 import ./neighborhoods
 import ./people
 import ./periods
@@ -29,6 +31,7 @@ fn add_routes(edit router: http.Router<Text>) {
   neighborhoods.add_routes(edit router)
   couriers.add_routes(edit router)
   people.add_routes(edit router)
+  lapses.add_job(edit router)
   withdrawals.add_withdraw_route(edit router)
   withdrawals.add_restore_route(edit router)
   policy.add_routes(edit router)
@@ -47,7 +50,7 @@ pub fn main() {
   http_config = http.Config {
     max_body: 65_536,
     staff_role: access.manager_role,
-    max_background_slice: waves.planning_time,  // for an automatic wave
+    max_background_slice: forecast.planning_time,  // for an automatic wave
   }
 
   // The app acts for the whole city, so a quota on one caller would turn customers away.

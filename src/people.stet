@@ -2,8 +2,6 @@
 import error
 import json { Json }
 import server/http { Created, Reply, Request, Response, SignedIn, Staff }
-import server/jobs
-import server/saved_state { Tx }
 import server/verbs { Verbs }
 import ./state { database, Id, Person, State }
 import ./status { Refusal }
@@ -13,9 +11,6 @@ pub fn add_routes(edit router: http.Router<Text>) {
   router.read("GET /people/:id", show)
   router.write("POST /people/:id/referral", refer)
   router.write("POST /people/:id/accept", accept)
-  router.background(
-    () => jobs.when_due(database, state => state.people.times(it => it.lapses), lapse)
-  )
   router.with(
     http.Options { max_body: 1 << 20 },
     group => group.write("POST /imports", import_people),
@@ -136,12 +131,4 @@ pub fn conflict(refusal: Refusal) -> error.Error {
     :is_member => error.conflict("this person is already a member", code: "is_member")
     :not_declined => error.conflict("this person has no decline to take back", code: "not_declined")
   }
-}
-
-// A lapsed invitation no longer counts in the forecast, which frees its room for the next wave.
-// If the clock has gone back since the job fell due, this changes nothing and is run again later.
-pub fn lapse(edit state: State, edit tx: Tx, id: Str) {
-  _ = state.people.update(id, person => {
-    if person.status is :invited(deadline) and tx.now >= deadline { person.status = :lapsed }
-  })
 }

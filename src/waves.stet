@@ -1,5 +1,4 @@
 // Releases waves of invitations, at a manager's request or automatically.
-import error
 import json { Json }
 import server/http { Request, Response, Staff }
 import server/jobs
@@ -8,17 +7,16 @@ import server/verbs { Verbs }
 import ./estimates { invited_in }
 import ./fairness { is_fair_wave }
 import ./forecast { Forecast }
+import ./lapses
 import ./line
-import ./people
 import ./promises
-import ./state { database, Invitation, Person, State }
-
-// For any change that plans, which takes a hard city longer than the usual second. The store still
-// makes a change give way once another writer has waited 10 s for it.
-pub const planning_time = 30s
+import ./state { database, Invitation, State }
 
 pub fn add_routes(edit router: http.Router<Text>) {
-  router.with(http.Options { cpu: planning_time }, group => group.write("POST /waves", release_now))
+  router.with(
+    http.Options { cpu: forecast.planning_time },
+    group => group.write("POST /waves", release_now),
+  )
   router.background(() => jobs.every(database, "automatic wave", 10m, release_if_automatic))
 }
 
@@ -26,50 +24,17 @@ data Wave is Json { invited: Int, neighborhoods: Map<Text, Int> }
 
 fn release_now(manager: Staff<Text>, request: Request) -> Response {
   database.write(request, manager, (state, tx) => {
-    recycle(edit state, edit tx)
+    lapses.recycle_for_wave(edit state, edit tx)
     http.json_of(200, release(edit state, edit tx))
   })
 }
 
 fn release_if_automatic(edit state: State, edit tx: Tx) {
   if not state.policy.automatic_waves { return }
-  recycle(edit state, edit tx)
+  lapses.recycle_for_wave(edit state, edit tx)
   wave = release(edit state, edit tx)
   if wave.invited > 0 {
     tx.log_after_commit("an automatic wave invited {wave.invited}")
-  }
-}
-
-const most_recycled = 5_000  // which is a whole wave's, and as many as a change has time for
-
-// Frees the room of expired invitations that the lapse job hasn't reached yet. Returns false if
-// there were too many, as after an outage.
-pub fn try_recycling(edit state: State, edit tx: Tx) -> Bool {
-  claim only_lapses(old state, state, tx.now)
-  claim if result { estimates.invitations_are_in_time(state, tx.now) }
-
-  for id in state.due_to_lapse(tx.now, most_recycled) { people.lapse(edit state, edit tx, id) }
-  state.due_to_lapse(tx.now, 1).is_empty()
-}
-
-// If there are too many, a wave is refused until the job has caught up.
-fn recycle(edit state: State, edit tx: Tx) {
-  claim only_lapses(old state, state, tx.now)
-  claim if succeeds { estimates.invitations_are_in_time(state, tx.now) }
-
-  if not try_recycling(edit state, edit tx) {
-    refusal = error.unavailable("too many invitations have expired at once", code: "recycling")
-    fail error.with_client_message(refusal, "expired invitations are being recycled, so try again")
-  }
-}
-
-pub spec fn only_lapses(before: State, after: State, now: Moment) -> Bool {
-  every id: Text {
-    after.people.row(id) == before.people.row(id)
-      or (before.people.row(id) is some(was)
-        and was.status is :invited(deadline)
-        and deadline <= now
-        and after.people.row(id) == Person { ..was, status: :lapsed })
   }
 }
 

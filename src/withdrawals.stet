@@ -8,9 +8,9 @@ import server/store
 import server/verbs { Verbs }
 import ./estimates
 import ./forecast
+import ./lapses
 import ./people
 import ./state { database, Id, State }
-import ./waves
 
 // The routes are added apart, so that each claim ties one path to its handler.
 pub fn add_withdraw_route(edit router: http.Router<Text>) {
@@ -23,7 +23,7 @@ pub fn add_restore_route(edit router: http.Router<Text>) {
   claim before http.Router.adds(_, route, _) { route.text == "POST /people/:id/restore" }
 
   router.with(
-    http.Options { cpu: waves.planning_time },
+    http.Options { cpu: forecast.planning_time },
     group => group.write("POST /people/:id/restore", restore),
   )
 }
@@ -88,14 +88,11 @@ fn restore(caller: SignedIn<Text>, request: Request, id: Id) -> Response {
 
 // A decline frees its room, so a wave may have given that away since. Or couriers may have left.
 fn check_room(edit state: State, edit tx: Tx, neighborhood: Text) {
-  claim waves.only_lapses(old state, state, tx.now)
+  claim lapses.only_lapses(old state, state, tx.now)
   claim succeeds == estimates.has_room_in(forecast.Forecast.of(state), state, neighborhood)
 
-  is_recycled = waves.try_recycling(edit state, edit tx)
+  is_recycled = lapses.try_recycling(edit state, edit tx)
   if forecast.has_room(state, neighborhood) { return }
-  if not is_recycled {
-    fail error.conflict("expired invitations are being recycled, so try again", code: "recycling")
-  }
-
+  if not is_recycled { fail lapses.still_recycling(:restore) }
   fail error.conflict("the couriers have no room for this invitation now", code: "no_room")
 }
