@@ -120,7 +120,7 @@ The proofs take the store library on trust. They say what may be saved, and not 
 - Nobody is invited ahead of someone who joined their line earlier, unless they were referred. A referral names a member.
 - The list of invitations is only added to. Each new invitation is on it exactly once, with the right person, neighborhood and deadline, and nothing else is added, so a restore adds nothing.
 
-A request to withdraw or restore someone means a call, with their id, of that route's handler in src/withdrawals.stet. The proofs wouldn't notice another route that used the same handler. The app and any manager may make the request, so it's up to them to check that the person asked.
+A request to withdraw or restore someone means a call, with their id, of that route's handler in src/withdraw_restore.stet. The proofs wouldn't notice another route that used the same handler. The app and any manager may make the request, so it's up to them to check that the person asked.
 
 Two things are proved only of data that this code has kept from an empty store: that a restore passes nobody in line, and that no two waiting people share a ticket. The second isn't checked as the server runs.
 
@@ -131,7 +131,7 @@ Two things are proved only of data that this code has kept from an empty store: 
 - A wave never exceeds its size limit. Short of that, it invites as many as were counted in each line, or goes on until that neighborhood has no room. There's room if some way of using the couriers carries its orders with one more invitation, in every period at once, and drops none elsewhere (src/room.stet).
 - Nobody who's left waiting was passed by more people than the referrals' share of their neighborhood's invitations. A referred person is only left waiting if all of that share went to other referred people (src/fairness.stet). Under one policy, the share of any run of invitations is less than one away from its exact percentage (src/line.stet).
 
-**Proved of a restore's check for room** (`check_room` in src/withdrawals.stet): it passes just when there's room in that sense, counting everyone who's still marked as invited. That no restore is saved without room isn't proved, but is checked at run time.
+**Proved of a restore's check for room** (`check_room` in src/withdraw_restore.stet): it passes just when there's room in that sense, counting everyone who's still marked as invited. That no restore is saved without room isn't proved, but is checked at run time.
 
 **Proved of every plan,** which is the matching of orders to couriers behind a wave or a report: an order is only unmatched if there's no room for it, and its neighborhood is then short in that period, and paused (src/planning.stet). No group of invited neighborhoods expects more orders, in any of their periods, than the hours that can be used there and then can carry (src/overload.stet).
 

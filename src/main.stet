@@ -21,10 +21,13 @@ import ./policy
 import ./reports
 import ./state { database }
 import ./waves
-import ./withdrawals
+import ./withdraw_restore
 
 // No job, and no other route, can say that someone asked to withdraw or to be restored.
-claim never uses withdrawals.Requests.note except [withdrawals.withdraw, withdrawals.restore]
+claim never uses withdraw_restore.Wishes.note except [
+  withdraw_restore.withdraw,
+  withdraw_restore.restore,
+]
 
 fn add_routes(edit router: http.Router<Text>) {
   periods.add_routes(edit router)
@@ -32,8 +35,8 @@ fn add_routes(edit router: http.Router<Text>) {
   couriers.add_routes(edit router)
   people.add_routes(edit router)
   lapses.add_job(edit router)
-  withdrawals.add_withdraw_route(edit router)
-  withdrawals.add_restore_route(edit router)
+  withdraw_restore.add_withdraw_route(edit router)
+  withdraw_restore.add_restore_route(edit router)
   policy.add_routes(edit router)
   waves.add_routes(edit router)
   invitations.add_routes(edit router)

@@ -56,7 +56,7 @@ pub fn withdrawals_were_requested(before: State, after: State) -> Bool {
   after.people.all_changes(before.people, (id, was, person) => {
     person?.status is not some(:withdrawn | :declined(_))
       or was?.status == person?.status
-      or after.withdrawals.has_new(before.withdrawals, :withdraw, id)
+      or after.wishes.has_new(before.wishes, :withdraw, id)
   })
 }
 
@@ -68,7 +68,7 @@ pub fn restores_undo_declines(before: State, after: State, now: Moment) -> Bool 
     if was?.status is some(:waiting | :invited(_)) { return true }
     was == Person { ..person, status: :declined(deadline) }
       and now < deadline
-      and after.withdrawals.has_new(before.withdrawals, :restore, id)
+      and after.wishes.has_new(before.wishes, :restore, id)
   })
 }
 

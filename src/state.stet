@@ -7,7 +7,7 @@ import ./estimates
 import ./fairness
 import ./promises
 import ./status { Status }
-import ./withdrawals
+import ./withdraw_restore
 
 const id_bytes = ascii_set_where(c => c is 'a'..='z' | 'A'..='Z' | '0'..='9' | '-' | '_')
 
@@ -142,10 +142,11 @@ pub type State {
   pub policy: Policy = Policy {},
   pub last_ticket: Int = 0,
   pub probes: Int = 0,  // only there to give the health check something to save
-  pub withdrawals: withdrawals.Requests = withdrawals.Requests(),
+  // Who asked, in this change, to withdraw or to be restored.
+  pub wishes: withdraw_restore.Wishes = withdraw_restore.Wishes(),
 }
 
-pub State is store.Tables
+pub State is store.Tables { wishes as "withdrawals" }
 
 pub const database = saved_state.Database<State>.new()
 
@@ -224,7 +225,7 @@ pub State is saved_state.Stored {
       policy: _,
       last_ticket: _,
       probes: _,
-      withdrawals: _,
+      wishes: _,
     } = after
 
     members_stay = tx.keeps_rule("a member stays a member", promises.members_stay(before, after))

@@ -33,19 +33,19 @@ data Asked { wish: Wish, count: Int }
 
 // The person who last asked for either, and how many times in a row. The count tells a new request
 // from an earlier one of theirs. It's only read within a change, so it isn't saved.
-pub type Requests { latest: store.Table<Text, Asked, store.Unsaved> = store.Table() }
+pub type Wishes { latest: store.Table<Text, Asked, store.Unsaved> = store.Table() }
 
-pub Requests is store.Tables
+pub Wishes is store.Tables
 
-pub fn Requests.new() -> Requests { Requests {} }
+pub fn Wishes.new() -> Wishes { Wishes {} }
 
-pub fn Requests.has_new(self, before: Requests, wish: Wish, id: Str) -> Bool {
+pub fn Wishes.has_new(self, before: Wishes, wish: Wish, id: Str) -> Bool {
   @count(id) > before.count(id) and @latest.get(id)?.wish == wish
 }
 
-fn Requests.count(self, id: Str) -> Int { @latest.get(id)?.count else 0 }
+fn Wishes.count(self, id: Str) -> Int { @latest.get(id)?.count else 0 }
 
-fn Requests.note(edit self, wish: Wish, id: Str) {
+fn Wishes.note(edit self, wish: Wish, id: Str) {
   claim every other: Text { @latest.has(other) == (other == id) }
   claim @latest.row(id)?.wish == wish
 
@@ -55,7 +55,7 @@ fn Requests.note(edit self, wish: Wish, id: Str) {
 }
 
 fn withdraw(caller: SignedIn<Text>, request: Request, id: Id) -> Response {
-  claim before Requests.note(_, wish, noted) { wish is :withdraw and noted == id }
+  claim before Wishes.note(_, wish, noted) { wish is :withdraw and noted == id }
 
   database.write(request, caller, (state, _) => {
     var person = error.found(state.people.get(id))
@@ -63,14 +63,14 @@ fn withdraw(caller: SignedIn<Text>, request: Request, id: Id) -> Response {
       fail people.conflict(refusal)
     }
 
-    state.withdrawals.note(:withdraw, id)
+    state.wishes.note(:withdraw, id)
     state.people.put(id, person)
     http.json_of(200, people.view(state, id))
   })
 }
 
 fn restore(caller: SignedIn<Text>, request: Request, id: Id) -> Response {
-  claim before Requests.note(_, wish, noted) { wish is :restore and noted == id }
+  claim before Wishes.note(_, wish, noted) { wish is :restore and noted == id }
 
   database.write(request, caller, (state, tx) => {
     var person = error.found(state.people.get(id))
@@ -78,7 +78,7 @@ fn restore(caller: SignedIn<Text>, request: Request, id: Id) -> Response {
     if status != person.status {
       check_room(edit state, edit tx, person.neighborhood)
       person.status = status
-      state.withdrawals.note(:restore, id)
+      state.wishes.note(:restore, id)
       state.people.put(id, person)
     }
 

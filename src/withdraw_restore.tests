@@ -21,10 +21,10 @@ fn is_allowed(status: Status, askers: [Str], withdrawn: [Str], wish: Wish = :wit
     before.people.put(id, Person { neighborhood: "docks", ticket: at + 1, status })
   }
 
-  before.withdrawals.note(:withdraw, "ann")
+  before.wishes.note(:withdraw, "ann")
 
   var after = copy before, tx = saved_state.fake_tx("app", Moment.epoch())
-  for id in askers { after.withdrawals.note(wish, id) }
+  for id in askers { after.wishes.note(wish, id) }
   ending: Status = if status is :invited(end) { :declined(end) } else { :withdrawn }
   for id in withdrawn {
     _ = after.people.update(id, person => { person.status = ending })
@@ -63,10 +63,10 @@ fn may_restore(
 
   before.couriers.put("cy", Courier { hours: orders, orders_per_hour: 1, neighborhoods: places })
   before.people.put("ann", Person { ..restored, status })
-  before.withdrawals.note(:restore, "ann")
+  before.wishes.note(:restore, "ann")
 
   var after = copy before, tx = saved_state.fake_tx("app", now)
-  if asked is some((wish, id)) { after.withdrawals.note(wish, id) }
+  if asked is some((wish, id)) { after.wishes.note(wish, id) }
   after.people.put("ann", person)
   saved_state.run_rules(before, after, edit tx)
   tx.broken_rule is none
