@@ -149,7 +149,7 @@ pub fn each_invitation_is_listed_once(before: State, after: State) -> Bool {
     true
   })
 
-  listed.sorted() == newly_sent(before, after).map(((id, _)) => copy id).sorted()
+  listed.sorted() == newly_invited(before, after).by_wave.map(((id, _)) => copy id).sorted()
 }
 
 // The same, in the form that's proved.
@@ -169,7 +169,7 @@ pub spec fn has_declined(state: State, id: Text) -> Bool {
 }
 
 pub fn only_referrals_jump_the_line(before: State, after: State) -> Bool {
-  by_neighborhood(newly_invited(before, after)).all((neighborhood, invited) => {
+  by_neighborhood(newly_invited(before, after).by_either()).all((neighborhood, invited) => {
     (_, front) = after.first_in_line(neighborhood) else return true
     invited.all(person => person.referred_by is not none or person.ticket <= front.ticket)
   })
@@ -178,7 +178,7 @@ pub fn only_referrals_jump_the_line(before: State, after: State) -> Bool {
 // Each wave's share is exact, so under one policy the shares add up over any run of waves.
 pub fn referrals_keep_to_their_share(before: State, after: State) -> Bool {
   percent = before.policy.referral_percent
-  by_neighborhood(newly_sent(before, after)).all((neighborhood, invited) => {
+  by_neighborhood(newly_invited(before, after).by_wave).all((neighborhood, invited) => {
     (_, front) = after.first_in_line(neighborhood) else return true
     sent = before.invitations_sent(neighborhood)
     share = (sent + invited.size) * percent / 100 - sent * percent / 100
@@ -206,7 +206,7 @@ pub fn shares_and_shifts_fit(before: State, after: State) -> Bool {
 // This matches the orders afresh from the rows as they'd be saved, and doesn't trust the wave's
 // plan.
 pub fn couriers_can_cope(before: State, after: State) -> Bool {
-  invited = newly_invited(before, after)
+  invited = newly_invited(before, after).by_either()
   if invited.is_empty() { return true }
 
   paused = Forecast.of(after).paused()
@@ -220,22 +220,24 @@ fn by_neighborhood(invited: [(Text, Person)]) -> Map<Text, List<Person>> {
   groups
 }
 
-// Leaves out those who were restored, since their invitation was listed and had its turn before.
-fn newly_sent(before: State, after: State) -> List<(Text, Person)> {
-  newly_invited(before, after, counts_restores: false)
+// The people whom one change makes invited. Those who were restored are kept apart, since their
+// invitation was listed and had its turn when it was first sent.
+data NewlyInvited { by_wave: List<(Text, Person)> = [], by_restore: List<(Text, Person)> = [] }
+
+fn NewlyInvited.by_either(take self) -> List<(Text, Person)> {
+  @by_wave.append(take @by_restore)
+  @by_wave
 }
 
-fn newly_invited(
-  before: State,
-  after: State,
-  counts_restores: Bool = true,
-) -> List<(Text, Person)> {
-  var invited = List<(Text, Person)>()
+fn newly_invited(before: State, after: State) -> NewlyInvited {
+  var invited = NewlyInvited {}
   _ = after.people.all_changes(before.people, (id, was, changed) => {
     person = changed else return true
-    if not counts_restores and was?.status is some(:declined(_)) { return true }
-    if person.status is :invited(_) and was?.status is not some(:invited(_)) {
-      invited.push((id, person))
+    if person.status is not :invited(_) { return true }
+    match was?.status {
+      some(:invited(_)) => {}
+      some(:declined(_)) => invited.by_restore.push((id, person))
+      else => invited.by_wave.push((id, person))
     }
 
     true
