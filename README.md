@@ -119,6 +119,7 @@ The proofs take the store library on trust. They say what may be saved, and not 
 - Someone who isn't waiting only becomes invited by a request to restore them. What they get is the invitation that they declined, before its deadline, with the same neighborhood and referral.
 - Nobody is invited ahead of someone who joined their line earlier, unless they were referred. A referral names a member.
 - The list of invitations is only added to. Each new invitation is on it exactly once, with the right person, neighborhood and deadline, and nothing else is added, so a restore adds nothing.
+- Shares and shifts name only the city's periods, shares add up to 100 so that no order is left out, and shifts fit in `hours`.
 
 A request to withdraw or restore someone means a call, with their id, of that route's handler in src/withdraw_restore.stet. The proofs wouldn't notice another route that used the same handler. The app and any manager may make the request, so it's up to them to check that the person asked.
 
@@ -139,7 +140,7 @@ Two things are proved only of data that this code has kept from an empty store: 
 
 **Checked at run time:**
 - The proofs rely on three checks that are made on every call: that each step of the search for room uses a courier where and when they offered to work, that rounds of turns which are taken together do fit, and that each invitation adds one to its neighborhood's count of turns.
-- Before any change is saved, even one that doesn't go through `release`: a fresh matching finds no shortfall where someone was just invited or restored, referrals had their share and no more, new invitations are listed after the old ones, and the quotas hold. So do the rules for shares and shifts: they name only the city's periods, shares add up to 100 so that no order is left out, and shifts fit in `hours`.
+- Before any change is saved, even one that doesn't go through `release`: a fresh matching finds no shortfall where someone was just invited or restored, referrals had their share and no more, new invitations are listed after the old ones, and the quotas hold.
 
 **Only tested,** against a plain model under changing policies, rates, shares and shifts, brute force, simulated crashes and the largest city:
 - The headcounts. The store counts people by its indexes. It's proved that members and invited people are filed under the right ones, but not that the count of those waiting is right.

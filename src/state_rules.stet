@@ -94,6 +94,13 @@ pub State is saved_state.Stored {
     members_stay = tx.keeps_rule("a member stays a member", promises.members_stay(before, after))
     proved require members_stay
 
+    // Periods:
+    periods_fit = tx.keeps_rule(
+      "shares and shifts fit the city's periods",
+      promises.shares_and_shifts_fit(before, after),
+    )
+    proved require periods_fit
+
     guard_unproved_rules(before, after, edit tx)
     guard_quotas(after, edit tx)
 
@@ -137,12 +144,6 @@ fn guard_unproved_rules(before: State, after: State, edit tx: Tx) {
   tx.guard_rule(
     "invitations are listed in order",
     promises.invitations_are_listed_in_order(before, after),
-  )
-
-  // The routes test this themselves, but no proof ties their tests to the rule.
-  tx.guard_rule(
-    "shares and shifts fit the city's periods",
-    promises.shares_and_shifts_fit(before, after),
   )
 
   // This is a second opinion, from a fresh matching. What's proved is each wave's own plan.
