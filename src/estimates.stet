@@ -126,7 +126,13 @@ pub spec fn invited_in(before: State, after: State, id: Text) -> Int {
 }
 
 // The orders that a slot expects once the wave is sent, if its neighborhood gets `extra` more too.
-spec fn expected_in(wave: Forecast, before: State, after: State, slot: Int, extra: Int) -> Int {
+spec fn expected_in_slot(
+  wave: Forecast,
+  before: State,
+  after: State,
+  slot: Int,
+  extra: Int,
+) -> Int {
   id = wave.neighborhoods.get(neighborhood_of(slot, wave.periods)) else return 0
   people = before.headcount(id)
   invited = people.invited + invited_in(before, after, id) + extra
@@ -147,7 +153,7 @@ pub spec fn carries_the_wave(wave: Forecast, start: Forecast, before: State, aft
     and every slot in 0..wave.plan.demands.size {
       start.plan.unmatched.get(slot) is some(unmatched)
         and wave.neighborhoods.get(neighborhood_of(slot, wave.periods)) is some(id)
-        and carried(flow.links, slot) == expected_in(wave, before, after, slot, 0) - unmatched
+        and carried(flow.links, slot) == expected_in_slot(wave, before, after, slot, 0) - unmatched
         and (unmatched == 0 or invited_in(before, after, id) == 0)
     }
 }
@@ -157,14 +163,14 @@ pub spec fn carries_the_wave(wave: Forecast, start: Forecast, before: State, aft
 pub spec fn leaves_no_room(wave: Forecast, before: State, after: State) -> Bool {
   every at, id in wave.neighborhoods {
     invited_in(before, after, id) == before.headcount(id).waiting
-      or wave.plan.matching.lacks_room_for(needed_for_one_more(wave, before, after, at))
+      or wave.plan.matching.lacks_room_across_slots(needed_for_one_more(wave, before, after, at))
   }
 }
 
 spec fn needed_for_one_more(wave: Forecast, before: State, after: State, at: Int) -> [Int] {
   range_list(0, wave.plan.demands.size).map(slot => {
     if neighborhood_of(slot, wave.periods) != at { return 0 }
-    expected_in(wave, before, after, slot, 1) - carried(wave.plan.matching.links, slot)
+    expected_in_slot(wave, before, after, slot, 1) - carried(wave.plan.matching.links, slot)
   })
 }
 
@@ -188,8 +194,8 @@ pub proof fn a_followed_plan_holds(wave: Forecast, start: Forecast, before: Stat
   }
 
   prove every at in 0..plan.waiting.size {
-    if plan.matching.lacks_room_for(plan.needs(at)) {
-      plan.matching.lacks_room_for(needed_for_one_more(wave, before, after, at))
+    if plan.matching.lacks_room_across_slots(plan.needs(at)) {
+      plan.matching.lacks_room_across_slots(needed_for_one_more(wave, before, after, at))
     }
   } by {
     spec needed = needed_for_one_more(wave, before, after, at)
@@ -222,7 +228,7 @@ proof fn a_slot_needs_what_its_rows_do(
   claim plan.needs(at)[slot] == needed_for_one_more(wave, before, after, at)[slot]
 
   spec demand = plan.demands[slot]
-  prove expected_in(wave, before, after, slot, 1)
+  prove expected_in_slot(wave, before, after, slot, 1)
     == demand.expected + (plan.invited[demand.neighborhood] + 1) * demand.per_invitation
 }
 
@@ -232,7 +238,7 @@ proof fn a_slot_needs_what_its_rows_do(
 // invitation, in every period at once, and drops none elsewhere.
 pub spec fn has_room_in(city: Forecast, state: State, id: Text) -> Bool {
   city.neighborhoods.find(id) is some(at)
-    and not city.plan.matching.lacks_room_for(needed_for_one_more(city, state, state, at))
+    and not city.plan.matching.lacks_room_across_slots(needed_for_one_more(city, state, state, at))
 }
 
 pub proof fn a_plan_needs_what_the_rows_do(city: Forecast, state: State, at: Size) {
@@ -241,7 +247,7 @@ pub proof fn a_plan_needs_what_the_rows_do(city: Forecast, state: State, at: Siz
 
   require describes(city, state) and every count in city.plan.invited { count == 0 }
 
-  claim flow.lacks_room_for(city.plan.needs(at)) == flow.lacks_room_for(needed)
+  claim flow.lacks_room_across_slots(city.plan.needs(at)) == flow.lacks_room_across_slots(needed)
 
   prove every slot in 0..city.plan.demands.size { city.plan.needs(at)[slot] == needed[slot] } by {
     // A forecast is a wave that invites nobody.

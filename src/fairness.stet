@@ -91,11 +91,13 @@ pub spec fn referrals_have_their_share(before: State, after: State) -> Bool {
 }
 
 pub spec fn is_fair_to(waiter: Person, before: State, after: State) -> Bool {
-  place = waiter.neighborhood
+  neighborhood = waiter.neighborhood
   percent = before.policy.referral_percent
-  share = share_of(sent_to(after, place), percent) - share_of(sent_to(before, place), percent)
+  share = kept_for_referrals(sent_to(after, neighborhood), percent)
+    - kept_for_referrals(sent_to(before, neighborhood), percent)
   passers = after.people.sum_change(before.people, it => Int(is_invited_ahead_of(it, waiter)))
-  referred = after.people.sum_change(before.people, it => Int(is_invited_by_referral(it, place)))
+  referred =
+    after.people.sum_change(before.people, it => Int(is_invited_by_referral(it, neighborhood)))
 
   passers is some(passed_by)
     and passed_by <= share
@@ -104,7 +106,7 @@ pub spec fn is_fair_to(waiter: Person, before: State, after: State) -> Bool {
 }
 
 // How many of a neighborhood's first `sent` invitations are kept for referrals.
-pub spec fn share_of(sent: Int, percent: ReferralPercent) -> Int { sent * percent / 100 }
+pub spec fn kept_for_referrals(sent: Int, percent: ReferralPercent) -> Int { sent * percent / 100 }
 
 // As the store counts them, which is up to a limit.
 pub spec fn sent_to(state: State, neighborhood: Text) -> Int {

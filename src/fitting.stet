@@ -38,7 +38,7 @@ pub fn fit_turns(
   claim result.size == candidates.size and every at, count in result { count <= candidates[at] }
   claim result.sum() <= most
   claim result.sum() == most or every at, count in result {
-    count == candidates[at] or flow.lacks_room_for(one_invitation(demands, at))
+    count == candidates[at] or flow.lacks_room_across_slots(one_invitation(demands, at))
   }
 
   matched = flow.carried_by_slot(demands.size)
@@ -64,7 +64,7 @@ pub fn fit_turns(
     } else {
       prove every number, limit in limits {
         every at in 0..candidates.size {
-          if limit.stops(counts, at) { flow.lacks_room_for(one_invitation(demands, at)) }
+          if limit.stops(counts, at) { flow.lacks_room_across_slots(one_invitation(demands, at)) }
         }
       } by {
         a_limit_leaves_no_room(flow, bottlenecks[number], limit, demands, matched, counts)
@@ -123,13 +123,13 @@ proof fn a_limit_leaves_no_room(
   }
 
   claim every at in 0..counts.size {
-    if limit.stops(counts, at) { flow.lacks_room_for(one_invitation(demands, at)) }
+    if limit.stops(counts, at) { flow.lacks_room_across_slots(one_invitation(demands, at)) }
   }
 
   spec group = bottleneck.slots
   costs_add_up(flow.links, group, demands, matched, counts, demands.size)
   prove every at in 0..counts.size {
-    if limit.stops(counts, at) { flow.lacks_room_for(one_invitation(demands, at)) }
+    if limit.stops(counts, at) { flow.lacks_room_across_slots(one_invitation(demands, at)) }
   } by {
     room.offers_limit_room(flow.supplies, flow.links, group, one_invitation(demands, at))
   }

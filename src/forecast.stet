@@ -165,7 +165,7 @@ fn demand_in(state: State, at: Size, id: Str, period: Text?) -> Demand {
   claim result.neighborhood == at and estimates.is_demand_in(result, id, period, state)
 
   neighborhood = state.neighborhoods.get(id) else panic("the id came from this table")
-  share = share_of(state, neighborhood, period)
+  share = period_share(state, neighborhood, period)
   per_member = neighborhood.orders_per_member.units * 100
   per_invitation = neighborhood.orders_per_member.units * state.policy.acceptance_percent
   people = state.headcount(id)
@@ -176,7 +176,7 @@ fn demand_in(state: State, at: Size, id: Str, period: Text?) -> Demand {
   }
 }
 
-fn share_of(state: State, neighborhood: Neighborhood, period: Text?) -> Share {
+fn period_share(state: State, neighborhood: Neighborhood, period: Text?) -> Share {
   id = period else return 100
   if neighborhood.shares is some(own) { return own.get(id) else 0 }
   state.periods.get(id) else panic("the id came from these periods")

@@ -28,13 +28,13 @@ fn list(_: SignedIn<Text>, request: Request, wanted: Wanted) -> Invitations {
 }
 
 // Ids sort by age, so the app gets each invitation once if it passes the last id that it has seen.
-fn read_on(state: State, place: Text, limit: PageSize) -> List<(Text, Invitation)> {
-  claim succeeds == (place == "" or state.invitations.row(place) is not none)
+fn read_on(state: State, last_seen: Text, limit: PageSize) -> List<(Text, Invitation)> {
+  claim succeeds == (last_seen == "" or state.invitations.row(last_seen) is not none)
 
   // The page has only later invitations, in order, and none of them twice.
   claim if succeeds {
     result.size <= limit
-      and every (id, entry) in result { id > place and state.invitations.row(id) == entry }
+      and every (id, entry) in result { id > last_seen and state.invitations.row(id) == entry }
   }
 
   claim if succeeds {
@@ -44,18 +44,18 @@ fn read_on(state: State, place: Text, limit: PageSize) -> List<(Text, Invitation
   // A later one is only left out if the page is full, and then it comes after the page's last.
   claim if succeeds {
     every id: Text {
-      if id > place and state.invitations.row(id) is some(entry) {
+      if id > last_seen and state.invitations.row(id) is some(entry) {
         result.has((id, entry)) or (result.size == limit and id > result[limit - 1].0)
       }
     }
   }
 
   error.check(
-    place.is_empty() or state.invitations.has(place),
+    last_seen.is_empty() or state.invitations.has(last_seen),
     "`after` isn't the id of an invitation",
     code: "unknown_invitation",
   )
-  state.invitations.all().after(place).limit(limit).to_list()
+  state.invitations.all().after(last_seen).limit(limit).to_list()
 }
 
 fn view(id: Str, take invitation: Invitation) -> InvitationView {

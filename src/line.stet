@@ -1,11 +1,11 @@
 // Chooses who gets a neighborhood's next invitation.
-import ./fairness { share_of }
+import ./fairness { kept_for_referrals }
 import ./state { Person, ReferralPercent, State }
 
 // Whether the invitation that follows the first `sent` is kept for a referral. Turns are counted
 // across waves, so that a run of small waves gives referrals the same share as one large one.
 pub fn is_referral_turn(sent: Size, percent: ReferralPercent) -> Bool {
-  claim Int(result) == share_of(sent + 1, percent) - share_of(sent, percent)
+  claim Int(result) == kept_for_referrals(sent + 1, percent) - kept_for_referrals(sent, percent)
 
   (sent + 1) * percent / 100 > sent * percent / 100
 }

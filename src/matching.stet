@@ -41,12 +41,12 @@ pub type Matching {
     offered_to(@supplies, bottleneck.slots) <= bottleneck.offered
   }
 
-pub spec fn Matching.lacks_room(self, slot: Int, orders: Int) -> Bool {
-  room.lacks_room(@supplies, @links, slot, orders)
+pub spec fn Matching.lacks_room_in_slot(self, slot: Int, orders: Int) -> Bool {
+  room.lacks_room_in_slot(@supplies, @links, slot, orders)
 }
 
-pub spec fn Matching.lacks_room_for(self, orders: [Int]) -> Bool {
-  room.lacks_room_for(@supplies, @links, orders)
+pub spec fn Matching.lacks_room_across_slots(self, orders: [Int]) -> Bool {
+  room.lacks_room_across_slots(@supplies, @links, orders)
 }
 
 pub spec fn load(links: [Link], supply: Int) -> Int {
@@ -104,7 +104,7 @@ pub fn Matching.add_supply(edit self, take supply: Supply) {
 pub fn Matching.carry_most(edit self, edit left: [Size]) {
   claim @supplies == old @supplies and add_up_alike(@links, left, old @links, old left)
   claim every slot, orders in left {
-    orders <= (old left)[slot] and (orders == 0 or @lacks_room(slot, 1))
+    orders <= (old left)[slot] and (orders == 0 or @lacks_room_in_slot(slot, 1))
   }
 
   loop {
@@ -127,7 +127,7 @@ pub fn Matching.try_instead(edit self, edit extra: [Size], wanted: [Size]) -> Bo
   claim if result { extra == wanted }
 
   var left = List.filled_by(extra.size, slot => Size(max(wanted[slot] - extra[slot], 0)))
-  @release(List.filled_by(extra.size, slot => Size(max(extra[slot] - wanted[slot], 0))))
+  @stop_carrying(List.filled_by(extra.size, slot => Size(max(extra[slot] - wanted[slot], 0))))
   @carry_most(edit left)
   for slot, rest in left { extra[slot] = wanted[slot] - rest }
   if left.all(rest => rest == 0) { return true }
@@ -172,7 +172,7 @@ fn Matching.fill(edit self, slot: Size, wanted: Size) -> Size {
   wanted - left
 }
 
-fn Matching.release(edit self, orders: [Size]) {
+fn Matching.stop_carrying(edit self, orders: [Size]) {
   proved require every slot, count in orders { count <= carried(@links, slot) }
   claim all_gained(@links, old @links, orders)
   claim @supplies == old @supplies

@@ -33,11 +33,12 @@ pub type Plan {
   claim every at, count in @invited { count <= @waiting[at] }
 
   // An order is only left unmatched if no way of using the supplies has room for it too.
-  claim every slot, orders in @unmatched { orders == 0 or @matching.lacks_room(slot, 1) }
+  claim every slot, orders in @unmatched { orders == 0 or @matching.lacks_room_in_slot(slot, 1) }
 
 // Whether nobody is left waiting here, or no way of using the supplies has room for one more.
 pub spec fn Plan.is_full(self, at: Int) -> Bool {
-  0 <= at < @waiting.size and (@invited[at] == @waiting[at] or @matching.lacks_room_for(@needs(at)))
+  0 <= at < @waiting.size
+    and (@invited[at] == @waiting[at] or @matching.lacks_room_across_slots(@needs(at)))
 }
 
 // By slot, the further orders that would need a supply if this neighborhood had one more
@@ -88,7 +89,7 @@ pub fn Plan.invite(edit self, most: Size) {
 // Whether this neighborhood could have one more invitation, whether or not anyone is waiting there.
 pub fn Plan.has_room(self, at: Size) -> Bool {
   require at < @waiting.size
-  claim result == not @matching.lacks_room_for(@needs(at))
+  claim result == not @matching.lacks_room_across_slots(@needs(at))
 
   for slot, demand in @demands {
     if demand.neighborhood == at and @unmatched[slot] > 0 { return false }

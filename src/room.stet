@@ -16,7 +16,7 @@ pub spec fn drops_no_orders(links: [Link], other: [Link]) -> Bool {
 
 // However the supplies are rearranged, they can't carry that many more orders in this slot
 // unless they carry fewer in another.
-pub spec fn lacks_room(supplies: [Supply], links: [Link], slot: Int, orders: Int) -> Bool {
+pub spec fn lacks_room_in_slot(supplies: [Supply], links: [Link], slot: Int, orders: Int) -> Bool {
   every other: List<Link> {
     if is_schedule(supplies, other) and drops_no_orders(links, other) {
       carried(other, slot) < carried(links, slot) + orders
@@ -25,7 +25,7 @@ pub spec fn lacks_room(supplies: [Supply], links: [Link], slot: Int, orders: Int
 }
 
 // Nor can they carry all of these further orders, by slot, at once.
-pub spec fn lacks_room_for(supplies: [Supply], links: [Link], orders: [Int]) -> Bool {
+pub spec fn lacks_room_across_slots(supplies: [Supply], links: [Link], orders: [Int]) -> Bool {
   every other: List<Link> {
     if is_schedule(supplies, other) and drops_no_orders(links, other) {
       any slot in 0..orders.size { carried(other, slot) < carried(links, slot) + orders[slot] }
@@ -33,7 +33,8 @@ pub spec fn lacks_room_for(supplies: [Supply], links: [Link], orders: [Int]) -> 
   }
 }
 
-// A group of slots has a Bool for each of the city's.
+// A group of slots has a Bool for each of the city's, since that's how the matching records its
+// bottlenecks.
 pub spec fn is_in(group: [Bool], slot: Int) -> Bool { 0 <= slot < group.size and group[slot] }
 
 // The supplies that could work in the group carry no orders outside it, and have no time to spare.
@@ -58,7 +59,7 @@ pub proof fn a_bottleneck_has_no_room(
   require every number, supply in supplies { load(links, number) + spare[number] == supply.orders }
 
   claim every slot: Int {
-    if is_in(group, slot) { lacks_room(supplies, links, slot, 1) }
+    if is_in(group, slot) { lacks_room_in_slot(supplies, links, slot, 1) }
   }
 
   all_offers_are_used(supplies, links, spare, group, supplies.size)
@@ -83,7 +84,7 @@ pub proof fn a_bottleneck_has_no_room(
 pub proof fn offers_limit_room(supplies: [Supply], links: [Link], group: [Bool], orders: [Int]) {
   require carried_in(links, group, orders.size) + total_in(orders, group, orders.size)
     > offered_to(supplies, group)
-  claim lacks_room_for(supplies, links, orders)
+  claim lacks_room_across_slots(supplies, links, orders)
 
   prove every other: List<Link> {
     if is_schedule(supplies, other) {
@@ -100,9 +101,9 @@ pub proof fn more_orders_lack_room_too(
   orders: [Int],
   more: [Int],
 ) {
-  require lacks_room_for(supplies, links, orders)
+  require lacks_room_across_slots(supplies, links, orders)
   require more.size == orders.size and every slot, count in orders { count <= more[slot] }
-  claim lacks_room_for(supplies, links, more)
+  claim lacks_room_across_slots(supplies, links, more)
 }
 
 proof fn a_group_gets_only_its_offers(
@@ -119,7 +120,7 @@ proof fn a_group_gets_only_its_offers(
 }
 
 pub spec fn serves(supply: Supply, group: [Bool]) -> Bool {
-  supply.slots.any(place => is_in(group, place))
+  supply.slots.any(slot => is_in(group, slot))
 }
 
 pub spec fn offered_to(supplies: [Supply], group: [Bool]) -> Int {

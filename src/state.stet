@@ -82,11 +82,12 @@ pub data PersonIndexes {
 pub PersonIndexes is store.Indexes<Text, Person> {
   fn add_keys(edit self, _id: Text, person: Person) {
     // A forecast counts people by these two.
-    claim every place: Text {
-      is_here = place == person.neighborhood
-      @members.has(place) == ((old @members).has(place) or (is_here and person.status is :member))
-        and @invited.has(place)
-          == ((old @invited).has(place) or (is_here and person.status is :invited(_)))
+    claim every neighborhood: Text {
+      is_here = neighborhood == person.neighborhood
+      @members.has(neighborhood)
+          == ((old @members).has(neighborhood) or (is_here and person.status is :member))
+        and @invited.has(neighborhood)
+          == ((old @invited).has(neighborhood) or (is_here and person.status is :invited(_)))
     }
 
     match person.status {

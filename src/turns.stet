@@ -13,7 +13,8 @@ pub spec fn Limit.stops(self, invited: [Size], at: Int) -> Bool {
   0 <= at < @costs.size and cost_of(@costs, invited) + @costs[at] > @room
 }
 
-type Wave {
+// The invitations that each neighborhood has been given so far.
+type Allotment {
   waiting: [Size],      // by neighborhood
   invited: List<Size>,  // by neighborhood
   limits: [Limit],
@@ -29,7 +30,7 @@ pub spec fn is_done(waiting: [Size], limits: [Limit], invited: [Size], at: Int) 
   invited.get(at) == waiting.get(at) or any limit in limits { limit.stops(invited, at) }
 }
 
-spec fn Wave.is_done(self, at: Int) -> Bool { is_done(@waiting, @limits, @invited, at) }
+spec fn Allotment.is_done(self, at: Int) -> Bool { is_done(@waiting, @limits, @invited, at) }
 
 // Returns how many of `most` invitations each neighborhood gets. They take turns, one invitation at
 // a time and in their order in the list, until each has run out of room or of people.
@@ -39,18 +40,18 @@ pub fn take_turns(waiting: [Size], limits: [Limit], most: Size) -> List<Size> {
   claim result.sum() <= most
   claim result.sum() == most or every at in 0..waiting.size { is_done(waiting, limits, result, at) }
 
-  var wave = Wave {
+  var allotment = Allotment {
     waiting,
     invited: List.filled(waiting.size, 0),
     limits,
     rooms: limits.map(limit => limit.room),
   }
 
-  wave.invite(most)
-  wave.invited
+  allotment.invite(most)
+  allotment.invited
 }
 
-fn Wave.invite(edit self, most: Size) {
+fn Allotment.invite(edit self, most: Size) {
   claim @waiting == old @waiting and @limits == old @limits
   claim @invited.sum() <= (old @invited).sum() + most
   claim @invited.sum() == (old @invited).sum() + most
@@ -83,7 +84,7 @@ fn Wave.invite(edit self, most: Size) {
 }
 
 // How many rounds of turns go by before anyone runs out of room or of people.
-fn Wave.rounds_that_fit(self, turns: [Size], most: Size) -> Int {
+fn Allotment.rounds_that_fit(self, turns: [Size], most: Size) -> Int {
   var rounds = most / turns.size
   for at in turns { rounds = min(rounds, @waiting[at] - @invited[at]) }
   for number, limit in @limits {
@@ -96,7 +97,7 @@ fn Wave.rounds_that_fit(self, turns: [Size], most: Size) -> Int {
 }
 
 // Invites this many more people to the neighborhood, or else nobody.
-fn Wave.invite_all(edit self, at: Size, count: Size) -> Bool {
+fn Allotment.invite_all(edit self, at: Size, count: Size) -> Bool {
   claim @waiting == old @waiting and @limits == old @limits
   claim @invited
     == if result {

@@ -89,9 +89,9 @@ fn send_invitations(edit state: State, edit tx: Tx, neighborhoods: [Text], count
 
     spec earlier = state
     for sent in 0..counts[at] {
-      invariant every place: Text {
-        invited_in(old state, state, place)
-          == invited_in(old state, earlier, place) + if place == id { sent } else { 0 }
+      invariant every other: Text {
+        invited_in(old state, state, other)
+          == invited_in(old state, earlier, other) + if other == id { sent } else { 0 }
       }
 
       spec so_far = state
@@ -103,8 +103,8 @@ fn send_invitations(edit state: State, edit tx: Tx, neighborhoods: [Text], count
 
 fn invite_next(edit state: State, edit tx: Tx, neighborhood: Str) {
   claim is_fair_wave(old state, state, tx.now) and tx.now == (old tx).now
-  claim every place: Text {
-    invited_in(old state, state, place) == Int(place == neighborhood)
+  claim every other: Text {
+    invited_in(old state, state, other) == Int(other == neighborhood)
   }
 
   sent = state.invitations_sent(neighborhood)
