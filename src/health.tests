@@ -1,26 +1,18 @@
 import tasks
 import server/scenarios { DiskFault, Reply, anonymous, becomes_true, set_disk_fault, wait }
 import ./scenes {
-  accept_for, add_courier, add_neighborhood, app, invited_so_far, join_line, line_up, manager,
-  position, release_wave, set_policy, status_of, with_server, withdraw_for,
+  accept_for, add_courier, app, fill_docks, invited_so_far, join_line, manager, position,
+  release_wave, set_policy, status_of, with_server, withdraw_for,
 }
 
 fn health() -> Int { anonymous().get("/healthz").status() }
-
-// Ann and Bo have an hour to accept, and Cat is waiting.
-fn invite_two() {
-  add_neighborhood("docks")
-  add_courier("cy", 2, ["docks"])
-  set_policy(`{"invitation_hours":1}`)
-  line_up("docks", ["ann", "bo", "cat"])
-  expect release_wave() == 2
-}
 
 test "the health check fails while the disk is full or failing, and recovers by itself"
     with scenarios {
   (fault, refusal) = each((DiskFault.full, 507), (DiskFault.error, 503))
   with_server(() => {
-    invite_two()
+    set_policy(`{"invitation_hours":1}`)
+    fill_docks(2, ["ann", "bo", "cat"])
     deadline = app().get("/people/bo").text_at("expires_at")
     expect health() == 200
 
@@ -43,7 +35,8 @@ test "the health check fails while the disk is full or failing, and recovers by 
 
 test "deadlines run on while nothing can be saved" with scenarios {
   with_server(() => {
-    invite_two()
+    set_policy(`{"invitation_hours":1}`)
+    fill_docks(2, ["ann", "bo", "cat"])
     set_disk_fault(:full)
     expect accept_for("ann").status() == 507
     wait(2h)
@@ -60,7 +53,8 @@ test "deadlines run on while nothing can be saved" with scenarios {
 
 test "other refusals, and a day with no writes, leave the service healthy" with scenarios {
   with_server(() => {
-    invite_two()
+    set_policy(`{"invitation_hours":1}`)
+    fill_docks(2, ["ann", "bo", "cat"])
     early = accept_for("cat")
     expect early.status() == 409 and early.text_at("error") == "not_invited"
     expect join_line("nowhere", "dev").status() == 400
@@ -97,7 +91,8 @@ test "whichever write the disk refuses, the health check says so until it can sa
   outage: Outage,
 ) with scenarios {
   with_server(() => {
-    invite_two()
+    set_policy(`{"invitation_hours":1}`)
+    fill_docks(2, ["ann", "bo", "cat"])
     add_courier("di", 1, ["docks"])  // so that a wave has something to save
     wait(1s * begins_after)
     expect health() == 200
@@ -133,7 +128,8 @@ test "whichever write the disk refuses, the health check says so until it can sa
 test "callers who are refused at the same time leave the check failing until the disk is freed"
     with scenarios {
   with_server(() => {
-    invite_two()
+    set_policy(`{"invitation_hours":1}`)
+    fill_docks(2, ["ann", "bo", "cat"])
     set_disk_fault(:full)
     simulate(only: [], () => tasks.map_index(3, at => {
       expect join_line("docks", "p{at}").status() == 507 and health() == 503

@@ -1,5 +1,7 @@
 import server/scenarios
-import ./scenes { add_courier, add_neighborhood, line_up, manager, release_wave, with_server }
+import ./scenes {
+  add_courier, add_neighborhood, line_up, manager, open_docks, release_wave, with_server,
+}
 
 fn placements_for(hours: Int) -> List<Placement> {
   json.decode<Advice>(manager().get("/hiring?hours={hours}&orders_per_hour=1").body).placements
@@ -28,9 +30,7 @@ test "a recruit where nobody waits can admit people elsewhere, by freeing a cour
 
 test "a recruit gets no credit for people that there's already room for" with scenarios {
   with_server(() => {
-    add_neighborhood("docks")
-    add_courier("cy", 2, ["docks"])
-    line_up("docks", ["a", "b", "c"])
+    open_docks(2, ["a", "b", "c"])
     expect ranking_for(5) == ["docks 1"]
   })
 }

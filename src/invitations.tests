@@ -1,14 +1,18 @@
 import tasks
 import server/scenarios { anonymous, kill, start, wait }
 import ./scenes {
-  accept_for, add_courier, add_neighborhood, app, line_up, listed, make_room_for_two, release_wave,
-  set_policy, status_of, with_server,
+  accept_for, add_courier, app, fill_docks, line_up, listed, open_docks, release_wave, set_policy,
+  status_of, with_server, withdraw_for,
+}
+
+fn invitation_ids() -> List<Text> {
+  feed = app().get("/invitations")
+  List.filled_by(feed.int_at("invitations.size"), at => feed.text_at("invitations.{at}.id"))
 }
 
 test "the app can read the invitations a page at a time" with scenarios {
   with_server(() => {
-    make_room_for_two()
-    _ = release_wave()
+    fill_docks(2, ["a", "b", "c", "d"])
     first = app().get("/invitations?limit=1")
     expect first.int_at("invitations.size") == 1
     rest = app().get("/invitations?after={first.text_at("invitations.0.id")}")
@@ -16,19 +20,10 @@ test "the app can read the invitations a page at a time" with scenarios {
   })
 }
 
-// Invites Ann, Bo and Cat, and returns the ids of their invitations. Dev is left waiting.
-fn invite_three() -> List<Text> {
-  add_neighborhood("docks")
-  add_courier("cy", 3, ["docks"])
-  line_up("docks", ["ann", "bo", "cat", "dev"])
-  expect release_wave() == 3
-  feed = app().get("/invitations")
-  List.filled_by(3, at => feed.text_at("invitations.{at}.id"))
-}
-
 test "a place that isn't on the list of invitations is refused" with scenarios {
   with_server(() => {
-    ids = invite_three()
+    fill_docks(3, ["ann", "bo", "cat", "dev"])
+    ids = invitation_ids()
     cut_short = ids[0].first_bytes(ids[0].size - 1)
     for place in ["undefined", "null", "1", "ann", "{cut_short}", "0", "{ids[2]}x"] {
       reply = app().get("/invitations?after={place}")
@@ -39,9 +34,8 @@ test "a place that isn't on the list of invitations is refused" with scenarios {
 
 test "a query that can't be read, or whose limit is out of range, is a bad request" with scenarios {
   with_server(() => {
-    make_room_for_two()
-    expect release_wave() == 2
-    first = app().get("/invitations").text_at("invitations.0.id")
+    fill_docks(2, ["a", "b", "c", "d"])
+    first = invitation_ids()[0]
     for query in ["limit=0", "limit=1001", "after=%FF", "after={first}&after={first}"] {
       reply = app().get("/invitations?{query}")
       expect reply.status() == 400 and reply.text_at("error") == "bad_request"
@@ -52,7 +46,8 @@ test "a query that can't be read, or whose limit is out of range, is a bad reque
 test "the list is read from its start or from any of its ids, and only with a token"
     with scenarios {
   with_server(() => {
-    ids = invite_three()
+    fill_docks(3, ["ann", "bo", "cat", "dev"])
+    ids = invitation_ids()
     expect listed("") == ["ann", "bo", "cat"] and listed("after=") == ["ann", "bo", "cat"]
     expect listed("after={ids[0]}&limit=1") == ["bo"]
     expect listed("after={ids[2]}").is_empty()
@@ -62,8 +57,9 @@ test "the list is read from its start or from any of its ids, and only with a to
 
 test "an invitation's id stays good, whatever became of its person" with scenarios {
   with_server(() => {
-    ids = invite_three()
-    expect app().post("/people/bo/withdraw", "").status() == 200
+    fill_docks(3, ["ann", "bo", "cat", "dev"])
+    ids = invitation_ids()
+    expect withdraw_for("bo").status() == 200
     line_up("docks", ["bo"])
     expect accept_for("cat").status() == 200
     kill()
@@ -97,7 +93,8 @@ type ShortPage = Int where 1 <= it <= 4
 
 fn check_reading(seen: Seen, slip: Slip, limit: ShortPage) {
   with_server(() => {
-    ids = invite_three()
+    fill_docks(3, ["ann", "bo", "cat", "dev"])
+    ids = invitation_ids()
     place = slip.applied_to(ids[seen])
     query = "after={place.percent_encode()}&limit={limit}"
     everyone: List<Text> = ["ann", "bo", "cat"]
@@ -126,7 +123,7 @@ test "a place is refused if it's padded, or too long to be a table's key" with s
 
 test "an app that reads on while waves go out gets each invitation once" with scenarios {
   with_server(() => {
-    make_room_for_two()
+    open_docks(2, ["a", "b", "c", "d"])
     set_policy(`{"max_wave_size":1}`)
     add_courier("di", 2, ["docks"])
     told = simulate(only: [], () => tasks.map_index(3, at => {

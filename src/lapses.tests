@@ -1,13 +1,12 @@
 import server/scenarios { kill, move_clock, start, wait }
 import ./scenes {
-  accept_for, add_courier, app, invited_so_far, line_up, make_room_for_two, manager, release_wave,
-  set_policy, status_of, with_server,
+  accept_for, add_courier, app, fill_docks, invited_so_far, line_up, manager, open_docks,
+  release_wave, set_policy, status_of, with_server,
 }
 
 test "a lapsed invitation's room goes to the next in line, and a member's doesn't" with scenarios {
   with_server(() => {
-    make_room_for_two()
-    _ = release_wave()
+    fill_docks(2, ["a", "b", "c", "d"])
     wait(71h)
     expect accept_for("c").text_at("error") == "not_invited"
     expect accept_for("a").text_at("status") == "member"
@@ -28,7 +27,7 @@ test "a lapsed invitation's room goes to the next in line, and a member's doesn'
 
 test "an invitation keeps its deadline when the policy changes" with scenarios {
   with_server(() => {
-    make_room_for_two()
+    open_docks(2, ["a", "b", "c", "d"])
     set_policy(`{"invitation_hours":2}`)
     _ = release_wave()
     set_policy(each(`{"invitation_hours":1}`, `{"invitation_hours":3}`))
@@ -44,8 +43,7 @@ test "an invitation keeps its deadline when the policy changes" with scenarios {
 test "a manager's wave gets the room of invitations that aren't yet marked as lapsed"
     with scenarios {
   with_server(() => {
-    make_room_for_two()
-    _ = release_wave()
+    fill_docks(2, ["a", "b", "c", "d"])
     move_clock(73h)  // The job takes a moment to notice.
     expect release_wave() == 2
   })
@@ -53,8 +51,7 @@ test "a manager's wave gets the room of invitations that aren't yet marked as la
 
 test "an automatic wave gets the room of invitations that expired during an outage" with scenarios {
   with_server(() => {
-    make_room_for_two()
-    _ = release_wave()
+    fill_docks(2, ["a", "b", "c", "d"])
     set_policy(`{"automatic_waves":true}`)
     kill()
     wait(73h)
@@ -67,7 +64,7 @@ test "an automatic wave gets the room of invitations that expired during an outa
 // Invitations last whole hours, so those of an automatic wave expire just as another is due.
 test "an automatic wave gets the room of invitations that have only just expired" with scenarios {
   with_server(() => {
-    make_room_for_two()
+    open_docks(2, ["a", "b", "c", "d"])
     set_policy(`{"automatic_waves":true,"invitation_hours":1}`)
     wait(11m)
     expect invited_so_far() == ["a", "b"]

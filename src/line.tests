@@ -1,27 +1,19 @@
 import json
 import server/scenarios
 import ./scenes {
-  accept_for, add_courier, add_neighborhood, app, invited_so_far, line_up, refer, release_wave,
-  set_policy, with_server, join_line, withdraw_for,
+  accept_for, add_courier, admit, fill_docks, invited_so_far, join_line, line_up, open_docks, refer,
+  release_wave, set_policy, with_server, withdraw_for,
 }
 
 test "referrals' turns are spread evenly" {
   expect List.filled_by(10, sent => sent).filter(sent => is_referral_turn(sent, 30)) == [3, 6, 9]
 }
 
-// Mo gets the neighborhood's first invitation.
-fn admit_mo() {
-  add_neighborhood("docks")
-  add_courier("cy", 20, ["docks"])
-  line_up("docks", ["mo"])
-  _ = release_wave()
-  _ = accept_for("mo")
-}
-
 test "referrals get their share and no more, whatever the size of the waves" with scenarios {
   size = each(1, 3, 8)
   with_server(() => {
-    admit_mo()
+    open_docks(20)
+    admit("mo")
     set_policy(json.object().put("referral_percent", 25).put("max_wave_size", size).finish())
     line_up("docks", ["a", "b", "c", "d", "e", "f", "g", "h", "i"])
     for id in ["i", "h", "g", "b"] { expect refer(id, by: "mo").text_at("referred_by") == "mo" }
@@ -34,7 +26,8 @@ test "referrals get their share and no more, whatever the size of the waves" wit
 
 test "referrals' unused turns go to the line, and aren't saved up" with scenarios {
   with_server(() => {
-    admit_mo()
+    open_docks(20)
+    admit("mo")
     set_policy(`{"referral_percent":50}`)
     line_up("docks", ["a", "b", "c"])
     expect release_wave() == 3
@@ -47,7 +40,8 @@ test "referrals' unused turns go to the line, and aren't saved up" with scenario
 
 test "only a member refers, and only someone who is waiting" with scenarios {
   with_server(() => {
-    admit_mo()
+    open_docks(20)
+    admit("mo")
     line_up("docks", ["a", "b"])
     for by in ["a", "b", "nobody"] { expect refer("a", by).text_at("error") == "not_a_member" }
     expect refer("mo", by: "mo").text_at("error") == "not_waiting"
@@ -58,10 +52,7 @@ test "only a member refers, and only someone who is waiting" with scenarios {
 test "the first referral is the one on record, until its person leaves and joins again"
     with scenarios {
   with_server(() => {
-    add_neighborhood("docks")
-    add_courier("cy", 2, ["docks"])
-    line_up("docks", ["ann", "bo", "cat", "dev"])
-    expect release_wave() == 2
+    fill_docks(2, ["ann", "bo", "cat", "dev"])
     for id in ["ann", "bo"] { expect accept_for(id).status() == 200 }
     for by in ["ann", "bo"] {
       reply = refer("cat", by)
@@ -80,9 +71,7 @@ test "the first referral is the one on record, until its person leaves and joins
 
 test "a new share for referrals doesn't make up for earlier invitations" with scenarios {
   with_server(() => {
-    add_neighborhood("docks")
-    add_courier("cy", 4, ["docks"])
-    line_up("docks", ["ann", "bo", "cat", "dev", "eve", "fay", "gus", "hal", "ida"])
+    open_docks(4, ["ann", "bo", "cat", "dev", "eve", "fay", "gus", "hal", "ida"])
     set_policy(`{"referral_percent":0,"max_wave_size":1}`)
     expect release_wave() == 1 and accept_for("ann").status() == 200
     for id in ["gus", "hal", "ida"] { expect refer(id, by: "ann").status() == 200 }

@@ -7,7 +7,7 @@ import server/scenarios { anonymous, power_loss, start, wait }
 import ./model { Advice, ByPeriod, Launch, Place, Rate, Rider, Rush, Share, Terms, Time }
 import ./scenes {
   accept_for, add_courier, add_neighborhood, app, invited_so_far, join_line, line_up, manager,
-  put_periods, refer, release_wave, restore_for, set_policy, status_of, with_server,
+  put_periods, refer, release_wave, restore_for, set_periods, set_policy, with_server, withdraw_for,
 }
 
 fn set_up(name: Str) -> Customer {
@@ -113,8 +113,7 @@ fn act(edit launch: Launch, action: Action) {
     :refer(who, by) =>
       expect (refer("p{who}", "p{by}").status() == 200) == launch.refer("p{who}", "p{by}")
     :accept(who) => expect (accept_for("p{who}").status() == 200) == launch.accept("p{who}")
-    :withdraw(who) => expect (app().post("/people/p{who}/withdraw", "").status() == 200)
-      == launch.withdraw("p{who}")
+    :withdraw(who) => expect (withdraw_for("p{who}").status() == 200) == launch.withdraw("p{who}")
     :restore(who) => {
       reply = restore_for("p{who}")
       match launch.restore("p{who}") {

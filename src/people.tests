@@ -1,6 +1,8 @@
 import tasks
 import server/scenarios { kill, start }
-import ./scenes { add_neighborhood, app, join_line, line_up, manager, position, with_server }
+import ./scenes {
+  add_neighborhood, app, join_line, line_up, manager, position, with_server, withdraw_for,
+}
 
 test "each neighborhood has its own line, which survives a crash" with scenarios {
   with_server(() => {
@@ -20,7 +22,7 @@ test "nobody holds two places, and someone who comes back goes to the back" with
     line_up("docks", ["ann", "bo"])
     expect join_line("hill", "ann").status() == 409
     expect join_line("atlantis", "cy").status() == 400
-    expect app().post("/people/ann/withdraw", "").text_at("status") == "withdrawn"
+    expect withdraw_for("ann").text_at("status") == "withdrawn"
     expect position("bo") == 1
     expect join_line("docks", "ann").int_at("position") == 2
   })
@@ -75,10 +77,7 @@ test "people can withdraw at the same time, and again after coming back" with sc
     add_neighborhood("docks")
     line_up("docks", ["p0", "p1", "p2"])
     for _ in 0..2 {
-      replies = simulate(
-        only: [],
-        () => tasks.map_index(3, i => app().post("/people/p{i % 2}/withdraw", "")),
-      )
+      replies = simulate(only: [], () => tasks.map_index(3, i => withdraw_for("p{i % 2}")))
       expect replies.all(reply => reply.text_at("status") == "withdrawn") and position("p2") == 1
       line_up("docks", ["p0", "p1"])
     }

@@ -2,9 +2,8 @@ import json { Json }
 import tasks
 import server/scenarios { kill, Reply, start }
 import ./scenes {
-  accept_for, app, invited_so_far, line_up, release_wave, set_policy, set_shifts, status_of,
-  add_courier, add_neighborhood, manager, put_periods, put_shares, put_shifts, set_periods,
-  with_server,
+  accept_for, add_courier, add_neighborhood, app, invited_so_far, line_up, manager, put_periods,
+  put_shares, put_shifts, release_wave, set_periods, set_policy, set_shifts, status_of, with_server,
 }
 
 test "a city starts with no periods, and each set of them replaces the last" with scenarios {

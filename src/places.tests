@@ -5,7 +5,7 @@ import random
 import server/scenarios { kill, start, wait }
 import ./scenes {
   accept_for, add_courier, add_neighborhood, app, join_line, line_up, manager, refer, release_wave,
-  restore_for, set_policy, with_server,
+  restore_for, set_policy, with_server, withdraw_for,
 }
 
 const everyone: List<Text> = ["ann", "bo", "cat", "dev", "eve", "fay", "gus", "hal"]
@@ -33,7 +33,7 @@ fn take_step(edit rng: random.Rng) -> Text? {
   match rng.below(20) {
     0..=2 => if join_line(place, id).status() == 201 { return id }
     3 | 4 => if accept_for(id).status() == 200 { return id }
-    5 => if app().post("/people/{id}/withdraw", "").status() == 200 { return id }
+    5 => if withdraw_for(id).status() == 200 { return id }
     6 => _ = refer(id, by: other)
     7 => add_courier(courier, rng.below(4), if rng.below(2) == 0 { [place] } else { places })
     8 | 9 => _ = manager().delete("/couriers/{courier}")

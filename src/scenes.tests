@@ -71,6 +71,30 @@ pub fn set_policy(patch: Str) { expect manager().patch("/policy", patch).status(
 // Returns how many people were invited.
 pub fn release_wave() -> Int { manager().post("/waves", "").int_at("invited") }
 
+// The docks expect 1 order a member, so Cy has room for as many people as hours.
+pub fn open_docks(hours: Int, waiting: [Str] = []) {
+  add_neighborhood("docks")
+  add_courier("cy", hours, ["docks"])
+  line_up("docks", waiting)
+}
+
+// The same, and a wave then takes all of that room.
+pub fn fill_docks(hours: Int, waiting: [Str]) {
+  open_docks(hours, waiting)
+  expect release_wave() == hours
+}
+
+// These people join the docks, and a wave invites them all.
+pub fn invite(ids: [Str]) {
+  line_up("docks", ids)
+  expect release_wave() == ids.size
+}
+
+pub fn admit(id: Str) {
+  invite([id])
+  expect accept_for(id).status() == 200
+}
+
 // Returns who got each invitation, oldest first.
 pub fn invited_so_far() -> List<Text> { listed("limit=1000") }
 
@@ -93,10 +117,4 @@ pub fn position(id: Str) -> Int { app().get("/people/{id}").int_at("position") }
 
 pub fn refer(id: Str, by: Str) -> Reply {
   app().post("/people/{id}/referral", json.object().put("by", by).finish())
-}
-
-pub fn make_room_for_two() {
-  add_neighborhood("docks")
-  add_courier("cy", 2, ["docks"])
-  line_up("docks", ["a", "b", "c", "d"])
 }

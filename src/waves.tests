@@ -1,8 +1,8 @@
 import tasks
 import server/scenarios { kill, start, wait }
 import ./scenes {
-  accept_for, add_courier, add_neighborhood, app, invited_so_far, line_up, make_room_for_two,
-  manager, position, release_wave, set_policy, status_of, with_server,
+  accept_for, add_courier, add_neighborhood, app, fill_docks, invited_so_far, line_up, manager,
+  open_docks, position, release_wave, set_policy, status_of, with_server, withdraw_for,
 }
 
 test "a wave invites in waiting order, and unanswered invitations keep their room" with scenarios {
@@ -49,7 +49,7 @@ test "small waves go to whichever neighborhood has waited longest" with scenario
 
 test "waves at the same time don't use the same room twice" with scenarios {
   with_server(() => {
-    make_room_for_two()
+    open_docks(2, ["a", "b", "c", "d"])
     expect simulate(only: [], () => tasks.map_index(3, _ => release_wave())).sum() == 2
     expect invited_so_far() == ["a", "b"]
   })
@@ -57,7 +57,7 @@ test "waves at the same time don't use the same room twice" with scenarios {
 
 test "whatever fails, a wave is saved whole or not at all" with scenarios {
   with_server(() => {
-    make_room_for_two()
+    open_docks(2, ["a", "b", "c", "d"])
     reply = simulate(() => manager().post("/waves", ""))
     saved = invited_so_far()
     expect saved == ["a", "b"] or (saved.is_empty() and reply.end is not :status(200))
@@ -69,9 +69,7 @@ test "whatever fails, a wave is saved whole or not at all" with scenarios {
 test "a wave that's repeated with the same key is released once, even after a crash"
     with scenarios {
   with_server(() => {
-    add_neighborhood("docks")
-    add_courier("cy", 3, ["docks"])
-    line_up("docks", ["ann", "bo", "cat"])
+    open_docks(3, ["ann", "bo", "cat"])
     set_policy(`{"max_wave_size":1}`)
     expect_one_invited(key: "first")
     kill()
@@ -90,9 +88,8 @@ fn expect_one_invited(key: Str) {
 
 test "a declined invitation frees its room at once" with scenarios {
   with_server(() => {
-    make_room_for_two()
-    _ = release_wave()
-    expect app().post("/people/a/withdraw", "").status() == 200
+    fill_docks(2, ["a", "b", "c", "d"])
+    expect withdraw_for("a").status() == 200
     expect release_wave() == 1
     expect accept_for("a").text_at("error") == "not_invited"
   })
@@ -100,12 +97,11 @@ test "a declined invitation frees its room at once" with scenarios {
 
 test "losing a courier pauses invitations until the members are covered again" with scenarios {
   with_server(() => {
-    make_room_for_two()
-    _ = release_wave()
+    fill_docks(2, ["a", "b", "c", "d"])
     _ = accept_for("a")
     expect manager().delete("/couriers/cy").status() == 204
     expect accept_for("b").status() == 200  // An invitation that was sent is still good.
-    expect app().post("/people/a/withdraw", "").text_at("error") == "is_member"
+    expect withdraw_for("a").text_at("error") == "is_member"
     expect release_wave() == 0
     expect status_of("a") == "member" and status_of("b") == "member"
 
@@ -118,7 +114,7 @@ test "losing a courier pauses invitations until the members are covered again" w
 
 test "while waves are automatic, room is used and recycled without a manager" with scenarios {
   with_server(() => {
-    make_room_for_two()
+    open_docks(2, ["a", "b", "c", "d"])
     wait(30m)
     expect invited_so_far().is_empty()
 
@@ -138,9 +134,7 @@ test "while waves are automatic, room is used and recycled without a manager" wi
 test "nobody loses their place or their invitation while automatic waves are paused"
     with scenarios {
   with_server(() => {
-    add_neighborhood("docks")
-    add_courier("cy", 2, ["docks"])
-    line_up("docks", ["ann", "bo", "cat", "dev"])
+    open_docks(2, ["ann", "bo", "cat", "dev"])
     set_policy(`{"automatic_waves":true}`)
     expect release_wave() == 2 and invited_so_far() == ["ann", "bo"]
     deadline = app().get("/people/bo").text_at("expires_at")

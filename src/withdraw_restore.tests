@@ -3,9 +3,9 @@ import time
 import server/saved_state
 import server/scenarios { anonymous, kill, move_clock, start, wait }
 import ./scenes {
-  accept_for, add_courier, add_neighborhood, app, invited_so_far, line_up, manager, position, refer,
-  release_wave, restore_for, set_periods, set_policy, set_shifts, status_of, with_server,
-  withdraw_for,
+  accept_for, add_courier, add_neighborhood, admit, app, invite, invited_so_far, line_up, manager,
+  open_docks, position, refer, release_wave, restore_for, set_periods, set_policy, set_shifts,
+  status_of, with_server, withdraw_for,
 }
 import ./state { Courier, Neighborhood, Person }
 import ./status { Status }
@@ -89,16 +89,6 @@ test "an invitation only comes back as it was" {
 }
 
 // ## The routes
-
-fn open_docks(hours: Int) {
-  add_neighborhood("docks")
-  add_courier("cy", hours, ["docks"])
-}
-
-fn invite(ids: [Str]) {
-  line_up("docks", ids)
-  expect release_wave() == ids.size
-}
 
 fn leave(id: Str) {
   reply = withdraw_for(id)
@@ -207,8 +197,7 @@ test "a restore keeps its referral, moves nobody and uses no turn" with scenario
   with_server(() => {
     open_docks(20)
     set_policy(`{"referral_percent":50,"max_wave_size":1}`)
-    invite(["ann"])
-    expect accept_for("ann").status() == 200
+    admit("ann")
     line_up("docks", ["bo", "cal", "dee", "eve"])
     for id in ["dee", "eve"] { expect refer(id, by: "ann").status() == 200 }
     expect release_wave() == 1
