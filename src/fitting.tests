@@ -1,10 +1,11 @@
 // Every change that plans, in cities of the kinds that are known to be hardest. A scene measures
 // CPU time by counting steps, so these don't depend on the machine.
-import json { Json }
+import json
 import random
 import server/scenarios { wait }
 import ./scenes {
-  app, manager, release_wave, restore_for, set_periods, set_policy, with_server, withdraw_for,
+  app, capacity, import_crowd, manager, release_wave, restore_for, set_periods, set_policy,
+  with_server, withdraw_for,
 }
 
 type Hundredths = Decimal(2)
@@ -49,19 +50,7 @@ fn build_city(seed: Int, far_reaching: Int) {
     expect manager().put("/couriers/c{at}", form.finish()).status() == 200
   }
 
-  for batch in 0..6 {
-    people =
-      List.filled_by(2_000, at => "\{\"id\":\"p{batch}-{at}\",\"neighborhood\":\"n{at % 200}\"}")
-    expect manager().post("/imports", "\{\"people\":[{people.join(",")}]}").status() == 201
-  }
-}
-
-// By neighborhood, the people who have an invitation, and those who'd get one in the next wave.
-data Capacity is Json { neighborhoods: List<Counts> }
-data Counts { invited: Int, next_wave: Int }
-
-fn counts() -> List<Counts> {
-  json.decode<Capacity>(manager().get("/capacity").body).neighborhoods
+  import_crowd(12_000, List.filled_by(200, at => "n{at}"))
 }
 
 type Sender = manager | timer
@@ -72,7 +61,7 @@ test "a wave goes out whole however hard it is to plan, and a decline can be tak
   (seed, far_reaching) = each((1, 0), (2, 700), (3, 1_300))
   with_server(() => {
     build_city(seed, far_reaching)
-    planned = counts().map(it => it.next_wave)
+    planned = capacity().neighborhoods.map(it => it.next_wave)
     expect 0 < planned.sum() < 5_000
 
     match each(Sender.all) {
@@ -83,7 +72,8 @@ test "a wave goes out whole however hard it is to plan, and a decline can be tak
       }
     }
 
-    expect counts() == planned.map(invited => Counts { invited, next_wave: 0 })
+    expect capacity().neighborhoods.map(it => (it.invited, it.next_wave))
+      == planned.map(invited => (invited, 0))
     person = app().get("/invitations?limit=1").text_at("invitations.0.person")
     expect withdraw_for(person).status() == 200
     expect restore_for(person).text_at("status") == "invited"

@@ -1,8 +1,8 @@
 import tasks
 import server/scenarios { DiskFault, Reply, anonymous, becomes_true, set_disk_fault, wait }
 import ./scenes {
-  accept_for, add_courier, app, fill_docks, invited_so_far, join_line, manager, position,
-  release_wave, set_policy, status_of, with_server, withdraw_for,
+  accept_for, add_courier, app, fill_docks, import_to_docks, invited_so_far, join_line, manager,
+  position, release_wave, set_policy, status_of, with_server, withdraw_for,
 }
 
 fn health() -> Int { anonymous().get("/healthz").status() }
@@ -73,7 +73,7 @@ fn Write.send(self) -> Reply {
     :accept => accept_for("ann")
     :join => join_line("docks", "dev")
     :withdraw => withdraw_for("bo")
-    :import_people => manager().post("/imports", `{"people":[{"id":"dev","neighborhood":"docks"}]}`)
+    :import_people => import_to_docks(["dev"])
     :change_policy => manager().patch("/policy", `{"referral_percent":50}`)
     :wave => manager().post("/waves", "")
   }

@@ -1,7 +1,7 @@
 import server/scenarios { kill, move_clock, start, wait }
 import ./scenes {
-  accept_for, add_courier, app, fill_docks, invited_so_far, line_up, manager, open_docks,
-  release_wave, set_policy, status_of, with_server,
+  accept_for, add_courier, app, fill_docks, import_crowd, invited_so_far, line_up, manager,
+  open_docks, release_wave, set_policy, status_of, with_server,
 }
 
 test "a lapsed invitation's room goes to the next in line, and a member's doesn't" with scenarios {
@@ -78,11 +78,7 @@ test "a wave is refused, and not cut short, while it has too many invitations to
   with_server(() => {
     _ = manager().put("/neighborhoods/docks", `{"orders_per_member":0.1}`)
     for id in ["a", "b", "c", "d"] { add_courier(id, 168, ["docks"]) }
-    for batch in 0..3 {
-      people = List.filled_by(1_667, at => "\{\"id\":\"p{batch}-{at}\",\"neighborhood\":\"docks\"}")
-      expect manager().post("/imports", "\{\"people\":[{people.join(",")}]}").status() == 201
-    }
-
+    import_crowd(5_001, ["docks"])
     expect release_wave() == 5_000 and release_wave() == 1
     line_up("docks", ["zed"])
     move_clock(73h)

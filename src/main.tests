@@ -6,8 +6,9 @@ import server/request_search
 import server/scenarios { anonymous, power_loss, start, wait }
 import ./model { Advice, ByPeriod, Launch, Place, Rate, Rider, Rush, Share, Terms, Time }
 import ./scenes {
-  accept_for, add_courier, add_neighborhood, app, invited_so_far, join_line, line_up, manager,
-  put_periods, refer, release_wave, restore_for, set_periods, set_policy, with_server, withdraw_for,
+  accept_for, add_courier, add_neighborhood, app, Capacity, capacity, invited_so_far, join_line,
+  line_up, manager, Orders, put_periods, refer, release_wave, restore_for, set_periods, set_policy,
+  with_server, withdraw_for,
 }
 
 fn set_up(name: Str) -> Customer {
@@ -218,48 +219,19 @@ fn compare_people(launch: Launch) {
   }
 }
 
-// The replies are declared again here, so that a change to their names or units is noticed.
-type Orders = Decimal(6)
-
-data Capacity is Json {
-  expected_orders: Orders,
-  offered_orders: Orders,
-  unmatched_orders: Orders,
-  neighborhoods: List<PlaceCapacity>,
-}
-
-data PlaceCapacity {
-  id: Place,
-  is_paused: Bool,
-  members: Int,
-  invited: Int,
-  waiting: Int,
-  next_wave: Int,
-  expected_orders: Orders,
-  couriers: Map<Text, Orders>,
-  periods: List<PeriodCapacity>,
-}
-
-data PeriodCapacity {
-  id: Text,
-  expected_orders: Orders,
-  is_short: Bool,
-  couriers: Map<Text, Orders>,
-}
-
 fn compare_capacity(launch: Launch) {
-  report = json.decode<Capacity>(manager().get("/capacity").body)
+  report = capacity()
   expect report.expected_orders.units == launch.demand().sum()
   expect report.offered_orders.units
     == launch.riders.values().sum(rider => rider.orders_in(rider.time))
   expect report.unmatched_orders.units == launch.shortfall()
-  expect report.neighborhoods.map(it => it.id) == Place.all
+  expect report.neighborhoods.map(it => copy it.id) == Place.all.map(it => copy it.name)
 
   var next = copy launch
   next.wave()
   shortages = launch.shortages()
-  for shown in report.neighborhoods {
-    place = shown.id
+  for at, shown in report.neighborhoods {
+    place = Place.all[at]
     expect shown.is_paused == shortages.any(it => it.place == place)
     expect shown.members == launch.everyone(place, :member).size
     expect shown.invited == launch.everyone(place, :invited).size
@@ -283,7 +255,7 @@ fn check_couriers(report: Capacity, launch: Launch) {
   var loads = Map<Text, Int>()
   for shown in report.neighborhoods {
     for name, orders in shown.couriers {
-      expect orders > 0 and launch.riders[name].places.has(shown.id)
+      expect orders > 0 and launch.riders[name].places.any(it => it.name == shown.id)
       loads.get_or_insert(name, 0) += orders.units
     }
 

@@ -1,7 +1,8 @@
 import tasks
 import server/scenarios { kill, start }
 import ./scenes {
-  add_neighborhood, app, join_line, line_up, manager, position, with_server, withdraw_for,
+  add_neighborhood, app, crowd, import_to_docks, join_line, line_up, manager, position, post_import,
+  with_server, withdraw_for,
 }
 
 test "each neighborhood has its own line, which survives a crash" with scenarios {
@@ -39,11 +40,6 @@ test "people who join at the same time get different places" with scenarios {
   })
 }
 
-fn import_to_docks(ids: [Id]) -> scenarios.Reply {
-  people = ids.map(id => Newcomer { id, neighborhood: "docks" })
-  manager().post("/imports", json.encode(Import { people }))
-}
-
 test "an import keeps its order, and adds everyone or nobody" with scenarios {
   with_server(() => {
     add_neighborhood("docks")
@@ -64,8 +60,7 @@ test "an import that names someone twice, or too many people, or nobody, adds no
     expect twice.status() == 409 and twice.text_at("error") == "already_joined"
     expect twice.text_at("field") == "people[2]"
 
-    crowd = List.filled_by(2_001, at => "\{\"id\":\"p{at}\",\"neighborhood\":\"docks\"}")
-    expect manager().post("/imports", "\{\"people\":[{crowd.join(",")}]}").status() == 400
+    expect post_import(crowd(2_001, ["docks"])).status() == 400
     nobody = import_to_docks([])
     expect nobody.status() == 201 and nobody.body == `{"joined":0}`
     expect manager().get("/capacity").int_at("neighborhoods.0.waiting") == 0

@@ -1,9 +1,9 @@
-import json { Json }
 import tasks
 import server/scenarios { kill, Reply, start }
 import ./scenes {
-  accept_for, add_courier, add_neighborhood, app, invited_so_far, line_up, manager, put_periods,
-  put_shares, put_shifts, release_wave, set_periods, set_policy, set_shifts, status_of, with_server,
+  accept_for, add_courier, add_neighborhood, app, capacity, invited_so_far, line_up, manager,
+  NeighborhoodCapacity, put_periods, put_shares, put_shifts, release_wave, set_periods, set_policy,
+  set_shifts, status_of, with_server,
 }
 
 test "a city starts with no periods, and each set of them replaces the last" with scenarios {
@@ -79,23 +79,8 @@ test "if a period is dropped just as it's named, only one of the two is done" wi
   })
 }
 
-type Orders = Decimal(6)
-data Report is Json { unmatched_orders: Orders, neighborhoods: List<Shown> }
-
-data Shown {
-  id: Text,
-  is_paused: Bool,
-  next_wave: Int,
-  expected_orders: Orders,
-  periods: List<ShownPeriod>,
-}
-
-data ShownPeriod { id: Text, expected_orders: Orders, is_short: Bool }
-
-fn report() -> Report { json.decode<Report>(manager().get("/capacity").body) }
-
-fn shown(id: Str) -> Shown {
-  report().neighborhoods.first_where(it => it.id == id) else panic("the report has them all")
+fn shown(id: Str) -> NeighborhoodCapacity {
+  capacity().neighborhoods.first_where(it => it.id == id) else panic("the report has them all")
 }
 
 // Each period's orders, as in "dinner 6, late 3 short".
@@ -145,7 +130,7 @@ test "a launch is held to each period's couriers, as shares and shifts change" w
     members = invited_so_far()
     for id in members { expect accept_for(id).status() == 200 }
     set_shifts("cy", 20, ["docks", "mill"], `{"lunch":14,"dinner":6}`)
-    expect report().unmatched_orders == 3
+    expect capacity().unmatched_orders == 3
     expect shown("docks").is_paused and orders_in("docks") == "dinner 9 short, lunch 3"
     expect not shown("mill").is_paused and wave_by_neighborhood() == `{"mill":3}`
     expect members.size == 14 and members.all(id => status_of(id) == "member")

@@ -1,5 +1,5 @@
 // Steps for the tests that run the real server on a simulated network, disk and clock.
-import json
+import json { Json }
 import server/scenarios { Reply, TestClient, as_user }
 import ./main
 
@@ -66,6 +66,31 @@ pub fn line_up(neighborhood: Str, ids: [Str]) {
   for id in ids { expect join_line(neighborhood, id).status() == 201 }
 }
 
+pub data Newcomer { id: Text, neighborhood: Text }
+data Import is Json { people: List<Newcomer> }
+
+pub fn post_import(people: [Newcomer]) -> Reply {
+  manager().post("/imports", json.encode(Import { people }))
+}
+
+// People called p0, p1 and so on, who take turns to join these neighborhoods.
+pub fn crowd(size: Size, neighborhoods: [Text]) -> List<Newcomer> {
+  List.filled_by(size, at => Newcomer {
+    id: "p{at}",
+    neighborhood: neighborhoods[at % neighborhoods.size],
+  })
+}
+
+pub fn import_crowd(size: Size, neighborhoods: [Text]) {
+  for batch in crowd(size, neighborhoods).chunks(2_000) {
+    expect post_import(batch).status() == 201
+  }
+}
+
+pub fn import_to_docks(ids: [Str]) -> Reply {
+  post_import(ids.map(id => Newcomer { id, neighborhood: "docks" }))
+}
+
 pub fn set_policy(patch: Str) { expect manager().patch("/policy", patch).status() == 200 }
 
 // Returns how many people were invited.
@@ -118,3 +143,34 @@ pub fn position(id: Str) -> Int { app().get("/people/{id}").int_at("position") }
 pub fn refer(id: Str, by: Str) -> Reply {
   app().post("/people/{id}/referral", json.object().put("by", by).finish())
 }
+
+// This reply is declared again here, so that a change to its names or units is noticed.
+pub type Orders = Decimal(6)
+
+pub data Capacity is Json {
+  expected_orders: Orders,
+  offered_orders: Orders,
+  unmatched_orders: Orders,
+  neighborhoods: List<NeighborhoodCapacity>,
+}
+
+pub data NeighborhoodCapacity {
+  id: Text,
+  is_paused: Bool,
+  members: Int,
+  invited: Int,
+  waiting: Int,
+  next_wave: Int,
+  expected_orders: Orders,
+  couriers: Map<Text, Orders>,
+  periods: List<PeriodCapacity>,
+}
+
+pub data PeriodCapacity {
+  id: Text,
+  expected_orders: Orders,
+  is_short: Bool,
+  couriers: Map<Text, Orders>,
+}
+
+pub fn capacity() -> Capacity { json.decode<Capacity>(manager().get("/capacity").body) }

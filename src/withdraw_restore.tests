@@ -3,9 +3,9 @@ import time
 import server/saved_state
 import server/scenarios { anonymous, kill, move_clock, start, wait }
 import ./scenes {
-  accept_for, add_courier, add_neighborhood, admit, app, invite, invited_so_far, line_up, manager,
-  open_docks, position, refer, release_wave, restore_for, set_periods, set_policy, set_shifts,
-  status_of, with_server, withdraw_for,
+  accept_for, add_courier, add_neighborhood, admit, app, import_crowd, invite, invited_so_far,
+  line_up, manager, open_docks, position, refer, release_wave, restore_for, set_periods, set_policy,
+  set_shifts, status_of, with_server, withdraw_for,
 }
 import ./state { Courier, Neighborhood, Person }
 import ./status { Status }
@@ -267,12 +267,7 @@ test "a restore gets the room of expired invitations, or says that there are too
     invite(["ann"])
     ann = shown("ann")
     leave("ann")
-    for batch in List
-        .filled_by(expired, at => "\{\"id\":\"p{at}\",\"neighborhood\":\"docks\"}")
-        .chunks(2_000) {
-      expect manager().post("/imports", "\{\"people\":[{batch.join(",")}]}").status() == 201
-    }
-
+    import_crowd(expired, ["docks"])
     set_policy(`{"invitation_hours":1,"acceptance_percent":1}`)
     expect release_wave() + release_wave() == expired
     set_policy(`{"acceptance_percent":100}`)
