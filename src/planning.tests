@@ -7,19 +7,24 @@ fn crowd(expected: Size = 0, per_invitation: Size = 1, waiting: Size = 100) -> C
   Crowd { expected, per_invitation, waiting }
 }
 
-fn plan_for(crowds: [Crowd], supplies: [Supply]) -> Plan {
+// All that a plan starts from.
+data City { waiting: List<Size>, demands: List<Demand>, supplies: List<Supply> }
+
+fn City.plan(self) -> Plan { Plan(@waiting, @demands, @supplies) }
+
+fn city_of(crowds: [Crowd], supplies: [Supply]) -> City {
   demands = List.filled_by(crowds.size, neighborhood => {
     Crowd { expected, per_invitation, .. } = crowds[neighborhood]
     Demand { neighborhood, expected, per_invitation }
   })
 
-  Plan(crowds.map(it => it.waiting), demands, supplies)
+  City { waiting: crowds.map(it => it.waiting), demands, supplies }
 }
 
 fn supply(orders: Size, take slots: List<Size>) -> Supply { Supply { orders, slots } }
 
 fn wave(crowds: [Crowd], supplies: [Supply], limit: Size = 1000) -> List<Size> {
-  var plan = plan_for(crowds, supplies)
+  var plan = city_of(crowds, supplies).plan()
   plan.invite(limit)
   plan.invited
 }
@@ -44,31 +49,22 @@ test "an empty city invites nobody" {
   expect wave([crowd()], []) == [0]
 }
 
-type Place = Int where 0 <= it < 4
-type Few = Int where 0 <= it <= 12
-type Cost = Int where 1 <= it <= 4
-data SmallCity { demands: [(Few, Cost, Few); 4], supplies: List<(Few, Place, Place)> }
+// ## Slow answers, which call none of the planner's code
 
-// `scale` multiplies the orders and the lines, but not what one invitation adds.
-fn SmallCity.plan(self, scale: Size = 1) -> Plan {
-  plan_for(
-    @demands.map(((expected, cost, waiting)) => crowd(expected * scale, cost, waiting * scale)),
-    @supplies.map(((orders, first, second)) => supply(orders * scale, [first, second])),
-  )
-}
-
-// By Hall's theorem, the orders that can't be matched are the most by which any group of
-// neighborhoods exceeds the supplies that serve it. This tries every group.
-fn SmallCity.shortfall(self, invited: [Size], scale: Size = 1) -> Int {
+// By Hall's theorem, the orders that can't be matched are the most by which any group of slots
+// exceeds the supplies that serve it. This tries every group.
+fn City.shortfall_with(self, invited: [Size]) -> Int {
   var worst = 0
-  for group in 0..16 {
+  for group in 0..(1 << @demands.size) {
     var excess = 0
-    for place, (expected, cost, _) in @demands {
-      if is_in(group, place) { excess += expected * scale + cost * invited[place] }
+    for slot, demand in @demands {
+      if is_in(group, slot) {
+        excess += demand.expected + demand.per_invitation * invited[demand.neighborhood]
+      }
     }
 
-    for (orders, first, second) in @supplies {
-      if is_in(group, first) or is_in(group, second) { excess -= orders * scale }
+    for offer in @supplies {
+      if offer.slots.any(slot => is_in(group, slot)) { excess -= offer.orders }
     }
 
     worst = max(worst, excess)
@@ -77,80 +73,114 @@ fn SmallCity.shortfall(self, invited: [Size], scale: Size = 1) -> Int {
   worst
 }
 
-fn is_in(group: Int, place: Int) -> Bool { ((group >> place) & 1) == 1 }
+fn is_in(group: Int, slot: Int) -> Bool { ((group >> slot) & 1) == 1 }
 
-fn check_room_is_used(city: SmallCity, scale: Size) {
-  var plan = city.plan(scale)
-  before = city.shortfall([0, 0, 0, 0], scale)
+fn City.nobody(self) -> List<Size> { List.filled(@waiting.size, 0) }
+
+fn City.shortfall(self) -> Int { @shortfall_with(@nobody()) }
+
+fn one_more(invited: [Size], neighborhood: Size) -> List<Size> {
+  var more = copy invited
+  more[neighborhood] += 1
+  more
+}
+
+fn City.invite_turn_by_turn(self, limit: Size) -> List<Size> {
+  before = @shortfall()
+  var invited = @nobody(), turns: List<Size> = List.filled_by(@waiting.size, at => at)
+  while invited.sum() < limit and not turns.is_empty() {
+    at = turns.remove(0)
+    more = one_more(invited, at)
+    if more[at] <= @waiting[at] and @shortfall_with(more) == before {
+      invited = more
+      turns.push(at)
+    }
+  }
+
+  invited
+}
+
+fn check_turns(city: City, limit: Size) {
+  var plan = city.plan()
+  expect plan.unmatched.sum() == city.shortfall()
+  plan.invite(limit)
+  expect plan.invited == city.invite_turn_by_turn(limit)
+}
+
+// ## Four neighborhoods with one slot each
+
+type OnlySlot = Int where 0 <= it < 4
+type Few = Int where 0 <= it <= 12
+type Cost = Int where 1 <= it <= 4
+data SmallCity { demands: [(Few, Cost, Few); 4], supplies: List<(Few, OnlySlot, OnlySlot)> }
+
+// `scale` multiplies the orders and the lines, but not what one invitation adds.
+fn SmallCity.city(self, scale: Size = 1) -> City {
+  city_of(
+    @demands.map(((expected, cost, waiting)) => crowd(expected * scale, cost, waiting * scale)),
+    @supplies.map(((orders, first, second)) => supply(orders * scale, [first, second])),
+  )
+}
+
+fn check_room_is_used(small: SmallCity, scale: Size) {
+  city = small.city(scale)
+  var plan = city.plan()
+  before = city.shortfall()
   expect plan.unmatched.sum() == before
 
   plan.invite(1000 * scale)
-  expect city.shortfall(plan.invited, scale) == before
-  for place, (_, _, waiting) in city.demands {
-    var more = copy plan.invited
-    more[place] += 1
-    expect more[place] > waiting * scale or city.shortfall(more, scale) > before
+  expect city.shortfall_with(plan.invited) == before
+  for at, waiting in city.waiting {
+    more = one_more(plan.invited, at)
+    expect more[at] > waiting or city.shortfall_with(more) > before
   }
 }
 
-test "a wave adds nothing to the shortfall, and one more invitation would" (city: SmallCity) {
-  check_room_is_used(city, 1)
+test "a wave adds nothing to the shortfall, and one more invitation would" (small: SmallCity) {
+  check_room_is_used(small, 1)
 }
 
 // The hiring advice plans for the whole waiting list, once for each neighborhood. This runs out of
 // time if a plan's work grows with the number of people that it invites.
-test "a plan for billions of people is as right, and is still quick" (city: SmallCity) {
-  check_room_is_used(city, 1_000_000_007)
+test "a plan for billions of people is as right, and is still quick" (small: SmallCity) {
+  check_room_is_used(small, 1_000_000_007)
 }
 
 test "however many are invited, it's as if the turns were taken one at a time" (
-  city: SmallCity,
+  small: SmallCity,
   limit: u8,
 ) {
-  scale = 13
-  before = city.shortfall([0, 0, 0, 0], scale)
-  var invited: List<Size> = [0, 0, 0, 0], turns: List<Size> = [0, 1, 2, 3]
-  while invited.sum() < limit and not turns.is_empty() {
-    place = turns.remove(0)
-    var more = copy invited
-    more[place] += 1
-    if more[place] <= city.demands[place].2 * scale and city.shortfall(more, scale) == before {
-      invited = more
-      turns.push(place)
-    }
-  }
-
-  var plan = city.plan(scale)
-  plan.invite(limit)
-  expect plan.invited == invited
+  check_turns(small.city(scale: 13), limit)
 }
 
 test "a neighborhood is paused if one order fewer there would lessen the shortfall" (
-  city: SmallCity,
+  small: SmallCity,
 ) {
+  city = small.city()
   paused = city.plan().paused()
-  for place, (expected, _, _) in city.demands {
+  for at, demand in city.demands {
     var relieved = copy city
-    relieved.demands[place].0 = max(expected - 1, 0)
-    expect paused.has(place) == (relieved.shortfall([0, 0, 0, 0]) < city.shortfall([0, 0, 0, 0]))
+    relieved.demands[at].expected = max(demand.expected - 1, 0)
+    expect paused.has(at) == (relieved.shortfall() < city.shortfall())
   }
 }
 
 test "a supply that's added later does as much as one that was there" (
-  city: SmallCity,
+  small: SmallCity,
   orders: Few,
-  place: Place,
+  slot: OnlySlot,
 ) {
-  var staffed = copy city
-  staffed.supplies.push((orders, place, place))
-  var early = staffed.plan(), late = city.plan()
-  late.add_supply(supply(orders, [place]))
+  var staffed = small.city()
+  staffed.supplies.push(supply(orders, [slot, slot]))
+  var early = staffed.plan(), late = small.city().plan()
+  late.add_supply(supply(orders, [slot]))
   early.invite(1000)
   late.invite(1000)
   expect late.invited == early.invited and late.unmatched.sum() == early.unmatched.sum()
 }
 
-// Three neighborhoods with two slots each, which any supplies may serve.
+// ## Three neighborhoods with two slots each, which any supplies may serve
+
 type Slot = Int where 0 <= it < 6
 type Part = Int where 0 <= it <= 4
 
@@ -159,69 +189,37 @@ data TimedCity { slots: [(Part, Part); 6], waiting: [Few; 3], supplies: List<(Fe
 
 const busy = 7  // multiplies the supplies and the lines, so that many rounds go by
 
-fn TimedCity.plan(self) -> Plan {
-  Plan(
-    @waiting.map(people => Size(people * busy)),
-    List.filled_by(6, slot => Demand {
+fn TimedCity.city(self) -> City {
+  City {
+    waiting: @waiting.map(people => Size(people * busy)),
+    demands: List.filled_by(6, slot => Demand {
       neighborhood: slot / 2,
       expected: @slots[slot].0 * @slots[slot].1,
       per_invitation: @slots[slot].1,
     }),
-    @supplies.map(((orders, first, second)) => supply(orders * busy, [first, second])),
-  )
-}
-
-fn TimedCity.shortfall(self, invited: [Size]) -> Int {
-  var worst = 0
-  for group in 0..64 {
-    var excess = 0
-    for slot, (people, cost) in @slots {
-      if is_in(group, slot) { excess += (people + invited[slot / 2]) * cost }
-    }
-
-    for (orders, first, second) in @supplies {
-      if is_in(group, first) or is_in(group, second) { excess -= orders * busy }
-    }
-
-    worst = max(worst, excess)
+    supplies: @supplies.map(((orders, first, second)) => supply(orders * busy, [first, second])),
   }
-
-  worst
 }
 
 test "each turn needs room in all of its slots at once, and takes none if it doesn't fit" (
-  city: TimedCity,
+  timed: TimedCity,
   limit: u8,
 ) {
-  var plan = city.plan()
-  before = city.shortfall([0, 0, 0])
-  expect plan.unmatched.sum() == before
-
-  var invited: List<Size> = [0, 0, 0], turns: List<Size> = [0, 1, 2]
-  while invited.sum() < limit and not turns.is_empty() {
-    place = turns.remove(0)
-    var more = copy invited
-    more[place] += 1
-    if more[place] <= city.waiting[place] * busy and city.shortfall(more) == before {
-      invited = more
-      turns.push(place)
-    }
-  }
-
-  plan.invite(limit)
-  expect plan.invited == invited
+  check_turns(timed.city(), limit)
 }
 
 test "there's room for one more invitation just if it adds nothing to the shortfall" (
-  city: TimedCity,
+  timed: TimedCity,
 ) {
+  city = timed.city()
   plan = city.plan()
-  for place in 0..3 {
-    var one: List<Size> = [0, 0, 0]
-    one[place] = 1
-    expect plan.has_room(place) == (city.shortfall(one) == city.shortfall([0, 0, 0]))
+  for at in 0..3 {
+    expect plan.has_room(at)
+      == (city.shortfall_with(one_more(city.nobody(), at)) == city.shortfall())
   }
 }
+
+// ## The largest city
 
 // Where invitations are large and supplies overlap, whether a turn fits hangs on many earlier ones.
 // This runs out of time if the plan keeps guessing at the whole wave.
