@@ -3,15 +3,15 @@
 import json { Json }
 import random
 import server/scenarios { power_loss, start, wait }
-import ./model { Advice, ByPeriod, Launch, Place, Rate, Rider, Rush, Share, Terms, Time }
+import ./model { Advice, ByPeriod, Courier, Launch, Neighborhood, Rate, Rush, Share, Terms, Time }
 import ./scenes {
   accept_for, app, Capacity, capacity, invited_so_far, join_line, manager, Orders, put_periods,
-  refer, release_wave, restore_for, set_periods, set_policy, with_server, withdraw_for,
+  refer, release_wave, restore_for, set_policy, with_server, withdraw_for,
 }
 
 const population = 15
 type Who = Int where 0 <= it < population
-type RiderName = cy | di | ed
+type CourierName = cy | di | ed
 
 type Period = dinner | late | lunch
 
@@ -32,18 +32,18 @@ fn Split.shares(self) -> ByPeriod {
 }
 
 type Action =
-  | join(Who, Place)
+  | join(Who, Neighborhood)
   | refer(Who, by: Who)
   | accept(Who)
   | withdraw(Who)
   | restore(Who)
-  | hire(RiderName, Time, Rate, Place, Place)
-  | lose(RiderName)
-  | set_rate(Place, Rate)
+  | hire(CourierName, Time, Rate, Neighborhood, Neighborhood)
+  | lose(CourierName)
+  | set_rate(Neighborhood, Rate)
   | set_terms(Terms)
   | set_periods(Split)
-  | set_shares(Place, Split)
-  | set_shift(RiderName, Period, Time)
+  | set_shares(Neighborhood, Split)
+  | set_shift(CourierName, Period, Time)
   | ask_advice(Time, Rate, Period?)
   | wave
   | wait
@@ -55,8 +55,8 @@ type Actions = List<Action> where it.size <= 30
 // Takes an action on both the server and the model.
 fn act(edit launch: Launch, action: Action) {
   match action {
-    :join(who, place) =>
-      expect (join_line(place.name, "p{who}").status() == 201) == launch.join("p{who}", place)
+    :join(who, neighborhood) => expect (join_line(neighborhood.name, "p{who}").status() == 201)
+      == launch.join("p{who}", neighborhood)
     :refer(who, by) =>
       expect (refer("p{who}", "p{by}").status() == 200) == launch.refer("p{who}", "p{by}")
     :accept(who) => expect (accept_for("p{who}").status() == 200) == launch.accept("p{who}")
@@ -68,33 +68,34 @@ fn act(edit launch: Launch, action: Action) {
         none => expect reply.status() == 200
       }
     }
-    :hire(rider, time, rate, first, second) => {
-      places = Place.all.filter(place => place == first or place == second)
-      hire(edit launch, rider, Rider { time, rate, places })
+    :hire(courier, time, rate, first, second) => {
+      neighborhoods =
+        Neighborhood.all.filter(neighborhood => neighborhood == first or neighborhood == second)
+      hire(edit launch, courier, Courier { time, rate, neighborhoods })
     }
     :set_shift(name, period, time) => {
-      var rider = copy (launch.riders.get(name.name) else return)
-      rider.shifts[period.name] = time
-      hire(edit launch, name, rider)
+      var courier = copy (launch.couriers.get(name.name) else return)
+      courier.shifts[period.name] = time
+      hire(edit launch, name, courier)
     }
     :set_periods(split) => expect (put_periods(json.encode(split.shares())).status() == 200)
       == launch.set_periods(split.shares())
-    :set_shares(place, split) => {
+    :set_shares(neighborhood, split) => {
       form = json.object()
-        .put("orders_per_member", Hundredths.units(launch.orders_per_member[Int(place)]))
+        .put("orders_per_member", Hundredths.units(launch.orders_per_member[Int(neighborhood)]))
         .put("shares", split.shares())
-      expect (manager().put("/neighborhoods/{place.name}", form.finish()).status() == 200)
-        == launch.set_shares(place, split.shares())
+      expect (manager().put("/neighborhoods/{neighborhood.name}", form.finish()).status() == 200)
+        == launch.set_shares(neighborhood, split.shares())
     }
-    :lose(rider) => {
-      was_removed = manager().delete("/couriers/{rider.name}").status() == 204
-      expect was_removed == (launch.riders.swap_remove(rider.name) is not none)
+    :lose(courier) => {
+      was_removed = manager().delete("/couriers/{courier.name}").status() == 204
+      expect was_removed == (launch.couriers.swap_remove(courier.name) is not none)
     }
-    :set_rate(place, rate) => {
+    :set_rate(neighborhood, rate) => {
       form = json.object().put("orders_per_member", Hundredths.units(rate))
-      expect manager().put("/neighborhoods/{place.name}", form.finish()).status() == 200
-      launch.orders_per_member[Int(place)] = rate
-      _ = launch.own_shares.swap_remove(place)
+      expect manager().put("/neighborhoods/{neighborhood.name}", form.finish()).status() == 200
+      launch.orders_per_member[Int(neighborhood)] = rate
+      _ = launch.own_shares.swap_remove(neighborhood)
     }
     :set_terms(terms) => {
       set_policy(json.encode(terms))
@@ -120,18 +121,18 @@ fn act(edit launch: Launch, action: Action) {
   }
 }
 
-fn hire(edit launch: Launch, name: RiderName, rider: Rider) {
+fn hire(edit launch: Launch, name: CourierName, courier: Courier) {
   var form = json.object()
-    .put("hours", Hundredths.units(rider.time))
-    .put("orders_per_hour", Hundredths.units(rider.rate))
-    .put("neighborhoods", rider.places.map(place => copy place.name))
-  if not rider.shifts.is_empty() {
-    shifts = rider.shifts.map((period, time) => (copy period, Hundredths.units(time)))
+    .put("hours", Hundredths.units(courier.time))
+    .put("orders_per_hour", Hundredths.units(courier.rate))
+    .put("neighborhoods", courier.neighborhoods.map(neighborhood => copy neighborhood.name))
+  if not courier.shifts.is_empty() {
+    shifts = courier.shifts.map((period, time) => (copy period, Hundredths.units(time)))
     form = form.put("shifts", Map.of_pairs(shifts))
   }
 
   expect (manager().put("/couriers/{name.name}", form.finish()).status() == 200)
-    == launch.hire(name.name, rider)
+    == launch.hire(name.name, courier)
 }
 
 // Starts with lines, a member and some referrals, so that a few actions can reach every rule.
@@ -145,8 +146,11 @@ fn begin_launch() -> Launch {
 
   var launch = Launch { terms }
   act(edit launch, :set_terms(terms))
-  for at, place in Place.all { act(edit launch, :set_rate(place, 100 * (at + 1))) }
-  for who in 0..population { act(edit launch, :join(who, Place.all[who % 3])) }
+  for at, neighborhood in Neighborhood.all {
+    act(edit launch, :set_rate(neighborhood, 100 * (at + 1)))
+  }
+
+  for who in 0..population { act(edit launch, :join(who, Neighborhood.all[who % 3])) }
   for action in [Action.hire(:cy, 500, 100, :docks, :hill), :wave, :accept(0)] {
     act(edit launch, action)
   }
@@ -159,7 +163,7 @@ fn compare_people(launch: Launch) {
   for resident in launch.residents {
     shown = app().get("/people/{resident.id}")
     expect shown.text_at("status") == resident.standing.name
-    if launch.everyone(resident.place, :waiting).find(resident) is some(ahead) {
+    if launch.everyone(resident.neighborhood, :waiting).find(resident) is some(ahead) {
       expect shown.int_at("position") == ahead + 1
     }
   }
@@ -169,26 +173,26 @@ fn compare_capacity(launch: Launch) {
   report = capacity()
   expect report.expected_orders.units == launch.demand().sum()
   expect report.offered_orders.units
-    == launch.riders.values().sum(rider => rider.orders_in(rider.time))
+    == launch.couriers.values().sum(courier => courier.orders_in(courier.time))
   expect report.unmatched_orders.units == launch.shortfall()
-  expect report.neighborhoods.map(it => copy it.id) == Place.all.map(it => copy it.name)
+  expect report.neighborhoods.map(it => copy it.id) == Neighborhood.all.map(it => copy it.name)
 
   var next = copy launch
   next.wave()
   shortages = launch.shortages()
   for at, shown in report.neighborhoods {
-    place = Place.all[at]
-    expect shown.is_paused == shortages.any(it => it.place == place)
-    expect shown.members == launch.everyone(place, :member).size
-    expect shown.invited == launch.everyone(place, :invited).size
-    expect shown.waiting == launch.everyone(place, :waiting).size
-    expect shown.next_wave == shown.waiting - next.everyone(place, :waiting).size
-    expect shown.expected_orders.units == launch.demand()[Int(place)]
+    neighborhood = Neighborhood.all[at]
+    expect shown.is_paused == shortages.any(it => it.neighborhood == neighborhood)
+    expect shown.members == launch.everyone(neighborhood, :member).size
+    expect shown.invited == launch.everyone(neighborhood, :invited).size
+    expect shown.waiting == launch.everyone(neighborhood, :waiting).size
+    expect shown.next_wave == shown.waiting - next.everyone(neighborhood, :waiting).size
+    expect shown.expected_orders.units == launch.demand()[Int(neighborhood)]
 
     rushes = launch.split(launch.demand())
-      .filter(it => it.place == place and launch.periods.has(it.period))
+      .filter(it => it.neighborhood == neighborhood and launch.periods.has(it.period))
     expect shown.periods.map(
-      it => (Rush { place, period: it.id, orders: it.expected_orders.units }, it.is_short)
+      it => (Rush { neighborhood, period: it.id, orders: it.expected_orders.units }, it.is_short)
     ) == rushes.map(rush => (copy rush, shortages.has(rush)))
   }
 
@@ -201,7 +205,7 @@ fn check_couriers(report: Capacity, launch: Launch) {
   var loads = Map<Text, Int>()
   for shown in report.neighborhoods {
     for name, orders in shown.couriers {
-      expect orders > 0 and launch.riders[name].places.any(it => it.name == shown.id)
+      expect orders > 0 and launch.couriers[name].neighborhoods.any(it => it.name == shown.id)
       loads.get_or_insert(name, 0) += orders.units
     }
 
@@ -210,7 +214,7 @@ fn check_couriers(report: Capacity, launch: Launch) {
   }
 
   expect loads.all(
-    (name, orders) => orders <= launch.riders[name].orders_in(launch.riders[name].time)
+    (name, orders) => orders <= launch.couriers[name].orders_in(launch.couriers[name].time)
   )
   expect loads.values().sum() == launch.demand().sum() - launch.shortfall()
 }
@@ -235,17 +239,26 @@ fn check_shifts(report: Capacity, launch: Launch) {
     expect totals == shown.couriers
   }
 
-  for name, rider in launch.riders {
+  for name, courier in launch.couriers {
     beyond_shifts = launch.periods.keys().sum(period => {
-      max(0, (loads.get((name, period)) else 0) - rider.orders_in(rider.shifts.get(period) else 0))
+      max(
+        0,
+        (loads.get((name, period)) else 0) - courier.orders_in(courier.shifts.get(period) else 0),
+      )
     })
 
-    expect beyond_shifts <= rider.orders_in(rider.free_time())
+    expect beyond_shifts <= courier.orders_in(courier.free_time())
   }
 }
 
 data Placements is Json { placements: List<Placement> }
-data Placement { neighborhood: Place, admits: Int, covers_unmatched_orders: Orders, waiting: Int }
+
+data Placement {
+  neighborhood: Neighborhood,
+  admits: Int,
+  covers_unmatched_orders: Orders,
+  waiting: Int,
+}
 
 fn compare_advice(launch: Launch, time: Time, rate: Rate, period: Text?) {
   var query = "hours={Hundredths.units(time)}&orders_per_hour={Hundredths.units(rate)}"
@@ -257,7 +270,7 @@ fn compare_advice(launch: Launch, time: Time, rate: Rate, period: Text?) {
   }
 
   shown = json.decode<Placements>(reply.body).placements.map(it => Advice {
-    place: it.neighborhood,
+    neighborhood: it.neighborhood,
     admits: it.admits,
     covers: it.covers_unmatched_orders.units,
     waiting: it.waiting,
@@ -288,17 +301,17 @@ test "it does so through a long launch whose rates and policy keep changing" (se
 
 fn busy_action(edit rng: random.Rng) -> Action {
   (who, other) = (rng.below(population), rng.below(population))
-  (place, second) = (Place.all[rng.below(3)], Place.all[rng.below(3)])
-  rider = RiderName.all[rng.below(3)]
+  (neighborhood, second) = (Neighborhood.all[rng.below(3)], Neighborhood.all[rng.below(3)])
+  courier = CourierName.all[rng.below(3)]
   rate = 25 * (1 + rng.below(8))
   match rng.below(18) {
-    0..=2 => :join(who, place)
+    0..=2 => :join(who, neighborhood)
     3 | 4 => :refer(who, by: if other < 10 { 0 } else { other })
     5 | 6 => :accept(who)
     7 => :withdraw(who)
-    8 | 9 => :hire(rider, 50 * rng.below(11), rate, place, second)
-    10 => :lose(rider)
-    11 => :set_rate(place, rate)
+    8 | 9 => :hire(courier, 50 * rng.below(11), rate, neighborhood, second)
+    10 => :lose(courier)
+    11 => :set_rate(neighborhood, rate)
     12 => :set_terms(Terms {
       acceptance_percent: 25 * (1 + rng.below(4)),
       referral_percent: 10 * rng.below(11),
@@ -328,10 +341,10 @@ fn timely_action(edit rng: random.Rng) -> Action {
   split = if rng.below(2) == 0 { Split.two(period, share, second) } else { :three(share, other) }
   match rng.below(10) {
     0 => :set_periods(split)
-    1 => :set_shares(Place.all[rng.below(3)], split)
+    1 => :set_shares(Neighborhood.all[rng.below(3)], split)
     2 => :ask_advice(50 * rng.below(11), 100, period)
     3 => :wave
-    else => :set_shift(RiderName.all[rng.below(3)], period, 50 * rng.below(6))
+    else => :set_shift(CourierName.all[rng.below(3)], period, 50 * rng.below(6))
   }
 }
 

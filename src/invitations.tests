@@ -20,13 +20,13 @@ test "the app can read the invitations a page at a time" with scenarios {
   })
 }
 
-test "a place that isn't on the list of invitations is refused" with scenarios {
+test "an id that isn't on the list of invitations is refused" with scenarios {
   with_server(() => {
     fill_docks(3, ["ann", "bo", "cat", "dev"])
     ids = invitation_ids()
     cut_short = ids[0].first_bytes(ids[0].size - 1)
-    for place in ["undefined", "null", "1", "ann", "{cut_short}", "0", "{ids[2]}x"] {
-      reply = app().get("/invitations?after={place}")
+    for last_seen in ["undefined", "null", "1", "ann", "{cut_short}", "0", "{ids[2]}x"] {
+      reply = app().get("/invitations?after={last_seen}")
       expect reply.status() == 400 and reply.text_at("error") == "unknown_invitation"
     }
   })
@@ -95,12 +95,12 @@ fn check_reading(seen: Seen, slip: Slip, limit: ShortPage) {
   with_server(() => {
     fill_docks(3, ["ann", "bo", "cat", "dev"])
     ids = invitation_ids()
-    place = slip.applied_to(ids[seen])
-    query = "after={place.percent_encode()}&limit={limit}"
+    last_seen = slip.applied_to(ids[seen])
+    query = "after={last_seen.percent_encode()}&limit={limit}"
     everyone: List<Text> = ["ann", "bo", "cat"]
-    if place.is_empty() {
+    if last_seen.is_empty() {
       expect listed(query) == everyone.first_items(limit)
-    } else if ids.find(place) is some(at) {
+    } else if ids.find(last_seen) is some(at) {
       expect listed(query) == everyone[at + 1..].first_items(limit)
     } else {
       reply = app().get("/invitations?{query}")
@@ -109,7 +109,7 @@ fn check_reading(seen: Seen, slip: Slip, limit: ShortPage) {
   })
 }
 
-test "the app gets what comes next, or is told that its place isn't on the list" (
+test "the app gets what comes next, or is told that its id isn't on the list" (
   seen: Seen,
   slip: Slip,
   limit: ShortPage,
@@ -117,7 +117,7 @@ test "the app gets what comes next, or is told that its place isn't on the list"
   check_reading(seen, slip, limit)
 }
 
-test "a place is refused if it's padded, or too long to be a table's key" with scenarios {
+test "an id is refused if it's padded, or too long to be a table's key" with scenarios {
   check_reading(0, each(Slip.append(" "), Slip.replace(" "), Slip.replace("a".repeat(9_000))), 1)
 }
 
@@ -137,12 +137,12 @@ test "an app that reads on while waves go out gets each invitation once" with sc
 }
 
 fn read_one_by_one(count: Int) -> List<Text> {
-  var told = List<Text>(), place = ""
+  var told = List<Text>(), last_seen = ""
   while told.size < count {
-    page = app().get("/invitations?after={place}&limit=1")
+    page = app().get("/invitations?after={last_seen}&limit=1")
     if page.int_at("invitations.size") == 0 { continue }
     told.push(page.text_at("invitations.0.person"))
-    place = page.text_at("invitations.0.id")
+    last_seen = page.text_at("invitations.0.id")
   }
 
   told

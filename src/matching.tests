@@ -1,8 +1,8 @@
 import graph
 import random
 
-fn matching_of(slot_count: Size, supplies: [Supply]) -> Matching {
-  var matching = Matching(slot_count)
+fn matching_of(slots: Size, supplies: [Supply]) -> Matching {
+  var matching = Matching(slots)
   for supply in supplies { matching.add_supply(supply) }
   matching
 }
@@ -52,21 +52,21 @@ test "a slot that no supply serves has no room" {
   expect matching.rivals([0]).keys() == [0]
 }
 
-const places = 5
-type Place = Int where 0 <= it < places
+const slot_count = 5
+type Slot = Int where 0 <= it < slot_count
 type Few = Int where 0 <= it <= 12
 
 // The most orders that can be carried, by trying every cut of the network.
 fn smallest_cut(supplies: [Supply], demand: [Int]) -> Int {
   var smallest = demand.sum()
-  for group in 0..(1 << places) {
+  for group in 0..(1 << slot_count) {
     var cut = 0
-    for place, orders in demand {
-      if ((group >> place) & 1) == 0 { cut += orders }
+    for slot, orders in demand {
+      if ((group >> slot) & 1) == 0 { cut += orders }
     }
 
     for supply in supplies {
-      if supply.slots.any(place => ((group >> place) & 1) == 1) { cut += supply.orders }
+      if supply.slots.any(slot => ((group >> slot) & 1) == 1) { cut += supply.orders }
     }
 
     smallest = min(smallest, cut)
@@ -75,10 +75,12 @@ fn smallest_cut(supplies: [Supply], demand: [Int]) -> Int {
   smallest
 }
 
-type Step = hire(Few, Place, Place) | ask(Place, Few) | insist(Place, Few, Place, Few)
+type Step = hire(Few, Slot, Slot) | ask(Slot, Few) | insist(Slot, Few, Slot, Few)
 
 test "the flow is always as large as the smallest cut" (steps: List<Step>) {
-  var matching = Matching(places), supplies = List<Supply>(), demand = List.filled(places, 0)
+  var matching = Matching(slot_count)
+  var supplies = List<Supply>()
+  var demand = List.filled(slot_count, 0)
   for step in steps {
     before = demand.sum()
     match step {
@@ -87,17 +89,17 @@ test "the flow is always as large as the smallest cut" (steps: List<Step>) {
         supplies.push(supply)
         matching.add_supply(supply)
       }
-      :ask(place, orders) => {
-        demand[place] += orders
+      :ask(slot, orders) => {
+        demand[slot] += orders
         fitting = smallest_cut(supplies, demand) - before
-        expect matching.carry_up_to(place, orders) == fitting
-        demand[place] -= orders - fitting
+        expect matching.carry_up_to(slot, orders) == fitting
+        demand[slot] -= orders - fitting
       }
       :insist(first, count, second, others) => {
-        var orders = List.filled(places, Size(0))
+        var orders = List.filled(slot_count, Size(0))
         orders[first] += count
         orders[second] += others
-        more = List.filled_by(places, place => demand[place] + orders[place])
+        more = List.filled_by(slot_count, slot => demand[slot] + orders[slot])
         fits = smallest_cut(supplies, more) == more.sum()
         expect matching.carry_all(orders) == fits
         if fits { demand = more }

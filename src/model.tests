@@ -2,7 +2,7 @@
 
 import json { Json }
 
-pub type Place = docks | hill | park
+pub type Neighborhood = docks | hill | park
 
 // Rates and hours are in hundredths here, and orders are in millionths.
 pub type Rate = Int where 10 <= it <= 300
@@ -26,7 +26,7 @@ pub type Standing = waiting | invited | member | lapsed | withdrawn
 
 pub data Resident {
   id: Text,
-  place: Place,
+  neighborhood: Neighborhood,
   standing: Standing = :waiting,
   is_referred: Bool = false,
   has_declined: Bool = false,
@@ -36,24 +36,29 @@ pub data Resident {
 // Percentages of orders, or hundredths of an hour, by the name of a period.
 pub type ByPeriod = Map<Text, Int>
 
-pub data Rider { time: Int, rate: Int, places: List<Place>, shifts: ByPeriod = Map() }
+pub data Courier {
+  time: Int,
+  rate: Int,
+  neighborhoods: List<Neighborhood>,
+  shifts: ByPeriod = Map(),
+}
 
-pub fn Rider.orders_in(self, time: Int) -> Int { time * @rate * 100 }
+pub fn Courier.orders_in(self, time: Int) -> Int { time * @rate * 100 }
 
-pub fn Rider.free_time(self) -> Int { @time - @shifts.values().sum() }
+pub fn Courier.free_time(self) -> Int { @time - @shifts.values().sum() }
 
-// Some orders that one place expects in one period.
-pub data Rush { place: Place, period: Text, orders: Int }
+// Some orders that one neighborhood expects in one period.
+pub data Rush { neighborhood: Neighborhood, period: Text, orders: Int }
 
 pub data Launch {
   terms: Terms,
-  orders_per_member: [Int; 3] = [0; 3],  // by place
+  orders_per_member: [Int; 3] = [0; 3],  // by neighborhood
   periods: ByPeriod = Map(),
-  own_shares: Map<Place, ByPeriod> = Map(),
+  own_shares: Map<Neighborhood, ByPeriod> = Map(),
   residents: List<Resident> = [],  // in the order that they joined
-  riders: Map<Text, Rider> = Map(),
+  couriers: Map<Text, Courier> = Map(),
   invited: List<Text> = [],
-  sent: [Int; 3] = [0; 3],  // by place
+  sent: [Int; 3] = [0; 3],  // by neighborhood
 }
 
 pub fn Launch.stands(self, id: Str, standings: [Standing]) -> Bool {
@@ -61,10 +66,10 @@ pub fn Launch.stands(self, id: Str, standings: [Standing]) -> Bool {
 }
 
 // This and the next six return whether the request is allowed.
-pub fn Launch.join(edit self, id: Str, place: Place) -> Bool {
+pub fn Launch.join(edit self, id: Str, neighborhood: Neighborhood) -> Bool {
   if @stands(id, [:waiting, :invited, :member]) { return false }
   @residents.retain(it => it.id != id)
-  @residents.push(Resident { id, place })
+  @residents.push(Resident { id, neighborhood })
   true
 }
 
@@ -86,21 +91,21 @@ pub fn Launch.withdraw(edit self, id: Str) -> Bool {
 }
 
 pub fn Launch.set_periods(edit self, shares: ByPeriod) -> Bool {
-  named = @own_shares.values() + @riders.values().map(rider => copy rider.shifts)
+  named = @own_shares.values() + @couriers.values().map(courier => copy courier.shifts)
   if not named.all(it => names_only(it, shares)) { return false }
   @periods = shares
   true
 }
 
-pub fn Launch.set_shares(edit self, place: Place, shares: ByPeriod) -> Bool {
+pub fn Launch.set_shares(edit self, neighborhood: Neighborhood, shares: ByPeriod) -> Bool {
   if not names_only(shares, @periods) or shares.values().sum() != 100 { return false }
-  @own_shares[place] = shares
+  @own_shares[neighborhood] = shares
   true
 }
 
-pub fn Launch.hire(edit self, name: Str, rider: Rider) -> Bool {
-  if not names_only(rider.shifts, @periods) or rider.free_time() < 0 { return false }
-  @riders[name] = rider
+pub fn Launch.hire(edit self, name: Str, courier: Courier) -> Bool {
+  if not names_only(courier.shifts, @periods) or courier.free_time() < 0 { return false }
+  @couriers[name] = courier
   true
 }
 
@@ -110,7 +115,7 @@ pub fn Launch.restore(edit self, id: Str) -> Text? {
   if resident.standing is :invited { return none }
   if not resident.has_declined { return "not_declined" }
   if resident.minutes_left <= 0 { return "lapsed" }
-  if not @has_room(resident.place) { return "no_room" }
+  if not @has_room(resident.neighborhood) { return "no_room" }
   @resident(id).standing = :invited
   @resident(id).has_declined = false
   none
@@ -131,58 +136,59 @@ pub fn Launch.wait(edit self, minutes: Int) {
 
 pub fn Launch.wave(edit self) { @invite(@turns(), @terms.max_wave_size) }
 
-fn Launch.turns(self) -> List<Place> {
-  var turns = List<Place>()
+fn Launch.turns(self) -> List<Neighborhood> {
+  var turns = List<Neighborhood>()
   for resident in @residents {
-    if resident.standing is :waiting { turns.push_unique(resident.place) }
+    if resident.standing is :waiting { turns.push_unique(resident.neighborhood) }
   }
 
   turns
 }
 
-fn Launch.invite(edit self, turns: [Place], limit: Int) {
+fn Launch.invite(edit self, turns: [Neighborhood], limit: Int) {
   var chosen = List.filled(turns.size, List<Text>())
   for _ in 0..limit {
-    for turn, place in turns {
+    for turn, neighborhood in turns {
       if chosen.sum(ids => ids.size) == limit { break }
-      if @invite_if_room(place) is some(id) { chosen[turn].push(id) }
+      if @invite_if_room(neighborhood) is some(id) { chosen[turn].push(id) }
     }
   }
 
   for ids in chosen { @invited.extend(ids) }
 }
 
-fn Launch.invite_if_room(edit self, place: Place) -> Text? {
-  queue = @everyone(place, :waiting)
+fn Launch.invite_if_room(edit self, neighborhood: Neighborhood) -> Text? {
+  queue = @everyone(neighborhood, :waiting)
   var chosen = try queue.first()
 
   // Each invitation earns the referrals their percentage of a turn.
-  credit = @sent[Int(place)] * @terms.referral_percent % 100 + @terms.referral_percent
+  credit = @sent[Int(neighborhood)] * @terms.referral_percent % 100 + @terms.referral_percent
   if credit >= 100 and queue.first_where(it => it.is_referred) is some(referred) {
     chosen = referred
   }
 
-  if not @has_room(place) { return none }
+  if not @has_room(neighborhood) { return none }
 
-  @sent[Int(place)] += 1
+  @sent[Int(neighborhood)] += 1
   @resident(chosen.id).standing = :invited
   @resident(chosen.id).minutes_left = 60 * @terms.invitation_hours
   chosen.id
 }
 
-fn Launch.has_room(self, place: Place) -> Bool {
+fn Launch.has_room(self, neighborhood: Neighborhood) -> Bool {
   var demand = @demand()
-  demand[Int(place)] += @orders_per_member[Int(place)] * @terms.acceptance_percent * 100
+  demand[Int(neighborhood)] += @orders_per_member[Int(neighborhood)] * @terms.acceptance_percent
+    * 100
   @shortfall_of(@split(demand)) <= @shortfall()
 }
 
-pub fn Launch.everyone(self, place: Place, standing: Standing) -> List<Resident> {
-  @residents.filter(it => it.place == place and it.standing == standing)
+pub fn Launch.everyone(self, neighborhood: Neighborhood, standing: Standing) -> List<Resident> {
+  @residents.filter(it => it.neighborhood == neighborhood and it.standing == standing)
 }
 
-// The orders that each place expects.
+// The orders that each neighborhood expects.
 pub fn Launch.demand(self) -> List<Int> {
-  var demand = List.filled(Place.all.size, 0)
+  var demand = List.filled(Neighborhood.all.size, 0)
   for resident in @residents {
     percent = match resident.standing {
       :member => 100
@@ -190,21 +196,25 @@ pub fn Launch.demand(self) -> List<Int> {
       :waiting | :lapsed | :withdrawn => 0
     }
 
-    demand[Int(resident.place)] += @orders_per_member[Int(resident.place)] * percent * 100
+    demand[Int(resident.neighborhood)] += @orders_per_member[Int(resident.neighborhood)] * percent
+      * 100
   }
 
   demand
 }
 
-// Splits each place's orders among the periods, in the order of their names.
+// Splits each neighborhood's orders among the periods, in the order of their names.
 pub fn Launch.split(self, demand: [Int]) -> List<Rush> {
   var rushes = List<Rush>()
-  for place in Place.all {
-    orders = demand[Int(place)]
-    if @periods.is_empty() { rushes.push(Rush { place, period: "any time", orders }) }
+  for neighborhood in Neighborhood.all {
+    orders = demand[Int(neighborhood)]
+    if @periods.is_empty() {
+      rushes.push(Rush { neighborhood, period: "any time", orders })
+    }
+
     for period in @periods.keys().sorted() {
-      share = (@own_shares.get(place) else @periods).get(period) else 0
-      rushes.push(Rush { place, period, orders: orders * share / 100 })
+      share = (@own_shares.get(neighborhood) else @periods).get(period) else 0
+      rushes.push(Rush { neighborhood, period, orders: orders * share / 100 })
     }
   }
 
@@ -223,23 +233,24 @@ pub fn Launch.shortages(self) -> List<Rush> {
   })
 }
 
-pub data Advice { place: Place, admits: Int, covers: Int, waiting: Int }
+pub data Advice { neighborhood: Neighborhood, admits: Int, covers: Int, waiting: Int }
 
-// Uses up today's room, and then tries a recruit in each place, whose first turn is as it is today.
+// Uses up today's room, and then tries a recruit in each neighborhood, whose first turn is as it is
+// today.
 pub fn Launch.advise(self, time: Int, rate: Int, period: Text?) -> List<Advice> {
   var full = copy self
   full.invite(@turns(), @residents.size)
-  advice = Place.all.map(place => {
+  advice = Neighborhood.all.map(neighborhood => {
     var trial = copy full
-    var recruit = Rider { time, rate, places: [place] }
+    var recruit = Courier { time, rate, neighborhoods: [neighborhood] }
     if period is some(id) { recruit.shifts[id] = time }
-    trial.riders["recruit"] = recruit
+    trial.couriers["recruit"] = recruit
     trial.invite(@turns(), @residents.size)
     Advice {
-      place,
+      neighborhood,
       admits: trial.invited.size - full.invited.size,
       covers: @shortfall() - trial.shortfall(),
-      waiting: @everyone(place, :waiting).size,
+      waiting: @everyone(neighborhood, :waiting).size,
     }
   })
 
@@ -249,11 +260,11 @@ pub fn Launch.advise(self, time: Int, rate: Int, period: Text?) -> List<Advice> 
 // The most by which any group of rushes exceeds the hours that could be used for one of them.
 fn Launch.shortfall_of(self, rushes: [Rush]) -> Int {
   var offers = List<(Int, Int)>()  // orders, and the group that they could be for
-  for _, rider in @riders {
-    reached = group_of(rushes, it => rider.places.has(it.place))
-    offers.push((rider.orders_in(rider.free_time()), reached))
-    for period, time in rider.shifts {
-      offers.push((rider.orders_in(time), reached & group_of(rushes, it => it.period == period)))
+  for _, courier in @couriers {
+    reached = group_of(rushes, it => courier.neighborhoods.has(it.neighborhood))
+    offers.push((courier.orders_in(courier.free_time()), reached))
+    for period, time in courier.shifts {
+      offers.push((courier.orders_in(time), reached & group_of(rushes, it => it.period == period)))
     }
   }
 

@@ -9,7 +9,7 @@ import ./scenes {
 }
 
 const everyone: List<Text> = ["ann", "bo", "cat", "dev", "eve", "fay", "gus", "hal"]
-const places: List<Text> = ["docks", "hill"]
+const neighborhoods: List<Text> = ["docks", "hill"]
 
 data Shown is Json { neighborhood: Text, status: Text, position: Int?, expires_at: Moment? }
 data Sent { person: Text, expires_at: Moment }
@@ -29,15 +29,19 @@ fn look() -> Sighting {
 // Returns the person that the step let join, accept, withdraw or be restored, if it did.
 fn take_step(edit rng: random.Rng) -> Text? {
   (id, other) = (everyone[rng.below(everyone.size)], everyone[rng.below(everyone.size)])
-  (place, courier) = (places[rng.below(2)], "c{rng.below(2)}")
+  (neighborhood, courier) = (neighborhoods[rng.below(2)], "c{rng.below(2)}")
   match rng.below(20) {
-    0..=2 => if join_line(place, id).status() == 201 { return id }
+    0..=2 => if join_line(neighborhood, id).status() == 201 { return id }
     3 | 4 => if accept_for(id).status() == 200 { return id }
     5 => if withdraw_for(id).status() == 200 { return id }
     6 => _ = refer(id, by: other)
-    7 => add_courier(courier, rng.below(4), if rng.below(2) == 0 { [place] } else { places })
+    7 => add_courier(
+      courier,
+      rng.below(4),
+      if rng.below(2) == 0 { [neighborhood] } else { neighborhoods },
+    )
     8 | 9 => _ = manager().delete("/couriers/{courier}")
-    10 => add_neighborhood(place, 1 + rng.below(3))
+    10 => add_neighborhood(neighborhood, 1 + rng.below(3))
     11 => set_policy(
       json.object()
         .put("automatic_waves", rng.below(4) > 0)
@@ -74,9 +78,9 @@ fn check_nothing_was_taken(id: Str, before: Sighting, after: Sighting) {
 test "only my own request or my deadline takes my place or my invitation" (seed: u16)
     with scenarios {
   with_server(() => {
-    for place in places { add_neighborhood(place) }
-    for at, id in everyone { line_up(places[at % 2], [id]) }
-    add_courier("c0", 3, places)
+    for neighborhood in neighborhoods { add_neighborhood(neighborhood) }
+    for at, id in everyone { line_up(neighborhoods[at % 2], [id]) }
+    add_courier("c0", 3, neighborhoods)
     set_policy(`{"automatic_waves":true}`)
     expect release_wave() == 3 and accept_for("ann").status() == 200
 

@@ -47,7 +47,8 @@ test "a withdrawal takes a new request about that very person" {
 const deadline = Moment.epoch() + 72h
 const restored = Person { neighborhood: "docks", ticket: 1, status: :invited(deadline) }
 
-// Makes Ann, who has this status, into `person`. Her courier can carry `orders` in either place.
+// Makes Ann, who has this status, into `person`. Her courier can carry `orders` in either
+// neighborhood.
 fn may_restore(
   status: Status = :declined(deadline),
   person: Person = restored,
@@ -56,12 +57,17 @@ fn may_restore(
   orders: state.Hours = 1,
 ) -> Bool {
   var before = State { last_ticket: 1 }
-  places: List<state.Id> = ["docks", "hill"]
-  for id in places {
+  neighborhoods: List<state.Id> = ["docks", "hill"]
+  for id in neighborhoods {
     before.neighborhoods.put(id, Neighborhood { orders_per_member: 1 })
   }
 
-  before.couriers.put("cy", Courier { hours: orders, orders_per_hour: 1, neighborhoods: places })
+  before.couriers.put("cy", Courier {
+    hours: orders,
+    orders_per_hour: 1,
+    neighborhoods: neighborhoods,
+  })
+
   before.people.put("ann", Person { ..restored, status })
   before.wishes.note(:restore, "ann")
 
