@@ -9,8 +9,8 @@ import threading
 import time
 
 from alone import new_data_and_port
-from hard_cities import fill_hardest_city, fill_reviewed_city, next_wave
-from service import call, start, timed
+from hard_cities import fill_hard_city, fill_hardest_city, next_wave
+from service import Server, call, timed
 
 
 def quiet(_server):
@@ -37,9 +37,9 @@ def five_times_slower(server):
 
     def stutter():
         while not ended.is_set():
-            server.send_signal(signal.SIGSTOP)
+            server.process.send_signal(signal.SIGSTOP)
             time.sleep(0.008)
-            server.send_signal(signal.SIGCONT)
+            server.process.send_signal(signal.SIGCONT)
             time.sleep(0.002)
 
     other_write = threading.Timer(0.1, call, ["PATCH", "/policy", {}])
@@ -54,17 +54,13 @@ def five_times_slower(server):
             thread.join()
 
 
-for fill_city in [fill_reviewed_city, fill_hardest_city]:
+for fill_city in [fill_hard_city, fill_hardest_city]:
     for machine in [quiet, busy, five_times_slower]:
         print(f"{fill_city.__name__}, {machine.__name__}")
         with new_data_and_port():
-            server = start()
-            try:
+            with Server() as server:
                 size = fill_city()
                 expected = next_wave()
                 with machine(server):
                     assert timed("POST", "/waves") == {"invited": size, "neighborhoods": expected}
                 assert call("POST", "/waves")["invited"] == 0
-            finally:
-                server.kill()
-                server.wait()

@@ -2,19 +2,17 @@
 """Runs the largest launch to its end, and checks the memory that README.md says it needs.
 
 With --keys, each acceptance has an idempotency key. This reads /proc, so it needs Linux."""
-import http.client
 import os
 import sys
 from concurrent.futures import ProcessPoolExecutor
 
 from alone import new_data_and_port
-from service import APP, call, start
+from cities import COURIERS, PEOPLE, SHARES, line_up
+from service import AppConnection, Server, call
 
 HAS_KEYS = "--keys" in sys.argv
 MOST_MB = 1_100 if HAS_KEYS else 750
 NEIGHBORHOODS = [f"{number:n>64}" for number in range(200)]
-SHARES = {"breakfast": 5, "lunch": 25, "tea": 10, "dinner": 45, "late": 14, "night": 1}
-PEOPLE = 1_000_000
 CONNECTIONS = 32
 
 
@@ -26,7 +24,7 @@ def fill_city():
     call("PUT", "/periods", {"shares": SHARES})
     for name in NEIGHBORHOODS:
         call("PUT", f"/neighborhoods/{name}", {"orders_per_member": 1})
-    for number in range(2_000):
+    for number in range(COURIERS):
         offer = {
             "hours": 168,
             "orders_per_hour": 10,
@@ -34,21 +32,14 @@ def fill_city():
             "shifts": dict.fromkeys(SHARES, 20),
         }
         call("PUT", f"/couriers/{number:c>64}", offer)
-    for first in range(0, PEOPLE, 2_000):
-        numbers = range(first, first + 2_000)
-        people = [{"id": person(it), "neighborhood": NEIGHBORHOODS[it % 200]} for it in numbers]
-        call("POST", "/imports", {"people": people})
+    line_up((person(number), NEIGHBORHOODS[number % 200]) for number in range(PEOPLE))
 
 
 def post_share(action, body, numbers):
-    connection = http.client.HTTPConnection("127.0.0.1", int(os.environ["PORT"]), timeout=60)
-    headers = {"authorization": f"Bearer {APP}", "content-type": "application/json"}
+    connection = AppConnection()
     for number in numbers:
-        if HAS_KEYS and action == "accept":
-            headers["idempotency-key"] = f"{number:036}"
-        connection.request("POST", f"/people/{person(number)}/{action}", body, headers)
-        reply = connection.getresponse()
-        assert reply.read() and reply.status == 200
+        key = f"{number:036}" if HAS_KEYS and action == "accept" else None
+        assert connection.post(f"/people/{person(number)}/{action}", body, key) == 200
 
 
 def post_for_the_rest(action, body=None):
@@ -58,7 +49,7 @@ def post_for_the_rest(action, body=None):
 
 
 def check_peak(server, stage):
-    with open(f"/proc/{server.pid}/status") as status:
+    with open(f"/proc/{server.process.pid}/status") as status:
         peak = next(int(line.split()[1]) for line in status if line.startswith("VmHWM")) // 1_000
     print(f"{peak:5} MB at most, once {stage}", flush=True)
     assert peak <= MOST_MB
@@ -66,15 +57,14 @@ def check_peak(server, stage):
 
 os.environ["STET_MEMORY"] = "2G"
 with new_data_and_port():
-    server = start()
-    try:
+    with Server() as server:
         fill_city()
         check_peak(server, "all have joined")
 
         call("PATCH", "/policy", {"max_wave_size": 1})
         call("POST", "/waves")
         call("POST", f"/people/{person(0)}/accept")
-        post_for_the_rest("referral", f'{{"by":"{person(0)}"}}'.encode())
+        post_for_the_rest("referral", {"by": person(0)})
         check_peak(server, "all are referred")
 
         call("PATCH", "/policy", {"max_wave_size": 5_000})
@@ -86,11 +76,6 @@ with new_data_and_port():
         call("GET", "/hiring")
         check_peak(server, "all are members")
 
-        server.kill()
-        server.wait()
-        server = start()
+        server.crash_and_restart()
         assert sum(it["members"] for it in call("GET", "/capacity")["neighborhoods"]) == PEOPLE
         check_peak(server, "it has restarted")
-    finally:
-        server.kill()
-        server.wait()

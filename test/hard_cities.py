@@ -1,30 +1,35 @@
-"""Sets up the cities whose waves are known to be the hardest to plan, for the scripts."""
+"""Sets up the cities whose waves are known to be the hardest to plan, for the scripts.
+
+Each was found by a search among seeds, so any change to the order or the number of its random draws
+makes another city, which is almost sure to be easy. That's why some draws are thrown away."""
 import random
 import uuid
 
+from cities import COURIERS, NEIGHBORHOODS, PEOPLE, PERIODS, line_up, split
 from service import call, timed
 
-NEIGHBORHOODS = [f"n{number}" for number in range(200)]
-PERIODS = ["breakfast", "lunch", "tea", "dinner", "late", "night"]
+
+def split_among(rng, total, periods):
+    return dict(zip(periods, split(rng, total, len(periods))))
 
 
-def split(rng, total, periods):
-    cuts = [0, *sorted(rng.randint(0, total) for _ in range(5)), total]
-    return {period: after - before for period, before, after in zip(periods, cuts, cuts[1:])}
+def skip_draws(rng, count):
+    for _ in range(count):
+        rng.random()
 
 
 def put_neighborhoods(rng, least_orders, spread):
-    call("PUT", "/periods", {"shares": split(rng, 100, PERIODS)})
+    call("PUT", "/periods", {"shares": split_among(rng, 100, PERIODS)})
     for name in NEIGHBORHOODS:
         order = rng.sample(PERIODS, 6)
         rate = round(100 * least_orders * spread ** rng.random()) / 100
-        form = {"orders_per_member": rate, "shares": split(rng, 100, order)}
+        form = {"orders_per_member": rate, "shares": split_among(rng, 100, order)}
         call("PUT", f"/neighborhoods/{name}", form)
 
 
 def put_courier(rng, number, reach, hundredths, free_hundredths):
     order, rate = rng.sample(PERIODS, 6), rng.randint(150, 300) / 100
-    shifts = split(rng, hundredths - free_hundredths, order)
+    shifts = split_among(rng, hundredths - free_hundredths, order)
     offer = {
         "hours": hundredths / 100,
         "orders_per_hour": rate,
@@ -35,20 +40,18 @@ def put_courier(rng, number, reach, hundredths, free_hundredths):
 
 
 def line_up_a_million(rng):
-    weights = [rng.random() ** 0 for _ in NEIGHBORHOODS]  # equal, but drawn as REVIEWS.md does
-    places = rng.choices(NEIGHBORHOODS, weights, k=1_000_000)
-    for at in range(0, len(places), 2_000):
-        people = [{"id": str(uuid.uuid4()), "neighborhood": it} for it in places[at : at + 2_000]]
-        call("POST", "/imports", {"people": people})
+    skip_draws(rng, len(NEIGHBORHOODS))
+    line_up((str(uuid.uuid4()), name) for name in rng.choices(NEIGHBORHOODS, k=PEOPLE))
 
 
-def fill_reviewed_city():
-    """The city of the script in REVIEWS.md. Returns the size of its first wave."""
+def fill_hard_city():
+    """Members order a lot, and couriers go to a few neighborhoods with nearly all of their hours in
+    shifts. Returns the size of its first wave."""
     rng = random.Random(221671)
     put_neighborhoods(rng, least_orders=5, spread=10)
-    for number in range(2_000):
+    for number in range(COURIERS):
         reach, hours = rng.sample(NEIGHBORHOODS, rng.randint(1, 3)), rng.randint(1, 40)
-        rng.random()  # This draw is thrown away, which keeps the city as it was found.
+        skip_draws(rng, 1)
         put_courier(rng, number, reach, 100 * hours, int(hours * rng.random()))
     line_up_a_million(rng)
     return 4_950
@@ -59,7 +62,7 @@ def fill_hardest_city():
     search for room longer. Returns the size of its first wave."""
     rng = random.Random(382)
     put_neighborhoods(rng, least_orders=3.67, spread=6)
-    for number in range(2_000):
+    for number in range(COURIERS):
         if number < 1_300:
             first = rng.randint(0, 100)
             reach = rng.sample(NEIGHBORHOODS[first : first + 100], 25)

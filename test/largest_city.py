@@ -3,12 +3,8 @@
 import random
 import urllib.error
 
-from service import call, start, timed
-
-NEIGHBORHOODS = [f"n{number}" for number in range(200)]
-COURIERS = 2_000
-PEOPLE = 1_000_000
-BATCH = 2_000
+from cities import COURIERS, NEIGHBORHOODS, PEOPLE, line_up
+from service import Server, call, timed
 
 
 def is_over_quota(method, path, body):
@@ -32,12 +28,7 @@ def fill_city():
         call("PUT", f"/couriers/c{number}", offer)
     assert is_over_quota("PUT", "/couriers/one-more", offer)
 
-    for first in range(0, PEOPLE, BATCH):
-        people = [
-            {"id": f"{number:064}", "neighborhood": rng.choice(NEIGHBORHOODS)}
-            for number in range(first, first + BATCH)
-        ]
-        call("POST", "/imports", {"people": people})
+    line_up((f"{number:064}", rng.choice(NEIGHBORHOODS)) for number in range(PEOPLE))
     assert is_over_quota("POST", "/people", {"id": "one-more", "neighborhood": "n0"})
 
 
@@ -58,13 +49,13 @@ def launch():
 
 
 def read_every_invitation():
-    people, place = [], ""
-    while page := call("GET", f"/invitations?after={place}&limit=1000")["invitations"]:
+    people, last_seen = [], ""
+    while page := call("GET", f"/invitations?after={last_seen}&limit=1000")["invitations"]:
         people += [invitation["person"] for invitation in page]
-        place = page[-1]["id"]
+        last_seen = page[-1]["id"]
     invited = sum(shown["invited"] for shown in call("GET", "/capacity")["neighborhoods"])
     assert len(people) == len(set(people)) == invited
-    assert timed("GET", f"/invitations?after={place}")["invitations"] == []
+    assert timed("GET", f"/invitations?after={last_seen}")["invitations"] == []
 
 
 def lose_couriers():
@@ -74,8 +65,7 @@ def lose_couriers():
     assert timed("GET", "/hiring")["placements"][0]["covers_unmatched_orders"] == 40
 
 
-server = start()
-try:
+with Server() as server:
     fill_city()
     launch()
     read_every_invitation()
@@ -85,12 +75,8 @@ try:
     lose_couriers()
 
     saved = timed("GET", "/capacity")
-    server.kill()
-    server.wait()
-    server = start()
+    server.crash_and_restart()
     assert call("GET", "/capacity") == saved
     assert call("GET", f"/people/{member}")["status"] == "member"
-    server.terminate()
-    assert server.wait(60) == 0
-finally:
-    server.kill()
+    server.process.terminate()
+    assert server.process.wait(60) == 0

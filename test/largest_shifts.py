@@ -2,23 +2,13 @@
 """Runs the built server on the largest city, with six periods and shifts for every courier."""
 import random
 
-from service import call, start, timed
-
-NEIGHBORHOODS = [f"n{number}" for number in range(200)]
-PERIODS = {"breakfast": 5, "lunch": 25, "tea": 10, "dinner": 45, "late": 14, "night": 1}
-COURIERS = 2_000
-PEOPLE = 1_000_000
-BATCH = 2_000
-
-
-def split(rng, total, count):
-    cuts = [0, *sorted(rng.randint(0, total) for _ in range(count - 1)), total]
-    return [after - before for before, after in zip(cuts, cuts[1:])]
+from cities import COURIERS, NEIGHBORHOODS, PEOPLE, PERIODS, SHARES, line_up, split
+from service import Server, call, timed
 
 
 def fill_city():
     rng = random.Random(1)
-    call("PUT", "/periods", {"shares": PERIODS})
+    call("PUT", "/periods", {"shares": SHARES})
     for name in NEIGHBORHOODS:
         form = {"orders_per_member": rng.randint(50, 300) / 100}
         if rng.random() < 0.5:
@@ -38,12 +28,7 @@ def fill_city():
         }
         call("PUT", f"/couriers/c{number}", offer)
 
-    for first in range(0, PEOPLE, BATCH):
-        people = [
-            {"id": f"{number:064}", "neighborhood": rng.choice(NEIGHBORHOODS)}
-            for number in range(first, first + BATCH)
-        ]
-        call("POST", "/imports", {"people": people})
+    line_up((f"{number:064}", rng.choice(NEIGHBORHOODS)) for number in range(PEOPLE))
 
 
 def advise(query):
@@ -78,11 +63,8 @@ def move_orders_to_the_night():
     assert max(placement["covers_unmatched_orders"] for placement in advice["placements"]) == 40
 
 
-server = start()
-try:
+with Server():
     fill_city()
     launch()
     take_back_a_decline()
     move_orders_to_the_night()
-finally:
-    server.kill()

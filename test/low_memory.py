@@ -7,7 +7,7 @@ import time
 import urllib.error
 import urllib.request
 
-from service import call, start
+from service import Server, call
 
 numbers = itertools.count()
 
@@ -25,13 +25,10 @@ def post_until_refused(path, make_body):
 
 
 os.environ["STET_MEMORY"] = "48M"
-server = start()
-try:
+with Server():
     call("PUT", "/neighborhoods/docks", {"orders_per_member": 1})
     post_until_refused("/imports", lambda: {"people": [newcomer() for _ in range(200)]})
     for _ in range(15):  # which is long enough for a probe
         post_until_refused("/people", newcomer)
         time.sleep(1)
         assert urllib.request.urlopen(os.environ["URL"] + "/healthz").status == 200
-finally:
-    server.kill()
